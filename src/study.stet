@@ -1,15 +1,61 @@
 // The student's work: a word list, and how its words are aligned.
-import ./word { Word }
+import ./word { Cell, Move, Sound, Word }
 
 // Related words with one meaning. There's an entry for each language, which is none if its word is
 // missing.
 pub data Row { meaning: Text, words: List<Word?> }
 
+pub fn Row.width(self) -> Size { @words.filter_map(entry => entry?.cells.size).max() else 0 }
+
+// What a language has in a column.
+pub fn Row.reflex(self, language: Size, column: Size) -> Cell? {
+  // A missing word has nothing there, and only a word that exists can have a gap.
+  claim (result is none) == (@words[language] is none)
+  claim if @words[language] is some(found) { result == found.cell(column) }
+
+  @words[language].map(found => found.cell(column))
+}
+
+// Whether two rows differ in nothing but their gaps.
+spec fn has_same_words(a: Row, b: Row) -> Bool {
+  a.meaning == b.meaning
+    and a.words.size == b.words.size
+    and every language in 0..a.words.size { sounds(a.words[language]) == sounds(b.words[language]) }
+}
+
+fn sounds(entry: Word?) -> List<Sound>? { entry.map(found => found.sounds()) }
+
+fn Row.apply(edit self, move: Move, language: Size, column: Size) -> Size? {
+  claim has_same_words(self, old self)
+
+  edit found = @words[language] else return none
+  found.apply(move, column)
+}
+
 // Rows are shared between copies, so that a copy of a long list is cheap.
 pub type Study { pub readonly languages: List<Text>, pub readonly rows: List<Frozen<Row>> }
+  // Nothing that the student does adds a word, drops one, or changes its sounds or their order.
+  claim every method {
+    @languages == old @languages
+      and @rows.size == (old @rows).size
+      and every index in 0..@rows.size {
+        has_same_words(@rows[index].value, (old @rows)[index].value)
+      }
+  }
 
 pub fn Study.new(take languages: List<Text>, rows: [Row]) -> Study {
   require not rows.is_empty() and rows.all(row => row.words.size == languages.size)
 
   Study { languages, rows: rows.map(row => Frozen.of(row)) }
+}
+
+// A cell of the table.
+pub data Place { row: Size = 0, language: Size = 0, column: Size = 0 }
+
+// Returns the column that the cursor moves to, or none if the move can't be made.
+pub fn Study.apply(edit self, move: Move, place: Place) -> Size? {
+  var row = @rows[place.row].value
+  column = try row.apply(move, place.language, place.column)
+  @rows[place.row] = Frozen.of(row)
+  column
 }

@@ -1,15 +1,24 @@
-// What the screen shows, and what each key does.
+// The frame around the screens, and the keys that work on all of them.
 import extra/term_ui as ui
+import ./align_screen
 import ./app { App }
+import ./look { is_typed }
 
 pub fn show(edit state: App) {
-  list = state.study
-  state.row = ui.list("rows", list.rows.size, state.row, index => {
-    row = list.rows[index]
-    words = row.words.map(entry => entry.map(found => found.text()) else "?")
-    ui.label("{row.meaning}: {words.join("  ")}")
+  ui.intercept_keys(_ => {
+    state.notice.clear()
+    false
   })
 
-  if ui.is_pressed(:char('q'), help: "quit") { ui.quit() }
-  ui.key_help()
+  align_screen.show(edit state)
+  if state.notice.is_empty() {
+    look.key_line(align_screen.keys)
+  } else {
+    ui.label(state.notice, style: look.doubtful)
+  }
+
+  look.key_line([("u", "undo"), ("r", "redo"), ("q", "quit")])
+  if is_typed("u") { state.undo() }
+  if is_typed("r") { state.redo() }
+  if is_typed("q") { ui.quit() }
 }

@@ -27,3 +27,57 @@ pub fn Word.text(self) -> Text { @sounds().join("") }
 pub fn Word.cell(self, column: Size) -> Cell {
   if column < @cells.size { @cells[column] } else { :gap }
 }
+
+pub type Move = insert_gap | remove_gap | shift_left | shift_right
+
+// Makes a move at a column. Returns the column where a cursor that follows it belongs, or none if
+// the move can't be made.
+pub fn Word.apply(edit self, move: Move, column: Size) -> Size? {
+  claim @sounds() == (old self).sounds()
+  claim if result is none { @cells == old @cells }
+
+  is_gap = @cell(column) is :gap
+  match move {
+    :insert_gap if column < @cells.size => {
+      @insert_gap(column)
+      column
+    }
+    :remove_gap if is_gap and column < @cells.size => {
+      @remove_gap(column)
+      column
+    }
+    :shift_left if 0 < column <= @cells.size => {
+      // A sound pushes those before it into the nearest gap. A gap changes places with its
+      // neighbor.
+      if is_gap {
+        @remove_gap(column)
+        @insert_gap(column - 1)
+      } else {
+        @remove_gap(try @cells[..column].find_last(:gap))
+        @insert_gap(column)
+      }
+
+      column - 1
+    }
+    :shift_right if column < @cells.size => {
+      if @cells[column..].find(:gap) is some(distance) { @remove_gap(column + distance) }
+      @insert_gap(if is_gap { column + 1 } else { column })
+      column + 1
+    }
+    else => none
+  }
+}
+
+// There are already gaps without end after the last sound, so this does nothing there.
+fn Word.insert_gap(edit self, column: Size) {
+  claim @sounds() == (old self).sounds()
+
+  if column < @cells.size { @cells.insert(column, :gap) }
+}
+
+fn Word.remove_gap(edit self, column: Size) {
+  proved require @cell(column) is :gap
+  claim @sounds() == (old self).sounds()
+
+  if column < @cells.size { _ = @cells.remove(column) }
+}
