@@ -16,6 +16,18 @@ pub fn Row.reflex(self, language: Size, column: Size) -> Cell? {
   @words[language].map(found => found.cell(column))
 }
 
+// What each language has in a column, or in a pattern of columns.
+pub type Reflexes = List<Cell?>
+
+pub fn Row.reflexes(self, column: Size) -> Reflexes {
+  claim result.size == @words.size
+  claim every language in 0..@words.size { result[language] == @reflex(language, column) }
+
+  List.filled_by(@words.size, language => @reflex(language, column))
+}
+
+pub fn Row.word_count(self) -> Size { @words.count(entry => entry is not none) }
+
 // Whether two rows differ in nothing but their gaps.
 spec fn has_same_words(a: Row, b: Row) -> Bool {
   a.meaning == b.meaning
