@@ -2,7 +2,8 @@
 import extra/term_ui as ui
 import extra/tui { Frame, Run, Style }
 import ./app { App }
-import ./look { cell_text, is_typed, muted, plain, run }
+import ./look { cell_text, doubtful, is_typed, muted, plain, run }
+import ./pattern_screen
 
 pub const keys = [
   ("arrows", "cursor"),
@@ -10,6 +11,7 @@ pub const keys = [
   ("Space", "gap"),
   ("x", "close"),
   ("[ ]", "row"),
+  ("n", "next one-off"),
 ]
 
 const label_width = 12
@@ -18,8 +20,17 @@ pub fn show(edit state: App) {
   handle_keys(edit state)
   ui.row(height: :fill, () => {
     ui.panel("Rows", width: :fixed(20), () => row_list(edit state))
-    ui.panel(state.row().meaning, width: :fill, padding: (1, 0), () => {
-      ui.canvas((edit frame) => draw_grid(edit frame, state))
+    ui.column(width: :fill, () => {
+      footer = footer_lines(state)
+      height = state.study.languages.size + footer.size + 2
+      ui.panel(state.row().meaning, height: :at_most(height), padding: (1, 0), () => {
+        ui.canvas(
+          height: :at_most(height - 2),
+          (edit frame) => draw_grid(edit frame, state, footer),
+        )
+      })
+
+      ui.panel("This column", height: :fill, padding: (1, 0), () => column_details(state))
     })
   })
 }
@@ -35,15 +46,44 @@ fn handle_keys(edit state: App) {
   if ui.is_pressed(:right, mods: :shift) or is_typed(">.") { state.make_move(:shift_right) }
   if is_typed(" -") { state.make_move(:insert_gap) }
   if ui.is_pressed(:delete) or is_typed("x") { state.make_move(:remove_gap) }
+  if is_typed("n") { state.go_to_next_one_off() }
+  if state.pattern_at_cursor() is some(position) and ui.is_pressed(:enter) {
+    state.open_pattern(position)
+  }
 }
 
 fn row_list(edit state: App) {
   rows = state.study.rows
   selected = ui.list("rows", rows.size, state.cursor.row, takes_focus: false, index => {
-    ui.label(rows[index].meaning)
+    mark = if state.patterns.first_one_off(index) is none { run("  ") } else { run("~ ", doubtful) }
+    look.line([mark, run(rows[index].meaning)])
   })
 
   if selected != state.cursor.row { state.go_to_row(selected) }
+}
+
+fn column_details(state: App) {
+  position =
+    state.pattern_at_cursor() else return ui.text("No word has a sound here.", style: muted)
+  pattern = state.patterns.all[position]
+  ui.styled_text([
+    run(look.pattern_text(pattern.reflexes), look.strong),
+    run(
+      "  {look.kind_text(pattern.kind)}, in {pattern.spots.size.with_noun("column", "columns")}",
+      muted,
+    ),
+  ])
+
+  if pattern.kind is :unsure {
+    others = pattern.fits.map(other => look.pattern_text(state.patterns.all[other].reflexes))
+    ui.label("It could be {others.join(", or ")}", style: muted)
+  }
+
+  ui.canvas((edit frame) => {
+    for y, spot in pattern.spots.first_items(frame.rows) {
+      frame.put_row(0, y, pattern_screen.example_line(state, spot))
+    }
+  })
 }
 
 // A line of the grid has a cell for each column, or else a remark.
@@ -62,15 +102,27 @@ fn word_line(state: App, language: Size) -> GridLine {
   GridLine { label, cells }
 }
 
+// Below the words is the number of columns that have each one's pattern.
+fn footer_lines(state: App) -> List<GridLine> {
+  counts = state.patterns.by_spot[state.cursor.row].map(entry => {
+    position = entry else return run("")
+    style = if state.patterns.is_supported(position) { muted } else { doubtful }
+    run("{state.patterns.all[position].spots.size}", style)
+  })
+
+  [GridLine { label: run("times seen", muted), cells: counts }]
+}
+
 // The grid scrolls both ways to keep the cursor in view.
-fn draw_grid(edit frame: Frame, state: App) {
+fn draw_grid(edit frame: Frame, state: App, footer: [GridLine]) {
   cursor = state.cursor
   words = List.filled_by(state.study.languages.size, language => word_line(state, language))
-  first_word = max(cursor.language + 1 - max(frame.rows, 1), 0)
-  lines = words[first_word..]
+  word_count = max(frame.rows - footer.size, 1)
+  first_word = max(cursor.language + 1 - word_count, 0)
+  lines = words[first_word..].first_items(word_count) + footer
 
   cell_width =
-    (words.flat_map(line => line.cells).map(cell => tui.display_width(cell.text)).max() else 1) + 2
+    (lines.flat_map(line => line.cells).map(cell => tui.display_width(cell.text)).max() else 1) + 2
   column_count = max((frame.columns - label_width - 1) / cell_width, 1)
   first_column = max(cursor.column + 1 - column_count, 0)
   for y, line in lines {

@@ -1,20 +1,36 @@
 // The state of the interface, and what the student can do to it. It knows nothing of the screen.
+import ./patterns { Patterns, Spot }
 import ./study { Place, Row, Study }
 import ./word { Move }
 
 // The study at one time, with the place where it was being changed.
 data Version { study: Frozen<Study>, cursor: Place }
 
+pub table Screen | title: Str {
+  align          | "Align"
+  patterns       | "Patterns"
+}
+
 pub data App {
   study: Frozen<Study>,
+  // These are worked out from the study whenever it changes.
+  patterns: Frozen<Patterns>,
+  screen: Screen = :align,
   cursor: Place = Place {},
+  // The selected pattern, and the selected line of the details beside any screen's main list.
+  pattern: Size = 0,
+  detail: Size = 0,
+  // The languages before this one are scrolled out of the tables.
+  first_language: Size = 0,
   // A message, which lasts until the next key.
   notice: Text = "",
   past: List<Version> = [],
   future: List<Version> = [],
 }
 
-pub fn App.new(take opened: Study) -> App { App { study: Frozen.of(opened) } }
+pub fn App.new(take opened: Study) -> App {
+  App { patterns: Frozen.of(patterns.gather(opened)), study: Frozen.of(opened) }
+}
 
 pub fn App.row(self) -> Frozen<Row> { @study.rows[@cursor.row] }
 
@@ -39,6 +55,46 @@ pub fn App.step_down(edit self, words: Int) {
   count = @study.languages.size
   line = (@cursor.row * count + @cursor.language + words).clamp(0, @study.rows.size * count - 1)
   @go_to(line / count, line % count, @cursor.column)
+}
+
+// Goes on to the next row that has a one-off column, starting again from the top if it has to.
+pub fn App.go_to_next_one_off(edit self) {
+  count = @study.rows.size
+  for distance in 1..=count {
+    row = (@cursor.row + distance) % count
+    if @patterns.first_one_off(row) is some(column) { return @go_to(row, @cursor.language, column) }
+  }
+
+  @notice = "Every column belongs to a regular pattern."
+}
+
+pub fn App.switch_to(edit self, screen: Screen) {
+  @screen = screen
+  @first_language = 0
+  @detail = 0
+}
+
+pub fn App.open_word(edit self, spot: Spot, language: Size) {
+  @switch_to(:align)
+  @go_to(spot.row, language, spot.column)
+}
+
+pub fn App.pattern_at_cursor(self) -> Size? {
+  @patterns.position(Spot { row: @cursor.row, column: @cursor.column })
+}
+
+pub fn App.select_pattern(edit self, position: Size) {
+  if position != @pattern { @detail = 0 }
+  @pattern = position
+}
+
+pub fn App.open_pattern(edit self, position: Size) {
+  @switch_to(:patterns)
+  @pattern = position
+}
+
+pub fn App.scroll_languages(edit self, step: Int) {
+  @first_language = (@first_language + step).clamp(0, @study.languages.size - 1)
 }
 
 pub fn App.make_move(edit self, move: Move) {
@@ -66,7 +122,11 @@ fn App.commit(edit self, take changed: Study) {
   @show(Frozen.of(changed))
 }
 
-fn App.show(edit self, take version: Frozen<Study>) { @study = version }
+fn App.show(edit self, take version: Frozen<Study>) {
+  @study = version
+  @patterns = Frozen.of(patterns.gather(@study.value))
+  if @pattern >= @patterns.all.size { @pattern = 0 }
+}
 
 pub fn App.undo(edit self) {
   version = @past.pop() else return @notice.add("There's nothing to undo.")

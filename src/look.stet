@@ -1,11 +1,13 @@
 // The styles and marks that the screens share.
 import extra/term_ui as ui
 import extra/tui { Run, Style }
+import ./patterns { Kind }
 import ./word { Cell }
 
 pub const plain = Style {}
 pub const strong = Style { bold: true }
 pub const muted = Style { dim: true }
+pub const marked = Style { color: :cyan, bold: true, underline: true }
 pub const doubtful = Style { color: :yellow }
 
 pub fn cell_text(cell: Cell?) -> Text {
@@ -18,10 +20,42 @@ pub fn cell_text(cell: Cell?) -> Text {
 
 pub fn run(text: Str, style: Style = plain) -> Run { Run { text, style } }
 
+pub fn line(take runs: List<Run>) { ui.styled_text(runs, wraps: false) }
+
+pub fn pattern_text(reflexes: [Cell?]) -> Text {
+  reflexes.map(reflex => cell_text(reflex)).join(" : ")
+}
+
+pub table kind_text(kind: Kind) -> Str {
+  :regular => "regular"
+  :one_off => "one-off"
+  :unsure  => "unsure"
+}
+
+// A word with one column picked out. That's the only place where a gap is shown.
+pub fn marked_word(cells: [Cell?], column: Size) -> List<Run> {
+  if cells.all(cell => cell is none) { return [run("?", muted)] }
+  [
+    run(spelled(cells[..column])),
+    run(cell_text(cells[column]), marked),
+    run(spelled(cells[column + 1..])),
+  ]
+}
+
+pub fn spelled(cells: [Cell?]) -> Text {
+  cells.filter(cell => cell is not some(:gap)).map(cell => cell_text(cell)).join("")
+}
+
+// Adds at least one space, so that a long word pushes the next along and isn't cut.
+pub fn padded(take runs: List<Run>, width: Size) -> List<Run> {
+  runs.push(run(" ".repeat(max(width - tui.row_width(runs), 1))))
+  runs
+}
+
 // One line of keys, each with what it does.
 pub fn key_line(keys: [(Str, Str)]) {
   runs = keys.flat_map(((key, action)) => [run(key, strong), run(" {action}  ", muted)])
-  ui.styled_text(runs, wraps: false)
+  line(runs)
 }
 
 // Whether any of these keys was pressed.

@@ -168,7 +168,7 @@ pub fn Patterns.is_supported(self, position: Size) -> Bool {
   pattern.kind is :regular or pattern.fits.any(other => @all[other].kind is :regular)
 }
 
-// Whether a row has a column that matches no other row, which often means that it needs aligning.
-pub fn Patterns.has_one_off(self, row: Size) -> Bool {
-  @by_spot[row].any(entry => entry is some(position) and not @is_supported(position))
+// A row's first column that matches no other row, which often means that it needs aligning.
+pub fn Patterns.first_one_off(self, row: Size) -> Size? {
+  @by_spot[row].find_where(entry => entry is some(position) and not @is_supported(position))
 }

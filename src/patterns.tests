@@ -32,7 +32,7 @@ test "a column that fits several patterns joins none" {
   expect gathered(rows) == ["pfp regular 2", "ppp one_off 1", "p?p unsure 1"]
   found = gather(study_of(rows))
   expect found.all[2].fits == [0, 1]
-  expect not found.has_one_off(0) and not found.has_one_off(1) and found.has_one_off(3)
+  expect found.first_one_off(each(0, 1)) is none and found.first_one_off(3) == 0
 }
 
 expect gathered(["-a -a ?"]) == ["aa? one_off 1"]

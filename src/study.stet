@@ -26,6 +26,11 @@ pub fn Row.reflexes(self, column: Size) -> Reflexes {
   List.filled_by(@words.size, language => @reflex(language, column))
 }
 
+// What one language has in each column.
+pub fn Row.line(self, language: Size) -> List<Cell?> {
+  List.filled_by(@width(), column => @reflex(language, column))
+}
+
 pub fn Row.word_count(self) -> Size { @words.count(entry => entry is not none) }
 
 // Whether two rows differ in nothing but their gaps.

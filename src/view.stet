@@ -1,8 +1,10 @@
 // The frame around the screens, and the keys that work on all of them.
 import extra/term_ui as ui
+import extra/tui
 import ./align_screen
-import ./app { App }
+import ./app { App, Screen }
 import ./look { is_typed }
+import ./pattern_screen
 
 pub fn show(edit state: App) {
   ui.intercept_keys(_ => {
@@ -10,15 +12,35 @@ pub fn show(edit state: App) {
     false
   })
 
-  align_screen.show(edit state)
+  tab_bar(edit state)
+  ui.component(state.screen.name, () => match state.screen {
+    :align => align_screen.show(edit state)
+    :patterns => pattern_screen.show(edit state)
+  })
+
   if state.notice.is_empty() {
-    look.key_line(align_screen.keys)
+    match state.screen {
+      :align => look.key_line(align_screen.keys)
+      :patterns => look.key_line(pattern_screen.keys)
+    }
   } else {
-    ui.label(state.notice, style: look.doubtful)
+    ui.text(state.notice, style: look.doubtful)
   }
 
   look.key_line([("u", "undo"), ("r", "redo"), ("q", "quit")])
   if is_typed("u") { state.undo() }
   if is_typed("r") { state.redo() }
   if is_typed("q") { ui.quit() }
+}
+
+fn tab_bar(edit state: App) {
+  ui.row(() => {
+    for index, screen in Screen.all {
+      style = tui.Style { bold: screen == state.screen, reverse: screen == state.screen }
+      ui.row(width: :fit, () => {
+        ui.label(" {index + 1} {screen.title} ", style: style)
+        if is_typed("{index + 1}") or ui.is_clicked() { state.switch_to(screen) }
+      })
+    }
+  })
 }

@@ -42,9 +42,30 @@ test "undo goes back to the change, and redo makes it again" {
   expect screen_after("j uj r").contains("nothing to redo")
 }
 
+const lenition = "meaning,Old,New\nfather,pata,fada\nfoot,pita,fida\nstone,tapi,tafi\nout,uta,ta\n"
+
+test "n goes to the next column that matches no other row" {
+  expect screen_after("n", lenition).contains("t : t one-off, in 1 column")
+  expect screen_after("nn", lenition).contains("u : t one-off")
+  expect screen_after("nnj l", lenition).contains("t : t regular, in 2 columns")
+  expect screen_after("n", "m,A,B\nx,p,f\ny,p,f").contains("Every column belongs")
+}
+
+test "a pattern is shown with its surroundings and its words" {
+  screen = screen_after("\r", lenition)
+  expect screen.contains("3 regular p f")
+  expect screen.contains("Old p after # a before i a") and screen.contains("stone tapi tafi")
+}
+
+test "Enter on one of a pattern's words goes to it" {
+  expect screen_after("\r\t\x1b[F\r", lenition).contains("Old t a p i")
+}
+
+expect screen_after("2", "m,A,B\nx,,").contains("This list has no words")
+
 test "the grid scrolls to the cursor" {
-  var tester = Tester.new("m,A,B,C,D\nlong,a,a,a,abcdefghijklmnopqrstuvwxyz", (50, 7))
-  expect ui.highlighted_text(tester.frame("jjj" + "l".repeat(30))) == "long\nz"
+  var tester = Tester.new("m,A,B,C,D\nlong,a,a,a,abcdefghijklmnopqrstuvwxyz", (50, 9))
+  expect ui.highlighted_text(tester.frame("jjj" + "l".repeat(30))).ends_with(" z")
 }
 
 test "no keys or clicks change a word, on a screen of any size" (
