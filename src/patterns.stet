@@ -30,6 +30,8 @@ pub fn Patterns.position(self, spot: Spot) -> Size? {
 // Whether two columns could be one pattern. They have to share a sound, and agree wherever both
 // have a word.
 fn agree(a: [Cell?], b: [Cell?]) -> Bool {
+  require a.size == b.size
+
   // A missing word fits anything, but a gap fits only a gap.
   claim if result {
     every language in 0..a.size {

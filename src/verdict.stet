@@ -1,0 +1,121 @@
+// Decides whether an account of an ancestral sound fits every example. Other code proposes
+// accounts, but only this module can call one an explanation.
+import ./patterns { Spot }
+import ./phonetics { Class }
+import ./study { Reflexes }
+import ./surroundings { Neighbor, Surroundings }
+import ./word { Cell }
+
+// A column that's held to descend from the ancestral sound, with its surroundings in the
+// reconstructed word and in each language.
+pub data Example {
+  spot: Spot,
+  reflexes: Reflexes,
+  ancestral: Surroundings,
+  attested: List<Surroundings>,
+}
+
+// The word in which a neighbor is looked for.
+pub type Witness = ancestor | language(Size)
+
+pub fn Example.seen_by(self, witness: Witness) -> Surroundings {
+  match witness {
+    :ancestor => @ancestral
+    :language(language) => @attested[language]
+  }
+}
+
+// What a neighbor has to be.
+pub type Context = anything | class(Class) | one_of(List<Neighbor>)
+
+// Returns none if it depends on a neighbor that isn't known.
+fn Context.admits(self, neighbor: Neighbor) -> Bool? {
+  match self {
+    :anything => true
+    _ if neighbor is :unknown => none
+    :class(class) => neighbor is :sound(sound) and class.has(sound)
+    :one_of(choices) => choices.has(neighbor)
+  }
+}
+
+pub data Condition { witness: Witness, previous: Context = :anything, next: Context = :anything }
+
+pub fn Condition.holds(self, example: Example) -> Bool? {
+  // A neighbor that isn't known counts neither for a condition nor against it.
+  claim (result is none)
+    == ((@previous is not :anything and example.seen_by(@witness).previous is :unknown)
+      or (@next is not :anything and example.seen_by(@witness).next is :unknown))
+
+  neighbors = example.seen_by(@witness)
+  fits_previous = try @previous.admits(neighbors.previous)
+  fits_next = try @next.admits(neighbors.next)
+  fits_previous and fits_next
+}
+
+pub data Rule { outcome: Cell, condition: Condition }
+
+// What became of a sound in one language. The first rule whose condition holds decides.
+pub data Account { rules: List<Rule> = [], otherwise: Cell }
+
+// Returns none if that turns on a neighbor that isn't known.
+pub fn Account.predict(self, example: Example) -> Cell? {
+  position =
+    @rules.find_where(rule => rule.condition.holds(example) != false) else return @otherwise
+  rule = @rules[position]
+  if rule.condition.holds(example) == true { rule.outcome } else { none }
+}
+
+pub data Exception { spot: Spot, found: Cell, expected: Cell? }
+
+pub type Verdict { pub readonly account: Account, pub readonly exceptions: List<Exception> }
+
+pub fn Verdict.is_explanation(self) -> Bool { @exceptions.is_empty() }
+
+spec fn is_contrast(a: Example, b: Example, language: Size) -> Bool {
+  a.ancestral == b.ancestral
+    and a.attested == b.attested
+    and a.reflexes[language] is some(first)
+    and b.reflexes[language] is some(second)
+    and first != second
+}
+
+pub fn judge(account: Account, examples: [Example], language: Size) -> Verdict {
+  claim result.account == account
+
+  // It's an explanation exactly when it predicts every word that the language has.
+  claim result.is_explanation() == every example in examples {
+    example.reflexes[language] is none or account.predict(example) == example.reflexes[language]
+  }
+
+  // Every word that it gets wrong is listed.
+  claim every example in examples {
+    if example.reflexes[language] is some(found) and account.predict(example) != found {
+      any exception in result.exceptions {
+        exception.spot == example.spot and exception.found == found
+      }
+    }
+  }
+
+  // Nothing else is, so a missing word is never an exception.
+  claim every exception in result.exceptions {
+    exception.expected != exception.found and any example in examples {
+      example.spot == exception.spot and example.reflexes[language] == exception.found
+    }
+  }
+
+  // A student is never told that a difference is explained while two words show it in the very
+  // same surroundings.
+  claim every a in examples {
+    every b in examples {
+      if is_contrast(a, b, language) { not result.is_explanation() }
+    }
+  }
+
+  exceptions = examples.filter_map(example => {
+    found = try example.reflexes[language]
+    expected = account.predict(example)
+    if expected == found { none } else { Exception { spot: example.spot, found, expected } }
+  })
+
+  Verdict { account, exceptions }
+}
