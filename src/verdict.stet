@@ -28,6 +28,10 @@ pub fn Example.seen_by(self, witness: Witness) -> Surroundings {
 // What a neighbor has to be.
 pub type Context = anything | class(Class) | one_of(List<Neighbor>)
 
+pub fn Context.choice_count(self) -> Size {
+  if self is :one_of(choices) { choices.size } else { 0 }
+}
+
 // Returns none if it depends on a neighbor that isn't known.
 fn Context.admits(self, neighbor: Neighbor) -> Bool? {
   match self {
@@ -39,6 +43,13 @@ fn Context.admits(self, neighbor: Neighbor) -> Bool? {
 }
 
 pub data Condition { witness: Witness, previous: Context = :anything, next: Context = :anything }
+
+pub fn Condition.is_two_sided(self) -> Bool {
+  @previous is not :anything and @next is not :anything
+}
+
+// Whether it names several sounds that have nothing in common but their effect.
+pub fn Condition.is_list(self) -> Bool { @previous.choice_count() > 1 or @next.choice_count() > 1 }
 
 pub fn Condition.holds(self, example: Example) -> Bool? {
   // A neighbor that isn't known counts neither for a condition nor against it.
