@@ -1,4 +1,4 @@
-// The student's work: a word list, and how its words are aligned.
+// The student's work: a word list, how its words are aligned, and the ancestral sounds proposed.
 import ./word { Cell, Move, Sound, Word }
 
 // Related words with one meaning. There's an entry for each language, which is none if its word is
@@ -50,7 +50,12 @@ fn Row.apply(edit self, move: Move, language: Size, column: Size) -> Size? {
 }
 
 // Rows are shared between copies, so that a copy of a long list is cheap.
-pub type Study { pub readonly languages: List<Text>, pub readonly rows: List<Frozen<Row>> }
+pub type Study {
+  pub readonly languages: List<Text>,
+  pub readonly rows: List<Frozen<Row>>,
+  // A proposal outlasts its pattern, so that it's still there if aligning brings the pattern back.
+  pub readonly proposals: Map<Reflexes, Cell> = Map(),
+}
   // Nothing that the student does adds a word, drops one, or changes its sounds or their order.
   claim every method {
     @languages == old @languages
@@ -75,4 +80,13 @@ pub fn Study.apply(edit self, move: Move, place: Place) -> Size? {
   column = try row.apply(move, place.language, place.column)
   @rows[place.row] = Frozen.of(row)
   column
+}
+
+// An ancestor that's a gap says that the sound was added later. None withdraws the proposal.
+pub fn Study.propose(edit self, reflexes: Reflexes, ancestor: Cell?) {
+  if ancestor is some(cell) {
+    @proposals[reflexes] = cell
+  } else {
+    @proposals.retain((other, _) => other != reflexes)
+  }
 }

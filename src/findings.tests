@@ -1,0 +1,143 @@
+import ./helpers { Letter, Sketch, sketched_study, study_of }
+import ./look { spelled }
+import ./verdict { Condition, Context }
+import ./wording
+
+// Each proposal is a pattern and its ancestor, as in "ks k".
+fn tested(rows: [Str], proposals: [Str]) -> Findings {
+  var list = study_of(rows)
+  for proposal in proposals {
+    cells: List<Cell?> = proposal.replace(" ", "").chars.map(char => match char {
+      '?' => none
+      '-' => :gap
+      else => :sound("{char}")
+    })
+
+    list.propose(copy cells[..cells.size - 1], cells[cells.size - 1])
+  }
+
+  test_proposals(list, patterns.gather(list))
+}
+
+fn Findings.account(self, ancestor: Str, language: Size) -> Text {
+  hypothesis = @hypotheses.first_where(each => each.ancestor == :sound(ancestor)) else return "none"
+  development =
+    hypothesis.developments.first_where(each => each.language == language) else return "none"
+  "{development.standing().name}: {wording.account_text(development.verdict.account, language, ["A", "B", "C"])}"
+}
+
+const palatal_rows = ["ki si", "ke se", "ka ka", "ko ko"]
+
+test "two patterns with one ancestor are explained by a neighbor" {
+  found = tested(palatal_rows, ["ks k", "kk k"])
+  expect found.account("k", 0) == "regular: k"
+  expect found.account("k", 1) == "explained: s before a front vowel; k elsewhere"
+  expect spelled(found.forms[0]) == "k?"
+}
+
+expect tested(palatal_rows, ["ks s", "kk k"]).account("s", 1) == "regular: s"
+expect tested(palatal_rows, ["ks k", "ks ?"]).hypotheses.is_empty()
+
+test "the reconstruction can show a cause that no one language does" {
+  rows = ["ki sa ?", "ki sa ?", "? sa ki", "ka ka ?", "ka ka ?", "? ka ka"]
+  expect tested(rows, ["ksk k", "kkk k"]).account("k", 1) == "unexplained: k"
+  expect tested(rows, ["ksk k", "kkk k", "iai i", "aaa a", "?ai i", "ia? i"]).account("k", 1)
+    == "explained: s before i in the ancestor; k elsewhere"
+}
+
+test "a condition that rests on one word is tentative, and names the word" {
+  found = tested(["ki si", "ka ka", "ko ko"], ["ks k", "kk k"])
+  expect found.account("k", 1) == "tentative: s before i; k elsewhere"
+  expect found.hypotheses[0].developments[1].lone_examples == [Spot { row: 0, column: 0 }]
+}
+
+test "an exception is listed with its row" {
+  found = tested(palatal_rows + ["ki si", "ki ki"], ["ks k", "kk k"])
+  expect found.hypotheses[0].standing() is :unexplained
+  expect found.exceptions_by_row.map(row => row.size) == [0, 0, 0, 0, 0, 1]
+}
+
+test "a missing word is evidence of nothing" {
+  found = tested(["ha ha", "ha ha", "hi ?"], ["hh h"])
+  expect found.account("h", 1) == "regular: h"
+  expect tested(["ha ?"], ["h? h"]).account("h", 1) == "none"
+}
+
+test "an unsure pattern takes the ancestor that all of its possible patterns share" {
+  rows = ["k k", "k s", "k ?"]
+  expect spelled(tested(rows, ["kk k", "ks k"]).forms[2]) == "k"
+  expect spelled(tested(rows, ["kk k", "ks s"]).forms[2]) == "?"
+  expect spelled(tested(rows, ["kk k"]).forms[2]) == "?"
+  expect spelled(tested(rows, ["kk k", "ks k", "k? g"]).forms[2]) == "g"
+}
+
+// A plain model of a condition, which reads the table itself. It walks from the column in one
+// direction, and returns none if it can't tell.
+fn fits_plainly(context: Context, line: [Cell?], column: Int, step: Int) -> Bool? {
+  if context is :anything { return true }
+  _ = try line[column]
+  var at = column + step
+  while 0 <= at < line.size and line[at] == :gap { at += step }
+  symbol = if 0 <= at < line.size { try line[at]?.as_sound() } else { "#" }
+  match context {
+    :class(class) => class.letters.contains(symbol)
+    :one_of(choices) => choices.any(choice => choice.symbol() == symbol)
+    :anything => true
+  }
+}
+
+fn predict_plainly(development: Development, list: Study, form: [Cell?], spot: Spot) -> Cell? {
+  for rule in development.verdict.account.rules {
+    condition: Condition = rule.condition
+    line = if condition.witness is :language(witness) {
+      list.rows[spot.row].line(witness)
+    } else {
+      copy form
+    }
+
+    after = try fits_plainly(condition.previous, line, spot.column, -1)
+    before = try fits_plainly(condition.next, line, spot.column, 1)
+    if after and before { return rule.outcome }
+  }
+
+  development.verdict.account.otherwise
+}
+
+test "a word is listed as an exception exactly if the account gets it wrong" (
+  first: Sketch,
+  rest: List<Sketch>,
+  choices: List<Letter?>,
+) {
+  var list = sketched_study(first, rest.first_items(8))
+  gathered = patterns.gather(list)
+  for position, pattern in gathered.all {
+    if choices.size > 0 and choices[position % choices.size] is some(letter) {
+      list.propose(pattern.reflexes, if letter is :gap { :gap } else { :sound(letter.name) })
+    }
+  }
+
+  found = test_proposals(list, gathered)
+  for index, row in list.rows {
+    var wrong = List<(Size, Size)>()
+    for column, entry in found.forms[index] {
+      spot = Spot { row: index, column }
+      if entry is none or gathered.position(spot) is none { continue }
+      hypothesis =
+        found.hypotheses.first_where(each => each.ancestor == entry) else panic("it's untested")
+      for language, word in row.words {
+        cell = word.map(each => each.cell(column)) else continue
+        development = hypothesis.developments.first_where(each => each.language == language)
+          else panic("it's untested")
+        if predict_plainly(development, list, found.forms[index], spot) != cell {
+          wrong.push((column, language))
+          expect development.standing() is :unexplained and hypothesis.standing() is :unexplained
+        }
+      }
+    }
+
+    expect found.exceptions_by_row[index]
+        .map(each => (each.exception.spot.column, each.language))
+        .sorted()
+      == wrong
+  }
+}
