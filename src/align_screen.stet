@@ -3,15 +3,16 @@ import extra/term_ui as ui
 import extra/tui { Frame, Run, Style }
 import ./app { App }
 import ./look { cell_text, doubtful, is_typed, muted, plain, run }
-import ./pattern_screen
+import ./report
 
 pub const keys = [
-  ("arrows", "cursor"),
+  ("←↑↓→", "move"),
   ("< >", "shift"),
   ("Space", "gap"),
   ("x", "close"),
   ("[ ]", "row"),
-  ("n", "next one-off"),
+  ("*", "ancestor"),
+  ("n", "next ~"),
 ]
 
 const label_width = 12
@@ -47,8 +48,9 @@ fn handle_keys(edit state: App) {
   if is_typed(" -") { state.make_move(:insert_gap) }
   if ui.is_pressed(:delete) or is_typed("x") { state.make_move(:remove_gap) }
   if is_typed("n") { state.go_to_next_one_off() }
-  if state.pattern_at_cursor() is some(position) and ui.is_pressed(:enter) {
-    state.open_pattern(position)
+  if state.pattern_at_cursor() is some(position) {
+    if ui.is_pressed(:enter) { state.open_pattern(position) }
+    if is_typed("*") { state.begin_proposal(position) }
   }
 }
 
@@ -81,7 +83,7 @@ fn column_details(state: App) {
 
   ui.canvas((edit frame) => {
     for y, spot in pattern.spots.first_items(frame.rows) {
-      frame.put_row(0, y, pattern_screen.example_line(state, spot))
+      frame.put_row(0, y, report.example_line(state, spot))
     }
   })
 }
@@ -96,13 +98,18 @@ fn word_line(state: App, language: Size) -> GridLine {
   if row.words[language] is none { return GridLine { label, remark: "(no word)" } }
   cells = List.filled_by(row.width(), column => {
     reflex = row.reflex(language, column)
+    is_exception = state.findings.exceptions_by_row[state.cursor.row].any(each => {
+      each.language == language and each.exception.spot.column == column
+    })
+
+    if is_exception { return run("{cell_text(reflex)}!", look.wrong) }
     run(cell_text(reflex), if reflex is some(:gap) { muted } else { plain })
   })
 
   GridLine { label, cells }
 }
 
-// Below the words is the number of columns that have each one's pattern.
+// Below the words are their reconstruction, and the number of columns that have each one's pattern.
 fn footer_lines(state: App) -> List<GridLine> {
   counts = state.patterns.by_spot[state.cursor.row].map(entry => {
     position = entry else return run("")
@@ -110,7 +117,14 @@ fn footer_lines(state: App) -> List<GridLine> {
     run("{state.patterns.all[position].spots.size}", style)
   })
 
-  [GridLine { label: run("times seen", muted), cells: counts }]
+  form = state.findings.forms[state.cursor.row].map(cell => {
+    run(cell_text(cell), if cell is none { muted } else { look.ancestral })
+  })
+
+  [
+    GridLine { label: run("*ancestor", look.ancestral), cells: form },
+    GridLine { label: run("times seen", muted), cells: counts },
+  ]
 }
 
 // The grid scrolls both ways to keep the cursor in view.

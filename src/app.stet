@@ -1,5 +1,7 @@
 // The state of the interface, and what the student can do to it. It knows nothing of the screen.
+import ./findings { Findings }
 import ./patterns { Patterns, Spot }
+import ./spelling
 import ./study { Place, Row, Study }
 import ./word { Move }
 
@@ -9,19 +11,26 @@ data Version { study: Frozen<Study>, cursor: Place }
 pub table Screen | title: Str {
   align          | "Align"
   patterns       | "Patterns"
+  ancestors      | "Ancestors"
 }
+
+// A proposal that's being typed. `inventory` has all the sounds of the list, to choose from.
+pub data Draft { pattern: Size, inventory: List<Text>, typed: Text = "", problem: Text = "" }
 
 pub data App {
   study: Frozen<Study>,
   // These are worked out from the study whenever it changes.
   patterns: Frozen<Patterns>,
+  findings: Frozen<Findings>,
   screen: Screen = :align,
   cursor: Place = Place {},
-  // The selected pattern, and the selected line of the details beside any screen's main list.
+  // What's selected in each screen's main list, and in the details that go with it.
   pattern: Size = 0,
+  hypothesis: Size = 0,
   detail: Size = 0,
   // The languages before this one are scrolled out of the tables.
   first_language: Size = 0,
+  proposal: Draft? = none,
   // A message, which lasts until the next key.
   notice: Text = "",
   past: List<Version> = [],
@@ -29,7 +38,14 @@ pub data App {
 }
 
 pub fn App.new(take opened: Study) -> App {
-  App { patterns: Frozen.of(patterns.gather(opened)), study: Frozen.of(opened) }
+  (gathered, found) = analyze(opened)
+  App { study: Frozen.of(opened), patterns: gathered, findings: found }
+}
+
+fn analyze(list: Study) -> (Frozen<Patterns>, Frozen<Findings>) {
+  gathered = patterns.gather(list)
+  found = findings.test_proposals(list, gathered)
+  (Frozen.of(gathered), Frozen.of(found))
 }
 
 pub fn App.row(self) -> Frozen<Row> { @study.rows[@cursor.row] }
@@ -93,6 +109,35 @@ pub fn App.open_pattern(edit self, position: Size) {
   @pattern = position
 }
 
+pub fn App.select_hypothesis(edit self, position: Size) {
+  if position != @hypothesis { @detail = 0 }
+  @hypothesis = position
+}
+
+pub fn App.begin_proposal(edit self, pattern: Size) {
+  sounds = @patterns.all.flat_map(each => each.reflexes.filter_map(reflex => reflex?.as_sound()))
+  @proposal = Draft { pattern, inventory: Set.of(sounds).keys().sorted().reversed() }
+}
+
+// A blank answer withdraws the proposal. The dialog stays open if the answer isn't a sound.
+pub fn App.answer_proposal(edit self, answer: Str) {
+  edit draft = @proposal else return
+  ancestor = spelling.read_cell(answer.trim().trim_prefix("*")) catch e {
+    draft.problem = "Give one sound, with no '{e.char}' in it."
+    return
+  }
+
+  reflexes = @patterns.all[draft.pattern].reflexes
+  @proposal = none
+  if @study.proposals.get(reflexes) == ancestor { return }
+  var changed = @study.value
+  changed.propose(reflexes, ancestor)
+  @commit(changed)
+  if @findings.hypotheses.find_where(each => each.ancestor == ancestor) is some(position) {
+    @select_hypothesis(position)
+  }
+}
+
 pub fn App.scroll_languages(edit self, step: Int) {
   @first_language = (@first_language + step).clamp(0, @study.languages.size - 1)
 }
@@ -124,7 +169,8 @@ fn App.commit(edit self, take changed: Study) {
 
 fn App.show(edit self, take version: Frozen<Study>) {
   @study = version
-  @patterns = Frozen.of(patterns.gather(@study.value))
+  (@patterns, @findings) = analyze(@study.value)
+  if @hypothesis >= @findings.hypotheses.size { @hypothesis = 0 }
   if @pattern >= @patterns.all.size { @pattern = 0 }
 }
 

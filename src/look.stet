@@ -1,6 +1,7 @@
 // The styles and marks that the screens share.
 import extra/term_ui as ui
 import extra/tui { Run, Style }
+import ./findings { Standing }
 import ./patterns { Kind }
 import ./word { Cell }
 
@@ -9,6 +10,28 @@ pub const strong = Style { bold: true }
 pub const muted = Style { dim: true }
 pub const marked = Style { color: :cyan, bold: true, underline: true }
 pub const doubtful = Style { color: :yellow }
+pub const wrong = Style { color: :red }
+pub const ancestral = Style { color: :magenta, bold: true }
+
+// The width of a language's column in a table.
+pub const column_width = 11
+
+pub table standing_style(standing: Standing) -> Style {
+  :regular     => plain
+  :explained   => Style { color: :green }
+  :tentative   => doubtful
+  :unexplained => wrong
+}
+
+pub fn standing_mark(standing: Standing) -> Run {
+  mark = match standing {
+    :regular | :explained => "✓"
+    :tentative => "~"
+    :unexplained => "✗"
+  }
+
+  run(mark, standing_style(standing))
+}
 
 pub fn cell_text(cell: Cell?) -> Text {
   match cell {

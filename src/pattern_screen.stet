@@ -3,18 +3,21 @@ import unicode
 import extra/term_ui as ui
 import extra/tui { Run }
 import ./app { App }
-import ./look { cell_text, doubtful, muted, plain, run, strong }
-import ./patterns { Pattern, Spot }
+import ./look { cell_text, doubtful, muted, run, strong }
+import ./patterns { Pattern }
+import ./report { Line }
 import ./study { Study }
 import ./surroundings { around }
+import ./wording
 
-pub const keys = [("↑↓", "choose"), ("←→", "scroll"), ("Tab", "words"), ("Enter", "go to the word")]
-
-const column_width = 11
+pub const keys = [
+  ("↑↓", "choose"),
+  ("Enter", "give an ancestor"),
+  ("Tab", "words"),
+  ("←→", "scroll"),
+]
 
 pub fn show(edit state: App) {
-  if ui.is_pressed(:left) { state.scroll_languages(-1) }
-  if ui.is_pressed(:right) { state.scroll_languages(1) }
   if state.patterns.all.is_empty() {
     return ui.panel("Patterns", height: :fill, () => ui.text("This list has no words."))
   }
@@ -22,46 +25,68 @@ pub fn show(edit state: App) {
   ui.panel("Patterns", height: :percent(45), padding: (1, 0), () => pattern_list(edit state))
   title = look.pattern_text(state.patterns.all[state.pattern].reflexes)
   ui.component(title, () => {
-    ui.panel(title, height: :fill, padding: (1, 0), () => details(edit state))
+    ui.panel(
+      title,
+      height: :fill,
+      padding: (1, 0),
+      () => report.show(edit state, detail_lines(state)),
+    )
   })
 }
 
 fn columns(state: App, cells: [Text]) -> Text {
-  cells[state.first_language..].map(cell => unicode.fit(cell, column_width - 1) + " ").join("")
+  cells[state.first_language..].map(cell => unicode.fit(cell, look.column_width - 1) + " ").join("")
 }
 
 fn pattern_list(edit state: App) {
-  ui.label("Count  Kind     {columns(state, state.study.languages)}", style: muted)
+  ui.label("Ancestor  Count  Kind     {columns(state, state.study.languages)}", style: muted)
   all = state.patterns.all
   state.select_pattern(ui.list("patterns", all.size, state.pattern, position => {
     pattern = all[position]
-    look.line([
-      run("{pattern.spots.size}".pad_start(5) + "  "),
-      run(
-        look.kind_text(pattern.kind).pad_end(9),
-        if pattern.kind is :one_off { doubtful } else { muted },
-      ),
-      run(columns(state, pattern.reflexes.map(reflex => cell_text(reflex))), strong),
-    ])
+    look.line(
+      look.padded(ancestor_runs(state, position), 10) + [
+        run("{pattern.spots.size}".pad_start(5) + "  "),
+        run(
+          look.kind_text(pattern.kind).pad_end(9),
+          if pattern.kind is :one_off { doubtful } else { muted },
+        ),
+        run(columns(state, pattern.reflexes.map(reflex => cell_text(reflex))), strong),
+      ]
+    )
   }))
+
+  if ui.is_pressed(:enter) or look.is_typed("*") { state.begin_proposal(state.pattern) }
 }
 
-// One list has a line of surroundings for each language, and then the words.
-fn details(edit state: App) {
-  list = state.study
-  pattern = state.patterns.all[state.pattern]
-  count = list.languages.size
-  state.detail = ui.list("details", count + pattern.spots.size, state.detail, index => {
-    if index < count {
-      ui.styled_text(surroundings_line(list.value, pattern, index))
-    } else {
-      look.line(example_line(state, pattern.spots[index - count]))
-    }
-  })
+fn ancestor_runs(state: App, position: Size) -> List<Run> {
+  ancestor = state.findings.ancestors[position] else return []
+  hypothesis = state.findings.hypotheses.first_where(each => each.ancestor == ancestor)
+    else panic("every proposal is tested")
+  [
+    look.standing_mark(hypothesis.standing()),
+    run(" *{wording.sound_text(ancestor)}", look.ancestral),
+  ]
+}
 
-  if state.detail >= count and ui.is_pressed(:enter) {
-    state.open_word(pattern.spots[state.detail - count], state.cursor.language)
+// How the pattern's ancestor has fared where it has several outcomes, then the surroundings, and
+// then the words.
+fn detail_lines(state: App) -> List<Line> {
+  pattern = state.patterns.all[state.pattern]
+  ancestor = state.findings.ancestors[state.pattern]
+  var lines = List<Line>()
+  if state.findings.hypotheses.first_where(each => each.ancestor == ancestor) is some(hypothesis) {
+    for development in hypothesis.developments {
+      if development.standing() is not :regular {
+        lines.push(:prose(report.headline(state, hypothesis, development)))
+      }
+    }
   }
+
+  for language in 0..state.study.languages.size {
+    lines.push(:prose(surroundings_line(state.study.value, pattern, language)))
+  }
+
+  lines + pattern.spots.map(spot => Line.example(spot))
 }
 
 // Lists the neighbors that a pattern has in one language, the commonest first.
@@ -89,14 +114,4 @@ fn surroundings_line(list: Study, pattern: Pattern, language: Size) -> List<Run>
 
 fn commonest_first(counts: Map<Text, Int>) -> Text {
   counts.entry_list().sorted_by(entry => -entry.value).map(entry => entry.key).join(" ")
-}
-
-pub fn example_line(state: App, spot: Spot) -> List<Run> {
-  row = state.study.rows[spot.row]
-  var runs: List<Run> = [run(unicode.fit(row.meaning, 11) + " ", plain)]
-  for language in state.first_language..row.words.size {
-    runs.append(look.padded(look.marked_word(row.line(language), spot.column), column_width))
-  }
-
-  runs
 }

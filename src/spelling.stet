@@ -15,14 +15,26 @@ pub fn read_word(written: Str) -> Word? {
   Word.from_cells(pieces(written).map(piece => as_cell(piece)))
 }
 
-fn pieces(written: Str) -> List<Text> {
+// Reads the whole text as one sound, or as a gap. Returns none if it's blank or a question mark.
+pub fn read_cell(written: Str) -> Cell? {
+  if unicode.trim(written) == "?" { return none }
+  text = cleaned(unicode.trim(written))
+  if text.chars.any(char => char.is_space()) { fail NotASound { char: ' ' } }
+  if text.is_empty() { none } else { as_cell(text) }
+}
+
+fn cleaned(written: Str) -> Text {
   var text = ""
   for char in written.chars {
     if is_refused(char) { fail NotASound { char } }
     if not is_prosody(char) { text.push_char(char) }
   }
 
-  composed = unicode.nfc(text)
+  unicode.nfc(text)
+}
+
+fn pieces(written: Str) -> List<Text> {
+  composed = cleaned(written)
   spaced = unicode.words(composed)
   if spaced is [only] { split_letters(only) } else { spaced.map(piece => "{piece}") }
 }

@@ -28,3 +28,9 @@ expect cells("a\u{303}") == cells("ã")
 expect cells("ˈka.ta") == "k|a|t|a"
 expect read_word("kai, kei") fails NotASound { char: ',' }
 expect read_word("a\x1b") fails NotASound { char: '\x1b' }
+
+test "one cell is read whole" {
+  expect read_cell(" h₂ ") == :sound("h₂") and read_cell("∅") == :gap
+  expect read_cell(each("", "?")) is none
+  expect read_cell("k w") fails NotASound { char: ' ' }
+}

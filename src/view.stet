@@ -2,9 +2,11 @@
 import extra/term_ui as ui
 import extra/tui
 import ./align_screen
+import ./ancestor_screen
 import ./app { App, Screen }
 import ./look { is_typed }
 import ./pattern_screen
+import ./proposal_dialog
 
 pub fn show(edit state: App) {
   ui.intercept_keys(_ => {
@@ -16,21 +18,29 @@ pub fn show(edit state: App) {
   ui.component(state.screen.name, () => match state.screen {
     :align => align_screen.show(edit state)
     :patterns => pattern_screen.show(edit state)
+    :ancestors => ancestor_screen.show(edit state)
   })
 
   if state.notice.is_empty() {
     match state.screen {
       :align => look.key_line(align_screen.keys)
       :patterns => look.key_line(pattern_screen.keys)
+      :ancestors => look.key_line(ancestor_screen.keys)
     }
   } else {
     ui.text(state.notice, style: look.doubtful)
   }
 
   look.key_line([("u", "undo"), ("r", "redo"), ("q", "quit")])
+  if state.screen is not :align {
+    if ui.is_pressed(:left) { state.scroll_languages(-1) }
+    if ui.is_pressed(:right) { state.scroll_languages(1) }
+  }
+
   if is_typed("u") { state.undo() }
   if is_typed("r") { state.redo() }
   if is_typed("q") { ui.quit() }
+  proposal_dialog.show(edit state)
 }
 
 fn tab_bar(edit state: App) {

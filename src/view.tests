@@ -63,9 +63,40 @@ test "Enter on one of a pattern's words goes to it" {
 
 expect screen_after("2", "m,A,B\nx,,").contains("This list has no words")
 
+const palatals = "m,Old,New\nwho,ki,si\nwhat,ke,se\ndog,ka,ka\ncow,ko,ko\n"
+
+// Gives *k to the patterns k : s and k : k.
+const both_k = "*1]]*k\r"
+
+test "two patterns with one ancestor get an explanation" {
+  expect screen_after(both_k, palatals).contains("*ancestor k ?")
+  expect screen_after(both_k + each("\r", "3"), palatals)
+    .contains("New: *k > s before a front vowel; k elsewhere")
+}
+
+test "an exception is marked, listed with its word, and leads back to it" {
+  list = palatals + "when,ki,si\nkilo,ki,ki\n"
+  screen = screen_after(both_k + "3", list)
+  expect screen.contains("✗ New: *k > k or s, and no condition was found")
+  expect screen.contains("ki ‘kilo’ #_i has k, not s")
+  expect screen_after(both_k + "3\t\x1b[B\x1b[B\x1b[B\r", list).contains("New k! i")
+}
+
+test "a tentative explanation says what it rests on" {
+  screen = screen_after("*1]*13", "m,Old,New\nwho,ki,si\ndog,ka,ka\ncow,ko,ko")
+  expect screen.contains("It may be chance") and screen.contains("si ‘who’")
+}
+
+test "a proposal can be withdrawn, undone, refused or picked from the list's sounds" {
+  expect screen_after(each("*1*\r", "*1u"), palatals).contains("*ancestor ? ?")
+  expect screen_after("*k w\r", palatals).contains("Give one sound")
+  expect screen_after("*\x1b[A\r", palatals).contains("*ancestor a ?")
+  expect screen_after("*q1\r3", palatals).contains("No language keeps")
+}
+
 test "the grid scrolls to the cursor" {
-  var tester = Tester.new("m,A,B,C,D\nlong,a,a,a,abcdefghijklmnopqrstuvwxyz", (50, 9))
-  expect ui.highlighted_text(tester.frame("jjj" + "l".repeat(30))).ends_with(" z")
+  var tester = Tester.new("m,A,B,C,D\nlong,a,a,a,abcdefghijklmnopqrstuvwxyz", (50, 12))
+  expect ui.highlighted_text(tester.frame("jjj" + "l".repeat(30))).words().last() == "z"
 }
 
 test "no keys or clicks change a word, on a screen of any size" (

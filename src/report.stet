@@ -1,0 +1,136 @@
+// The lines that tell how a proposed ancestral sound has fared, and the list that shows them.
+import unicode
+import extra/term_ui as ui
+import extra/tui { Run }
+import ./app { App }
+import ./findings { Development, Hypothesis }
+import ./look { muted, run, strong }
+import ./patterns { Spot }
+import ./search
+import ./surroundings { around }
+import ./verdict { Exception }
+import ./wording { account_text, sound_text }
+
+// There can be thousands of words, so their lines are only worked out when they're on the screen.
+pub type Line =
+  | prose(List<Run>)
+  // A row, in all the languages.
+  | example(Spot)
+  // One language's word, which an explanation rests on or fails for.
+  | lone_word(Spot, language: Size)
+  | exception(Exception, language: Size)
+
+// Enter on a line that has a word goes to that word.
+pub fn show(edit state: App, lines: [Line]) {
+  state.detail = ui.list("details", lines.size, state.detail, index => match lines[index] {
+    :prose(runs) => ui.styled_text(runs)
+    :example(spot) => look.line(example_line(state, spot))
+    :lone_word(spot, language) => ui.styled_text([run("  ")] + word_runs(state, spot, language))
+    :exception(exception, language) =>
+      ui.styled_text([run("  ")] + exception_runs(state, exception, language))
+  })
+
+  if lines.get(state.detail) is some(line) and ui.is_pressed(:enter) {
+    match line {
+      :prose(_) => {}
+      :example(spot) => state.open_word(spot, state.cursor.language)
+      :lone_word(spot, language) => state.open_word(spot, language)
+      :exception(exception, language) => state.open_word(exception.spot, language)
+    }
+  }
+}
+
+pub fn example_line(state: App, spot: Spot) -> List<Run> {
+  row = state.study.rows[spot.row]
+  var runs: List<Run> = [run(unicode.fit(row.meaning, 11) + " ")]
+  for language in state.first_language..row.words.size {
+    runs.append(look.padded(look.marked_word(row.line(language), spot.column), look.column_width))
+  }
+
+  runs
+}
+
+fn word_runs(state: App, spot: Spot, language: Size) -> List<Run> {
+  row = state.study.rows[spot.row]
+  line = row.line(language)
+  look.marked_word(line, spot.column)
+    + [run(" ‘{row.meaning}’ "), run(around(line, spot.column).text(), muted)]
+}
+
+pub fn exception_runs(state: App, exception: Exception, language: Size) -> List<Run> {
+  expected = if exception.expected is some(cell) { ", not {sound_text(cell)}" } else { "" }
+  word_runs(state, exception.spot, language)
+    + [run(" has {sound_text(exception.found)}{expected}", look.wrong)]
+}
+
+// One sentence on what became of the sound in one language.
+pub fn headline(state: App, hypothesis: Hypothesis, development: Development) -> List<Run> {
+  language = development.language
+  standing = development.standing()
+  finding = if standing is :unexplained {
+    outcomes = search.outcomes(hypothesis.examples, language, hypothesis.ancestor)
+    "{outcomes.map(outcome => sound_text(outcome)).join(" or ")}, and no condition was found to separate them"
+  } else {
+    account_text(development.verdict.account, language, state.study.languages)
+  }
+
+  [
+    look.standing_mark(standing),
+    run(" {state.study.languages[language]}: ", strong),
+    run("*{sound_text(hypothesis.ancestor)} > {finding}", look.standing_style(standing)),
+  ]
+}
+
+pub fn hypothesis_lines(state: App, hypothesis: Hypothesis) -> List<Line> {
+  var lines = hypothesis.developments.flat_map(development => {
+    [Line.prose(headline(state, hypothesis, development))] + support_lines(state, development)
+  })
+
+  patterns = hypothesis.patterns.map(position => state.patterns.all[position])
+  if not patterns.any(pattern => pattern.reflexes.has(hypothesis.ancestor)) {
+    lines.push(:prose([run("No language keeps this sound as it was.", look.doubtful)]))
+  }
+
+  for pattern in patterns {
+    lines.push(:prose([
+      run(look.pattern_text(pattern.reflexes), strong),
+      run("  {look.kind_text(pattern.kind)}", muted),
+    ]))
+    lines.append(pattern.spots.map(spot => Line.example(spot)))
+  }
+
+  lines
+}
+
+fn support_lines(state: App, development: Development) -> List<Line> {
+  (language, languages) = (development.language, state.study.languages)
+  account = development.verdict.account
+  alternatives = development.alternatives.map(other => {
+    remark("Also fits: {account_text(other.account, language, languages)}")
+  })
+
+  match development.standing() {
+    :regular => []
+    :explained => alternatives
+    :tentative if development.lone_examples.is_empty() => {
+      [remark("It may be chance, since those sounds make no natural class.")] + alternatives
+    }
+    :tentative => {
+      words = development.lone_examples.map(spot => Line.lone_word(spot, language))
+      [remark("It may be chance, since an outcome rests on one word:")] + words + alternatives
+    }
+    :unexplained => {
+      guess = account_text(account, language, languages)
+      introduction = if account.rules.is_empty() {
+        "Exceptions to {guess}:"
+      } else {
+        "A near miss is “{guess}”. It fails for:"
+      }
+
+      [remark(introduction)]
+        + development.verdict.exceptions.map(exception => Line.exception(exception, language))
+    }
+  }
+}
+
+fn remark(text: Str) -> Line { :prose([run("  {text}", muted)]) }
