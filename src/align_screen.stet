@@ -57,8 +57,7 @@ fn handle_keys(edit state: App) {
 fn row_list(edit state: App) {
   rows = state.study.rows
   selected = ui.list("rows", rows.size, state.cursor.row, takes_focus: false, index => {
-    mark = if state.patterns.first_one_off(index) is none { run("  ") } else { run("~ ", doubtful) }
-    look.line([mark, run(rows[index].meaning)])
+    look.line([report.row_mark(state, index), run(rows[index].meaning)])
   })
 
   if selected != state.cursor.row { state.go_to_row(selected) }

@@ -12,6 +12,7 @@ pub table Screen | title: Str {
   align          | "Align"
   patterns       | "Patterns"
   ancestors      | "Ancestors"
+  rows           | "Rows"
 }
 
 // A proposal that's being typed. `inventory` has all the sounds of the list, to choose from.
@@ -31,6 +32,7 @@ pub data App {
   // The languages before this one are scrolled out of the tables.
   first_language: Size = 0,
   proposal: Draft? = none,
+  shows_help: Bool = false,
   // A message, which lasts until the next key.
   notice: Text = "",
   past: List<Version> = [],
@@ -82,6 +84,21 @@ pub fn App.go_to_next_one_off(edit self) {
   }
 
   @notice = "Every column belongs to a regular pattern."
+}
+
+// Visits each exception in turn, starting again from the top after the last.
+pub fn App.go_to_next_exception(edit self) {
+  places = @findings.exceptions_by_row
+    .flat_map(row => {
+      row.map(each => (each.exception.spot.row, each.exception.spot.column, each.language))
+    })
+    .sorted()
+
+  here = (@cursor.row, @cursor.column, @cursor.language)
+  (row, column, language) = places.first_where(place => place > here)
+    else places.first()
+    else return @notice.add("There are no exceptions.")
+  @go_to(row, language, column)
 }
 
 pub fn App.switch_to(edit self, screen: Screen) {

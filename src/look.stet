@@ -1,4 +1,5 @@
 // The styles and marks that the screens share.
+import unicode
 import extra/term_ui as ui
 import extra/tui { Run, Style }
 import ./findings { Standing }
@@ -10,6 +11,7 @@ pub const strong = Style { bold: true }
 pub const muted = Style { dim: true }
 pub const marked = Style { color: :cyan, bold: true, underline: true }
 pub const doubtful = Style { color: :yellow }
+pub const right = Style { color: :green }
 pub const wrong = Style { color: :red }
 pub const ancestral = Style { color: :magenta, bold: true }
 
@@ -18,7 +20,7 @@ pub const column_width = 11
 
 pub table standing_style(standing: Standing) -> Style {
   :regular     => plain
-  :explained   => Style { color: :green }
+  :explained   => right
   :tentative   => doubtful
   :unexplained => wrong
 }
@@ -67,6 +69,10 @@ pub fn marked_word(cells: [Cell?], column: Size) -> List<Run> {
 
 pub fn spelled(cells: [Cell?]) -> Text {
   cells.filter(cell => cell is not some(:gap)).map(cell => cell_text(cell)).join("")
+}
+
+pub fn columns(cells: [Text]) -> Text {
+  cells.map(cell => unicode.fit(cell, column_width - 1) + " ").join("")
 }
 
 // Adds at least one space, so that a long word pushes the next along and isn't cut.

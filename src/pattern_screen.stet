@@ -34,9 +34,7 @@ pub fn show(edit state: App) {
   })
 }
 
-fn columns(state: App, cells: [Text]) -> Text {
-  cells[state.first_language..].map(cell => unicode.fit(cell, look.column_width - 1) + " ").join("")
-}
+fn columns(state: App, cells: [Text]) -> Text { look.columns(cells[state.first_language..]) }
 
 fn pattern_list(edit state: App) {
   ui.label("Ancestor  Count  Kind     {columns(state, state.study.languages)}", style: muted)

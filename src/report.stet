@@ -40,6 +40,14 @@ pub fn show(edit state: App, lines: [Line]) {
   }
 }
 
+// Shows whether a row has an exception, has a one-off column, or is finished.
+pub fn row_mark(state: App, row: Size) -> Run {
+  form = state.findings.forms[row]
+  if not state.findings.exceptions_by_row[row].is_empty() { return run("✗ ", look.wrong) }
+  if state.patterns.first_one_off(row) is not none { return run("~ ", look.doubtful) }
+  if form.is_empty() or form.has(none) { run("  ") } else { run("✓ ", look.right) }
+}
+
 pub fn example_line(state: App, spot: Spot) -> List<Run> {
   row = state.study.rows[spot.row]
   var runs: List<Run> = [run(unicode.fit(row.meaning, 11) + " ")]

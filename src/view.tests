@@ -82,6 +82,20 @@ test "an exception is marked, listed with its word, and leads back to it" {
   expect screen_after(both_k + "3\t\x1b[B\x1b[B\x1b[B\r", list).contains("New k! i")
 }
 
+test "every row is shown with its reconstruction and its exceptions" {
+  list = palatals + "when,ki,si\nkilo,ki,ki\n"
+  screen = screen_after(both_k + "[[l*14", list)
+  expect screen.contains("3 of 6 rows reconstructed, with 1 exception")
+  expect screen.contains("✓ who *ki ki si") and screen.contains("~ dog *k? ka ka")
+  expect screen.contains("✗ kilo *ki ki ki │ │ *k in New: ki ‘kilo’ #_i has k, not s")
+  expect screen_after(both_k + "4ee\r", list).contains("New k! i")
+  expect screen_after("e", list).contains("There are no exceptions")
+}
+
+test "the help opens and closes" {
+  expect screen_after("?").contains("Open a gap") and not screen_after("??").contains("Open a gap")
+}
+
 test "a tentative explanation says what it rests on" {
   screen = screen_after("*1]*13", "m,Old,New\nwho,ki,si\ndog,ka,ka\ncow,ko,ko")
   expect screen.contains("It may be chance") and screen.contains("si ‘who’")

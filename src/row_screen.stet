@@ -1,0 +1,61 @@
+// The screen that shows every row with its reconstruction, and with its exceptions below it.
+import unicode
+import extra/term_ui as ui
+import extra/tui { Run }
+import ./app { App }
+import ./findings { RowException }
+import ./look { muted, run }
+import ./report
+import ./wording { sound_text }
+
+pub const keys = [("↑↓", "choose"), ("Enter", "align"), ("e", "next exception"), ("←→", "scroll")]
+
+const meaning_width = 12
+
+pub fn show(edit state: App) {
+  ui.panel(summary(state), height: :fill, padding: (1, 0), () => {
+    names = look.columns(state.study.languages[state.first_language..])
+    ui.label(
+      "  {"Meaning".pad_end(meaning_width)}{look.columns(["Ancestor"])}{names}",
+      style: muted,
+    )
+    selected = ui.list("rows", state.study.rows.size, state.cursor.row, index => {
+      look.line(row_runs(state, index))
+      for each in state.findings.exceptions_by_row[index] {
+        ui.styled_text(exception_line(state, each))
+      }
+    })
+
+    if selected != state.cursor.row { state.go_to_row(selected) }
+    if ui.is_pressed(:enter) { state.switch_to(:align) }
+  })
+}
+
+fn summary(state: App) -> Text {
+  rows = state.study.rows.count(row => row.word_count() > 0)
+  done = state.findings.forms.count(form => not form.is_empty() and not form.has(none))
+  exceptions = state.findings.exceptions_by_row.sum(row => row.size)
+  "{done} of {rows.with_noun("row", "rows")} reconstructed, with {exceptions.with_noun("exception", "exceptions")}"
+}
+
+fn row_runs(state: App, index: Size) -> List<Run> {
+  row = state.study.rows[index]
+  form = state.findings.forms[index]
+  var runs: List<Run> = [
+    report.row_mark(state, index),
+    run(unicode.fit(row.meaning, meaning_width - 1) + " "),
+  ]
+  reconstruction = if form.is_empty() { "" } else { "*{look.spelled(form)}" }
+  runs.append(look.padded([run(reconstruction, look.ancestral)], look.column_width))
+  for entry in row.words[state.first_language..] {
+    word = if entry is some(found) { run(found.text()) } else { run("?", muted) }
+    runs.append(look.padded([word], look.column_width))
+  }
+
+  runs
+}
+
+fn exception_line(state: App, each: RowException) -> List<Run> {
+  [run("    *{sound_text(each.ancestor)} in {state.study.languages[each.language]}: ", muted)]
+    + report.exception_runs(state, each.exception, each.language)
+}
