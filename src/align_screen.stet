@@ -6,10 +6,10 @@ import ./look { cell_text, doubtful, is_typed, muted, plain, run }
 import ./report
 
 pub const keys = [
-  ("←↑↓→", "move"),
   ("< >", "shift"),
   ("Space", "gap"),
   ("x", "close"),
+  ("a", "suggest"),
   ("[ ]", "row"),
   ("*", "ancestor"),
   ("n", "next ~"),
@@ -47,6 +47,8 @@ fn handle_keys(edit state: App) {
   if ui.is_pressed(:right, mods: :shift) or is_typed(">.") { state.make_move(:shift_right) }
   if is_typed(" -") { state.make_move(:insert_gap) }
   if ui.is_pressed(:delete) or is_typed("x") { state.make_move(:remove_gap) }
+  if is_typed("a") { state.suggest_row() }
+  if is_typed("A") { state.suggest_untouched_rows() }
   if is_typed("n") { state.go_to_next_one_off() }
   if state.pattern_at_cursor() is some(position) {
     if ui.is_pressed(:enter) { state.open_pattern(position) }

@@ -1,4 +1,5 @@
 // The state of the interface, and what the student can do to it. It knows nothing of the screen.
+import ./aligner
 import ./findings { Findings }
 import ./patterns { Patterns, Spot }
 import ./spelling
@@ -175,6 +176,28 @@ fn App.why_refused(self, move: Move) -> Str {
     @row().words[@cursor.language] else return "This word is missing, so there's nothing to align."
   if @cursor.column >= found.cells.size { return "The word has already ended here." }
   if move is :remove_gap { "Only a gap can be removed." } else { "There's no gap to the left." }
+}
+
+pub fn App.suggest_row(edit self) { @suggest([@cursor.row]) }
+
+// A row that has gaps has been aligned already, and is left as it is.
+pub fn App.suggest_untouched_rows(edit self) {
+  all = List.filled_by(@study.rows.size, index => Size(index))
+  @suggest(all.filter(index => not @study.rows[index].has_gaps()))
+}
+
+fn App.suggest(edit self, rows: [Size]) {
+  var changed = @study.value
+  for index in rows {
+    changed.set_gaps(index, aligner.suggest(@study.rows[index].value))
+  }
+
+  count = rows.count(index => changed.rows[index].words != @study.rows[index].words)
+  if count == 0 { return @notice.add("There's no other alignment to suggest.") }
+
+  @commit(changed)
+  @go_to(@cursor.row, @cursor.language, @cursor.column)
+  @notice = "Realigned {count.with_noun("row", "rows")} by likeness of sounds. Check it, or press u to undo."
 }
 
 // Replaces the study, as one step that can be undone.

@@ -12,6 +12,7 @@ const entries = [
   ("arrows hjkl", "Move the cursor. [ ] PgUp PgDn Home End choose a row."),
   ("< >", "Shift the sound or gap under the cursor. Also Shift-arrows."),
   ("Space  x", "Open a gap, or close one."),
+  ("a  A", "Suggest an alignment for this row, or for all that have no gaps."),
   ("*  Enter", "Give this column's pattern an ancestor, or look at the pattern."),
   ("n  e", "Go to the next one-off column, or the next exception."),
   ("", ""),

@@ -31,6 +31,10 @@ pub fn Row.line(self, language: Size) -> List<Cell?> {
   List.filled_by(@width(), column => @reflex(language, column))
 }
 
+pub fn Row.has_gaps(self) -> Bool {
+  @words.any(entry => entry is some(found) and found.cells.has(:gap))
+}
+
 pub fn Row.word_count(self) -> Size { @words.count(entry => entry is not none) }
 
 // Whether two rows differ in nothing but their gaps.
@@ -47,6 +51,14 @@ fn Row.apply(edit self, move: Move, language: Size, column: Size) -> Size? {
 
   edit found = @words[language] else return none
   found.apply(move, column)
+}
+
+fn Row.set_gaps(edit self, gaps: [List<Size>]) {
+  claim has_same_words(self, old self)
+
+  for language in 0..@words.size {
+    if edit @words[language] is some(found) { found.set_gaps(gaps[language]) }
+  }
 }
 
 // Rows are shared between copies, so that a copy of a long list is cheap.
@@ -80,6 +92,13 @@ pub fn Study.apply(edit self, move: Move, place: Place) -> Size? {
   column = try row.apply(move, place.language, place.column)
   @rows[place.row] = Frozen.of(row)
   column
+}
+
+// Realigns a row. For each language, `gaps` has the columns of its gaps, in order.
+pub fn Study.set_gaps(edit self, index: Size, gaps: [List<Size>]) {
+  var row = @rows[index].value
+  row.set_gaps(gaps)
+  @rows[index] = Frozen.of(row)
 }
 
 // An ancestor that's a gap says that the sound was added later. None withdraws the proposal.

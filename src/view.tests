@@ -36,6 +36,12 @@ test "a missing word has no gaps, and can't be given any" {
   expect not screen_after("]jj k").contains("This word is missing")
 }
 
+test "a suggests an alignment, and A leaves alone the rows that have been aligned" {
+  expect screen_after(each("a", "A")).contains("New - a f i")
+  expect screen_after("Au").contains("New a f i -")
+  expect screen_after("jl A").contains("New a - f i")
+}
+
 test "undo goes back to the change, and redo makes it again" {
   expect screen_after("j ]u").contains("New a f i -")
   expect screen_after("j ur").contains("New - a f i")

@@ -68,6 +68,14 @@ pub fn Word.apply(edit self, move: Move, column: Size) -> Size? {
   }
 }
 
+// Replaces the word's gaps with ones in these columns, which are in order.
+pub fn Word.set_gaps(edit self, columns: [Size]) {
+  claim @sounds() == (old self).sounds()
+
+  @cells.retain(cell => cell is not :gap)
+  for column in columns { @insert_gap(column) }
+}
+
 // There are already gaps without end after the last sound, so this does nothing there.
 fn Word.insert_gap(edit self, column: Size) {
   claim @sounds() == (old self).sounds()
