@@ -1,6 +1,7 @@
 // The state of the interface, and what the student can do to it. It knows nothing of the screen.
 import ./aligner
 import ./findings { Findings }
+import ./invent { Family }
 import ./patterns { Patterns, Spot }
 import ./spelling
 import ./study { Place, Row, Study }
@@ -33,6 +34,7 @@ pub data App {
   // The languages before this one are scrolled out of the tables.
   first_language: Size = 0,
   proposal: Draft? = none,
+  answers: Frozen<Family>? = none,
   shows_help: Bool = false,
   // A message, which lasts until the next key.
   notice: Text = "",
@@ -154,6 +156,11 @@ pub fn App.answer_proposal(edit self, answer: Str) {
   if @findings.hypotheses.find_where(each => each.ancestor == ancestor) is some(position) {
     @select_hypothesis(position)
   }
+}
+
+pub fn App.reveal_answers(edit self) {
+  number = @study.family else return @notice.add("Only an invented family comes with answers.")
+  @answers = Frozen.of(invent.family(number))
 }
 
 pub fn App.scroll_languages(edit self, step: Int) {

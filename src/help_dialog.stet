@@ -15,6 +15,7 @@ const entries = [
   ("a  A", "Suggest an alignment for this row, or for all that have no gaps."),
   ("*  Enter", "Give this column's pattern an ancestor, or look at the pattern."),
   ("n  e", "Go to the next one-off column, or the next exception."),
+  ("S", "Show the solution, if the family is invented."),
   ("", ""),
   ("-  ∅", "A gap: the word has no sound here."),
   ("?", "Not known: a missing word, or a sound not yet reconstructed."),

@@ -41,3 +41,11 @@ test "it says what's wrong with a file, or that there's no terminal" with scenar
     expect run_command("words.csv").stderr.contains("can't use the terminal")
   })
 }
+
+test "an invented family opens by its number, and comes with answers" with scenarios {
+  scenarios.run(main, autostart: false, () => {
+    program = start("--invent 7", "Belmi")
+    press(program, "S", "You have 0 of the 48 ancestral words right")
+    expect run_command("words.csv --invent 7").exit_code == 2
+  })
+}

@@ -65,6 +65,8 @@ fn Row.set_gaps(edit self, gaps: [List<Size>]) {
 pub type Study {
   pub readonly languages: List<Text>,
   pub readonly rows: List<Frozen<Row>>,
+  // The number of the invented family that the words come from, if they do.
+  pub readonly family: u32?,
   // A proposal outlasts its pattern, so that it's still there if aligning brings the pattern back.
   pub readonly proposals: Map<Reflexes, Cell> = Map(),
 }
@@ -77,10 +79,10 @@ pub type Study {
       }
   }
 
-pub fn Study.new(take languages: List<Text>, rows: [Row]) -> Study {
+pub fn Study.new(take languages: List<Text>, rows: [Row], family: u32? = none) -> Study {
   require not rows.is_empty() and rows.all(row => row.words.size == languages.size)
 
-  Study { languages, rows: rows.map(row => Frozen.of(row)) }
+  Study { languages, rows: rows.map(row => Frozen.of(row)), family }
 }
 
 // A cell of the table.

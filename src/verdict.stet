@@ -33,7 +33,7 @@ pub fn Context.choice_count(self) -> Size {
 }
 
 // Returns none if it depends on a neighbor that isn't known.
-fn Context.admits(self, neighbor: Neighbor) -> Bool? {
+pub fn Context.admits(self, neighbor: Neighbor) -> Bool? {
   match self {
     :anything => true
     _ if neighbor is :unknown => none

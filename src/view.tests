@@ -98,6 +98,8 @@ test "every row is shown with its reconstruction and its exceptions" {
   expect screen_after("e", list).contains("There are no exceptions")
 }
 
+expect screen_after("S").contains("Only an invented family")
+
 test "the help opens and closes" {
   expect screen_after("?").contains("Open a gap") and not screen_after("??").contains("Open a gap")
 }

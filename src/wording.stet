@@ -9,6 +9,7 @@ pub fn sound_text(cell: Cell) -> Text { cell.as_sound() else "∅" }
 // `language` is the one that's being explained, whose own word needs no mention.
 pub fn condition_text(condition: Condition, language: Size, languages: [Text]) -> Text {
   place = match (condition.previous, condition.next) {
+    (:anything, :anything) => "everywhere"
     (:anything, next) => before(next)
     (previous, :anything) => after(previous)
     (:class(:vowel), :class(:vowel)) => "between vowels"

@@ -1,0 +1,34 @@
+import ./findings
+import ./patterns
+
+// The family's list as a student would have it after aligning and reconstructing all of it rightly.
+fn solved(invented: Family) -> findings.Findings {
+  var list = Study.new(invented.languages.map(language => language.name), invented.rows)
+  gathered = patterns.gather(list)
+  for pattern in gathered.all {
+    spot = pattern.spots[0]
+    list.propose(pattern.reflexes, :sound(invented.ancestors[spot.row][spot.column]))
+  }
+
+  findings.test_proposals(list, gathered)
+}
+
+test "the right answer leaves no exception, once the loan is taken out" {
+  var invented = family(FamilyNumber(each(1..=60)))
+  invented.rows[invented.loan.row].words[invented.loan.borrower] = none
+  found = solved(invented)
+  expect found.exceptions_by_row.all(row => row.is_empty())
+  expect found.hypotheses.any(hypothesis => hypothesis.standing() is :explained)
+}
+
+test "a puzzle starts with no gaps, and has missing words" {
+  list = family(FamilyNumber(each(0, 7, 4_294_967_295))).puzzle()
+  expect list.rows.size == 48 and not list.rows.any(row => row.has_gaps())
+  expect list.rows.any(row => row.word_count() == 3)
+}
+
+test "a number always gives the same family" {
+  invented = family(7)
+  expect invented.languages.map(language => language.name).join(" ") == "Belmi Orlo Tavrin Velk"
+  expect invented.ancestors.last_items(2).map(sounds => sounds.join("")).join(" ") == "tapowan tupu"
+}
