@@ -2,7 +2,8 @@
 import extra/term_ui as ui
 import extra/tui { Frame, Run, Style }
 import ./app { App }
-import ./look { cell_text, doubtful, is_typed, muted, plain, run }
+import ./word { cell_text }
+import ./look { doubtful, is_typed, muted, plain, run }
 import ./report
 
 pub const keys = [

@@ -1,5 +1,5 @@
 import ./helpers { Sketch, sketched_study, study_of }
-import ./look { cell_text }
+import ./word { cell_text }
 
 fn aligned(words: Str) -> Text {
   var list = study_of([words])

@@ -4,7 +4,7 @@ import extra/term_ui as ui
 import extra/tui { Run, Style }
 import ./findings { Standing }
 import ./patterns { Kind }
-import ./word { Cell }
+import ./word { Cell, cell_text }
 
 pub const plain = Style {}
 pub const strong = Style { bold: true }
@@ -33,14 +33,6 @@ pub fn standing_mark(standing: Standing) -> Run {
   }
 
   run(mark, standing_style(standing))
-}
-
-pub fn cell_text(cell: Cell?) -> Text {
-  match cell {
-    some(:sound(sound)) => sound
-    some(:gap) => "-"
-    none => "?"
-  }
 }
 
 pub fn run(text: Str, style: Style = plain) -> Run { Run { text, style } }

@@ -3,7 +3,8 @@ import unicode
 import extra/term_ui as ui
 import extra/tui { Run }
 import ./app { App }
-import ./look { cell_text, doubtful, muted, run, strong }
+import ./word { cell_text }
+import ./look { doubtful, muted, run, strong }
 import ./patterns { Pattern }
 import ./report { Line }
 import ./study { Study }

@@ -1,5 +1,5 @@
 import ./helpers { Sketch, sketched_study, study_of }
-import ./look { cell_text }
+import ./word { cell_text }
 
 fn gathered(rows: [Str]) -> List<Text> {
   gather(study_of(rows)).all.map(pattern => {

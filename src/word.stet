@@ -11,6 +11,14 @@ pub fn Cell.as_sound(self) -> Sound? {
   if self is :sound(sound) { sound } else { none }
 }
 
+pub fn cell_text(cell: Cell?) -> Text {
+  match cell {
+    some(:sound(sound)) => sound
+    some(:gap) => "-"
+    none => "?"
+  }
+}
+
 // The gaps after the last sound aren't stored, so a word fits a row of any width.
 pub type Word { pub readonly cells: List<Cell> }
 

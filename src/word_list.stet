@@ -1,9 +1,15 @@
-// Reads a word list: a CSV or TSV file with a column of meanings, and a column for each language.
+// Reads and writes a word list: a CSV or TSV file with a column of meanings, and a column for each
+// language. Saved work is such a list too, with gaps in its words, and the proposals below them.
 import csv
 import system
 import unicode
 import ./spelling
 import ./study { Row, Study }
+import ./word { Word, cell_text }
+
+const work_heading = "# Work saved by sisters, which rewrites this file as you go on."
+const family_heading = "# Invented family "
+const proposals_heading = "# Ancestral sounds"
 
 pub data Invalid { line: Int, problem: Text }
 
@@ -15,23 +21,34 @@ pub Invalid is Shown {
 type Line { number: Int, cells: List<Text> }
 
 pub fn read(text: Str) -> Study {
-  lines = split_lines(text)
+  (comments, lines) = split_lines(text)
   header = lines.first() else fail Invalid { line: 1, problem: "the list is empty" }
   languages = read_languages(header)
-  rows = lines[1..].map(line => read_row(line, languages))
+  body = lines[1..]
+  row_count =
+    body.find_where(line => line.cells is [only] and only == proposals_heading) else body.size
+  rows = body[..row_count].map(line => read_row(line, languages))
   if rows.is_empty() {
     fail Invalid { line: header.number, problem: "no words follow the header" }
   }
 
-  Study.new(languages, rows)
+  family =
+    comments.filter_map(comment => u32.of(try (try comment.strip_prefix(family_heading)).to_int()))
+  var list = Study.new(languages, rows, family.first())
+  for line in body[min(row_count + 1, body.size)..] { read_proposal(line, edit list) }
+  list
 }
 
-// Leaves out blank lines, and the comments at the top.
-fn split_lines(text: Str) -> List<Line> {
-  var body = text.trim_prefix("\u{feff}"), comment_count = 0
+// Whether the text was written by this program, and not by the author of a word list.
+pub fn is_saved_work(text: Str) -> Bool { text.starts_with(work_heading) }
+
+// Returns the comments at the top, and then the lines that aren't blank.
+fn split_lines(text: Str) -> (List<Text>, List<Line>) {
+  var body = text.trim_prefix("\u{feff}"), comments = List<Text>()
   while body.starts_with("# ") {
-    body = body.cut('\n').1 else ""
-    comment_count += 1
+    (comment, rest) = body.cut('\n')
+    comments.push(comment.trim())
+    body = rest else ""
   }
 
   separator: csv.Separator = if body.cut('\n').0.has('\t') {
@@ -43,14 +60,14 @@ fn split_lines(text: Str) -> List<Line> {
   var reader = csv.reader(body, separator), lines = List<Line>()
   loop {
     has_line = reader.next() catch e {
-      fail Invalid { line: comment_count + e.line, problem: "{e.kind.message()}" }
+      fail Invalid { line: comments.size + e.line, problem: "{e.kind.message()}" }
     }
 
-    if not has_line { return lines }
+    if not has_line { return (comments, lines) }
     var cells = reader.row.map(cell => "{unicode.trim(cell)}")
     while cells.last() == "" { _ = cells.pop() }
     if not cells.is_empty() {
-      lines.push(Line { number: comment_count + reader.line, cells })
+      lines.push(Line { number: comments.size + reader.line, cells })
     }
   }
 }
@@ -92,4 +109,41 @@ fn read_row(line: Line, languages: [Text]) -> Row {
   })
 
   Row { meaning, words }
+}
+
+fn read_proposal(line: Line, edit list: Study) {
+  invalid = line.invalid("a proposal needs an ancestor such as *p, and one sound for each language")
+  starred = line.cells[0].strip_prefix("*") else fail invalid
+  written = ["{starred}"] + line.entries(list.languages)
+  cells = written.map(entry => spelling.read_cell(entry) catch _ { fail invalid })
+  ancestor = cells[0] else fail invalid
+  list.propose(copy cells[1..], ancestor)
+}
+
+pub fn write(list: Study) -> Text {
+  var text = "{work_heading}\n"
+  if list.family is some(number) { text.add("{family_heading}{number}\n") }
+  add_line(edit text, "meaning", list.languages)
+  for row in list.rows {
+    add_line(edit text, row.meaning, row.words.map(entry => word_text(entry)))
+  }
+
+  if not list.proposals.is_empty() { add_line(edit text, proposals_heading, []) }
+  for reflexes, ancestor in list.proposals {
+    add_line(edit text, "*{cell_text(ancestor)}", reflexes.map(reflex => cell_text(reflex)))
+  }
+
+  text
+}
+
+fn add_line(edit text: Text, first: Text, rest: [Text]) {
+  csv.add_exact_row(edit text, [first] + rest, '\t', line_ending: :lf)
+}
+
+fn word_text(entry: Word?) -> Text {
+  found = entry else return "?"
+  spaced = found.cells.map(cell => cell_text(cell)).join(" ")
+
+  // With no space in it, a lone sound such as ng would be read back as two.
+  if found.cells.size == 1 { "{spaced} -" } else { spaced }
 }

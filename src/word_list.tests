@@ -1,3 +1,6 @@
+import ./helpers { Letter, Sketch, sketched_study }
+import ./invent
+
 fn summary(text: Str) -> Text {
   list = read(text)
   rows = list.rows.map(row => {
@@ -42,4 +45,56 @@ test "a mistake is reported with its line" {
 test "any text is read or refused" (text: Text) {
   _ = problem(text)
   _ = problem("m,A,B\nx,{text}")
+}
+
+fn expect_round_trip(list: Study) {
+  text = write(list)
+  again = read(text)
+  expect is_saved_work(text) and again.family == list.family and again.proposals == list.proposals
+  expect again.languages == list.languages and again.rows == list.rows
+}
+
+test "saved work is a word list that a person can read" {
+  var list = read("m,A,B\nfire,hapi,-afi\nof,ng -,")
+  list.propose([:sound("h"), :gap], :sound("h"))
+  list.propose([:sound("ng"), none], :gap)
+  expect write(list).lines()[1..] == [
+    "meaning\tA\tB",
+    "fire\th a p i\t- a f i",
+    "of\tng -\t?",
+    "# Ancestral sounds",
+    "*h\th\t-",
+    "*-\tng\t?",
+  ]
+
+  expect_round_trip(list)
+  expect_round_trip(invent.family(7).puzzle())
+}
+
+test "alignments, missing words and proposals come back as they were" (
+  first: Sketch,
+  rest: List<Sketch>,
+  proposed: List<Letter>,
+) {
+  var list = sketched_study(first, rest)
+  for column, letter in proposed {
+    list.propose(
+      list.rows[0].reflexes(column),
+      if letter is :gap { :gap } else { :sound(letter.name) },
+    )
+  }
+
+  expect_round_trip(list)
+}
+
+test "whatever can be read comes back as it was" (meaning: Text, name: Text, written: Text) {
+  var text = ""
+  add_line(edit text, "m", ["A", name])
+  add_line(edit text, meaning, [written, "a{written}ʰ-"])
+  expect_round_trip(read(text) catch _ { return })
+}
+
+test "a damaged proposal is reported" {
+  line = each("p,p,f", "*,p,f", "*p,p f,f")
+  expect problem("m,A,B\nx,p,f\n# Ancestral sounds\n{line}").starts_with("4: a proposal needs")
 }
