@@ -22,6 +22,9 @@ pub data Draft { pattern: Size, inventory: List<Text>, typed: Text = "", problem
 
 pub data App {
   study: Frozen<Study>,
+  // This counts the changes to the study, so that it's saved after each.
+  revision: Int = 0,
+  file_status: Text = "",
   // These are worked out from the study whenever it changes.
   patterns: Frozen<Patterns>,
   findings: Frozen<Findings>,
@@ -216,6 +219,7 @@ fn App.commit(edit self, take changed: Study) {
 
 fn App.show(edit self, take version: Frozen<Study>) {
   @study = version
+  @revision += 1
   (@patterns, @findings) = analyze(@study.value)
   if @hypothesis >= @findings.hypotheses.size { @hypothesis = 0 }
   if @pattern >= @patterns.all.size { @pattern = 0 }

@@ -8,13 +8,13 @@ import terminal
 import extra/term_ui as ui
 import ./app { App }
 import ./invent { FamilyNumber }
-import ./study { Study }
 import ./view
 import ./word_list
+import ./work_file { Opened, WorkFile }
 
 // Aligns related words, gathers their sound correspondences and tests ancestral sounds.
 data Options {
-  file: cli.File?,        // a word list, as CSV or TSV
+  file: cli.File?,        // a word list as CSV or TSV, or saved work to carry on with
   invent: FamilyNumber?,  // start on the invented family that has this number
 } where file is none or invent is none, "give a file or --invent, but not both"
 
@@ -22,11 +22,48 @@ Options is cli.Cli { file as "FILE", invent as "--invent NUMBER" }
 
 // How long the program has to finish after a signal such as SIGTERM.
 const time_to_stop = 5s
+const save_interval = 1s
 
-fn run_on_screen(edit state: App) -> ui.Ending {
+// `saved_revision` is the revision of the app's study that the file holds.
+data Work { app: App, file: WorkFile, saved_revision: Int = 0 }
+
+fn Work.new(take opened: Opened) -> Work {
+  Opened { study, file } = take opened
+  var state = App.new(study)
+  state.file_status = file.name() else ""
+
+  // This is only a hint, so it doesn't matter if the folder can't be read.
+  earlier = file.earlier_work() catch _ { none }
+  if earlier is some(name) {
+    state.notice = "This is a fresh start. Open {name} to carry on with earlier work."
+  }
+
+  Work { app: state, file }
+}
+
+fn Work.has_changes(self) -> Bool { @saved_revision != @app.revision }
+
+fn Work.save(edit self) {
+  @file.save(@app.study.value)
+  @saved_revision = @app.revision
+  @app.file_status = @file.name() else panic("it was just saved")
+}
+
+// After a failure the student can go on working, and the save is tried again.
+fn autosave(edit work: Work) {
+  if work.has_changes() and ui.every("save", save_interval) {
+    work.save() catch e {
+      work.app.file_status = "NOT SAVED"
+      work.app.notice = "Your work isn't saved: {e}"
+    }
+  }
+}
+
+fn run_on_screen(edit work: Work) -> ui.Ending {
   (ending, received) = terminal.full_screen(time_to_stop, screen => with ScreenIo = screen.io() {
-    ui.run(edit state, (edit draft, edit provider) => with ui.View = edit provider {
-      view.show(edit draft)
+    ui.run(edit work, (edit draft, edit provider) => with ui.View = edit provider {
+      view.show(edit draft.app)
+      autosave(edit draft)
     })
   })
 
@@ -35,22 +72,33 @@ fn run_on_screen(edit state: App) -> ui.Ending {
   ending
 }
 
-fn open(options: Options) -> Study {
-  if options.file is some(file) { return word_list.read(io.read_text(file.path())) }
-  invent.family(options.invent else FamilyNumber(1 + Random.below(9999))).puzzle()
+fn open(options: Options) -> Opened {
+  if options.file is some(file) { return work_file.open(file.path()) }
+  work_file.open_invented(options.invent else FamilyNumber(1 + Random.below(9999)))
+}
+
+table exit_code(ending: ui.Ending) -> u8 {
+  :quit        => 0
+  :interrupted => 130  // as a shell reports Ctrl-C
 }
 
 fn main() -> u8 {
   options = cli.read<Options>("sisters") catch e { return cli.report(e) }
-  opened = open(options) catch e { return io.report(1, "sisters: {e}") }
-
-  var state = App.new(opened)
-  ending = run_on_screen(edit state) catch e {
-    return io.report(1, "sisters: can't use the terminal: {e}")
+  var work = Work.new(open(options) catch e { return io.report(1, "sisters: {e}") })
+  code: u8 = exit_code(run_on_screen(edit work)) catch e {
+    io.report(1, "sisters: can't use the terminal: {e}")
   }
 
-  match ending {
-    :quit => 0
-    :interrupted => 130  // as a shell reports Ctrl-C
+  if work.has_changes() {
+    work.save() catch e {
+      Console.print(word_list.write(work.app.study.value))
+      return io.report(1, "sisters: can't save your work, so it's printed above: {e}")
+    }
   }
+
+  if work.file.name() is some(name) {
+    io.print_error("Your work is in {name}. Open that file to carry on.")
+  }
+
+  code
 }

@@ -1,6 +1,8 @@
 // These tests run the real main on a simulated machine.
 import extra/tui
-import server/scenarios { HostProcess, becomes_true, run_command, start_command, write_file }
+import server/scenarios {
+  HostProcess, becomes_true, main_host, read_file, run_command, start_command, write_file,
+}
 
 const words = "meaning,Old,New\nfish,pisk,fisk\nfire,hapi,afi\n"
 
@@ -47,5 +49,93 @@ test "an invented family opens by its number, and comes with answers" with scena
     program = start("--invent 7", "Belmi")
     press(program, "S", "You have 0 of the 48 ancestral words right")
     expect run_command("words.csv --invent 7").exit_code == 2
+  })
+}
+
+fn finish(program: HostProcess, keys: Str) {
+  program.type_text(keys)
+  expect program.wait_for_exit(10s) == 0
+}
+
+fn has_text(path: Str, expected: Str) -> Bool {
+  read_file(path) is some(text) and text.contains(expected)
+}
+
+test "work is saved beside the list, and can be carried on" with scenarios {
+  scenarios.run(main, autostart: false, () => {
+    write_file("words.csv", words)
+    finish(start("words.csv", "fish"), "q")
+    expect read_file("words.work.tsv") is none
+
+    finish(start("words.csv", "fish"), "*1]j q")
+    finish(start("words.work.tsv", "*ancestor    p"), "]*2q")
+    expect has_text(
+      "words.work.tsv",
+      "fire\th a p i\t- a f i\n# Ancestral sounds\n*p\tp\tf\n*-\th\t-\n",
+    )
+    expect read_file("words.csv") == words and read_file("words-2.work.tsv") is none
+  })
+}
+
+test "a fresh start on the same list leaves the earlier work alone" with scenarios {
+  scenarios.run(main, autostart: false, () => {
+    write_file("words.csv", words)
+    finish(start("words.csv", "fish"), "*1q")
+    finish(start("words.csv", "Open words.work.tsv"), "*2q")
+    expect has_text("words.work.tsv", "*p\tp\tf") and has_text("words-2.work.tsv", "*f\tp\tf")
+  })
+}
+
+test "two runs on one file both keep their work" with scenarios {
+  scenarios.run(main, autostart: false, () => {
+    write_file("words.csv", words)
+    finish(start("words.csv", "fish"), "]j q")
+    programs = [start("words.work.tsv", "fish"), start("words.work.tsv", "fish")]
+    for index, program in programs { program.type_text("*{index + 1}q") }
+    for program in programs { expect program.wait_for_exit(10s) == 0 }
+    for proposal in ["*p\tp\tf", "*f\tp\tf"] {
+      expect has_text("words.work.tsv", proposal) != has_text("words-2.work.tsv", proposal)
+    }
+  })
+}
+
+test "work survives a signal, and a kill once it has been saved" with scenarios {
+  is_killed = each(false, true)
+  scenarios.run(main, autostart: false, () => {
+    write_file("words.csv", words)
+    program = start("words.csv", "fish")
+    press(program, "*1", if is_killed { "words.work.tsv" } else { "*ancestor    p" })
+    program.signal(if is_killed { :kill } else { :term })
+    _ = program.wait_for_exit(10s)
+    expect has_text("words.work.tsv", "*p\tp\tf")
+  })
+}
+
+test "work that can't be saved is printed at the end" with scenarios {
+  scenarios.run(main, autostart: false, () => {
+    write_file("words.csv", words)
+    program = start("words.csv", "fish")
+    main_host().edit_disk(disk => { disk.free_bytes = 0 })
+    press(program, "*1", "NOT SAVED")
+    program.type_text("q")
+    expect program.wait_for_exit(10s) == 1 and program.terminal_output().contains("*p\tp\tf")
+  })
+}
+
+test "a crash or a failing disk leaves the old work or the new, and the list as it was"
+    with scenarios {
+  scenarios.run(main, autostart: false, () => {
+    write_file("words.csv", words)
+    finish(start("words.csv", "fish"), "]j q")
+    before = read_file("words.work.tsv") else panic("it wasn't saved")
+    program = start("words.work.tsv", "fish")
+    simulate(() => {
+      program.type_text("*1q")
+      _ = program.wait_for_exit(10s)
+    })
+
+    after = read_file("words.work.tsv")
+    expect after == before or after == before + "# Ancestral sounds\n*p\tp\tf\n"
+    expect read_file("words.csv") == words
   })
 }

@@ -62,5 +62,7 @@ fn tab_bar(edit state: App) {
         if is_typed("{index + 1}") or ui.is_clicked() { state.switch_to(screen) }
       })
     }
+
+    ui.label("{state.file_status} ", style: look.muted, align: :right, width: :fill)
   })
 }

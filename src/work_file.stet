@@ -1,0 +1,86 @@
+// Opens word lists, and saves the student's work without overwriting anything else.
+import io
+import ./invent { FamilyNumber }
+import ./study { Study }
+import ./word_list
+
+// A file of saved work, with what it held when this run last read or wrote it.
+data OwnFile { path: Path, contents: Frozen<Text> }
+
+// Where work is saved. Until it has a file of its own, `stem` is what one will be named after.
+pub type WorkFile { stem: Text, owned: OwnFile? = none }
+
+pub data Opened { study: Study, file: WorkFile }
+
+pub fn open(path: Path) -> Opened {
+  text = io.read_text(path)
+  name = path.display().split('/').last() else panic("splitting gives at least one part")
+  stem = name.cut_last('.').0.trim_suffix(".work")
+  study = word_list.read(text)
+  owned = if word_list.is_saved_work(text) {
+    OwnFile { path, contents: Frozen.of(text) }
+  } else {
+    none
+  }
+
+  Opened { study, file: WorkFile { stem, owned } }
+}
+
+pub fn open_invented(number: FamilyNumber) -> Opened {
+  Opened { study: invent.family(number).puzzle(), file: WorkFile { stem: "family-{number}" } }
+}
+
+// The file that holds the work, if there is one yet.
+pub fn WorkFile.name(self) -> Text? { @owned.map(owned => owned.path.display()) }
+
+// The name of a file of earlier work on the same list, which this run won't carry on.
+pub fn WorkFile.earlier_work(self) -> Text? {
+  name = new_name(@stem, 1)
+  if @owned is none and io.exists("./{name}") { name } else { none }
+}
+
+fn new_name(stem: Str, attempt: Int) -> Text {
+  if attempt == 1 { "{stem}.work.tsv" } else { "{stem}-{attempt}.work.tsv" }
+}
+
+// If someone else has changed the file, or it's read-only, the work goes to a new one.
+pub fn WorkFile.save(edit self, list: Study) {
+  text = word_list.write(list)
+  path = if @owned is some(owned) and replace_own(owned, text) {
+    owned.path
+  } else {
+    create(@stem, text)
+  }
+
+  @owned = OwnFile { path, contents: Frozen.of(text) }
+}
+
+data ChangedByOthers {}
+
+// How long to wait while another run is saving under the same name.
+const max_wait = 2s
+
+fn replace_own(owned: OwnFile, text: Str) -> Bool {
+  io.update(owned.path, wait: max_wait, f: found => {
+    if found is some(bytes) and bytes != owned.contents.value.bytes { fail ChangedByOthers {} }
+    copy text.bytes
+  }) catch e {
+    match e {
+      ChangedByOthers(_) => return false
+      io.Error(error) => if error.reason is :denied { return false } else { fail error }
+    }
+  }
+
+  true
+}
+
+// Saves under the first name that's free, in the working folder.
+fn create(stem: Str, text: Str) -> Path {
+  var attempt = 0
+  loop {
+    attempt += 1
+    path: Path = "./{new_name(stem, attempt)}"
+    io.save_new(path, text, wait: max_wait) catch io.Error { reason: :exists, .. } { continue }
+    return path
+  }
+}
