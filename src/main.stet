@@ -8,6 +8,7 @@ import terminal
 import extra/term_ui as ui
 import ./app { App }
 import ./invent { FamilyNumber }
+import ./start_screen
 import ./view
 import ./word_list
 import ./work_file { Opened, WorkFile }
@@ -59,12 +60,27 @@ fn autosave(edit work: Work) {
   }
 }
 
-fn run_on_screen(edit work: Work) -> ui.Ending {
-  (ending, received) = terminal.full_screen(time_to_stop, screen => with ScreenIo = screen.io() {
-    ui.run(edit work, (edit draft, edit provider) => with ui.View = edit provider {
-      view.show(edit draft.app)
-      autosave(edit draft)
+// If there's no work yet, the student first chooses what to open.
+fn run_views(edit work: Work?) -> ui.Ending {
+  if work is none {
+    var menu = start_screen.Menu.new()
+    ending = ui.run(edit menu, (edit draft, edit provider) => with ui.View = edit provider {
+      start_screen.show(edit draft)
     })
+
+    work = Work.new(menu.opened else return ending)
+  }
+
+  edit current = work else panic("something has been opened")
+  ui.run(edit current, (edit draft, edit provider) => with ui.View = edit provider {
+    view.show(edit draft.app)
+    autosave(edit draft)
+  })
+}
+
+fn run_on_screen(edit work: Work?) -> ui.Ending {
+  (ending, received) = terminal.full_screen(time_to_stop, screen => with ScreenIo = screen.io() {
+    run_views(edit work)
   })
 
   // This takes effect when main returns.
@@ -72,9 +88,9 @@ fn run_on_screen(edit work: Work) -> ui.Ending {
   ending
 }
 
-fn open(options: Options) -> Opened {
-  if options.file is some(file) { return work_file.open(file.path()) }
-  work_file.open_invented(options.invent else FamilyNumber(1 + Random.below(9999)))
+fn open(options: Options) -> Work? {
+  if options.file is some(file) { return Work.new(work_file.open(file.path())) }
+  Work.new(work_file.open_invented(try options.invent))
 }
 
 table exit_code(ending: ui.Ending) -> u8 {
@@ -82,22 +98,31 @@ table exit_code(ending: ui.Ending) -> u8 {
   :interrupted => 130  // as a shell reports Ctrl-C
 }
 
-fn main() -> u8 {
-  options = cli.read<Options>("sisters") catch e { return cli.report(e) }
-  var work = Work.new(open(options) catch e { return io.report(1, "sisters: {e}") })
-  code: u8 = exit_code(run_on_screen(edit work)) catch e {
-    io.report(1, "sisters: can't use the terminal: {e}")
-  }
-
+// However the screen was closed, the work is saved, or else printed so that it isn't lost.
+fn finish(edit work: Work) {
   if work.has_changes() {
     work.save() catch e {
       Console.print(word_list.write(work.app.study.value))
-      return io.report(1, "sisters: can't save your work, so it's printed above: {e}")
+      fail e
     }
   }
 
   if work.file.name() is some(name) {
     io.print_error("Your work is in {name}. Open that file to carry on.")
+  }
+}
+
+fn main() -> u8 {
+  options = cli.read<Options>("sisters") catch e { return cli.report(e) }
+  var work = open(options) catch e { return io.report(1, "sisters: {e}") }
+  code = exit_code(run_on_screen(edit work)) catch e {
+    io.report(1, "sisters: can't use the terminal: {e}")
+  }
+
+  if edit work is some(current) {
+    finish(edit current) catch e {
+      return io.report(1, "sisters: can't save your work, so it's printed above: {e}")
+    }
   }
 
   code

@@ -52,7 +52,7 @@ test "an invented family opens by its number, and comes with answers" with scena
   })
 }
 
-fn finish(program: HostProcess, keys: Str) {
+fn quit_after(program: HostProcess, keys: Str) {
   program.type_text(keys)
   expect program.wait_for_exit(10s) == 0
 }
@@ -64,11 +64,11 @@ fn has_text(path: Str, expected: Str) -> Bool {
 test "work is saved beside the list, and can be carried on" with scenarios {
   scenarios.run(main, autostart: false, () => {
     write_file("words.csv", words)
-    finish(start("words.csv", "fish"), "q")
+    quit_after(start("words.csv", "fish"), "q")
     expect read_file("words.work.tsv") is none
 
-    finish(start("words.csv", "fish"), "*1]j q")
-    finish(start("words.work.tsv", "*ancestor    p"), "]*2q")
+    quit_after(start("words.csv", "fish"), "*1]j q")
+    quit_after(start("words.work.tsv", "*ancestor    p"), "]*2q")
     expect has_text(
       "words.work.tsv",
       "fire\th a p i\t- a f i\n# Ancestral sounds\n*p\tp\tf\n*-\th\t-\n",
@@ -80,8 +80,8 @@ test "work is saved beside the list, and can be carried on" with scenarios {
 test "a fresh start on the same list leaves the earlier work alone" with scenarios {
   scenarios.run(main, autostart: false, () => {
     write_file("words.csv", words)
-    finish(start("words.csv", "fish"), "*1q")
-    finish(start("words.csv", "Open words.work.tsv"), "*2q")
+    quit_after(start("words.csv", "fish"), "*1q")
+    quit_after(start("words.csv", "Open words.work.tsv"), "*2q")
     expect has_text("words.work.tsv", "*p\tp\tf") and has_text("words-2.work.tsv", "*f\tp\tf")
   })
 }
@@ -89,7 +89,7 @@ test "a fresh start on the same list leaves the earlier work alone" with scenari
 test "two runs on one file both keep their work" with scenarios {
   scenarios.run(main, autostart: false, () => {
     write_file("words.csv", words)
-    finish(start("words.csv", "fish"), "]j q")
+    quit_after(start("words.csv", "fish"), "]j q")
     programs = [start("words.work.tsv", "fish"), start("words.work.tsv", "fish")]
     for index, program in programs { program.type_text("*{index + 1}q") }
     for program in programs { expect program.wait_for_exit(10s) == 0 }
@@ -122,11 +122,11 @@ test "work that can't be saved is printed at the end" with scenarios {
   })
 }
 
-test "a crash or a failing disk leaves the old work or the new, and the list as it was"
+test "a failure during a save leaves the old work or the new, and the list as it was"
     with scenarios {
   scenarios.run(main, autostart: false, () => {
     write_file("words.csv", words)
-    finish(start("words.csv", "fish"), "]j q")
+    quit_after(start("words.csv", "fish"), "]j q")
     before = read_file("words.work.tsv") else panic("it wasn't saved")
     program = start("words.work.tsv", "fish")
     simulate(() => {
@@ -137,5 +137,21 @@ test "a crash or a failing disk leaves the old work or the new, and the list as 
     after = read_file("words.work.tsv")
     expect after == before or after == before + "# Ancestral sounds\n*p\tp\tf\n"
     expect read_file("words.csv") == words
+  })
+}
+
+test "with no arguments, a menu offers an invented family and the lists in the folder"
+    with scenarios {
+  scenarios.run(main, autostart: false, () => {
+    write_file("bad.csv", "m,A,B\nx,a,b,c\n")
+    write_file("words.csv", words)
+    press(start("", "Invent a family"), "\r", "times seen")
+    quit_after(start("", "Open words.csv"), "q")
+
+    program = start("", "Open bad.csv")
+    press(program, "\x1b[B\r", "line 2: there are more words than languages")
+    press(program, "\x1b[B\r", "times seen")
+    quit_after(program, "*1q")
+    expect has_text("words.work.tsv", "*p\tp\tf")
   })
 }
