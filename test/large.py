@@ -1,0 +1,56 @@
+#!/usr/bin/env python3
+"""Works on a list the size of a comparative dictionary, and checks that every word is kept."""
+import random
+import sys
+
+from driver import Program
+
+row_count, language_count = map(int, sys.argv[1:]) if sys.argv[1:] else (2000, 10)
+rng = random.Random(1)
+consonants, vowels = "ptkbdgmnslrhwj", "aeiou"
+
+# Each language loses one consonant, and changes three sounds before certain others.
+languages = [
+    (rng.choice(consonants), {(rng.choice(consonants), vowel): rng.choice("fʃθʔ") for vowel in "aei"})
+    for _ in range(language_count)
+]
+
+
+def descend(word, lost, changes):
+    pairs = zip(word, word[1:] + "#")
+    return ["-" if sound == lost else changes.get((sound, after), sound) for sound, after in pairs]
+
+
+rows, ancestors = [], {}
+for _ in range(row_count):
+    word = "".join(rng.choice(consonants) + rng.choice(vowels) for _ in range(rng.randint(2, 4)))
+    descended = [descend(word, *language) for language in languages]
+    ancestors.update(zip(zip(*descended), word))
+    rows.append(["".join(cells).replace("-", "") if not rows or rng.random() > 0.15 else "?" for cells in descended])
+
+with open("large.tsv", "w", encoding="utf-8") as file:
+    print("meaning", *(f"L{number}" for number in range(language_count)), sep="\t", file=file)
+    for number, words in enumerate(rows):
+        print(f"word{number}", *words, sep="\t", file=file)
+    print("# Ancestral sounds", file=file)
+    for pattern, ancestor in ancestors.items():
+        print(f"*{ancestor}", *pattern, sep="\t", file=file)
+
+program = Program("large.tsv")
+steps = [
+    ("open", "", "word0"),
+    ("shift, unaligned", ">?", "Help"),
+    ("patterns, unaligned", "?2", "Kind"),
+    ("align all", "1uA", "Realigned"),
+    ("shift, aligned", ">?", "Help"),
+    ("propose", "?l*x\r3", "Sounds"),
+    ("rows", "4", "reconstructed"),
+    ("move 20 times", "\x1b[B" * 20, "word20"),
+]
+for name, keys, expected in steps:
+    print(f"{name}: {program.press(keys, expected):.2f} s")
+program.quit()
+
+with open("large.work.tsv", encoding="utf-8") as file:
+    saved = [line.rstrip("\n").split("\t")[1:] for line in file if line.startswith("word")]
+assert [[word.replace(" ", "").replace("-", "") for word in words] for words in saved] == rows
