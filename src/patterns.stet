@@ -1,4 +1,5 @@
 // Gathers the columns of all the rows into patterns, such as p in one language where another has f.
+import ./column_index { ColumnIndex }
 import ./study { Reflexes, Study }
 import ./word { Cell }
 
@@ -60,13 +61,23 @@ fn Group.absorb(edit self, other: Group) {
   @spots.extend(other.spots)
 }
 
-fn fitting(groups: [Group], reflexes: [Cell?]) -> List<Size> {
-  var found = List<Size>()
-  for position, group in groups {
-    if agree(group.reflexes, reflexes) { found.push(position) }
-  }
+// Groups that can be searched for those that a column fits.
+data Groups { all: List<Group> = [], index: ColumnIndex }
 
-  found
+fn Groups.new(list: Study) -> Groups { Groups { index: ColumnIndex.new(list.languages.size) } }
+
+fn Groups.push(edit self, take group: Group) {
+  @index.put(@all.size, group.reflexes)
+  @all.push(group)
+}
+
+fn Groups.absorb(edit self, position: Size, other: Group) {
+  @all[position].absorb(other)
+  @index.put(position, @all[position].reflexes)
+}
+
+fn Groups.fitting(self, reflexes: [Cell?]) -> List<Size> {
+  @index.compatible(reflexes).filter(position => agree(@all[position].reflexes, reflexes))
 }
 
 fn missing_count(reflexes: [Cell?]) -> Size { reflexes.count(reflex => reflex is none) }
@@ -89,11 +100,11 @@ fn identical_columns(list: Study) -> List<Group> {
 }
 
 // A first guess at the patterns, in which each column goes with the first one that it fits.
-fn draft_patterns(columns: [Group]) -> List<Group> {
-  var drafts = List<Group>()
+fn draft_patterns(list: Study, columns: [Group]) -> Groups {
+  var drafts = Groups.new(list)
   for column in columns {
-    if fitting(drafts, column.reflexes).first() is some(position) {
-      drafts[position].absorb(column)
+    if drafts.fitting(column.reflexes).first() is some(position) {
+      drafts.absorb(position, column)
     } else {
       drafts.push(column)
     }
@@ -103,10 +114,10 @@ fn draft_patterns(columns: [Group]) -> List<Group> {
 }
 
 // Returns the groups of columns that each fit just one draft, and the columns that fit several.
-fn settle(columns: [Group], drafts: [Group]) -> (List<Group>, List<Group>) {
+fn settle(columns: [Group], drafts: Groups) -> (List<Group>, List<Group>) {
   var settled = Map<Size, Group>(), unsure = List<Group>()
   for column in columns {
-    if fitting(drafts, column.reflexes) is [only] {
+    if drafts.fitting(column.reflexes) is [only] {
       settled.get_or_insert(only, Group { reflexes: column.reflexes }).absorb(column)
     } else {
       unsure.push(column)
@@ -145,17 +156,18 @@ fn as_pattern(list: Study, group: Group, take fits: List<Size>) -> Pattern {
 // The regular patterns come first, then the one-offs, and then those that are unsure.
 pub fn gather(list: Study) -> Patterns {
   columns = identical_columns(list)
-  (groups, unsure) = settle(columns, draft_patterns(columns))
+  (groups, unsure) = settle(columns, draft_patterns(list, columns))
   keyed = groups.map(group => {
     (not is_recurring(list, group), commonest_sound(group.reflexes), -group.spots.size)
   })
 
   var order = List.filled_by(groups.size, position => position)
   order.sort_with((a, b) => keyed[a] < keyed[b])
-  settled = order.map(position => groups[position])
+  var settled = Groups.new(list)
+  for position in order { settled.push(groups[position]) }
 
-  all = settled.map(group => as_pattern(list, group, []))
-    + unsure.map(group => as_pattern(list, group, fitting(settled, group.reflexes)))
+  all = settled.all.map(group => as_pattern(list, group, []))
+    + unsure.map(group => as_pattern(list, group, settled.fitting(group.reflexes)))
   var by_spot: List<List<Size?>> = list.rows.map(row => List.filled(row.width(), none))
   for position, pattern in all {
     for spot in pattern.spots { by_spot[spot.row][spot.column] = position }
