@@ -87,16 +87,19 @@ fn Problem.exact_accounts(self, all: Remaining) -> List<Account> {
   }
 }
 
-// Adds rules for as long as one is mostly right, and removes at least two exceptions.
+// Adds rules for as long as one is mostly right, removes at least two exceptions, and leaves at
+// least two examples of what happens otherwise.
 fn Problem.closest_account(self, otherwise: Cell) -> Account {
   var remaining = @attested(), rules = List<Rule>()
   loop {
+    otherwise_count = remaining.count(index => @outcome_at(index) == otherwise)
     useful = @candidates(remaining).filter(candidate => {
       outcome = candidate.rule.outcome
       outcome != otherwise
         and not rules.any(rule => rule.outcome == outcome)
         and not candidate.rule.condition.is_list()
         and candidate.hits - candidate.false_hits >= 2
+        and otherwise_count - candidate.false_hits >= 2
         and candidate.hits >= 2 * (candidate.false_hits + candidate.misses)
     })
 

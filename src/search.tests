@@ -69,6 +69,10 @@ test "one odd word spoils a condition, and is the only exception to it" {
     == "s before a front vowel; k elsewhere !6"
 }
 
+test "a near miss isn't built around one odd word" {
+  expect best("e", ["te te", "ke ke", "pe pe", "se se", "ete iti"]) == "e !5 !5"
+}
+
 expect best("k", ["ka ga", "ka ka"]) == "k !1"
 expect best("k", ["ki si", "ki ?", "ka ka", "ka ?"]) == "s before i; k elsewhere"
 
