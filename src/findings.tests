@@ -42,12 +42,12 @@ test "the reconstruction can show a cause that no one language does" {
   rows = ["ki sa ?", "ki sa ?", "? sa ki", "ka ka ?", "ka ka ?", "? ka ka"]
   expect tested(rows, ["ksk k", "kkk k"]).account("k", 1) == "unexplained: k"
   expect tested(rows, ["ksk k", "kkk k", "iai i", "aaa a", "?ai i", "ia? i"]).account("k", 1)
-    == "explained: s before i in the ancestor; k elsewhere"
+    == "explained: s before [i] in the ancestor; k elsewhere"
 }
 
 test "a condition that rests on one word is tentative, and names the word" {
   found = tested(["ki si", "ka ka", "ko ko"], ["ks k", "kk k"])
-  expect found.account("k", 1) == "tentative: s before i; k elsewhere"
+  expect found.account("k", 1) == "tentative: s before [i]; k elsewhere"
   expect found.hypotheses[0].developments[1].lone_examples == [Spot { row: 0, column: 0 }]
 }
 

@@ -34,7 +34,7 @@ fn best(sound: Str, rows: [Str]) -> Text {
 }
 
 test "a neighboring sound, a class or an edge explains a difference" {
-  expect best("k", ["ki si", "ka ka"]) == "s before i; k elsewhere"
+  expect best("k", ["ki si", "ka ka"]) == "s before [i]; k elsewhere"
   expect best("k", ["ki si", "ke se", "ka ka", "ku ku"]) == "s before a front vowel; k elsewhere"
   expect best("k", ["ak a-", "ka ka", "aka aka"]) == "∅ at the end of a word; k elsewhere"
   expect best("k", ["anka anga", "amki amgi", "aka aka", "aski aski"])
@@ -49,7 +49,7 @@ test "a sister's word can show a cause that the language has since lost" {
 
 test "a sister that lacks one of the words can't be the witness" {
   rows = ["ka sa ki", "ka sa ki", "ka ka ka", "ka ka ka"]
-  expect best("k", rows) == "s before i in C; k elsewhere"
+  expect best("k", rows) == "s before [i] in C; k elsewhere"
   expect best("k", rows + ["ka ka ?"]) == "k !1 !2"
 }
 
@@ -61,7 +61,7 @@ test "three outcomes take two rules, in order" {
 test "sounds that make no class are listed, if there are enough examples" {
   rows = ["kX sX", "kY sY", "kZ kZ", "kW kW"]
   expect best("k", rows) == "k !1 !2"
-  expect best("k", rows + ["kY sY"]) == "s before X or Y; k elsewhere"
+  expect best("k", rows + ["kY sY"]) == "s before [X] or [Y]; k elsewhere"
 }
 
 test "one odd word spoils a condition, and is the only exception to it" {
@@ -74,7 +74,7 @@ test "a near miss isn't built around one odd word" {
 }
 
 expect best("k", ["ka ga", "ka ka"]) == "k !1"
-expect best("k", ["ki si", "ki ?", "ka ka", "ka ?"]) == "s before i; k elsewhere"
+expect best("k", ["ki si", "ki ?", "ka ka", "ka ?"]) == "s before [i]; k elsewhere"
 
 test "if one neighbor separates two outcomes, an explanation is found" (
   first: Sketch,

@@ -27,13 +27,15 @@ fn before(next: Context) -> Text { side_text(next, "before", "at the end of a wo
 
 fn after(previous: Context) -> Text { side_text(previous, "after", "at the start of a word") }
 
+// Sounds are in brackets, so that "before [a]" isn't read as the start of "before a vowel".
 fn side_text(context: Context, preposition: Str, at_edge: Str) -> Text {
   match context {
     :anything => "anywhere"
     :class(class) => "{preposition} {class.phrase}"
     :one_of([:edge]) => at_edge
     :one_of(choices) => {
-      sounds = choices.filter(choice => choice is not :edge).map(choice => choice.symbol()).sorted()
+      sounds =
+        choices.filter(choice => choice is not :edge).map(choice => "[{choice.symbol()}]").sorted()
       "{preposition} {sounds.join(" or ")}"
         + if choices.has(Neighbor.edge) { " or {at_edge}" } else { "" }
     }

@@ -6,7 +6,7 @@ from driver import Program
 
 romance = pathlib.Path(__file__).resolve().parent.parent / "examples" / "romance.csv"
 original = romance.read_bytes()
-explanation = "*k > ʃ before a in Italian; k elsewhere"
+explanation = "*k > ʃ before [a] in Italian; k elsewhere"
 
 program = Program(str(romance))
 program.press("", "goat")
