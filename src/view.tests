@@ -139,3 +139,22 @@ test "no keys or clicks change a word, on a screen of any size" (
   )
   expect spelled == ["hapi", "afi", "api", "pisk", "fisk", "?"]
 }
+
+test "Esc cancels a proposal" {
+  var tester = Tester.new(palatals)
+  _ = tester.press("*k")
+  tester.session.send_event(:key(:escape, :plain))
+  expect not tester.press("").contains("Ancestor of") and tester.state.study.proposals.is_empty()
+}
+
+test "after any keys, undoing everything gives back the list as it was" (choices: List<u8>) {
+  keys = "1 2 3 4 h j k l [ ] < > - x a A n e u r S *1 *2 *-\r *\r".split(' ').list()
+    + ["\r", "\t", "\x1b[B", "\x1b[C", "\x1b[F"]
+  list = palatals + "none,,\nalone,aki,\nkilo,ki,ki\n"
+  var tester = Tester.new(list)
+  for choice in choices.first_items(40) { _ = tester.frame(keys[choice % keys.size]) }
+  tester.session.send_event(:key(:escape, :plain))
+  _ = tester.frame("")
+  _ = tester.frame("u".repeat(tester.state.past.size))
+  expect word_list.write(tester.state.study.value) == word_list.write(word_list.read(list))
+}
