@@ -11,3 +11,32 @@
 4. Every exception stays listed with its word.
 5. Every column of every row is counted in exactly one pattern, and agrees with it.
 6. My work comes back as I left it, and saving it never overwrites my word list or anyone else's file.
+
+## Other rules that a user would notice
+### Patterns
+- Rows count as they stand, aligned or not. A column of nothing but gaps is ignored.
+- A pattern is regular if it's in two or more rows that each have at least two words. Otherwise it's a one-off.
+- A column with a missing word joins a pattern if it shares a sound with it and fits no other. If it fits several, it's listed apart as unsure, and takes their ancestor once they all have the same one.
+- A proposal belongs to a pattern, not to a row. If aligning removes or changes the pattern, the proposal is kept out of sight, and returns with it.
+- An ancestor of `-` means that the sound was added later. It's tested only in the columns where some language has added a sound.
+
+### Conditions
+- A condition names the nearest sound before, after or on both sides, passing over gaps. It can be one sound, a natural class, the edge of the word or, as a last resort, a list of sounds.
+- A neighbor that's missing or not yet reconstructed counts neither way, so a condition that needs it isn't offered.
+- Three or more outcomes take rules that apply in order, with one outcome left as "elsewhere".
+- To limit coincidences, a condition on both sides or in a sister's word needs two examples, a sister is consulted on one side only, and a list needs more examples than it has sounds.
+- An explanation is marked as tentative if it uses a list, or if an outcome is in only one row. That row's word is then named.
+- Up to two other conditions that fit every example are shown too.
+- With no explanation, the exceptions are the words that differ from the commonest outcome, or from a near miss if one removes at least two of them. A near miss is always shown as failing.
+- A sound is classed by its first letter, so a diphthong goes by how it starts, and a is neither front nor back. The spellings ch, sh, th, ng, č, š, ž, ñ, ü, ö, ä and ʻ have their usual values.
+
+### Files
+- Reading drops stress marks and syllable dots, and composes accents (NFC). A word with any of `, ; / ( ) [ ] ? * #` is refused with its line, since it's likely to be two words or a remark.
+- Work is saved within about a second of a change, and at the end. Undo history and a list's comments aren't saved.
+- Only a file of saved work that this run opened or made is rewritten. If it has changed meanwhile or is read-only, or a list is opened afresh, the work takes the next free name, such as romance-2.work.tsv.
+- If the last save fails, the work is printed and the exit code is 1.
+
+### Invented families
+- A family has four languages and 48 rows, with some missing words and one loan. Each language has one loss, one conditioned change and one shift, all seen in at least three words.
+- Saved work finds its solution by the family's number, so a number has to keep giving the same family.
+- The solution gives away only the ancestral words that the student has finished.
