@@ -40,6 +40,6 @@ Proved:
 
 Checked on every call, by code that's proved to do so: an account counts as an explanation only if it predicts all of those examples. So two words that differ in the very same surroundings are never called explained.
 
-Only tested: gathering columns into patterns, collecting each sound's examples, finding neighbors and their classes, whether the search finds a condition where there is one, undo, invented families, reading and saving files, and all that the screens show.
+Only tested: gathering columns into patterns, collecting each sound's examples, finding neighbors and their classes, what an account predicts from them, whether the search finds a condition where there is one, undo, invented families, reading and saving files, and all that the screens show.
 
 A move takes about 0.05 s in a list of 2,000 rows and 10 languages, and under a second with 10,000 rows and 20.

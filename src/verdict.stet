@@ -110,7 +110,9 @@ pub fn judge(account: Account, examples: [Example], language: Size) -> Verdict {
   // Nothing else is, so a missing word is never an exception.
   claim every exception in result.exceptions {
     exception.expected != exception.found and any example in examples {
-      example.spot == exception.spot and example.reflexes[language] == exception.found
+      example.spot == exception.spot
+        and example.reflexes[language] == exception.found
+        and account.predict(example) == exception.expected
     }
   }
 
