@@ -17,6 +17,7 @@
 - Rows count as they stand, aligned or not. A column of nothing but gaps is ignored.
 - A pattern is regular if it's in two or more rows that each have at least two words. Otherwise it's a one-off.
 - A column with a missing word joins a pattern if it shares a sound with it and fits no other. If it fits several, it's listed apart as unsure, and takes their ancestor once they all have the same one.
+- In a rare tangle, a column that fits just one pattern is listed as unsure too. That's only when joining it would leave another pattern's column fitting two, or some column fitting none.
 - A proposal belongs to a pattern, not to a row. If aligning removes or changes the pattern, the proposal is kept out of sight, and returns with it.
 - An ancestor of `-` means that the sound was added later. It's tested only in the columns where some language has added a sound.
 

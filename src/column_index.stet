@@ -1,5 +1,5 @@
-// Finds the columns that don't contradict a given one, 64 at a time. A long list that isn't aligned
-// yet has tens of thousands of different columns, and they're all compared after every move.
+// Finds the columns that fit a given one, 64 at a time. A long list that isn't aligned yet has tens
+// of thousands of different columns, and they're all compared after every move.
 import ./word { Cell }
 
 // A set of positions, with a bit for each. It may stop short, if the rest would be zeros.
@@ -27,11 +27,16 @@ pub fn ColumnIndex.put(edit self, position: Size, reflexes: [Cell?]) {
   }
 }
 
-// The positions, in order, of the columns that have the same cell wherever both have a word.
-pub fn ColumnIndex.compatible(self, reflexes: [Cell?]) -> List<Size> {
-  require reflexes.any(reflex => reflex is not none)
+// The positions, in order, of the columns that could be one pattern with this one. They have to
+// share a sound with it, and have the same cell wherever both have a word. So a missing word fits
+// anything, but a gap fits only a gap.
+pub fn ColumnIndex.fitting(self, reflexes: [Cell?]) -> List<Size> {
+  var left: Bits = List.filled(@block_count, 0)
+  for language, reflex in reflexes {
+    if reflex is not some(:sound(_)) { continue }
+    for block, bits in @bits(language, reflex) { left[block] |= bits }
+  }
 
-  var left: Bits = List.filled(@block_count, u64.max_value())
   for language, reflex in reflexes {
     if reflex is none { continue }
     (same, missing) = (@bits(language, reflex), @bits(language, none))
@@ -42,9 +47,10 @@ pub fn ColumnIndex.compatible(self, reflexes: [Cell?]) -> List<Size> {
 
   var positions = List<Size>()
   for block, bits in left {
-    if bits == 0 { continue }
-    for offset in 0..64 {
-      if (bits >> offset) & 1 == 1 { positions.push(block * 64 + offset) }
+    var rest = bits
+    while rest != 0 {
+      positions.push(block * 64 + rest.trailing_zeros())
+      rest &= rest - 1
     }
   }
 

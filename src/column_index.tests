@@ -11,9 +11,12 @@ test "it finds what comparing each column would" (seed: u8) {
         (a, b) = (columns[position][language], drawn[language])
         a is none or b is none or a == b
       })
+        and [0, 1, 2, 3].any(language => {
+          drawn[language] is some(:sound(_)) and columns[position][language] == drawn[language]
+        })
     })
 
-    expect index.compatible(drawn) == expected
+    expect index.fitting(drawn) == expected
     if expected.last() is some(position) and rng.chance(0.3) {
       for language, reflex in drawn {
         if reflex is not none { columns[position][language] = reflex }

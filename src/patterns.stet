@@ -1,5 +1,5 @@
 // Gathers the columns of all the rows into patterns, such as p in one language where another has f.
-import ./column_index { ColumnIndex }
+import ./grouping
 import ./study { Reflexes, Study }
 import ./word { Cell }
 
@@ -28,57 +28,8 @@ pub fn Patterns.position(self, spot: Spot) -> Size? {
   if spot.column < @by_spot[spot.row].size { @by_spot[spot.row][spot.column] } else { none }
 }
 
-// Whether two columns could be one pattern. They have to share a sound, and agree wherever both
-// have a word.
-fn agree(a: [Cell?], b: [Cell?]) -> Bool {
-  require a.size == b.size
-
-  // A missing word fits anything, but a gap fits only a gap.
-  claim if result {
-    every language in 0..a.size {
-      a[language] is none or b[language] is none or a[language] == b[language]
-    }
-  }
-
-  var shares_sound = false
-  for language, reflex in a {
-    if reflex is none or b[language] is none { continue }
-    if reflex != b[language] { return false }
-    if reflex is some(:sound(_)) { shares_sound = true }
-  }
-
-  shares_sound
-}
-
-// Columns that have been put together. A language is unknown only if all of them lack its word.
-data Group { reflexes: Reflexes, spots: List<Spot> = [] }
-
-fn Group.absorb(edit self, other: Group) {
-  for language, reflex in other.reflexes {
-    if reflex is not none { @reflexes[language] = reflex }
-  }
-
-  @spots.extend(other.spots)
-}
-
-// Groups that can be searched for those that a column fits.
-data Groups { all: List<Group> = [], index: ColumnIndex }
-
-fn Groups.new(list: Study) -> Groups { Groups { index: ColumnIndex.new(list.languages.size) } }
-
-fn Groups.push(edit self, take group: Group) {
-  @index.put(@all.size, group.reflexes)
-  @all.push(group)
-}
-
-fn Groups.absorb(edit self, position: Size, other: Group) {
-  @all[position].absorb(other)
-  @index.put(position, @all[position].reflexes)
-}
-
-fn Groups.fitting(self, reflexes: [Cell?]) -> List<Size> {
-  @index.compatible(reflexes).filter(position => agree(@all[position].reflexes, reflexes))
-}
+// Columns that are exactly alike.
+data Group { reflexes: Reflexes, spots: List<Spot> }
 
 fn missing_count(reflexes: [Cell?]) -> Size { reflexes.count(reflex => reflex is none) }
 
@@ -99,36 +50,8 @@ fn identical_columns(list: Study) -> List<Group> {
   groups
 }
 
-// A first guess at the patterns, in which each column goes with the first one that it fits.
-fn draft_patterns(list: Study, columns: [Group]) -> Groups {
-  var drafts = Groups.new(list)
-  for column in columns {
-    if drafts.fitting(column.reflexes).first() is some(position) {
-      drafts.absorb(position, column)
-    } else {
-      drafts.push(column)
-    }
-  }
-
-  drafts
-}
-
-// Returns the groups of columns that each fit just one draft, and the columns that fit several.
-fn settle(columns: [Group], drafts: Groups) -> (List<Group>, List<Group>) {
-  var settled = Map<Size, Group>(), unsure = List<Group>()
-  for column in columns {
-    if drafts.fitting(column.reflexes) is [only] {
-      settled.get_or_insert(only, Group { reflexes: column.reflexes }).absorb(column)
-    } else {
-      unsure.push(column)
-    }
-  }
-
-  (settled.values(), unsure)
-}
-
-fn is_recurring(list: Study, group: Group) -> Bool {
-  compared = group.spots.filter(spot => list.rows[spot.row].word_count() > 1)
+fn is_recurring(list: Study, spots: [Spot]) -> Bool {
+  compared = spots.filter(spot => list.rows[spot.row].word_count() > 1)
   compared.any(spot => spot.row != compared[0].row)
 }
 
@@ -138,36 +61,37 @@ fn commonest_sound(reflexes: [Cell?]) -> Text {
   sounds.min_by(sound => -sounds.count(other => other == sound)) else panic("a pattern has a sound")
 }
 
-fn as_pattern(list: Study, group: Group, take fits: List<Size>) -> Pattern {
-  Pattern {
-    reflexes: group.reflexes,
-    spots: group.spots.sorted_by(spot => (spot.row, spot.column)),
-    kind: if not fits.is_empty() {
-      :unsure
-    } else if is_recurring(list, group) {
-      :regular
-    } else {
-      :one_off
-    },
-    fits,
-  }
-}
-
 // The regular patterns come first, then the one-offs, and then those that are unsure.
 pub fn gather(list: Study) -> Patterns {
   columns = identical_columns(list)
-  (groups, unsure) = settle(columns, draft_patterns(list, columns))
-  keyed = groups.map(group => {
-    (not is_recurring(list, group), commonest_sound(group.reflexes), -group.spots.size)
+  arranged = grouping.arrange(columns.map(column => column.reflexes), list.languages.size)
+  settled = arranged.groups.map(group => {
+    spots = group.members
+      .flat_map(member => columns[member].spots)
+      .sorted_by(spot => (spot.row, spot.column))
+    Pattern {
+      reflexes: group.reflexes,
+      kind: if is_recurring(list, spots) { :regular } else { :one_off },
+      spots,
+    }
   })
 
-  var order = List.filled_by(groups.size, position => position)
-  order.sort_with((a, b) => keyed[a] < keyed[b])
-  var settled = Groups.new(list)
-  for position in order { settled.push(groups[position]) }
+  keyed = settled.map(pattern => {
+    (pattern.kind is :one_off, commonest_sound(pattern.reflexes), -pattern.spots.size)
+  })
 
-  all = settled.all.map(group => as_pattern(list, group, []))
-    + unsure.map(group => as_pattern(list, group, settled.fitting(group.reflexes)))
+  var order = List.filled_by(settled.size, position => position)
+  order.sort_with((a, b) => keyed[a] < keyed[b])
+  var ranks = List.filled(order.size, Size(0))
+  for rank, position in order { ranks[position] = rank }
+
+  all = order.map(position => settled[position]) + arranged.strays.map(stray => Pattern {
+    reflexes: columns[stray.column].reflexes,
+    spots: columns[stray.column].spots,
+    kind: :unsure,
+    fits: stray.fits.map(position => ranks[position]).sorted(),
+  })
+
   var by_spot: List<List<Size?>> = list.rows.map(row => List.filled(row.width(), none))
   for position, pattern in all {
     for spot in pattern.spots { by_spot[spot.row][spot.column] = position }

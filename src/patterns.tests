@@ -1,4 +1,4 @@
-import ./helpers { Sketch, sketched_study, study_of }
+import ./helpers { Sketch, sketched_study, sparse_study, study_of }
 import ./word { cell_text }
 
 fn gathered(rows: [Str]) -> List<Text> {
@@ -41,7 +41,10 @@ test "each column with a sound is in one pattern, and agrees with it" (
   first: Sketch,
   rest: List<Sketch>,
 ) {
-  list = sketched_study(first, rest)
+  expect_each_column_counted(sketched_study(first, rest))
+}
+
+fn expect_each_column_counted(list: Study) {
   found = gather(list)
   for index, row in list.rows {
     for column in 0..row.width() {
@@ -65,4 +68,112 @@ test "each column with a sound is in one pattern, and agrees with it" (
       expect attested.all(cell => cell == reflex) and attested.is_empty() == (reflex is none)
     }
   }
+}
+
+// A plain model of the rule for missing words, which judges the patterns as the student sees them.
+fn fits_plainly(a: [Cell?], b: [Cell?]) -> Bool {
+  pairs = List
+    .filled_by(a.size, language => (a[language], b[language]))
+    .filter(((first, second)) => first is not none and second is not none)
+  pairs.all(((first, second)) => first == second) and pairs.any(((first, _)) => first != :gap)
+}
+
+fn Patterns.fitted_by(self, column: [Cell?]) -> List<Size> {
+  List.filled_by(@all.size, position => Size(position)).filter(position => {
+    @all[position].kind is not :unsure and fits_plainly(@all[position].reflexes, column)
+  })
+}
+
+fn Pattern.columns(self, list: Study) -> List<Reflexes> {
+  @spots.map(spot => list.rows[spot.row].reflexes(spot.column))
+}
+
+// Whether shared sounds lead from any of the columns to all the others.
+fn is_linked(columns: [Reflexes]) -> Bool {
+  var reached: List<Reflexes> = [columns[0]]
+  while columns.first_where(column => {
+    not reached.has(column) and reached.any(other => fits_plainly(column, other))
+  }) is some(next) {
+    reached.push(next)
+  }
+
+  columns.all(column => reached.has(column))
+}
+
+// Whether joining the pattern at `home` would leave another pattern's column fitting two, or any
+// column fitting none.
+fn Patterns.would_upset(self, list: Study, column: [Cell?], home: Size) -> Bool {
+  var joined = copy self
+  for language, reflex in column {
+    if reflex is not none { joined.all[home].reflexes[language] = reflex }
+  }
+
+  @all.any(pattern => pattern.columns(list).any(other => {
+    count = joined.fitted_by(other).size
+    count == 0 or (count > 1 and pattern.kind is not :unsure)
+  }))
+}
+
+// Returns whether a column was left apart, though it fits just one pattern.
+fn expect_missing_word_rule(list: Study) -> Bool {
+  found = gather(list)
+  for position, pattern in found.all {
+    columns = pattern.columns(list)
+    if pattern.kind is :unsure {
+      expect pattern.reflexes.has(none) and columns.all(column => column == pattern.reflexes)
+      expect pattern.fits == found.fitted_by(pattern.reflexes)
+      expect pattern.fits.size > 1 or found.would_upset(list, pattern.reflexes, pattern.fits[0])
+    } else {
+      expect is_linked(columns) and pattern.fits.is_empty()
+      expect columns.all(column => found.fitted_by(column) == [position])
+    }
+
+    compared = pattern.spots.map(spot => spot.row).filter(row => list.rows[row].word_count() >= 2)
+    expect pattern.kind is :unsure or (pattern.kind is :regular) == (Set.of(compared).size >= 2)
+  }
+
+  found.all.any(pattern => pattern.kind is :unsure and pattern.fits.size < 2)
+}
+
+test "with many words missing, a column joins the one pattern that it fits, or else is unsure" (
+  seed: u32,
+) {
+  list = sparse_study(seed)
+  expect_each_column_counted(list)
+  _ = expect_missing_word_rule(list)
+}
+
+test "it takes a rare tangle to leave apart a column that fits just one pattern" {
+  seeds = List.filled_by(1000, seed => u32(seed))
+  tangled = seeds.filter(seed => { expect_missing_word_rule(sparse_study(seed)) })
+
+  expect tangled.size <= 2
+}
+
+test "an unsure column doesn't link two patterns that share no sound" {
+  expect gathered(["p f ?", "p ? p", "p p ?", "? ? p"])
+    == ["pf? one_off 1", "pp? one_off 1", "??p one_off 1", "p?p unsure 1"]
+}
+
+test "a column isn't unsure when it fits only one pattern" {
+  expect gathered(["? f p", "p ? p", "f f ?", "p p ?"]) == ["ffp regular 2", "ppp regular 2"]
+}
+
+test "a column doesn't join a pattern while it fits another" {
+  expect gathered(["p f f", "f ? f", "? f f", "f p ?", "? p p", "f ? ?"])
+    == ["f?f one_off 2", "pff one_off 1", "?pp one_off 1", "?ff unsure 1", "fp? unsure 1"]
+}
+
+test "a ring of five columns, each fitting the two beside it, has no good arrangement" {
+  rows = ["k p ? ? f ?", "k ? p ? ? f", "k f ? p ? ?", "k ? f ? p ?", "k ? ? f ? p"]
+  expect expect_missing_word_rule(study_of(rows))
+}
+
+test "a column with all its words is never unsure, even if its first group is broken up" {
+  rows = """
+    ? f p ? f, ? ? p ? -a, ? p -a f f, p ? -a -a ?, ? p p p f, f f ? ? f, p f ? ? f, ? p p f ?,
+    -a p -a f ?, p ? p -a f, f ? ? f p, p f f p f, ? ? -a f p, p f -a ? f, ? p -a ? ?, f p ? p p,
+    -a ? ? p f, ? f f ? ?, f ? p ? ?, p f -a ? p, f ? -a f f
+    """
+  _ = expect_missing_word_rule(study_of(rows.split(',').map(row => row.trim())))
 }
