@@ -29,7 +29,7 @@
 - An explanation is marked as tentative if it uses a list, or if an outcome is in only one row. That row's word is then named.
 - Up to two other conditions that fit every example are shown too.
 - With no explanation, the exceptions are the words that differ from the commonest outcome, or from a near miss if one removes at least two of them. A near miss is always shown as failing.
-- A sound is classed by its first letter, so a diphthong goes by how it starts, and a is neither front nor back. The spellings ch, sh, th, ng, č, š, ž, ñ, ü, ö, ä and ʻ have their usual values.
+- A sound is classed by its first letter, so a diphthong goes by how it starts, and a is neither front nor back. The spellings ch, sh, th, ng, č, š, ž, ñ, ü, ö, ä, þ, ı, ʻ and ' have their usual values. Affricates and clicks count as stops.
 
 ### Files
 - Reading drops stress marks and syllable dots, and composes accents (NFC). A word with any of `, ; / ( ) [ ] ? * #` is refused with its line, since it's likely to be two words or a remark.

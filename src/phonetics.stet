@@ -4,26 +4,26 @@ import unicode
 // Where two classes would explain the same thing, the earlier is preferred. An affricate is listed
 // by its ligature.
 pub table Class | phrase: Str             | letters: Str {
-  vowel         | "a vowel"               | "aeiouyæøœɐɑɒɔəɘɛɜɞɤɨɪɯɵɶʉʊʌʏ"
-  consonant     | "a consonant"           | "pbtdʈɖcɟkgqɢʔɓɗʦʣʧʤɸβfvθðszʃʒʂʐɕʑçʝxɣχʁħʕhɦɬɮmɱnɳɲŋɴlɫɭʎrɾɽɹɻʀjwɥɰʋ"
+  vowel         | "a vowel"               | "aeiouyæøœɐɑɒɔəɘɛɜɞɤɨɪɯɵɶʉʊʌʏɚɝ"
+  consonant     | "a consonant"           | "pbtdʈɖcɟkgqɢʔɓɗʦʣʧʤɸβfvθðszʃʒʂʐɕʑçʝxɣχʁħʕhɦɬɮmɱnɳɲŋɴlɫɭʎrɾɽɹɻʀjwɥɰʋʄɠʛʡʘǀǁǃǂʍɧʜʢʙⱱɺʟ"
   front         | "a front vowel"         | "ieyæøœɛɪʏɶ"
   back          | "a back vowel"          | "uoɔɑɒɤɯʊʌ"
   high          | "a high vowel"          | "iyɨʉɯuɪʏʊ"
-  mid           | "a mid vowel"           | "eøɘɵɤoəɛœɜɞʌɔ"
+  mid           | "a mid vowel"           | "eøɘɵɤoəɛœɜɞʌɔɚɝ"
   low           | "a low vowel"           | "aæɐɑɒɶ"
   rounded       | "a rounded vowel"       | "uoyøœɔɒɵɶʉʊʏɞ"
   front_or_j    | "a front vowel or j"    | "ieyæøœɛɪʏɶj"
   nasal         | "a nasal"               | "mɱnɳɲŋɴ"
-  liquid        | "a liquid"              | "lɫɭʎrɾɽɹɻʀ"
+  liquid        | "a liquid"              | "lɫɭʎrɾɽɹɻʀʙⱱɺʟ"
   glide         | "a glide"               | "jwɥɰʋ"
-  stop          | "a stop"                | "pbtdʈɖcɟkgqɢʔɓɗʦʣʧʤ"
-  fricative     | "a fricative"           | "ɸβfvθðszʃʒʂʐɕʑçʝxɣχʁħʕhɦɬɮ"
-  voiceless     | "a voiceless consonant" | "ptʈckqʔʦʧɸfθsʃʂɕçxχħhɬ"
-  voiced        | "a voiced consonant"    | "bdɖɟgɢɓɗʣʤβvðzʒʐʑʝɣʁʕɦɮmɱnɳɲŋɴlɫɭʎrɾɽɹɻʀjwɥɰʋ"
-  labial        | "a labial"              | "pbɓɸβfvmɱwɥʋ"
-  coronal       | "a dental or alveolar"  | "tdɗʦʣθðszɬɮnlɫrɾɹ"
-  palatal       | "a palatal"             | "cɟʧʤʃʒɕʑçʝɲʎjɥ"
-  velar         | "a velar or uvular"     | "kgqɢxɣχʁŋɴʀɰ"
+  stop          | "a stop"                | "pbtdʈɖcɟkgqɢʔɓɗʦʣʧʤʄɠʛʡʘǀǁǃǂ"
+  fricative     | "a fricative"           | "ɸβfvθðszʃʒʂʐɕʑçʝxɣχʁħʕhɦɬɮʍɧʜʢ"
+  voiceless     | "a voiceless consonant" | "ptʈckqʔʦʧɸfθsʃʂɕçxχħhɬʡʘǀǁǃǂʍɧʜ"
+  voiced        | "a voiced consonant"    | "bdɖɟgɢɓɗʣʤβvðzʒʐʑʝɣʁʕɦɮmɱnɳɲŋɴlɫɭʎrɾɽɹɻʀjwɥɰʋʄɠʛʢʙⱱɺʟ"
+  labial        | "a labial"              | "pbɓɸβfvmɱwɥʋʘʍʙⱱ"
+  coronal       | "a dental or alveolar"  | "tdɗʦʣθðszɬɮnlɫrɾɹǀǁǃɺ"
+  palatal       | "a palatal"             | "cɟʧʤʃʒɕʑçʝɲʎjɥʄǂɧ"
+  velar         | "a velar or uvular"     | "kgqɢxɣχʁŋɴʀɰɠʛʟ"
 }
 
 // Spellings whose first letter would put them in the wrong class.
@@ -51,15 +51,19 @@ const respellings: List<(Text, Char)> = [
   ("'", 'ʔ'),
 ]
 
+// Accents are taken apart, so that ǖ is still found to begin with ü.
+const decomposed_respellings =
+  respellings.map(((spelling, letter)) => (unicode.nfd(spelling), letter))
+
 // The letter that decides a sound's classes, whatever its length, accent or other marks.
 fn base_letter(sound: Str) -> Char? {
-  if sound.size == 1 { return Char(sound[0]) }
-  untied = sound.replace("\u{361}", "").replace("\u{35c}", "")
-  for (spelling, letter) in respellings {
+  if sound.size == 1 and sound[0].is_letter() { return Char(sound[0]) }
+  untied = unicode.nfd(sound.replace("\u{361}", "").replace("\u{35c}", ""))
+  for (spelling, letter) in decomposed_respellings {
     if untied.starts_with(spelling) { return letter }
   }
 
-  unicode.nfd(untied).chars.first()
+  untied.chars.first()
 }
 
 // A symbol that isn't known is in no class.

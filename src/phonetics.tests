@@ -13,3 +13,98 @@ test "each letter has one height, or else one manner and one voicing" {
       == 1
   }
 }
+
+// The consonants of the International Phonetic Alphabet, laid out as on its chart. A cell has the
+// voiceless letters, a slash and the voiced ones. Retroflex and throat sounds have no place's
+// class.
+const places: List<Class?> = [:labial, :coronal, none, :palatal, :velar, none]
+
+const consonant_chart: List<(Class, Text)> = [
+  (:stop, "pʘ/bɓ tʦǀǁǃ/dɗʣ ʈ/ɖ cʧǂ/ɟʄʤ kq/gɠɢʛ ʡʔ/"),
+  (:nasal, "/mɱ /n /ɳ /ɲ /ŋɴ /"),
+  (:fricative, "ɸfʍ/βv θsɬ/ðzɮ ʂ/ʐ ʃɕçɧ/ʒʑʝ xχ/ɣʁ ħʜh/ʕʢɦ"),
+  (:liquid, "/ʙⱱ /lɫrɾɹɺ /ɭɽɻ /ʎ /ʟʀ /"),
+  (:glide, "/wʋɥ / / /jɥ /ɰ /"),
+]
+
+// Likewise for the vowels, with the unrounded letters before the rounded ones.
+const backnesses: List<Class?> = [:front, none, :back]
+
+const vowel_chart: List<(Class, Text)> = [
+  (:high, "iɪ/yʏ ɨ/ʉ ɯ/uʊ"),
+  (:mid, "eɛ/øœ ɘəɚɜɝ/ɵɞ ɤʌ/oɔ"),
+  (:low, "æ/ɶ aɐ/ ɑ/ɒ"),
+]
+
+// Every class that the charts give to each letter.
+fn charted_classes() -> Map<Char, Set<Class>> {
+  var classes = Map<Char, Set<Class>>()
+  for (kind, chart, columns, halves) in [
+    (Class.consonant, consonant_chart, places, [some(Class.voiceless), some(Class.voiced)]),
+    (Class.vowel, vowel_chart, backnesses, [none, some(Class.rounded)]),
+  ] {
+    for (row, cells) in chart {
+      for column, cell in cells.words().list() {
+        for half, letters in cell.split('/').list() {
+          own = [kind, row] + [columns[column], halves[half]].filter_map(class => class)
+          for letter in letters.chars { classes.get_or_insert(letter, Set()).extend(own) }
+        }
+      }
+    }
+  }
+
+  for letter, edit own in classes {
+    if own.has(:front) or letter == 'j' { own.add(:front_or_j) }
+  }
+
+  classes
+}
+
+test "each class has exactly the letters that the chart gives it" {
+  (class, charted) = (each(Class.all), charted_classes())
+  expected = charted.keys().filter(letter => charted[letter].has(class))
+  expect class.letters.char_list().sorted() == expected.sorted()
+}
+
+test "a letter keeps its classes whatever its length or marks" {
+  mark = each("", "ː", "ʰ", "ʷ", "\u{301}", "\u{304}", "\u{32f}")
+  for letter, own in charted_classes() {
+    sound = unicode.nfc("{letter}{mark}")
+    expect Set.of(classes_of(sound)) == own
+    expect Class.all.all(class => class.has(sound) == own.has(class))
+  }
+}
+
+test "a common spelling is classed as the letter that it stands for" {
+  mark = each("", "ː", "\u{301}", "\u{304}")
+  spellings = "tʃ=ʧ dʒ=ʤ ts=ʦ dz=ʣ t͡s=ʦ d͜ʒ=ʤ ch=ʧ sh=ʃ th=θ ng=ŋ č=ʧ š=ʃ ž=ʒ ñ=ɲ þ=θ ü=y ö=ø ä=æ ı=ɯ ɡ=g ʻ=ʔ '=ʔ"
+  for pair in spellings.words() {
+    (spelling, some(letter)) = pair.cut('=') else panic("a pair has two sides")
+    expect classes_of(unicode.nfc("{spelling}{mark}")) == classes_of(letter)
+  }
+}
+
+test "each class is called by its usual name" {
+  expect Class.all.map(class => "{class.name}: {class.phrase}") == [
+    "vowel: a vowel",
+    "consonant: a consonant",
+    "front: a front vowel",
+    "back: a back vowel",
+    "high: a high vowel",
+    "mid: a mid vowel",
+    "low: a low vowel",
+    "rounded: a rounded vowel",
+    "front_or_j: a front vowel or j",
+    "nasal: a nasal",
+    "liquid: a liquid",
+    "glide: a glide",
+    "stop: a stop",
+    "fricative: a fricative",
+    "voiceless: a voiceless consonant",
+    "voiced: a voiced consonant",
+    "labial: a labial",
+    "coronal: a dental or alveolar",
+    "palatal: a palatal",
+    "velar: a velar or uvular",
+  ]
+}

@@ -73,6 +73,12 @@ test "a near miss isn't built around one odd word" {
   expect best("e", ["te te", "ke ke", "pe pe", "se se", "ete iti"]) == "e !5 !5"
 }
 
+test "a rare letter counts against a class that it's in" {
+  rows = ["kpa spa", "kla sla", "ka ka", "ki ki"]
+  expect best("k", rows) == "s before a consonant; k elsewhere"
+  expect best("k", rows + [each("kʍa kʍa", "k'a k'a")]) == "k before a vowel; s elsewhere !5"
+}
+
 expect best("k", ["ka ga", "ka ka"]) == "k !1"
 expect best("k", ["ki si", "ki ?", "ka ka", "ka ?"]) == "s before [i]; k elsewhere"
 
