@@ -19,6 +19,9 @@ pub data Example {
 pub type Witness = ancestor | language(Size)
 
 pub fn Example.seen_by(self, witness: Witness) -> Surroundings {
+  claim if witness is :ancestor { result == @ancestral }
+  claim if witness is :language(language) { result == @attested[language] }
+
   match witness {
     :ancestor => @ancestral
     :language(language) => @attested[language]
@@ -30,6 +33,13 @@ pub type Context = anything | class(Class) | one_of(List<Neighbor>)
 
 pub fn Context.choice_count(self) -> Size {
   if self is :one_of(choices) { choices.size } else { 0 }
+}
+
+// Whether a neighbor is what the context asks for. The edge of the word is in no class.
+spec fn is_met(context: Context, neighbor: Neighbor) -> Bool {
+  context is :anything
+    or (context is :one_of(choices) and any choice in choices { choice == neighbor })
+    or (context is :class(class) and neighbor is :sound(sound) and class.has(sound))
 }
 
 // Returns none if it depends on a neighbor that isn't known.
@@ -57,6 +67,13 @@ pub fn Condition.holds(self, example: Example) -> Bool? {
     == ((@previous is not :anything and example.seen_by(@witness).previous is :unknown)
       or (@next is not :anything and example.seen_by(@witness).next is :unknown))
 
+  // Otherwise each side is held against its own neighbor, and both have to fit.
+  claim if result is some(fits) {
+    fits
+      == (is_met(@previous, example.seen_by(@witness).previous)
+        and is_met(@next, example.seen_by(@witness).next))
+  }
+
   neighbors = example.seen_by(@witness)
   fits_previous = try @previous.admits(neighbors.previous)
   fits_next = try @next.admits(neighbors.next)
@@ -70,6 +87,20 @@ pub data Account { rules: List<Rule> = [], otherwise: Cell }
 
 // Returns none if that turns on a neighbor that isn't known.
 pub fn Account.predict(self, example: Example) -> Cell? {
+  // A rule decides only once all those before it are known not to hold.
+  claim every at, rule in @rules {
+    if every earlier in 0..at { @rules[earlier].condition.holds(example) == false } {
+      match rule.condition.holds(example) {
+        some(true) => result == rule.outcome
+        some(false) => true
+        none => result is none
+      }
+    }
+  }
+
+  // "Elsewhere" is where every rule is known not to hold.
+  claim if every rule in @rules { rule.condition.holds(example) == false } { result == @otherwise }
+
   position =
     @rules.find_where(rule => rule.condition.holds(example) != false) else return @otherwise
   rule = @rules[position]
