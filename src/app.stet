@@ -2,7 +2,8 @@
 import ./aligner
 import ./findings { Findings }
 import ./invent { Family }
-import ./patterns { Patterns, Spot }
+import ./columns { Spot }
+import ./patterns { Patterns }
 import ./spelling
 import ./study { Place, Row, Study }
 import ./word { Move }

@@ -1,5 +1,6 @@
 // Tests the student's proposed ancestral sounds against every row.
-import ./patterns { Pattern, Patterns, Spot }
+import ./columns { Spot }
+import ./patterns { Pattern, Patterns }
 import ./search
 import ./study { Study }
 import ./surroundings { around }

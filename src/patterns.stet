@@ -1,10 +1,8 @@
 // Gathers the columns of all the rows into patterns, such as p in one language where another has f.
+import ./columns { Columns, Labels, Spot, label_at, spots_by_label }
 import ./grouping
-import ./study { Reflexes, Study }
+import ./study { Reflexes, Row, Study, cell_in, has_sound_in }
 import ./word { Cell }
-
-// A column of one row.
-pub data Spot { row: Size, column: Size }
 
 // A pattern is regular if it's in at least two rows that have words to compare. It's unsure if
 // missing words leave it fitting several others.
@@ -12,7 +10,7 @@ pub type Kind = regular | unsure | one_off
 
 pub data Pattern {
   reflexes: Reflexes,
-  spots: List<Spot>,
+  spots: List<Spot> = [],
   kind: Kind,
   // For an unsure pattern, the positions of those that it fits.
   fits: List<Size> = [],
@@ -21,34 +19,137 @@ pub data Pattern {
 pub data Patterns {
   all: List<Pattern>,
   // For each column of each row, the position of its pattern. A column with no sound has none.
-  by_spot: List<List<Size?>>,
+  by_spot: Labels,
 }
 
 pub fn Patterns.position(self, spot: Spot) -> Size? {
   if spot.column < @by_spot[spot.row].size { @by_spot[spot.row][spot.column] } else { none }
 }
 
-// Columns that are exactly alike.
-data Group { reflexes: Reflexes, spots: List<Spot> }
+// Whether the pattern has what each of a row's words has in this column.
+spec fn agrees_with(pattern: Pattern, row: Row, column: Int) -> Bool {
+  every language in 0..row.words.size {
+    row.words[language] is none
+      or pattern.reflexes.get(language) == some(cell_in(row, language, column))
+  }
+}
 
-fn missing_count(reflexes: [Cell?]) -> Size { reflexes.count(reflex => reflex is none) }
-
-// Groups the columns that are exactly alike. The fullest come first, and then the commonest.
-fn identical_columns(list: Study) -> List<Group> {
-  var found = Map<Reflexes, List<Spot>>()
-  for index, row in list.rows {
-    for column in 0..row.width() {
-      reflexes = row.reflexes(column)
-      if reflexes.any(reflex => reflex is some(:sound(_))) {
-        found.get_or_insert(reflexes, []).push(Spot { row: index, column })
+pub fn gather(list: Study) -> Patterns {
+  // A column has a pattern exactly when some word has a sound in it, and it agrees with that one.
+  claim result.by_spot.size == list.rows.size
+  claim every index, row in list.rows {
+    every column: Size {
+      if label_at(result.by_spot, index, column) is some(position) {
+        has_sound_in(row.value, column)
+          and position < result.all.size
+          and agrees_with(result.all[position], row.value, column)
+      } else {
+        not has_sound_in(row.value, column)
       }
     }
   }
 
-  var groups = found.map((reflexes, spots) => Group { reflexes, spots })
-  groups.sort_by(group => (missing_count(group.reflexes), -group.spots.size))
-  groups
+  // It's counted once in that pattern, and in no other.
+  claim every position, pattern in result.all {
+    every spot: Spot {
+      pattern.spots.count_of(spot)
+        == if label_at(result.by_spot, spot.row, spot.column) == position { 1 } else { 0 }
+    }
+  }
+
+  found = Columns.of(list)
+  planned = plan(list, found)
+  if not planned.covers(found.distinct) { panic("a column contradicts its pattern") }
+
+  by_spot: Labels =
+    found.by_spot.map(line => line.map(entry => entry.map(id => planned.positions[id])))
+  spots = spots_by_label(by_spot, planned.patterns.size)
+  all = List.filled_by(spots.size, position => Pattern {
+    ..planned.patterns[position],
+    spots: spots[position],
+  })
+
+  prove every id, column in found.distinct {
+    is_part_of(column, all[planned.positions[id]].reflexes)
+  }
+
+  prove every index, row in list.rows {
+    every column: Size {
+      if label_at(found.by_spot, index, column) is some(id) {
+        label_at(by_spot, index, column) == planned.positions[id]
+          and agrees_with(all[planned.positions[id]], row.value, column)
+      }
+    }
+  }
+
+  Patterns { all, by_spot }
 }
+
+// The patterns, with no spots yet, and the position of each distinct column's pattern.
+data Plan { patterns: List<Pattern> = [], positions: List<Size> }
+
+spec fn is_part_of(column: [Cell?], pattern: [Cell?]) -> Bool {
+  pattern.size == column.size
+    and every language, reflex in column { reflex is none or reflex == pattern[language] }
+}
+
+fn Plan.covers(self, distinct: [Reflexes]) -> Bool {
+  claim if result {
+    @positions.size == distinct.size and every id, column in distinct {
+      @positions[id] < @patterns.size and is_part_of(column, @patterns[@positions[id]].reflexes)
+    }
+  }
+
+  @positions.size == distinct.size and every id, column in distinct {
+    @patterns.get(@positions[id]) is some(pattern)
+      and pattern.reflexes.size == column.size
+      and every language, reflex in column {
+        reflex is none or reflex == pattern.reflexes[language]
+      }
+  }
+}
+
+// The regular patterns come first, then the one-offs, and then those that are unsure.
+fn plan(list: Study, found: Columns) -> Plan {
+  spots = spots_by_label(found.by_spot, found.distinct.size)
+
+  // The fullest columns are grouped first, and then the commonest.
+  priorities =
+    List.filled_by(spots.size, id => (missing_count(found.distinct[id]), -spots[id].size))
+  ids = List.filled_by(spots.size, id => Size(id)).sorted_by(id => priorities[id])
+  arranged = grouping.arrange(ids.map(id => found.distinct[id]), list.languages.size)
+  keyed = arranged.groups.map(group => {
+    own = group.members.flat_map(member => spots[ids[member]])
+    (not is_recurring(list, own), commonest_sound(group.reflexes), -own.size)
+  })
+
+  var order = List.filled_by(keyed.size, position => position)
+  order.sort_with((a, b) => keyed[a] < keyed[b])
+  var planned = Plan { positions: List.filled(ids.size, 0) }
+  var ranks = List.filled(order.size, Size(0))
+  for rank, position in order {
+    group = arranged.groups[position]
+    ranks[position] = rank
+    for member in group.members { planned.positions[ids[member]] = rank }
+    planned.patterns.push(Pattern {
+      reflexes: group.reflexes,
+      kind: if keyed[position].0 { :one_off } else { :regular },
+    })
+  }
+
+  for stray in arranged.strays {
+    planned.positions[ids[stray.column]] = planned.patterns.size
+    planned.patterns.push(Pattern {
+      reflexes: found.distinct[ids[stray.column]],
+      kind: :unsure,
+      fits: stray.fits.map(position => ranks[position]).sorted(),
+    })
+  }
+
+  planned
+}
+
+fn missing_count(reflexes: [Cell?]) -> Size { reflexes.count(reflex => reflex is none) }
 
 fn is_recurring(list: Study, spots: [Spot]) -> Bool {
   compared = spots.filter(spot => list.rows[spot.row].word_count() > 1)
@@ -59,45 +160,6 @@ fn is_recurring(list: Study, spots: [Spot]) -> Bool {
 fn commonest_sound(reflexes: [Cell?]) -> Text {
   sounds = reflexes.filter_map(reflex => reflex?.as_sound())
   sounds.min_by(sound => -sounds.count(other => other == sound)) else panic("a pattern has a sound")
-}
-
-// The regular patterns come first, then the one-offs, and then those that are unsure.
-pub fn gather(list: Study) -> Patterns {
-  columns = identical_columns(list)
-  arranged = grouping.arrange(columns.map(column => column.reflexes), list.languages.size)
-  settled = arranged.groups.map(group => {
-    spots = group.members
-      .flat_map(member => columns[member].spots)
-      .sorted_by(spot => (spot.row, spot.column))
-    Pattern {
-      reflexes: group.reflexes,
-      kind: if is_recurring(list, spots) { :regular } else { :one_off },
-      spots,
-    }
-  })
-
-  keyed = settled.map(pattern => {
-    (pattern.kind is :one_off, commonest_sound(pattern.reflexes), -pattern.spots.size)
-  })
-
-  var order = List.filled_by(settled.size, position => position)
-  order.sort_with((a, b) => keyed[a] < keyed[b])
-  var ranks = List.filled(order.size, Size(0))
-  for rank, position in order { ranks[position] = rank }
-
-  all = order.map(position => settled[position]) + arranged.strays.map(stray => Pattern {
-    reflexes: columns[stray.column].reflexes,
-    spots: columns[stray.column].spots,
-    kind: :unsure,
-    fits: stray.fits.map(position => ranks[position]).sorted(),
-  })
-
-  var by_spot: List<List<Size?>> = list.rows.map(row => List.filled(row.width(), none))
-  for position, pattern in all {
-    for spot in pattern.spots { by_spot[spot.row][spot.column] = position }
-  }
-
-  Patterns { all, by_spot }
 }
 
 // Whether the pattern recurs, or may belong to one that does.

@@ -5,7 +5,7 @@ import extra/tui { Run }
 import ./app { App }
 import ./findings { Development, Hypothesis }
 import ./look { muted, run, strong }
-import ./patterns { Spot }
+import ./columns { Spot }
 import ./search
 import ./surroundings { around }
 import ./verdict { Exception }

@@ -1,5 +1,5 @@
 import ./helpers { Sketch, sketched_study, study_of }
-import ./patterns { Spot }
+import ./columns { Spot }
 import ./study { Study }
 import ./surroundings { around }
 import ./verdict { judge }

@@ -5,13 +5,36 @@ import ./word { Cell, Move, Sound, Word }
 // missing.
 pub data Row { meaning: Text, words: List<Word?> }
 
-pub fn Row.width(self) -> Size { @words.filter_map(entry => entry?.cells.size).max() else 0 }
+pub fn Row.width(self) -> Size {
+  claim every entry in @words {
+    if entry is some(found) { found.cells.size <= result }
+  }
+
+  @words.filter_map(entry => entry?.cells.size).max() else 0
+}
+
+// What the table shows in a cell, for claims to compare against.
+pub spec fn cell_in(row: Row, language: Int, column: Int) -> Cell? {
+  if language < 0 or language >= row.words.size { return none }
+  found = try row.words[language]
+  if 0 <= column < found.cells.size { found.cells[column] } else { Cell.gap }
+}
+
+pub spec fn has_sound_in(row: Row, column: Int) -> Bool {
+  any language in 0..row.words.size { cell_in(row, language, column) is some(:sound(_)) }
+}
+
+pub spec fn is_column_of(reflexes: [Cell?], row: Row, column: Int) -> Bool {
+  reflexes.size == row.words.size
+    and every language, reflex in reflexes { reflex == cell_in(row, language, column) }
+}
 
 // What a language has in a column.
 pub fn Row.reflex(self, language: Size, column: Size) -> Cell? {
   // A missing word has nothing there, and only a word that exists can have a gap.
   claim (result is none) == (@words[language] is none)
   claim if @words[language] is some(found) { result == found.cell(column) }
+  claim result == cell_in(self, language, column)
 
   @words[language].map(found => found.cell(column))
 }
@@ -22,12 +45,16 @@ pub type Reflexes = List<Cell?>
 pub fn Row.reflexes(self, column: Size) -> Reflexes {
   claim result.size == @words.size
   claim every language in 0..@words.size { result[language] == @reflex(language, column) }
+  claim is_column_of(result, self, column)
 
   List.filled_by(@words.size, language => @reflex(language, column))
 }
 
 // What one language has in each column.
 pub fn Row.line(self, language: Size) -> List<Cell?> {
+  claim result.size == @width()
+  claim every column, cell in result { cell == cell_in(self, language, column) }
+
   List.filled_by(@width(), column => @reflex(language, column))
 }
 

@@ -1,6 +1,6 @@
 // Decides whether an account of an ancestral sound fits every example. Other code proposes
 // accounts, but only this module can call one an explanation.
-import ./patterns { Spot }
+import ./columns { Spot }
 import ./phonetics { Class }
 import ./study { Reflexes }
 import ./surroundings { Neighbor, Surroundings }
