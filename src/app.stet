@@ -1,5 +1,6 @@
 // The state of the interface, and what the student can do to it. It knows nothing of the screen.
 import ./aligner
+import ./analysis { analyze }
 import ./findings { Findings }
 import ./invent { Family }
 import ./columns { Spot }
@@ -47,14 +48,8 @@ pub data App {
 }
 
 pub fn App.new(take opened: Study) -> App {
-  (gathered, found) = analyze(opened)
-  App { study: Frozen.of(opened), patterns: gathered, findings: found }
-}
-
-fn analyze(list: Study) -> (Frozen<Patterns>, Frozen<Findings>) {
-  gathered = patterns.gather(list)
-  found = findings.test_proposals(list, gathered)
-  (Frozen.of(gathered), Frozen.of(found))
+  analyzed = analyze(opened)
+  App { study: Frozen.of(opened), patterns: analyzed.patterns, findings: analyzed.findings }
 }
 
 pub fn App.row(self) -> Frozen<Row> { @study.rows[@cursor.row] }
@@ -221,7 +216,8 @@ fn App.commit(edit self, take changed: Study) {
 fn App.show(edit self, take version: Frozen<Study>) {
   @study = version
   @revision += 1
-  (@patterns, @findings) = analyze(@study.value)
+  analyzed = analyze(@study.value)
+  (@patterns, @findings) = (analyzed.patterns, analyzed.findings)
   if @hypothesis >= @findings.hypotheses.size { @hypothesis = 0 }
   if @pattern >= @patterns.all.size { @pattern = 0 }
 }

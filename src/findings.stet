@@ -2,9 +2,9 @@
 import ./columns { Spot }
 import ./patterns { Pattern, Patterns }
 import ./search
-import ./study { Study }
+import ./study { Study, is_column_of }
 import ./surroundings { around }
-import ./verdict { Example, Exception, Verdict, judge }
+import ./verdict { Example, Exception, Verdict, is_covered, judge }
 import ./word { Cell }
 
 // From the best to the worst. A tentative explanation fits every example, but may do so by chance.
@@ -61,35 +61,161 @@ pub data Findings {
 }
 
 pub fn test_proposals(list: Study, gathered: Patterns) -> Findings {
+  // A pattern's ancestor is the one that the student gave it, and so is that of each of its
+  // columns.
+  claim result.ancestors.size == gathered.all.size
+  claim every position, pattern in gathered.all {
+    if list.proposals.get(pattern.reflexes) is some(own) { result.ancestors[position] == own }
+  }
+
+  claim every row, line in gathered.by_spot {
+    every column, entry in line {
+      result.forms[row][column]
+        == if entry is some(position) { result.ancestors[position] } else { Cell.gap }
+    }
+  }
+
+  // Every ancestor is tested, on all the patterns that have it and on no others.
+  claim every entry in result.ancestors {
+    entry is none or any hypothesis in result.hypotheses { hypothesis.ancestor == entry }
+  }
+
+  claim every hypothesis in result.hypotheses {
+    has_patterns(hypothesis.patterns, hypothesis.ancestor, result.ancestors)
+      and hypothesis
+        == test_ancestor(hypothesis.ancestor, hypothesis.patterns, list, gathered, result.forms)
+  }
+
+  claim every hypothesis in result.hypotheses {
+    every position in hypothesis.patterns {
+      every spot in gathered.all[position].spots { has_example(hypothesis, spot, list) }
+    }
+  }
+
+  // Each language's account is judged on all the examples, and its exceptions are listed.
+  claim every hypothesis in result.hypotheses {
+    every example in hypothesis.examples {
+      every language, reflex in example.reflexes {
+        reflex is none or any each in hypothesis.developments { each.language == language }
+      }
+    }
+  }
+
+  claim every hypothesis in result.hypotheses {
+    every each in hypothesis.developments {
+      each.verdict == judge(each.verdict.account, hypothesis.examples, each.language)
+        and every example in hypothesis.examples {
+          is_covered(example, each.verdict, each.language)
+        }
+    }
+  }
+
+  claim every hypothesis in result.hypotheses {
+    every each in hypothesis.developments {
+      every exception in each.verdict.exceptions {
+        is_listed(result.exceptions_by_row, hypothesis.ancestor, each.language, exception)
+      }
+    }
+  }
+
   ancestors = gathered.all.map(pattern => ancestor_of(pattern, list, gathered))
   forms: List<List<Cell?>> = gathered.by_spot.map(columns => columns.map(entry => {
     if entry is some(position) { ancestors[position] } else { :gap }
   }))
 
-  var sharing = Map<Cell, List<Size>>()
-  for position, entry in ancestors {
-    if entry is some(ancestor) { sharing.get_or_insert(ancestor, []).push(position) }
-  }
-
-  var hypotheses = sharing.map((ancestor, positions) => {
-    spots = positions
-      .flat_map(position => gathered.all[position].spots)
-      .sorted_by(spot => (spot.row, spot.column))
-    examples = spots.map(spot => example_at(spot, list, forms[spot.row]))
-    Hypothesis {
-      ancestor,
-      patterns: positions,
-      developments: developments(ancestor, examples, list.languages.size),
-      examples,
-    }
-  })
-
-  hypotheses.sort_by(hypothesis => hypothesis.ancestor.as_sound() else "")
+  hypotheses = sharing_an_ancestor(ancestors)
+    .map(entry => test_ancestor(entry.key, entry.value, list, gathered, forms))
   Findings {
     ancestors,
     forms,
     exceptions_by_row: exceptions_by_row(hypotheses, list.rows.size),
     hypotheses,
+  }
+}
+
+// Whether the column at this spot is one of the examples, just as the table has it.
+pub spec fn has_example(hypothesis: Hypothesis, spot: Spot, list: Study) -> Bool {
+  spot.row < list.rows.size and any example in hypothesis.examples {
+    example.spot == spot and is_column_of(example.reflexes, list.rows[spot.row].value, spot.column)
+  }
+}
+
+// Whether these are the positions of all the patterns that have this ancestor, and of no others.
+spec fn has_patterns(positions: [Size], ancestor: Cell, ancestors: [Cell?]) -> Bool {
+  (every position, entry in ancestors {
+    if entry == ancestor { positions.has(position) }
+  })
+    and every position in positions {
+      position < ancestors.size and ancestors[position] == ancestor
+    }
+}
+
+// Each ancestor, in alphabetical order, with the positions of its patterns.
+fn sharing_an_ancestor(ancestors: [Cell?]) -> List<MapEntry<Cell, List<Size>>> {
+  claim every entry in ancestors {
+    entry is none or any shared in result { shared.key == entry }
+  }
+
+  claim every shared in result { has_patterns(shared.value, shared.key, ancestors) }
+
+  var sharing = Map<Cell, List<Size>>()
+  for position, entry in ancestors {
+    invariant every done in 0..position {
+      if ancestors[done] is some(ancestor) {
+        sharing.get(ancestor) is some(positions) and positions.has(done)
+      }
+    }
+
+    invariant every ancestor, positions in sharing {
+      every done in positions { done < position and ancestors[done] == ancestor }
+    }
+
+    if entry is some(ancestor) { sharing.get_or_insert(ancestor, []).push(position) }
+  }
+
+  sharing.entry_list().sorted_by(entry => entry.key.as_sound() else "")
+}
+
+fn test_ancestor(
+  ancestor: Cell,
+  positions: [Size],
+  list: Study,
+  gathered: Patterns,
+  forms: [List<Cell?>],
+) -> Hypothesis {
+  claim result.ancestor == ancestor and result.patterns == positions
+
+  // The examples are all the columns of those patterns, as the table has them.
+  claim every position in positions {
+    every spot in gathered.all[position].spots { has_example(result, spot, list) }
+  }
+
+  claim every example in result.examples {
+    (any position in positions { gathered.all[position].spots.has(example.spot) })
+      and example == example_at(example.spot, list, forms[example.spot.row])
+  }
+
+  claim result.developments == developments(ancestor, result.examples, list.languages.size)
+  claim every example in result.examples {
+    every language, reflex in example.reflexes {
+      reflex is none or any each in result.developments { each.language == language }
+    }
+  }
+
+  claim every each in result.developments {
+    each.verdict == judge(each.verdict.account, result.examples, each.language)
+      and every example in result.examples { is_covered(example, each.verdict, each.language) }
+  }
+
+  spots = positions
+    .flat_map(position => gathered.all[position].spots)
+    .sorted_by(spot => (spot.row, spot.column))
+  examples = spots.map(spot => example_at(spot, list, forms[spot.row]))
+  Hypothesis {
+    ancestor,
+    patterns: positions,
+    developments: developments(ancestor, examples, list.languages.size),
+    examples,
   }
 }
 
@@ -107,6 +233,14 @@ fn example_at(spot: Spot, list: Study, form: [Cell?]) -> Example {
     (result.reflexes[language] is none) == (entry is none)
   }
 
+  claim result.spot == spot
+    and is_column_of(result.reflexes, list.rows[spot.row].value, spot.column)
+  claim result.ancestral == around(form, spot.column)
+  claim result.attested.size == list.rows[spot.row].words.size
+  claim every language, neighbors in result.attested {
+    neighbors == around(list.rows[spot.row].line(language), spot.column)
+  }
+
   row = list.rows[spot.row]
   Example {
     spot,
@@ -117,6 +251,18 @@ fn example_at(spot: Spot, list: Study, form: [Cell?]) -> Example {
 }
 
 fn developments(ancestor: Cell, examples: [Example], language_count: Size) -> List<Development> {
+  // Every language that has any of the words is judged on all of them.
+  claim every language in 0..language_count {
+    every example in examples {
+      example.reflexes[language] is none or any each in result { each.language == language }
+    }
+  }
+
+  claim every each in result { each == develop(ancestor, examples, each.language) }
+  claim every each in result {
+    every example in examples { is_covered(example, each.verdict, each.language) }
+  }
+
   var found = List<Development>()
   for language in 0..language_count {
     if examples.any(example => example.reflexes[language] is not none) {
@@ -134,6 +280,7 @@ fn develop(ancestor: Cell, examples: [Example], language: Size) -> Development {
   // Whatever the search proposed, it has been judged against all the examples.
   claim result.language == language
   claim result.verdict == judge(result.verdict.account, examples, language)
+  claim every example in examples { is_covered(example, result.verdict, language) }
   claim every other in result.alternatives {
     other.is_explanation() and other == judge(other.account, examples, language)
   }
@@ -163,7 +310,28 @@ fn lone_examples(examples: [Example], language: Size) -> List<Spot> {
     .flat_map(spots => spots)
 }
 
+pub spec fn is_listed(
+  rows: [List<RowException>],
+  ancestor: Cell,
+  language: Size,
+  exception: Exception,
+) -> Bool {
+  exception.spot.row < rows.size and any each in rows[exception.spot.row] {
+    each.ancestor == ancestor and each.language == language and each.exception == exception
+  }
+}
+
 fn exceptions_by_row(hypotheses: [Hypothesis], row_count: Size) -> List<List<RowException>> {
+  // Each exception is listed under the row that has its word.
+  claim result.size == row_count
+  claim every hypothesis in hypotheses {
+    every development in hypothesis.developments {
+      every exception in development.verdict.exceptions {
+        is_listed(result, hypothesis.ancestor, development.language, exception)
+      }
+    }
+  }
+
   var rows = List.filled(row_count, List<RowException>())
   for hypothesis in hypotheses {
     for development in hypothesis.developments {

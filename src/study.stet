@@ -97,6 +97,7 @@ pub type Study {
   // A proposal outlasts its pattern, so that it's still there if aligning brings the pattern back.
   pub readonly proposals: Map<Reflexes, Cell> = Map(),
 }
+  claim every row in @rows { row.words.size == @languages.size }
   // Nothing that the student does adds a word, drops one, or changes its sounds or their order.
   claim every method {
     @languages == old @languages

@@ -121,6 +121,17 @@ spec fn is_contrast(a: Example, b: Example, language: Size) -> Bool {
     and first != second
 }
 
+// Whether the account predicts this example's word, or else lists it as an exception.
+pub spec fn is_covered(example: Example, verdict: Verdict, language: Size) -> Bool {
+  if example.reflexes.get(language) is some(some(found)) {
+    verdict.account.predict(example) == found or any exception in verdict.exceptions {
+      exception.spot == example.spot and exception.found == found
+    }
+  } else {
+    true
+  }
+}
+
 pub fn judge(account: Account, examples: [Example], language: Size) -> Verdict {
   claim result.account == account
 
@@ -137,6 +148,8 @@ pub fn judge(account: Account, examples: [Example], language: Size) -> Verdict {
       }
     }
   }
+
+  claim every example in examples { is_covered(example, result, language) }
 
   // Nothing else is, so a missing word is never an exception.
   claim every exception in result.exceptions {

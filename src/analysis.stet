@@ -1,0 +1,83 @@
+// Works out all that the screens show from a study. Its claims go from the table to the findings.
+import ./columns { Spot, label_at }
+import ./findings { Findings, RowException, has_example }
+import ./patterns { Patterns }
+import ./study { Study, has_sound_in }
+import ./word { Cell }
+
+pub data Analysis { patterns: Frozen<Patterns>, findings: Frozen<Findings> }
+
+spec fn lists_word(rows: [List<RowException>], spot: Spot, language: Size, found: Cell) -> Bool {
+  spot.row < rows.size and any each in rows[spot.row] {
+    each.language == language and each.exception.spot == spot and each.exception.found == found
+  }
+}
+
+pub fn analyze(list: Study) -> Analysis {
+  // Every ancestral sound that a row is shown with has been tested.
+  claim every index, row in list.rows {
+    every column: Size {
+      if has_sound_in(row.value, column)
+          and result.findings.forms[index][column] is some(ancestor) {
+        any hypothesis in result.findings.hypotheses { hypothesis.ancestor == ancestor }
+      }
+    }
+  }
+
+  // No column that's shown with that sound is left out of its examples.
+  claim every hypothesis in result.findings.hypotheses {
+    every index, row in list.rows {
+      every column: Size {
+        if has_sound_in(row.value, column)
+            and result.findings.forms[index][column] == hypothesis.ancestor {
+          has_example(hypothesis, Spot { row: index, column }, list)
+        }
+      }
+    }
+  }
+
+  // Each word of each example is predicted, or else it spoils the explanation and is listed.
+  claim every hypothesis in result.findings.hypotheses {
+    every example in hypothesis.examples {
+      every language, reflex in example.reflexes {
+        if reflex is some(found) {
+          any development in hypothesis.developments {
+            development.language == language
+              and (development.verdict.account.predict(example) == found
+                or (not development.verdict.is_explanation()
+                  and lists_word(result.findings.exceptions_by_row, example.spot, language, found)))
+          }
+        }
+      }
+    }
+  }
+
+  gathered = patterns.gather(list)
+  tested = findings.test_proposals(list, gathered)
+  prove every index, row in list.rows {
+    every column: Size {
+      if has_sound_in(row.value, column) {
+        label_at(gathered.by_spot, index, column) is some(position)
+          and position < gathered.all.size
+          and gathered.all[position].spots.count_of(Spot { row: index, column }) == 1
+          and gathered.all[position].spots.has(Spot { row: index, column })
+          and tested.forms[index][column] == tested.ancestors[position]
+      }
+    }
+  }
+
+  prove every hypothesis in tested.hypotheses {
+    every each in hypothesis.developments {
+      every example in hypothesis.examples {
+        if example.reflexes.get(each.language) is some(some(found))
+            and each.verdict.account.predict(example) != found {
+          (any exception in each.verdict.exceptions {
+            exception.spot == example.spot and exception.found == found
+          }) and lists_word(tested.exceptions_by_row, example.spot, each.language, found)
+        }
+      }
+    }
+  }
+
+  Analysis { patterns: Frozen.of(gathered), findings: Frozen.of(tested) }
+}
