@@ -1,5 +1,6 @@
 // Builds small studies for the tests.
-import random
+import random { Rng }
+import ./patterns
 import ./study { Row, Study }
 import ./word { Cell, Word }
 import ./word_list
@@ -45,4 +46,52 @@ pub fn sparse_study(seed: u32) -> Study {
   })
 
   study_of(rows.map(row => row[..]))
+}
+
+fn draw_sounds(edit rng: Rng, letters: Str, count: Size) -> List<Text> {
+  List.filled_by(count, _ => "{Char(letters[rng.below(letters.size)])}")
+}
+
+// Draws an aligned list in which *k changes beside some drawn sounds, and gives most patterns their
+// real ancestor. Some words are missing, and in some lists the changes are irregular.
+pub fn changed_study(seed: u32) -> Study {
+  var rng = random.new(seed), rows = List<Row>()
+  ancestors = List.filled_by(6 + rng.below(9), _ => {
+    word = draw_sounds(edit rng, "aiunX", 1) + ["k"] + draw_sounds(edit rng, "aieuX", 1)
+    copy word[if rng.chance(0.25) { 1 } else { 0 }..if rng.chance(0.25) { 2 } else { 3 }]
+  })
+
+  // Each language's change has an outcome, and the sounds that it comes after and before.
+  sides = ["", "", "", "aieu", "aieu", "ie", "a", "#", "X#", "uX"]
+  changes = List.filled_by(3, _ => {
+    outcome = if rng.chance(0.3) { Cell.gap } else { Cell.sound("s") }
+    (outcome, sides[rng.below(sides.size)], sides[rng.below(sides.size)])
+  })
+
+  irregularity = [0.0, 0.0, 0.1, 0.4][rng.below(4)]
+  for index, ancestor in ancestors {
+    padded: List<Text> = ["#"] + ancestor + ["#"]
+    words = changes.map(((outcome, after, before)) => {
+      if rng.chance(0.12) { return none }
+      Word.from_cells(List.filled_by(ancestor.size, column => {
+        if rng.chance(irregularity) { return Cell.sound(draw_sounds(edit rng, "gska", 1)[0]) }
+        is_changed = ancestor[column] == "k"
+          and (after.is_empty() or after.contains(padded[column]))
+          and (before.is_empty() or before.contains(padded[column + 2]))
+        if is_changed { outcome } else { Cell.sound(ancestor[column]) }
+      }))
+    })
+
+    rows.push(Row { meaning: "m{index}", words })
+  }
+
+  var list = Study.new(["A", "B", "C"], rows)
+  for pattern in patterns.gather(list).all {
+    spot = pattern.spots[0]
+    if rng.chance(0.93) {
+      list.propose(pattern.reflexes, :sound(ancestors[spot.row][spot.column]))
+    }
+  }
+
+  list
 }

@@ -89,11 +89,29 @@ pub fn headline(state: App, hypothesis: Hypothesis, development: Development) ->
   ]
 }
 
-pub fn hypothesis_lines(state: App, hypothesis: Hypothesis) -> List<Line> {
-  var lines = hypothesis.developments.flat_map(development => {
-    [Line.prose(headline(state, hypothesis, development))] + support_lines(state, development)
-  })
+// Whether every exception has a line of its own.
+spec fn lists_exceptions(lines: [Line], development: Development) -> Bool {
+  every exception in development.verdict.exceptions {
+    lines.has(Line.exception(exception, development.language))
+  }
+}
 
+pub fn hypothesis_lines(state: App, hypothesis: Hypothesis) -> List<Line> {
+  claim every development in hypothesis.developments { lists_exceptions(result, development) }
+
+  var lines = List<Line>()
+  for at, development in hypothesis.developments {
+    invariant every done in 0..at { lists_exceptions(lines, hypothesis.developments[done]) }
+
+    lines.push(:prose(headline(state, hypothesis, development)))
+    lines.append(support_lines(state, development))
+  }
+
+  lines + pattern_lines(state, hypothesis)
+}
+
+fn pattern_lines(state: App, hypothesis: Hypothesis) -> List<Line> {
+  var lines = List<Line>()
   patterns = hypothesis.patterns.map(position => state.patterns.all[position])
   if not patterns.any(pattern => pattern.reflexes.has(hypothesis.ancestor)) {
     lines.push(:prose([run("No language keeps this sound as it was.", look.doubtful)]))
@@ -111,6 +129,8 @@ pub fn hypothesis_lines(state: App, hypothesis: Hypothesis) -> List<Line> {
 }
 
 fn support_lines(state: App, development: Development) -> List<Line> {
+  claim lists_exceptions(result, development)
+
   (language, languages) = (development.language, state.study.languages)
   account = development.verdict.account
   alternatives = development.alternatives.map(other => {

@@ -1,0 +1,170 @@
+// These tests read the report on each ancestral sound, hold its sentences against the words, and
+// then look for the words that they fail for on every screen.
+import ./helpers { changed_study }
+import ./reader { predicted_by }
+import ./screen_reader { Student, cells_of, down, exception_text, named_words }
+
+data Failure { ancestor: Text, spot: Spot, language: Size, text: Text }
+
+// The columns that are shown with this ancestor, in the rows that the language has a word for.
+fn attested_spots(state: App, ancestor: Str, language: Size) -> List<Spot> {
+  var spots = List<Spot>()
+  for row, form in state.findings.forms {
+    for column, cell in form {
+      if cell == :sound(ancestor) and state.study.rows[row].words[language] is not none {
+        spots.push(Spot { row, column })
+      }
+    }
+  }
+
+  spots
+}
+
+fn failures_of(sentence: Str, state: App, ancestor: Str, language: Size) -> List<Failure> {
+  attested_spots(state, ancestor, language).filter_map(spot => {
+    words = named_words(state, spot.row, language)
+    expected = predicted_by(sentence, words, spot.column)
+    if expected == (words[""][spot.column]?.as_sound() else "∅") { return none }
+    Failure {
+      ancestor,
+      spot,
+      language,
+      text: exception_text(state.study.value, spot, language, expected),
+    }
+  })
+}
+
+fn between(line: Str, opening: Str, closing: Str) -> Str? {
+  (try line.strip_prefix(opening)).strip_suffix(closing)
+}
+
+// Checks what a sound's report says of one language, and returns the words that it fails for.
+fn check_language(lines: [Text], state: App, ancestor: Str, language: Size) -> List<Failure> {
+  heading = " {state.study.languages[language]}: *{ancestor} > "
+  start = lines.find_where(line => line.contains(heading))
+  expect (start is none) == attested_spots(state, ancestor, language).is_empty()
+  first = start else return []
+  (mark, some(sentence)) = lines[first].cut_text(heading) else panic("it has the heading")
+  rest = lines[first + 1..]
+  block = rest[
+    ..rest.find_where(line => line.contains(" > ") or line.contains(" : ")) else rest.size
+  ].filter(line => not line.starts_with("No language keeps"))
+
+  for line in block {
+    if line.strip_prefix("Also fits: ") is some(other) {
+      expect failures_of(other, state, ancestor, language) == []
+    }
+  }
+
+  if mark != "✗" {
+    expect failures_of(sentence, state, ancestor, language) == []
+    expect not block.any(line => line.contains(" has "))
+    return []
+  }
+
+  expect sentence.ends_with("no condition was found to separate them")
+  guess = between(block[0], "Exceptions to ", ":")
+    else between(block[0], "A near miss is “", "”. It fails for:")
+    else panic("an unexplained sound needs its exceptions")
+  failures = failures_of(guess, state, ancestor, language)
+  expect not failures.is_empty() and block[1..] == failures.map(failure => failure.text)
+  failures
+}
+
+// Goes through the sounds on screen 3. Returns what it showed, and the words that were exceptions.
+fn check_reports(edit student: Student) -> (List<Text>, List<Failure>) {
+  sounds = student.state.findings.forms.flat_map(form => form.filter_map(cell => cell?.as_sound()))
+  var shown = List<Text>(), failures = List<Failure>()
+  for index, ancestor in Set.of(sounds).keys().sorted() {
+    lines = student.press(if index == 0 { "3" } else { down })
+    own = [0, 1, 2].flat_map(language => check_language(lines, student.state, ancestor, language))
+    expect lines[1].contains("*{ancestor} is ")
+    expect lines[1].contains(" is unexplained") == not own.is_empty()
+    shown.extend(lines)
+    failures.extend(own)
+  }
+
+  (shown, failures)
+}
+
+fn check_rows(edit student: Student, failures: [Failure]) {
+  lines = student.press("4")
+  expect lines[1].contains(", with {failures.size} exception")
+  var at = 3
+  for index, row in student.state.study.rows {
+    own = failures.filter(failure => failure.spot.row == index).map(failure => {
+      "*{failure.ancestor} in {student.state.study.languages[failure.language]}: {failure.text}"
+    })
+
+    expect lines[at].words().has(row.meaning) and lines[at].starts_with("✗") == not own.is_empty()
+    expect lines[at + 1..][..own.size] == own
+    at += 1 + own.size
+  }
+
+  expect lines[at].is_empty()
+}
+
+// The key e visits each exception once, and the grid marks just those of the row.
+fn check_grid(edit student: Student, failures: [Failure]) {
+  places =
+    failures.map(failure => (failure.spot.row, failure.spot.column, failure.language)).sorted()
+  var visited = List<(Size, Size, Size)>()
+  _ = student.press("1")
+  for _ in places {
+    lines = student.press("e")
+    cursor = student.state.cursor
+    visited.push((cursor.row, cursor.column, cursor.language))
+    for language in 0..3 {
+      for column, cell in lines[2 + language].words().list()[1..] {
+        expect cell.ends_with("!") == places.has((cursor.row, column, language))
+      }
+    }
+  }
+
+  expect visited.sorted() == places
+}
+
+test "an explanation is true of every word, and every exception is on every screen" (seed: u32) {
+  set_time_limit(120s)
+  var student = Student.new(changed_study(seed))
+  (_, failures) = check_reports(edit student)
+  check_rows(edit student, failures)
+  check_grid(edit student, failures)
+}
+
+test "that holds for every kind of sentence, and for many exceptions at once" {
+  set_time_limit(120s)
+  var shown = List<Text>(), most_in_row = 0, most_in_report = 0
+  for seed in 0..40 {
+    var student = Student.new(changed_study(u32(seed)))
+    (lines, failures) = check_reports(edit student)
+    check_rows(edit student, failures)
+    shown.extend(lines)
+    for one in failures {
+      most_in_row = max(most_in_row, failures.count(other => other.spot.row == one.spot.row))
+      most_in_report = max(
+        most_in_report,
+        failures.count(other => other.ancestor == one.ancestor and other.language == one.language),
+      )
+    }
+  }
+
+  kinds = [
+    " and before ",
+    "between vowels",
+    "] or at the ",
+    "] or [",
+    " in the ancestor",
+    " in A",
+    "; otherwise ",
+    "Also fits",
+    "A near miss",
+    "Exceptions to",
+    "has ∅",
+    "rests on one word",
+    "make no natural class",
+  ]
+
+  expect kinds.filter(kind => not shown.any(line => line.contains(kind))) == []
+  expect most_in_row >= 4 and most_in_report >= 4
+}

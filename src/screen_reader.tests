@@ -1,0 +1,69 @@
+// Reads the screens as a student does, for the tests that hold them against the table.
+import extra/term_ui as ui
+import ./app { App }
+import ./columns { Spot }
+import ./reader { NamedWords, nearest }
+import ./study { Study }
+import ./view
+import ./word { Cell }
+
+pub const down = "\x1b[B"
+
+// By default, the screen is large enough that nothing wraps or scrolls.
+pub type Student { pub readonly state: App, session: ui.Session }
+
+pub fn Student.new(list: Study, size: (Int, Int) = (220, 70)) -> Student {
+  Student { state: App.new(list), session: ui.Session.new(size) }
+}
+
+// Returns the lines that follow these keys, with one space between words. Where two panels are side
+// by side, it reads the second.
+pub fn Student.press(edit self, keys: Str) -> List<Text> {
+  @session.send_keys(keys)
+  frame =
+    @session.render((edit provider) => with ui.View = edit provider { view.show(edit @state) })
+  frame.text().lines().map(line => {
+    (first, second) = line.cut_text("││")
+    (second else first).replace("│", " ").words().list().join(" ")
+  })
+}
+
+// A language's word, cell by cell, or none if it's missing.
+pub fn cells_of(list: Study, row: Size, language: Size) -> List<Cell?>? {
+  words = list.rows[row].words
+  cells = (try words[language]).cells
+  width = words.map(entry => entry?.cells.size else 0).max() else 0
+  List.filled_by(width, column => if column < cells.size {
+    some(cells[column])
+  } else {
+    some(Cell.gap)
+  })
+}
+
+pub fn named_words(state: App, row: Size, own: Size) -> NamedWords {
+  form = state.findings.forms[row]
+  var words: NamedWords = Map.of_pairs([("the ancestor", form)])
+  for language, name in state.study.languages {
+    words[if language == own { "" } else { name }] =
+      cells_of(state.study.value, row, language) else List.filled(form.size, none)
+  }
+
+  words
+}
+
+// A word as the lists spell it, which is with a dash only if the gap is in this column.
+pub fn spelled_at(cells: [Cell?], column: Size) -> Text {
+  List
+    .filled_by(cells.size, at => cells[at]?.as_sound() else if at == column { "-" } else { "" })
+    .join("")
+}
+
+// How an exception should be listed, as in "ki ‘kilo’ #_i has k, not s".
+pub fn exception_text(list: Study, spot: Spot, language: Size, expected: Text?) -> Text {
+  cells = cells_of(list, spot.row, language) else panic("a missing word can't be an exception")
+  (previous, next) =
+    (nearest(cells, spot.column, -1) else "?", nearest(cells, spot.column, 1) else "?")
+  found = cells[spot.column]?.as_sound() else "∅"
+  "{spelled_at(cells, spot.column)} ‘{list.rows[spot.row].meaning}’ {previous}_{next} has {found}"
+    + if expected is some(sound) { ", not {sound}" } else { "" }
+}
