@@ -101,6 +101,7 @@ pub fn App.go_to_next_exception(edit self) {
     else places.first()
     else return @notice.add("There are no exceptions.")
   @go_to(row, language, column)
+  @detail = 0
 }
 
 pub fn App.switch_to(edit self, screen: Screen) {

@@ -19,16 +19,38 @@ pub fn show(edit state: App) {
       "  {"Meaning".pad_end(meaning_width)}{look.columns(["Ancestor"])}{names}",
       style: muted,
     )
-    selected = ui.list("rows", state.study.rows.size, state.cursor.row, index => {
-      look.line(row_runs(state, index))
-      for each in state.findings.exceptions_by_row[index] {
-        ui.styled_text(exception_line(state, each))
-      }
-    })
-
-    if selected != state.cursor.row { state.go_to_row(selected) }
+    row_list(edit state)
     if ui.is_pressed(:enter) { state.switch_to(:align) }
   })
+}
+
+// A list can't scroll within one item, so a row takes another for each so many of its exceptions.
+const exceptions_per_item = 8
+
+data Item { row: Size, page: Size }
+
+fn row_list(edit state: App) {
+  var items = List<Item>(), current = 0
+  for row, exceptions in state.findings.exceptions_by_row {
+    for page in 0..max(exceptions.size.ceil_div(exceptions_per_item), 1) {
+      if row == state.cursor.row and page <= state.detail { current = items.size }
+      items.push(Item { row, page })
+    }
+  }
+
+  selected = ui.list("rows", items.size, current, index => {
+    Item { row, page } = items[index]
+    if page == 0 { look.line(row_runs(state, row)) }
+    exceptions = state.findings.exceptions_by_row[row][page * exceptions_per_item..]
+    for each in exceptions.first_items(exceptions_per_item) {
+      ui.styled_text(exception_line(state, each))
+    }
+  })
+
+  if selected != current {
+    state.go_to_row(items[selected].row)
+    state.detail = items[selected].page
+  }
 }
 
 fn summary(state: App) -> Text {

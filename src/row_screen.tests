@@ -1,0 +1,28 @@
+import ./helpers { study_of }
+import ./screen_reader { Student, down }
+import ./study { Study }
+
+const odd_sounds = ["b", "d", "f", "g", "h"]
+
+// The last row has an exception in 25 of its cells, which is more than a screen has lines.
+fn with_odd_row() -> Study {
+  (plain, odd) = ("aaaaaaaaaaa ".repeat(5), "abadafagaha ".repeat(5))
+  var list = study_of([plain.trim(), plain.trim(), plain.trim(), odd.trim()])
+  for column in 0..11 { list.propose(list.rows[3].reflexes(column), :sound("a")) }
+  list
+}
+
+test "on a small screen, scrolling reaches every exception of a row" {
+  var student = Student.new(with_odd_row(), (80, 24))
+  var seen = student.press("4")
+  for _ in 0..8 { seen.extend(student.press(down)) }
+  for language in student.state.study.languages {
+    for sound in odd_sounds {
+      expect seen.any(
+        line => line.starts_with("*a in {language}: abadafagaha ‘4’ a_a has {sound}, not a")
+      )
+    }
+  }
+
+  expect student.press("\r").any(line => line.starts_with("A a b! a d!"))
+}
