@@ -26,3 +26,8 @@ test "on a small screen, scrolling reaches every exception of a row" {
 
   expect student.press("\r").any(line => line.starts_with("A a b! a d!"))
 }
+
+test "a missing word is shown as missing, and not as a word that lost its sounds" {
+  var student = Student.new(study_of(["ha -a ?", "? ? ?"]))
+  expect student.press("4")[3..5] == ["~ 1 *?? ha a ?", "2 ? ? ?"]
+}

@@ -1,0 +1,80 @@
+import ./helpers { changed_study, sparse_study, study_of }
+import ./reader { nearest }
+import ./screen_reader { Student, cells_of, down, spelled_at }
+
+test "a missing word adds nothing to a pattern's surroundings, and is shown as missing" {
+  var student = Student.new(study_of(["apa afa apa", "ipi ? ipi", "upu ? upu"]))
+  lines = student.press("l\r")
+  expect lines.has("A p after a i u before a i u") and lines.has("B f after a before a")
+  expect lines.has("2 ipi ? ipi")
+}
+
+test "a lost sound has surroundings, but a language with no words has none" {
+  var student = Student.new(study_of(["aha a-a ?", "ihi i-i ?"]))
+  lines = student.press("l\r")
+  expect lines.has("B - after a i before a i") and lines.has("C no words")
+}
+
+// The neighbors on one side, in the words that the language has, with the commonest first.
+fn plain_neighbors(list: Study, pattern: Pattern, language: Size, step: Int) -> Text {
+  all = pattern.spots.filter_map(
+    spot => nearest(try cells_of(list, spot.row, language), spot.column, step)
+  )
+  Set.of(all).keys().sorted_by(sound => -all.count(other => other == sound)).join(" ")
+}
+
+fn plain_details(list: Study, pattern: Pattern) -> List<Text> {
+  var lines = List<Text>()
+  for language, name in list.languages {
+    cells = pattern.spots.filter_map(spot => (try cells_of(list, spot.row, language))[spot.column])
+    lines.push(
+      if cells.first() is some(cell) {
+        (after, before) = (
+          plain_neighbors(list, pattern, language, -1),
+          plain_neighbors(list, pattern, language, 1),
+        )
+        "{name} {cell.as_sound() else "-"} after {after} before {before}"
+      } else {
+        "{name} no words"
+      }
+    )
+  }
+
+  lines + pattern.spots.map(spot => {
+    words = List.filled_by(list.languages.size, language => {
+      cells_of(list, spot.row, language).map(cells => spelled_at(cells, spot.column)) else "?"
+    })
+
+    "{list.rows[spot.row].meaning} {words.join(" ")}"
+  })
+}
+
+test "each pattern shows the surroundings and the words that its rows really have" (
+  seed: u32,
+  is_sparse: Bool,
+) {
+  set_time_limit(120s)
+  list = if is_sparse { sparse_study(seed) } else { changed_study(seed) }
+  var student = Student.new(list, (220, 90))
+  for position, pattern in copy student.state.patterns.all {
+    lines = student.press(if position == 0 { "2" } else { down })
+    top = lines.find_last_where(line => line.starts_with("╭")) else panic("there's a panel")
+    details = lines[top + 1..lines.size - 3].filter(line => not line.is_empty())
+    expect details.filter(line => not line.contains(" > ")) == plain_details(list, pattern)
+
+    // It repeats each headline of its ancestor's report that isn't simply regular.
+    ancestor = student.state.findings.ancestors[position]
+    var headlines = List<Text>()
+    for hypothesis in student.state.findings.hypotheses {
+      for each in hypothesis.developments {
+        is_regular = each.verdict.account.rules.is_empty() and each.verdict.exceptions.is_empty()
+        if hypothesis.ancestor != ancestor or is_regular { continue }
+        headlines.push(
+          report.headline(student.state, hypothesis, each).map(run => run.text).join("")
+        )
+      }
+    }
+
+    expect details.filter(line => line.contains(" > ")) == headlines
+  }
+}
