@@ -1,5 +1,6 @@
 // A Session runs the view with no terminal.
 import extra/tui { Frame }
+import ./analysis { analyze }
 import ./word_list
 
 const words = "meaning,Old,New,Far\nfire,hapi,afi,api\nfish,pisk,fisk,\n"
@@ -157,4 +158,27 @@ test "after any keys, undoing everything gives back the list as it was" (choices
   _ = tester.frame("")
   _ = tester.frame("u".repeat(tester.state.past.size))
   expect word_list.write(tester.state.study.value) == word_list.write(word_list.read(list))
+}
+
+test "after each key, the screens show the work as it now is, and it's marked for saving" (
+  choices: List<u8>,
+) {
+  keys = "j l ] [ < > - x a A u r *1 *2 *-\r *\r".split(' ').list()
+  var tester = Tester.new(palatals + "none,,\nalone,aki,\nkilo,ki,ki\n")
+  for choice in choices.first_items(30) {
+    (before, revision) = (word_list.write(tester.state.study.value), tester.state.revision)
+    _ = tester.frame(keys[choice % keys.size])
+    saved = word_list.write(tester.state.study.value)
+    expect saved == before or tester.state.revision > revision
+
+    // They're what a later run would show, from the saved work alone.
+    reopened = analyze(word_list.read(saved))
+    expect tester.state.patterns == reopened.patterns and tester.state.findings == reopened.findings
+  }
+}
+
+test "a proposal is out of sight while its pattern is gone, and returns with it" {
+  list = "m,Old,New\nwho,ki,si\n"
+  expect screen_after("*1 3", list).contains("Nothing is proposed yet")
+  expect screen_after("*1 x", list).contains("*ancestor k ?")
 }

@@ -24,6 +24,12 @@ pub type Word { pub readonly cells: List<Cell> }
 
 // Returns none if there are only gaps, since that isn't a word.
 pub fn Word.from_cells(cells: [Cell]) -> Word? {
+  claim (result is none) == every cell in cells { cell is :gap }
+  claim if result is some(found) {
+    found.cells.is_prefix_of(cells)
+      and every at in found.cells.size..cells.size { cells[at] is :gap }
+  }
+
   last = try cells.find_last_where(cell => cell is :sound(_))
   Word { cells: copy cells[..last + 1] }
 }
