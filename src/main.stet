@@ -13,6 +13,9 @@ import ./view
 import ./word_list
 import ./work_file { Opened, WorkFile }
 
+// The program only ever writes a file under a name that's free, or over its own saved work.
+claim never uses files except [files.read, io.save_new, work_file.replace_own]
+
 // Aligns related words, gathers their sound correspondences and tests ancestral sounds.
 data Options {
   file: cli.File?,        // a word list as CSV or TSV, or saved work to carry on with

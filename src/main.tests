@@ -86,6 +86,37 @@ test "a fresh start on the same list leaves the earlier work alone" with scenari
   })
 }
 
+test "a word list isn't overwritten, even if it's named like saved work" with scenarios {
+  scenarios.run(main, autostart: false, () => {
+    write_file("words.work.tsv", words)
+    quit_after(start("words.work.tsv", "fish"), "*1q")
+    expect read_file("words.work.tsv") == words and has_text("words-2.work.tsv", "*p\tp\tf")
+  })
+}
+
+test "a file that someone changes between two saves is left as they made it" with scenarios {
+  scenarios.run(main, autostart: false, () => {
+    write_file("words.csv", words)
+    program = start("words.csv", "fish")
+    press(program, "*1", "words.work.tsv")
+    edited = (read_file("words.work.tsv") else panic("it wasn't saved")).replace("fire", "fume")
+    write_file("words.work.tsv", edited)
+    quit_after(program, "*2q")
+    expect read_file("words.work.tsv") == edited and has_text("words-2.work.tsv", "*f\tp\tf")
+  })
+}
+
+test "undoing a change that has been saved is saved too" with scenarios {
+  scenarios.run(main, autostart: false, () => {
+    write_file("words.csv", words)
+    program = start("words.csv", "fish")
+    press(program, "*1", "words.work.tsv")
+    quit_after(program, "uq")
+    expect has_text("words.work.tsv", "fish") and not has_text("words.work.tsv", "*p")
+    expect read_file("words-2.work.tsv") is none
+  })
+}
+
 test "two runs on one file both keep their work" with scenarios {
   scenarios.run(main, autostart: false, () => {
     write_file("words.csv", words)

@@ -121,7 +121,9 @@ fn read_proposal(line: Line, edit list: Study) {
 }
 
 pub fn write(list: Study) -> Text {
-  var text = "{work_heading}\n"
+  claim is_saved_work(result)
+
+  var text = ""
   if list.family is some(number) { text.add("{family_heading}{number}\n") }
   add_line(edit text, "meaning", list.languages)
   for row in list.rows {
@@ -133,7 +135,7 @@ pub fn write(list: Study) -> Text {
     add_line(edit text, "*{cell_text(ancestor)}", reflexes.map(reflex => cell_text(reflex)))
   }
 
-  text
+  "{work_heading}\n{text}"
 }
 
 fn add_line(edit text: Text, first: Text, rest: [Text]) {

@@ -5,7 +5,9 @@ import ./study { Study }
 import ./word_list
 
 // A file of saved work, with what it held when this run last read or wrote it.
-data OwnFile { path: Path, contents: Frozen<Text> }
+type OwnFile { path: Path, contents: Frozen<Text> }
+  // A word list is never taken for one.
+  claim word_list.is_saved_work(@contents.value)
 
 // Where work is saved. Until it has a file of its own, `stem` is what one will be named after.
 pub type WorkFile { stem: Text, owned: OwnFile? = none }
@@ -61,7 +63,13 @@ data ChangedByOthers {}
 const max_wait = 2s
 
 fn replace_own(owned: OwnFile, text: Str) -> Bool {
+  claim never uses files except [io.update]
+  claim before io.update(path, _, _, _) { path == owned.path }
+
   io.update(owned.path, wait: max_wait, f: found => {
+    // The file is replaced only if it still holds just what this run last saw there.
+    claim if succeeds and found is some(bytes) { bytes == owned.contents.value.bytes }
+
     if found is some(bytes) and bytes != owned.contents.value.bytes { fail ChangedByOthers {} }
     copy text.bytes
   }) catch e {
