@@ -1,4 +1,5 @@
 // These tests run the real main on a simulated machine.
+import file_details
 import extra/tui
 import server/scenarios {
   HostProcess, becomes_true, main_host, read_file, run_command, start_command, write_file,
@@ -103,6 +104,16 @@ test "a file that someone changes between two saves is left as they made it" wit
     write_file("words.work.tsv", edited)
     quit_after(program, "*2q")
     expect read_file("words.work.tsv") == edited and has_text("words-2.work.tsv", "*f\tp\tf")
+  })
+}
+
+test "saved work that's read-only is left alone" with scenarios {
+  scenarios.run(main, autostart: false, () => {
+    write_file("words.csv", words)
+    quit_after(start("words.csv", "fish"), "*1q")
+    file_details.chmod("words.work.tsv", 0o444)
+    quit_after(start("words.work.tsv", "fish"), "*2q")
+    expect has_text("words.work.tsv", "*p\tp\tf") and has_text("words-2.work.tsv", "*f\tp\tf")
   })
 }
 

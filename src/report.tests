@@ -2,7 +2,7 @@
 // then look for the words that they fail for on every screen.
 import ./helpers { changed_study }
 import ./reader { predicted_by }
-import ./screen_reader { Student, cells_of, down, exception_text, named_words }
+import ./screen_reader { Student, cells_of, down, exception_text, named_words, word_text }
 
 data Failure { ancestor: Text, spot: Spot, language: Size, text: Text }
 
@@ -34,6 +34,19 @@ fn failures_of(sentence: Str, state: App, ancestor: Str, language: Size) -> List
   })
 }
 
+// The words whose outcome is in no other row.
+fn lone_words(state: App, ancestor: Str, language: Size) -> List<Text> {
+  outcomes = attested_spots(state, ancestor, language).map(spot => {
+    (spot, named_words(state, spot.row, language)[""][spot.column])
+  })
+
+  outcomes
+    .filter(
+      ((spot, cell)) => outcomes.all(((other, same)) => same != cell or other.row == spot.row)
+    )
+    .map(((spot, _)) => word_text(state.study.value, spot, language))
+}
+
 fn between(line: Str, opening: Str, closing: Str) -> Str? {
   (try line.strip_prefix(opening)).strip_suffix(closing)
 }
@@ -50,15 +63,16 @@ fn check_language(lines: [Text], state: App, ancestor: Str, language: Size) -> L
     ..rest.find_where(line => line.contains(" > ") or line.contains(" : ")) else rest.size
   ].filter(line => not line.starts_with("No language keeps"))
 
-  for line in block {
-    if line.strip_prefix("Also fits: ") is some(other) {
-      expect failures_of(other, state, ancestor, language) == []
-    }
-  }
+  others = block.filter_map(line => line.strip_prefix("Also fits: "))
+  expect others.size <= 2 and not others.has(sentence)
+  for other in others { expect failures_of(other, state, ancestor, language) == [] }
 
   if mark != "✗" {
     expect failures_of(sentence, state, ancestor, language) == []
     expect not block.any(line => line.contains(" has "))
+    lone = if sentence.contains("; ") { lone_words(state, ancestor, language) } else { [] }
+    expect mark == if lone.is_empty() and not sentence.contains("] or ") { "✓" } else { "~" }
+    expect block.filter(line => line.contains("‘")).sorted() == lone.sorted()
     return []
   }
 

@@ -58,12 +58,17 @@ pub fn spelled_at(cells: [Cell?], column: Size) -> Text {
     .join("")
 }
 
+// How a word should be listed, as in "ki ‘kilo’ #_i".
+pub fn word_text(list: Study, spot: Spot, language: Size) -> Text {
+  cells = cells_of(list, spot.row, language) else panic("a missing word can't be listed")
+  previous = nearest(cells, spot.column, -1) else "?"
+  next = nearest(cells, spot.column, 1) else "?"
+  "{spelled_at(cells, spot.column)} ‘{list.rows[spot.row].meaning}’ {previous}_{next}"
+}
+
 // How an exception should be listed, as in "ki ‘kilo’ #_i has k, not s".
 pub fn exception_text(list: Study, spot: Spot, language: Size, expected: Text?) -> Text {
   cells = cells_of(list, spot.row, language) else panic("a missing word can't be an exception")
-  (previous, next) =
-    (nearest(cells, spot.column, -1) else "?", nearest(cells, spot.column, 1) else "?")
-  found = cells[spot.column]?.as_sound() else "∅"
-  "{spelled_at(cells, spot.column)} ‘{list.rows[spot.row].meaning}’ {previous}_{next} has {found}"
+  "{word_text(list, spot, language)} has {cells[spot.column]?.as_sound() else "∅"}"
     + if expected is some(sound) { ", not {sound}" } else { "" }
 }

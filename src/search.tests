@@ -73,6 +73,21 @@ test "a near miss isn't built around one odd word" {
   expect best("e", ["te te", "ke ke", "pe pe", "se se", "ete iti"]) == "e !5 !5"
 }
 
+test "a condition on both sides, or in a sister's word, needs two examples" {
+  both_sides = ["aka aga", "ka ka", "ak ak"]
+  expect best("k", both_sides) == "k !1"
+  expect best("k", both_sides + ["aka aga"]) == "g between vowels; k elsewhere"
+
+  in_sister = ["ki sa", "ka ka", "ko ka"]
+  expect best("k", in_sister) == "k !1"
+  expect best("k", in_sister + ["ki sa"]) == "s before [i] in A; k elsewhere"
+}
+
+test "a sister is consulted on one side only" {
+  expect best("k", ["iki aga", "iki aga", "ika aka", "aki aka", "aka aka"])
+    == "k before [a] in A; g elsewhere !4"
+}
+
 test "a rare letter counts against a class that it's in" {
   rows = ["kpa spa", "kla sla", "ka ka", "ki ki"]
   expect best("k", rows) == "s before a consonant; k elsewhere"

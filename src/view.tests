@@ -1,6 +1,7 @@
 // A Session runs the view with no terminal.
 import extra/tui { Frame }
 import ./analysis { analyze }
+import ./invent
 import ./word_list
 
 const words = "meaning,Old,New,Far\nfire,hapi,afi,api\nfish,pisk,fisk,\n"
@@ -97,6 +98,24 @@ test "every row is shown with its reconstruction and its exceptions" {
   expect screen.contains("✗ kilo *ki ki ki │ │ *k in New: ki ‘kilo’ #_i has k, not s")
   expect screen_after(both_k + "4ee\r", list).contains("New k! i")
   expect screen_after("e", list).contains("There are no exceptions")
+}
+
+test "a sound is marked by the language that fares worst, in the lists of sounds and patterns" {
+  list = palatals + "when,ki,si\nkilo,ki,ki\n"
+  expect screen_after(both_k + "3", list).contains("│✗ *k │")
+  expect screen_after(both_k + "2", list).contains("✗ *k 3 regular k s")
+  expect screen_after(both_k + "3", palatals).contains("│✓ *k │")
+}
+
+test "the solution gives away only the ancestral words that are finished" {
+  invented = invent.family(7)
+  var tester = Tester.new(word_list.write(invented.puzzle()), (80, 100))
+  expect not tester.press("S").contains("’ was *")
+
+  _ = tester.press("S" + "*x\rl".repeat(tester.state.row().width()))
+  screen = tester.press("S")
+  expect screen.contains("‘water’ was *{invented.ancestors[0].join("")}")
+  expect screen.count("’ was *") == tester.state.findings.forms.count(form => not form.has(none))
 }
 
 expect screen_after("S").contains("Only an invented family")
