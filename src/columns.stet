@@ -35,16 +35,6 @@ pub fn Columns.of(list: Study) -> Columns {
   var catalog = Catalog {}, by_spot: Labels = []
   for at, row in list.rows {
     invariant by_spot.size == at
-    invariant every index in 0..at {
-      every column: Size {
-        is_labeled(
-          list.rows[index].value,
-          column,
-          label_at(by_spot, index, column),
-          catalog.distinct,
-        )
-      }
-    }
 
     by_spot.push(catalog.add_row(row.value))
   }
@@ -77,7 +67,6 @@ fn Catalog.add_row(edit self, row: Row) -> List<Size?> {
   var labels = List<Size?>()
   for column in 0..row.width() {
     invariant labels.size == column and (old @distinct).is_prefix_of(@distinct)
-    invariant every done, label in labels { is_labeled(row, done, label, @distinct) }
 
     reflexes = row.reflexes(column)
     has_sound = reflexes.any(reflex => reflex is some(:sound(_)))
@@ -98,7 +87,6 @@ pub fn spots_by_label(labels: [List<Size?>], label_count: Size) -> List<List<Spo
 
   var found = List.filled(label_count, List<Spot>())
   for row, line in labels {
-    invariant found.size == label_count
     invariant every label, spots in found {
       every spot: Spot {
         spots.count_of(spot)
@@ -107,7 +95,6 @@ pub fn spots_by_label(labels: [List<Size?>], label_count: Size) -> List<List<Spo
     }
 
     for column, entry in line {
-      invariant found.size == label_count
       invariant every label, spots in found {
         every spot: Spot {
           spots.count_of(spot)

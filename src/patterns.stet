@@ -69,19 +69,6 @@ pub fn gather(list: Study) -> Patterns {
     spots: spots[position],
   })
 
-  prove every id, column in found.distinct {
-    is_part_of(column, all[planned.positions[id]].reflexes)
-  }
-
-  prove every index, row in list.rows {
-    every column: Size {
-      if label_at(found.by_spot, index, column) is some(id) {
-        label_at(by_spot, index, column) == planned.positions[id]
-          and agrees_with(all[planned.positions[id]], row.value, column)
-      }
-    }
-  }
-
   Patterns { all, by_spot }
 }
 

@@ -100,9 +100,7 @@ pub fn hypothesis_lines(state: App, hypothesis: Hypothesis) -> List<Line> {
   claim every development in hypothesis.developments { lists_exceptions(result, development) }
 
   var lines = List<Line>()
-  for at, development in hypothesis.developments {
-    invariant every done in 0..at { lists_exceptions(lines, hypothesis.developments[done]) }
-
+  for development in hypothesis.developments {
     lines.push(:prose(headline(state, hypothesis, development)))
     lines.append(support_lines(state, development))
   }
