@@ -68,6 +68,10 @@ pub fn test_proposals(list: Study, gathered: Patterns) -> Findings {
     if list.proposals.get(pattern.reflexes) is some(own) { result.ancestors[position] == own }
   }
 
+  claim every position, pattern in gathered.all {
+    result.ancestors[position] == ancestor_of(pattern, list, gathered)
+  }
+
   claim every row, line in gathered.by_spot {
     every column, entry in line {
       result.forms[row][column]
