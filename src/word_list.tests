@@ -30,6 +30,11 @@ test "empty and absent cells are missing words" {
     == "A B C; one: ? ta ?; two: lu ? ?; six: ? ? ?"
 }
 
+test "a minus sign, a typeset hyphen or a cell that only looks empty is a missing word" {
+  cell = each("−", "‐", "\u{200b}")
+  expect summary("m,A,B,C\nfish,pisk,{cell},fisk") == "A B C; fish: pisk ? fisk"
+}
+
 test "a mistake is reported with its line" {
   expect problem("") == "1: the list is empty"
   expect problem("m,A,B") == "1: no words follow the header"
