@@ -24,6 +24,40 @@ test "a blank, a question mark or a dash alone is a missing word" {
   expect cells(each("", " ", "?", "-", "—", "- -")) == "missing"
 }
 
+fn chars_with(property: Str) -> List<Char> {
+  ranges = unicode.property_ranges(property) else panic("Unicode has no such property")
+  var chars = List<Char>()
+  for range in ranges.chunks(2) {
+    for code in range[0]..=range[1] { chars.push(Char.of(u32(code)) else continue) }
+  }
+
+  chars
+}
+
+test "every dash that Unicode has is a missing word alone, and a gap in a word" {
+  for dash in chars_with("Dash") {
+    for alone in ["{dash}", "{dash}{dash}", "{dash}{dash} {dash}"] {
+      expect cells(alone) == "missing"
+    }
+
+    for word in ["a{dash}i", "a {dash} i", "a {dash}{dash} i"] { expect cells(word) == "a|_|i" }
+    expect read_cell("{dash}") == :gap
+  }
+}
+
+test "a character that can't be seen makes no difference to a word, or else is refused" {
+  for char in chars_with("Default_Ignorable_Code_Point") {
+    for (before, after) in [("", ""), ("", "?"), ("-", ""), ("p", "a"), ("p ", " a")] {
+      written = "{before}{char}{after}"
+      if char.is_unsafe_to_print() {
+        expect read_word(written) fails NotASound { .. }
+      } else {
+        expect cells(written) == cells("{before}{after}")
+      }
+    }
+  }
+}
+
 expect cells("a\u{303}") == cells("ã")
 expect cells("ˈka.ta") == "k|a|t|a"
 expect read_word("kai, kei") fails NotASound { char: ',' }
