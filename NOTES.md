@@ -34,7 +34,8 @@
 - A sound is classed by its first letter, so a diphthong goes by how it starts, and a is neither front nor back. The spellings ch, sh, th, ng, č, š, ž, ñ, ü, ö, ä, þ, ı, ʻ and ' have their usual values. Affricates and clicks count as stops.
 
 ### Files
-- Reading drops stress marks and syllable dots, and composes accents (NFC). A word with any of `, ; / ( ) [ ] ? * #` is refused with its line, since it's likely to be two words or a remark.
+- Any kind of dash or minus sign counts as a dash.
+- Reading drops stress marks, syllable dots and invisible characters, and composes accents (NFC). A word with any of `, ; / ( ) [ ] ? * #` is refused with its line, since it's likely to be two words or a remark.
 - Work is saved within about a second of a change, and at the end. Undo history and a list's comments aren't saved.
 - Only a file of saved work that this run opened or made is rewritten. If it has changed meanwhile or is read-only, or a list is opened afresh, the work takes the next free name, such as romance-2.work.tsv.
 - If the last save fails, the work is printed and the exit code is 1.

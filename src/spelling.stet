@@ -5,31 +5,32 @@ import ./word { Cell, Word }
 // Something that can't be part of a word, such as the comma between two synonyms.
 pub data NotASound { char: Char }
 
-const gap_marks = ["-", "–", "—", "∅"]
 const affricates = ["tʃ", "dʒ"]
 
 // Returns none for a missing word, which is blank, a question mark or only dashes. If the text has
 // spaces, they separate its sounds. Otherwise each letter is one, along with its diacritics.
 pub fn read_word(written: Str) -> Word? {
-  if unicode.trim(written) == "?" { return none }
   Word.from_cells(pieces(written).map(piece => as_cell(piece)))
 }
 
 // Reads the whole text as one sound, or as a gap. Returns none if it's blank or a question mark.
 pub fn read_cell(written: Str) -> Cell? {
-  if unicode.trim(written) == "?" { return none }
-  text = cleaned(unicode.trim(written))
+  text = cleaned(written)
   if text.chars.any(char => char.is_space()) { fail NotASound { char: ' ' } }
   if text.is_empty() { none } else { as_cell(text) }
 }
 
+// Leaves only the sounds, the gaps and the spaces between them. A question mark alone leaves
+// nothing.
 fn cleaned(written: Str) -> Text {
-  var text = ""
+  var kept = ""
   for char in written.chars {
-    if is_refused(char) { fail NotASound { char } }
-    if not is_prosody(char) { text.push_char(char) }
+    if not is_prosody(char) and not is_invisible(char) { kept.push_char(char) }
   }
 
+  text = unicode.trim(kept)
+  if text == "?" { return "" }
+  if text.chars.first_where(char => is_refused(char)) is some(char) { fail NotASound { char } }
   unicode.nfc(text)
 }
 
@@ -62,7 +63,18 @@ fn as_cell(piece: Str) -> Cell {
   if is_gap(piece) { :gap } else { :sound(piece) }
 }
 
-fn is_gap(piece: Str) -> Bool { gap_marks.any(mark => mark == piece) }
+fn is_gap(piece: Str) -> Bool { piece.chars.all(char => char == '∅' or is_dash(char)) }
+
+// Unicode files the minus signs and the swung dash apart from the other dashes.
+fn is_dash(char: Char) -> Bool {
+  unicode.category(char) is :dash_punctuation or char is '−' | '⁻' | '₋' | '⁓'
+}
+
+// Text that's been pasted often has a soft hyphen or a space of no width. A mark that changes the
+// direction of text is refused instead, since the sounds may not be in the order that they're seen.
+fn is_invisible(char: Char) -> Bool {
+  unicode.is_default_ignorable(char) and not char.is_unsafe_to_print()
+}
 
 // Stress marks and syllable breaks aren't sounds, and would come between real neighbors.
 fn is_prosody(char: Char) -> Bool { char is 'ˈ' | 'ˌ' | '.' }
