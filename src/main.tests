@@ -117,6 +117,19 @@ test "saved work that's read-only is left alone" with scenarios {
   })
 }
 
+test "work is still saved after the folder that it was opened from has been moved" with scenarios {
+  scenarios.run(main, autostart: false, () => {
+    write_file("words.csv", words)
+    quit_after(start("words.csv", "fish"), "*1q")
+    io.make_folders("stick")
+    io.rename("words.work.tsv", "stick/words.work.tsv")
+    program = start("stick/words.work.tsv", "fish")
+    io.rename("stick", "moved")
+    quit_after(program, "*2q")
+    expect has_text("moved/words.work.tsv", "*p\tp\tf") and has_text("words.work.tsv", "*f\tp\tf")
+  })
+}
+
 test "undoing a change that has been saved is saved too" with scenarios {
   scenarios.run(main, autostart: false, () => {
     write_file("words.csv", words)
