@@ -47,6 +47,9 @@ fn new_name(stem: Str, attempt: Int) -> Text {
 
 // If someone else has changed the file, or it's read-only, the work goes to a new one.
 pub fn WorkFile.save(edit self, list: Study) {
+  // Whatever has become of its own file, the work isn't left unsaved while a new one could be made.
+  claim if fails { create called }
+
   text = word_list.write(list)
   path = if @owned is some(owned) and replace_own(owned, text) {
     owned.path
@@ -84,6 +87,8 @@ fn replace_own(owned: OwnFile, text: Str) -> Bool {
 
 // Saves under the first name that's free, in the working folder.
 fn create(stem: Str, text: Str) -> Path {
+  claim io.save_new called
+
   var attempt = 0
   loop {
     attempt += 1
