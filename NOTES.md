@@ -37,7 +37,7 @@
 - Any kind of dash or minus sign counts as a dash.
 - Reading drops stress marks, syllable dots and invisible characters, and composes accents (NFC). A word with any of `, ; / ( ) [ ] ? * #` is refused with its line, since it's likely to be two words or a remark.
 - Work is saved within about a second of a change, and at the end. Undo history and a list's comments aren't saved.
-- Only a file of saved work that this run opened or made is rewritten. If it has changed meanwhile or is read-only, or a list is opened afresh, the work takes the next free name, such as romance-2.work.tsv.
+- Only a file of saved work that this run opened or made is rewritten. If it has changed meanwhile or can't be written, or a list is opened afresh, the work takes the next free name in the current folder, such as romance-2.work.tsv.
 - If the last save fails, the work is printed and the exit code is 1.
 
 ### Invented families

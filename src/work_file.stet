@@ -45,7 +45,7 @@ fn new_name(stem: Str, attempt: Int) -> Text {
   if attempt == 1 { "{stem}.work.tsv" } else { "{stem}-{attempt}.work.tsv" }
 }
 
-// If someone else has changed the file, or it's read-only, the work goes to a new one.
+// If someone else has changed the file, or it can't be written, the work goes to a new one.
 pub fn WorkFile.save(edit self, list: Study) {
   // Whatever has become of its own file, the work isn't left unsaved while a new one could be made.
   claim if fails { create called }
@@ -75,11 +75,8 @@ fn replace_own(owned: OwnFile, text: Str) -> Bool {
 
     if found is some(bytes) and bytes != owned.contents.value.bytes { fail ChangedByOthers {} }
     copy text.bytes
-  }) catch e {
-    match e {
-      ChangedByOthers(_) => return false
-      io.Error(error) => if error.reason is :denied { return false } else { fail error }
-    }
+  }) catch _ {
+    return false
   }
 
   true
