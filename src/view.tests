@@ -129,6 +129,14 @@ test "a tentative explanation says what it rests on" {
   expect screen.contains("It may be chance") and screen.contains("si ‘who’")
 }
 
+test "an added sound's explanation says that it leaves out the words where none is added" {
+  // A adds no e before the s of ska.
+  list = "m,A,B\na,espa,-spa\nb,esta,-sta\nc,ska,ska\nd,ap,api\ne,at,ati\n"
+  var tester = Tester.new(list, (120, 24))
+  expect tester.press("*-\r]]]ll*-\r3")
+    .contains("A: *∅ > e before [s]; ∅ elsewhere (tested only where")
+}
+
 test "a proposal can be withdrawn, undone, refused or picked from the list's sounds" {
   expect screen_after(each("*1*\r", "*1u"), palatals).contains("*ancestor ? ?")
   expect screen_after("*k w\r", palatals).contains("Give one sound")
