@@ -1,8 +1,10 @@
 // These tests read the report on each ancestral sound, hold its sentences against the words, and
 // then look for the words that they fail for on every screen.
 import ./helpers { changed_study }
+import ./patterns
 import ./reader { predicted_by }
 import ./screen_reader { Student, cells_of, down, exception_text, named_words, word_text }
+import ./word { Cell }
 
 data Failure { ancestor: Text, spot: Spot, language: Size, text: Text }
 
@@ -181,4 +183,25 @@ test "that holds for every kind of sentence, and for many exceptions at once" {
 
   expect kinds.filter(kind => not shown.any(line => line.contains(kind))) == []
   expect most_in_row >= 4 and most_in_report >= 4
+}
+
+// A sound could have been added anywhere in any word, but only the columns are its examples.
+test "on every screen, a sentence on an added sound says where it was tested, and no other does" (
+  seed: u32,
+) {
+  set_time_limit(120s)
+  var list = changed_study(seed)
+  gathered = patterns.gather(list)
+  for pattern in gathered.all {
+    if pattern.reflexes.has(Cell.gap) { list.propose(pattern.reflexes, Cell.gap) }
+  }
+
+  var student = Student.new(list)
+  for (screen, count) in [("2", gathered.all.size), ("3", student.state.findings.hypotheses.size)] {
+    for index in 0..count {
+      for line in student.press(if index == 0 { screen } else { down }) {
+        expect line.contains("*∅ > ") == line.contains("only where some language adds a sound")
+      }
+    }
+  }
 }
