@@ -20,7 +20,7 @@
 - A column with a missing word joins a pattern if it shares a sound with it and fits no other. If it fits several, it's listed apart as unsure, and takes their ancestor once they all have the same one.
 - In a rare tangle, a column that fits just one pattern is listed as unsure too. That's only when joining it would leave another pattern's column fitting two, or some column fitting none.
 - A proposal belongs to a pattern, not to a row. If aligning removes or changes the pattern, the proposal is kept out of sight, and returns with it.
-- An ancestor of `-` means that the sound was added later. It's tested only in the columns where some language has added a sound.
+- An ancestor of `-` means that the sound was added later. It's tested only in the columns where some language has added a sound, and each sentence on it says so.
 
 ### Conditions
 - A condition names the nearest sound before, after or on both sides, passing over gaps. It can be one sound, a natural class, the edge of the word or, as a last resort, a list of sounds.

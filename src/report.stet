@@ -82,10 +82,18 @@ pub fn headline(state: App, hypothesis: Hypothesis, development: Development) ->
     account_text(development.verdict.account, language, state.study.languages)
   }
 
+  // A word in which no language adds the sound has no column for it, and so isn't an example.
+  limit = if hypothesis.ancestor is :gap {
+    " (tested only where some language adds a sound)"
+  } else {
+    ""
+  }
+
   [
     look.standing_mark(standing),
     run(" {state.study.languages[language]}: ", strong),
     run("*{sound_text(hypothesis.ancestor)} > {finding}", look.standing_style(standing)),
+    run(limit, muted),
   ]
 }
 
