@@ -51,6 +51,11 @@ test "a condition that rests on one word is tentative, and names the word" {
   expect found.hypotheses[0].developments[1].lone_examples == [Spot { row: 0, column: 0 }]
 }
 
+test "a word with a voiceless l isn't explained as coming before a voiced consonant" {
+  rows = ["kla gla", "kna gna", "kl̥a gl̥a", "kta kta", "ka ka"]
+  expect not tested(rows, ["kg k", "kk k"]).account("k", 1).contains("a voiced consonant")
+}
+
 test "an exception is listed with its row" {
   found = tested(palatal_rows + ["ki si", "ki ki"], ["ks k", "kk k"])
   expect found.hypotheses[0].standing() is :unexplained
