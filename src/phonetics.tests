@@ -75,12 +75,29 @@ test "a letter keeps its classes whatever its length or marks" {
   }
 }
 
+const spellings = "tʃ=ʧ dʒ=ʤ ts=ʦ dz=ʣ t͡s=ʦ d͜ʒ=ʤ ch=ʧ sh=ʃ th=θ ng=ŋ č=ʧ š=ʃ ž=ʒ ñ=ɲ þ=θ ü=y ö=ø ä=æ ı=ɯ ɡ=g ʻ=ʔ '=ʔ"
+
 test "a common spelling is classed as the letter that it stands for" {
   mark = each("", "ː", "\u{301}", "\u{304}")
-  spellings = "tʃ=ʧ dʒ=ʤ ts=ʦ dz=ʣ t͡s=ʦ d͜ʒ=ʤ ch=ʧ sh=ʃ th=θ ng=ŋ č=ʧ š=ʃ ž=ʒ ñ=ɲ þ=θ ü=y ö=ø ä=æ ı=ɯ ɡ=g ʻ=ʔ '=ʔ"
   for pair in spellings.words() {
     (spelling, some(letter)) = pair.cut('=') else panic("a pair has two sides")
     expect classes_of(unicode.nfc("{spelling}{mark}")) == classes_of(letter)
+  }
+}
+
+test "the chart's marks for voicing set a consonant's voicing, and change nothing else" {
+  (mark, voicing) =
+    each(("\u{325}", Class.voiceless), ("\u{30a}", Class.voiceless), ("\u{32c}", Class.voiced))
+  letters = charted_classes().keys().map(letter => "{letter}")
+  for plain in letters + spellings.words().map(pair => "{pair.cut('=').0}") {
+    expected =
+      classes_of(plain).map(class => if class is :voiced | :voiceless { voicing } else { class })
+    first = unicode.first_graphemes(plain, 1)
+    for written in ["{plain}{mark}", "{first}{mark}{plain.trim_prefix(first)}ː"] {
+      sound = unicode.nfc(written)
+      expect classes_of(sound) == expected
+      expect Class.all.all(class => class.has(sound) == expected.has(class))
+    }
   }
 }
 
