@@ -55,23 +55,47 @@ const respellings: List<(Text, Char)> = [
 const decomposed_respellings =
   respellings.map(((spelling, letter)) => (unicode.nfd(spelling), letter))
 
-// The letter that decides a sound's classes, whatever its length, accent or other marks.
-fn base_letter(sound: Str) -> Char? {
-  if sound.size == 1 and sound[0].is_letter() { return Char(sound[0]) }
-  untied = unicode.nfd(sound.replace("\u{361}", "").replace("\u{35c}", ""))
-  for (spelling, letter) in decomposed_respellings {
-    if untied.starts_with(spelling) { return letter }
+// A ring below or above a letter makes it voiceless, and a wedge below makes it voiced.
+table marked_voicing(mark: Char) -> Class? {
+  '\u{325}' or '\u{30a}' => :voiceless
+  '\u{32c}'              => :voiced
+  else                   => none
+}
+
+// What decides a sound's classes, whatever its length, accent or other marks.
+data Base { letter: Char, voicing: Class? = none }
+
+fn Base.of(sound: Str) -> Base? {
+  if sound.size == 1 and sound[0].is_letter() { return Base { letter: Char(sound[0]) } }
+  var bare = "", voicing: Class? = none
+  for char in unicode.nfd(sound).chars {
+    if marked_voicing(char) is some(marked) {
+      voicing = marked
+    } else if char is not '\u{361}' | '\u{35c}' {
+      bare.push_char(char)
+    }
   }
 
-  untied.chars.first()
+  for (spelling, letter) in decomposed_respellings {
+    if bare.starts_with(spelling) { return Base { letter, voicing } }
+  }
+
+  Base { letter: try bare.chars.first(), voicing }
+}
+
+fn Base.is_in(self, class: Class) -> Bool {
+  letter = "{@letter}"
+  if class is :voiced | :voiceless and @voicing is some(marked) {
+    return class == marked and Class.consonant.letters.contains(letter)
+  }
+
+  class.letters.contains(letter)
 }
 
 // A symbol that isn't known is in no class.
 pub fn classes_of(sound: Str) -> List<Class> {
-  letter = "{base_letter(sound) else return []}"
-  Class.all.filter(class => class.letters.contains(letter))
+  base = Base.of(sound) else return []
+  Class.all.filter(class => base.is_in(class))
 }
 
-pub fn Class.has(self, sound: Str) -> Bool {
-  base_letter(sound) is some(letter) and @letters.contains("{letter}")
-}
+pub fn Class.has(self, sound: Str) -> Bool { Base.of(sound) is some(base) and base.is_in(self) }
