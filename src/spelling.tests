@@ -10,6 +10,10 @@ test "each letter is a sound, with its diacritics" {
   expect cells("ʻahi") == "ʻ|a|h|i"
 }
 
+test "a glottalized, laterally released or r-colored sound is one sound" {
+  expect cells("mˀatˡɑ˞") == "mˀ|a|tˡ|ɑ˞"
+}
+
 test "spaces say where the sounds are" {
   expect cells(" wh a ng a ") == "wh|a|ng|a"
   expect cells("t ʃ a") == "t|ʃ|a"
