@@ -14,6 +14,24 @@ test "a glottalized, laterally released or r-colored sound is one sound" {
   expect cells("mˀatˡɑ˞") == "mˀ|a|tˡ|ɑ˞"
 }
 
+// The marks that take a space of their own after a letter: those on the IPA's chart, other raised
+// letters, and the lowered digits of h₁ and h₂.
+const trailing_marks = "ː ˑ : ʰ ʱ ʷ ʲ ˠ ˤ ˁ ˀ ʼ ˞ ˡ ᶣ ᶹ ˢ ˣ ᶿ ᵝ ᶠ ʳ ʸ ᵊ ᵃ ⁱ ᵘ ˭ ˔ ˕ ˖ ˗ ˳ ₁ ₂ ₃"
+
+test "a letter keeps any marks that follow it, and they never cross a gap" {
+  for mark in trailing_marks.words() {
+    for letter in ["t", "ɑ", "tʃ", "ɛ̃", "kʷ"] {
+      expect cells("{letter}{mark}a{letter}{mark}ː") == "{letter}{mark}|a|{letter}{mark}ː"
+      expect cells("{letter}-{mark}") == "{letter}|_|{mark}"
+    }
+  }
+}
+
+test "a raised sign that's a letter, a tone or a nasal stands alone" {
+  sign = each("ʻʾʿʽ'˥˩¹²ⁿᵐᵑᶮᶯᶬᶰ".char_list())
+  expect cells("a{sign}da") == "a|{sign}|d|a"
+}
+
 test "spaces say where the sounds are" {
   expect cells(" wh a ng a ") == "wh|a|ng|a"
   expect cells("t ʃ a") == "t|ʃ|a"
