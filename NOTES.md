@@ -34,6 +34,7 @@
 - A sound is classed by its first letter, so a diphthong goes by how it starts, and a is neither front nor back. The spellings ch, sh, th, ng, č, š, ž, ñ, ü, ö, ä, þ, ı, ʻ and ' have their usual values. Affricates and clicks count as stops. The IPA's marks for voicing count, so l̥ is voiceless.
 
 ### Files
+- A raised nasal, as in ⁿd, and a tone letter or digit are sounds of their own, unless spaces say otherwise.
 - Any kind of dash or minus sign counts as a dash.
 - Reading drops stress marks, syllable dots and invisible characters, and composes accents (NFC). A word with any of `, ; / ( ) [ ] ? * #` is refused with its line, since it's likely to be two words or a remark.
 - Work is saved within about a second of a change, and at the end. Undo history and a list's comments aren't saved.

@@ -1,5 +1,6 @@
 // Splits a written word into its sounds.
 import unicode
+import ./phonetics { Class }
 import ./word { Cell, Word }
 
 // Something that can't be part of a word, such as the comma between two synonyms.
@@ -56,7 +57,18 @@ fn split_letters(text: Str) -> List<Text> {
 fn continues(sound: Str, letter: Str) -> Bool {
   if is_gap(sound) or is_gap(letter) { return false }
   is_tied = sound.ends_with("\u{361}") or sound.ends_with("\u{35c}")
-  is_tied or "ːˑ:ʰʱʷʲˠˤʼ".contains(letter) or affricates.any(both => both == "{sound}{letter}")
+  is_tied
+    or (letter.chars.first() is some(char) and is_mark(char))
+    or affricates.any(both => both == "{sound}{letter}")
+}
+
+// Whether it belongs to the letter before it. A raised letter does, such as ʰ or ˡ, but a raised
+// nasal as often belongs to the letter after it, and so stands alone.
+fn is_mark(char: Char) -> Bool {
+  if "ːˑ:ʼˀˁ˞˭˔˕˖˗˳".chars.has(char) or char is '₀'..='₉' { return true }
+  if unicode.category(char) is not :modifier_letter { return false }
+  full_size = unicode.nfkd("{char}")
+  full_size != "{char}" and not Class.nasal.has(full_size)
 }
 
 fn as_cell(piece: Str) -> Cell {
