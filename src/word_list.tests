@@ -25,6 +25,11 @@ test "a spreadsheet's habits are accepted" {
     == "A B; go, walk: ala ara"
 }
 
+test "a comment after a blank line isn't taken for the header" {
+  expect summary("# A list\n\n# From Smith, Jones, Brown\nm,A,B\nfish,pisk,fisk")
+    == "A B; fish: pisk fisk"
+}
+
 test "empty and absent cells are missing words" {
   expect summary("m,A,B,C\none,,ta\ntwo,lu,-,?\nsix")
     == "A B C; one: ? ta ?; two: lu ? ?; six: ? ? ?"
