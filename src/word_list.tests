@@ -30,6 +30,22 @@ test "a comment after a blank line isn't taken for the header" {
     == "A B; fish: pisk fisk"
 }
 
+test "comments and blank lines above the header change nothing but the lines' numbers" (
+  choices: List<u8>,
+) {
+  (separator, ending) = (each(",", ";", "\t"), each("\n", "\r\n"))
+
+  // A spreadsheet fills out its short lines with separators.
+  kinds = ["", " ", ",,", "#", "#,,", "# Note", "# Note,,", "# Smith, Jones, Brown", "# Say \"a"]
+  top = choices.map(choice => "{kinds[choice % kinds.size]}\n").join("")
+  list = "{top}m,A,B\nfish,pisk,fisk\n".replace(",", separator).replace("\n", ending)
+  expect summary(list) == "A B; fish: pisk fisk"
+  expect problem("{list}x{separator}a/e").starts_with("{choices.size + 3}: '/'")
+}
+
+// A column of numbers is often headed by # alone.
+expect summary("#,A,B\n1,pisk,fisk") == "A B; 1: pisk fisk"
+
 test "empty and absent cells are missing words" {
   expect summary("m,A,B,C\none,,ta\ntwo,lu,-,?\nsix")
     == "A B C; one: ? ta ?; two: lu ? ?; six: ? ? ?"
