@@ -42,10 +42,16 @@ pub fn read(text: Str) -> Study {
 // Whether the text was written by this program, and not by the author of a word list.
 pub fn is_saved_work(text: Str) -> Bool { text.starts_with(work_heading) }
 
-// Returns the comments at the top, and then the lines that aren't blank.
+// A blank line or a lone # may come between comments, and a spreadsheet pads those with separators.
+fn is_comment(line: Str) -> Bool {
+  line.starts_with("# ")
+    or line.trim_prefix("#").chars.all(char => char.is_space() or char is ',' | ';')
+}
+
+// Returns all the lines above the header, and then the others that aren't blank.
 fn split_lines(text: Str) -> (List<Text>, List<Line>) {
   var body = text.trim_prefix("\u{feff}"), comments = List<Text>()
-  while body.starts_with("# ") {
+  while not body.is_empty() and is_comment(body.cut('\n').0) {
     (comment, rest) = body.cut('\n')
     comments.push(comment.trim())
     body = rest else ""
