@@ -120,6 +120,10 @@ test "whatever can be read comes back as it was" (meaning: Text, name: Text, wri
   expect_round_trip(read(text) catch _ { return })
 }
 
+test "a Greek question mark is refused like the semicolon that it would be saved as" {
+  expect problem("m,A,B\nwhat,ti\u{37e},ti").starts_with("2: ';' in")
+}
+
 test "a damaged proposal is reported" {
   line = each("p,p,f", "*,p,f", "*p,p f,f")
   expect problem("m,A,B\nx,p,f\n# Ancestral sounds\n{line}").starts_with("4: a proposal needs")
