@@ -120,6 +120,19 @@ test "whatever can be read comes back as it was" (meaning: Text, name: Text, wri
   expect_round_trip(read(text) catch _ { return })
 }
 
+test "work opens again with any character that normalizing changes, in a word or an ancestor" {
+  // Past this there are only ideographs and musical notes.
+  for code in 0..0x10000 {
+    char = "{Char.of(u32(code)) else continue}"
+    if unicode.nfc(char) == char { continue }
+    for (written, ancestor) in [("t{char}a", "t"), (char, "t"), ("ta", char)] {
+      expect_round_trip(read("m,A,B\nx,{written},ta\n# Ancestral sounds\n*{ancestor},t,t") catch _ {
+        continue
+      })
+    }
+  }
+}
+
 test "a Greek question mark is refused like the semicolon that it would be saved as" {
   expect problem("m,A,B\nwhat,ti\u{37e},ti").starts_with("2: ';' in")
 }
