@@ -29,10 +29,10 @@ fn cleaned(written: Str) -> Text {
     if not is_prosody(char) and not is_invisible(char) { kept.push_char(char) }
   }
 
-  text = unicode.trim(kept)
+  text = unicode.nfc(unicode.trim(kept))
   if text == "?" { return "" }
   if text.chars.first_where(char => is_refused(char)) is some(char) { fail NotASound { char } }
-  unicode.nfc(text)
+  text
 }
 
 fn pieces(written: Str) -> List<Text> {
