@@ -27,6 +27,13 @@ test "on a small screen, scrolling reaches every exception of a row" {
   expect student.press("\r").any(line => line.starts_with("A a b! a d!"))
 }
 
+test "in a terminal of 12 lines, scrolling reaches a row's seventh exception" {
+  var student = Student.new(with_odd_row(), (80, 12))
+  var seen = student.press("4")
+  for _ in 0..30 { seen.extend(student.press(down)) }
+  expect seen.any(line => line.starts_with("*a in B: abadafagaha ‘4’ a_a has d, not a"))
+}
+
 test "a missing word is shown as missing, and not as a word that lost its sounds" {
   var student = Student.new(study_of(["ha -a ?", "? ? ?"]))
   expect student.press("4")[3..5] == ["~ 1 *?? ha a ?", "2 ? ? ?"]
