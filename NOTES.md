@@ -30,7 +30,7 @@
 - An explanation is marked as tentative if it uses a list, or if an outcome is in only one row. That row's word is then named.
 - Up to two other conditions that fit every example are shown too.
 - With no explanation, the exceptions are the words that differ from the commonest outcome, or from a near miss if one removes at least two of them. A near miss is always shown as failing.
-- On the Rows screen, the arrows go through a row's exceptions eight at a time, so that none is out of reach.
+- On the Rows screen, the arrows and `e` stop at each of a row's exceptions, so that none is out of reach.
 - A sound is classed by its first letter, so a diphthong goes by how it starts, and a is neither front nor back. The spellings ch, sh, th, ng, č, š, ž, ñ, ü, ö, ä, þ, ı, ʻ and ' have their usual values. Affricates and clicks count as stops. The IPA's marks for voicing count, so l̥ is voiceless.
 
 ### Files

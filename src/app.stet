@@ -91,17 +91,19 @@ pub fn App.go_to_next_one_off(edit self) {
 // Visits each exception in turn, starting again from the top after the last.
 pub fn App.go_to_next_exception(edit self) {
   places = @findings.exceptions_by_row
-    .flat_map(row => {
-      row.map(each => (each.exception.spot.row, each.exception.spot.column, each.language))
-    })
+    .flat_map(row => List.filled_by(row.size, position => {
+      each = row[position]
+      ((each.exception.spot.row, each.exception.spot.column, each.language), position)
+    }))
     .sorted()
 
   here = (@cursor.row, @cursor.column, @cursor.language)
-  (row, column, language) = places.first_where(place => place > here)
-    else places.first()
-    else return @notice.add("There are no exceptions.")
+  next = places.first_where(((place, _)) => place > here) else places.first()
+  ((row, column, language), position) = next else return @notice.add("There are no exceptions.")
   @go_to(row, language, column)
-  @detail = 0
+
+  // On the Rows screen, this is the exception's line below its row.
+  @detail = position + 1
 }
 
 pub fn App.switch_to(edit self, screen: Screen) {

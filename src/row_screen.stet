@@ -24,32 +24,31 @@ pub fn show(edit state: App) {
   })
 }
 
-// A list can't scroll within one item, so a row takes another for each so many of its exceptions.
-const exceptions_per_item = 8
-
-data Item { row: Size, page: Size }
+// A list can't scroll within one item, so each exception is an item of its own. A row's lines count
+// from 0, which has its words, and its exceptions follow.
+data Item { row: Size, line: Size }
 
 fn row_list(edit state: App) {
   var items = List<Item>(), current = 0
   for row, exceptions in state.findings.exceptions_by_row {
-    for page in 0..max(exceptions.size.ceil_div(exceptions_per_item), 1) {
-      if row == state.cursor.row and page <= state.detail { current = items.size }
-      items.push(Item { row, page })
+    for line in 0..=exceptions.size {
+      if row == state.cursor.row and line <= state.detail { current = items.size }
+      items.push(Item { row, line })
     }
   }
 
   selected = ui.list("rows", items.size, current, index => {
-    Item { row, page } = items[index]
-    if page == 0 { look.line(row_runs(state, row)) }
-    exceptions = state.findings.exceptions_by_row[row][page * exceptions_per_item..]
-    for each in exceptions.first_items(exceptions_per_item) {
-      ui.styled_text(exception_line(state, each))
+    Item { row, line } = items[index]
+    if line == 0 {
+      look.line(row_runs(state, row))
+    } else {
+      ui.styled_text(exception_line(state, state.findings.exceptions_by_row[row][line - 1]))
     }
   })
 
   if selected != current {
     state.go_to_row(items[selected].row)
-    state.detail = items[selected].page
+    state.detail = items[selected].line
   }
 }
 

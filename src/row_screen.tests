@@ -25,7 +25,7 @@ fn expect_all_exceptions(seen: [Text]) {
 test "on a small screen, scrolling reaches every exception of a row" {
   var student = Student.new(with_odd_row(), (80, 24))
   var seen = student.press("4")
-  for _ in 0..8 { seen.extend(student.press(down)) }
+  for _ in 0..28 { seen.extend(student.press(down)) }
   expect_all_exceptions(seen)
   expect student.press("\r").any(line => line.starts_with("A a b! a d!"))
 }
