@@ -41,6 +41,10 @@ pub data Hypothesis {
 }
 
 pub fn Hypothesis.standing(self) -> Standing {
+  // A sound is never marked as fitting while some language has an exception to it.
+  claim (result is :unexplained)
+    == any each in @developments { not each.verdict.exceptions.is_empty() }
+
   @developments.map(development => development.standing()).max_by(standing => Int(standing))
     else panic("some language has the sound")
 }

@@ -133,6 +133,12 @@ pub fn Study.set_gaps(edit self, index: Size, gaps: [List<Size>]) {
 
 // An ancestor that's a gap says that the sound was added later. None withdraws the proposal.
 pub fn Study.propose(edit self, reflexes: Reflexes, ancestor: Cell?) {
+  // This pattern gets just what the student gave it, and every other keeps what it had.
+  claim @proposals.get(reflexes) == ancestor
+  claim every other: Reflexes {
+    if other != reflexes { @proposals.get(other) == (old @proposals).get(other) }
+  }
+
   if ancestor is some(cell) {
     @proposals[reflexes] = cell
   } else {
