@@ -4,6 +4,11 @@
 - **Whose neighboring sound?** The spec doesn't say. The reconstructed word is tried first, then the language's own word, then each sister's, since the sound that caused a change may survive only there.
 - **What are "all the examples" when a word is missing?** Patterns are compared one language at a time, and the examples are all the words that this language has. A row that it has no word for is evidence neither way.
 - **What if missing words leave no good way to gather the columns?** Five columns can each fit the two beside them in a ring, and then some column can't both join the one pattern that it fits and leave the others fitting one. Such a column is listed as unsure, since that claims least.
+- **Should an added sound be tested on the words that add nothing?** It isn't, so `*∅ > e before [s]` gets a tick beside espa and esta though the language also has ska. The sentence says where it was tested. Trying every place in every word would catch that, but Spanish e before s and a consonant would then fail, since a condition sees one sound on each side.
+- **Should a proposal follow a pattern that changes?** It doesn't. If only one row has a word in some language, realigning that word changes the pattern for all its rows, which lose their ancestor and their exceptions with no notice.
+- **Is a symbol that's in no class evidence against a class?** It is, so "x after a vowel" counts as an explanation beside Ik with a capital I, and likewise for ł, ß or a curly ’. It could count neither way, but one such word would then rule out every class.
+- **Which other entries aren't words?** NA, 0, _ and … are each read as a word, whose language then seems to have lost the row's other sounds. An entry of two words, such as te ika, is read as two sounds. These could be refused, but so would some real words be.
+- **Should an invented family's loan always show as an exception?** In about one family in five the right answer lists none for it, and in one in a hundred it lists a word that's regular. Drawing such a family again would change what its number gives.
 
 ## Rules that must always hold
 1. Aligning never changes a word's sounds or their order.
@@ -29,7 +34,7 @@
 - To limit coincidences, a condition on both sides or in a sister's word needs two examples, a sister is consulted on one side only, and a list needs more examples than it has sounds.
 - An explanation is marked as tentative if it uses a list, or if an outcome is in only one row. That row's word is then named.
 - Up to two other conditions that fit every example are shown too.
-- With no explanation, the exceptions are the words that differ from the commonest outcome, or from a near miss if one removes at least two of them. A near miss is always shown as failing.
+- With no explanation, the exceptions are the words that differ from the commonest outcome, or from a near miss if that leaves fewer. Each of its rules has to remove at least two exceptions to its own "elsewhere". A near miss is always shown as failing.
 - On the Rows screen, the arrows and `e` stop at each of a row's exceptions, so that none is out of reach.
 - A sound is classed by its first letter, so a diphthong goes by how it starts, and a is neither front nor back. The spellings ch, sh, th, ng, č, š, ž, ñ, ü, ö, ä, þ, ı, ʻ and ' have their usual values. Affricates and clicks count as stops. The IPA's marks for voicing count, so l̥ is voiceless.
 
@@ -39,6 +44,8 @@
 - Reading drops stress marks, syllable dots and invisible characters, and composes accents (NFC). A word with any of `, ; / ( ) [ ] ? * #` is refused with its line, since it's likely to be two words or a remark.
 - Work is saved within about a second of a change, and at the end. Undo history and a list's comments aren't saved.
 - Only a file of saved work that this run opened or made is rewritten. If it has changed meanwhile or can't be written, or a list is opened afresh, the work takes the next free name in the current folder, such as romance-2.work.tsv.
+- A fresh start on a list points to its first file of earlier work, even if there are later ones.
+- A link to a file outside the current folder is refused, though the file's own path works.
 - If the last save fails, the work is printed and the exit code is 1.
 
 ### Invented families

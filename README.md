@@ -38,10 +38,10 @@ Proved, from the table in memory to the findings, for every call that returns:
 - A missing word is never read as a gap, in a column or in the examples of an ancestral sound, and is never an exception.
 - Every column that has a sound is counted in exactly one pattern. Which pattern is only tested.
 - A pattern has the ancestor that you gave it. Without one, it takes that of the patterns that it's listed as fitting, exactly when they all have the same.
-- Every column that's reconstructed with an ancestral sound is one of that sound's examples, and each language that has any of those words is judged on all of them.
+- Every column that's reconstructed with an ancestral sound is one of that sound's examples, and each language that has any of those words is judged on all of them. A sound that was added later is tested only where some language adds it.
 - A neighbor is the nearest sound on its side, or the edge of the word. An account predicts by the first rule whose condition holds, and predicts nothing if that turns on a neighbor that isn't known. Which letters are in a class is only tested.
-- The exceptions to an account are exactly the words that it fails to predict. Each is filed under its row, and has a line in its sound's report. Wording and drawing those lines is only tested.
-- The program writes a file only under a name that's free, or over saved work that still holds what this run last read or wrote. That relies on the library's file calls, which can miss a change that another program makes in the instant before a save.
+- The exceptions to an account are exactly the words that it fails to predict. Each is filed under its row, has a line in its sound's report and marks that sound as unexplained. Wording and drawing those lines, and that a row lists no others, are only tested.
+- The program writes a file only under a name that's free, or over saved work that still holds what this run last read or wrote. That relies on the library's file calls, which can miss a change that another program makes in the instant before a save. A save fails only after a new file has been tried.
 
 Checked on every call, by code that's proved to do so:
 - An account counts as an explanation only if it predicts all of the examples. So two words that differ in the very same surroundings are never called explained.
@@ -51,6 +51,7 @@ Only tested:
 - Which pattern a column with a missing word joins, against a plain model on drawn lists with many missing words.
 - The natural classes, letter by letter against a second copy of the IPA chart.
 - The sentences and the screens. A model student reads each report on drawn lists, holds its sentences against the words, and looks for the exceptions on the Ancestors, Rows and Align screens. Each pattern's surroundings are compared with its words too.
-- Whether the search finds a condition where there is one, that the screens follow each change, undo, invented families, splitting words into sounds, and that saved work reads back the same.
+- Whether the search finds a condition where there is one, that each key makes its change and the screens follow it, undo and invented families.
+- Reading a list, which includes telling a missing word from a real one and splitting words into sounds, and that saved work reads back the same.
 
-A move takes under 0.1 s in a list of 2,000 rows and 10 languages. With 10,000 rows and 20 it takes about a second, or two if it's unaligned and half of the words are missing.
+A move takes under 0.1 s in a list of 2,000 rows and 10 languages, or half a second if it's all reconstructed and many words are irregular. With 10,000 rows and 20 it takes about a second, or two if it's unaligned and half of the words are missing.
