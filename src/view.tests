@@ -38,6 +38,24 @@ test "a missing word has no gaps, and can't be given any" {
   expect not screen_after("]jj k").contains("This word is missing")
 }
 
+test "a placeholder is shown as no word, and makes no pattern of lost sounds" {
+  list = "meaning,A,B,C\nfire,afi,afi,ahi\nsky,lani,lani,{each("NA", "0", "_", "…")}\n"
+  expect screen_after("]", list).contains("C (no word)")
+  patterns = Tester.new(list).state.patterns.all.map(pattern => {
+    "{look.pattern_text(pattern.reflexes)} {pattern.kind.name} {pattern.spots.size}"
+  })
+
+  expect patterns.sorted() == [
+    "a : a : a regular 2",
+    "f : f : h one_off 1",
+    "i : i : i regular 2",
+    "l : l : ? one_off 1",
+    "n : n : ? one_off 1",
+  ]
+}
+
+expect screen_after("", "meaning,A,B,C\nsky,lani,lani,na\n").contains("C n a - -")
+
 test "a suggests an alignment, and A leaves alone the rows that have been aligned" {
   expect screen_after(each("a", "A")).contains("New - a f i")
   expect screen_after("Au").contains("New a f i -")

@@ -56,6 +56,12 @@ test "a minus sign, a typeset hyphen or a cell that only looks empty is a missin
   expect summary("m,A,B,C\nfish,pisk,{cell},fisk") == "A B C; fish: pisk ? fisk"
 }
 
+test "a placeholder in saved work is a missing word, and the work still opens" {
+  saved = "{work_heading}\nmeaning\tA\tB\tC\nsky\tl a n i\tl a n i\t"
+  expect summary("{saved}0 -\n# Ancestral sounds\n*l\tl\tl\t0\n") == "A B C; sky: lani lani ?"
+  expect read("{saved}N A\n").rows[0].words[2]?.sounds() == ["N", "A"]
+}
+
 test "a mistake is reported with its line" {
   expect problem("") == "1: the list is empty"
   expect problem("m,A,B") == "1: no words follow the header"
