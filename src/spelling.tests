@@ -69,12 +69,54 @@ test "every dash that Unicode has is a missing word alone, and a gap in a word" 
 
 test "a character that can't be seen makes no difference to a word, or else is refused" {
   for char in chars_with("Default_Ignorable_Code_Point") {
-    for (before, after) in [("", ""), ("", "?"), ("-", ""), ("p", "a"), ("p ", " a")] {
+    for (before, after) in [("", ""), ("", "?"), ("-", ""), ("p", "a"), ("p ", " a"), ("NA", "")] {
       written = "{before}{char}{after}"
       if char.is_unsafe_to_print() {
         expect read_word(written) fails NotASound { .. }
       } else {
         expect cells(written) == cells("{before}{after}")
+      }
+    }
+  }
+}
+
+// A Greek question mark is a semicolon once it's normalized.
+const refused_signs = ",;/()[]?*#\u{37e}"
+
+test "no number, sign or accent makes a word without a letter, but any may stand beside one" {
+  for char in chars_with(each("Number", "Punctuation", "Symbol", "Mark")) {
+    if char.is_unsafe_to_print() or refused_signs.chars.has(char) {
+      expect read_word("0{char}") fails NotASound { .. }
+      continue
+    }
+
+    for written in ["{char}", "{char}{char}", "{char} -", "0 {char}"] {
+      expect read_word(written) is none
+    }
+
+    expect read_word("{char}a") is not none
+  }
+}
+
+test "a mark such as ʰ or a stress mark makes no word either" {
+  for mark in "{trailing_marks} ˈ ˌ".words() {
+    expect cells(mark) == "missing" and cells("{mark}0") == "missing"
+  }
+}
+
+test "one letter of any script makes a word" {
+  for char in chars_with(each("Cased_Letter", "Other_Letter")) {
+    if not unicode.is_default_ignorable(char) { expect read_word("{char}") is not none }
+  }
+}
+
+test "of all the entries that are like NA, only NA itself is missing" {
+  ending = each("", "N", " -")
+  for first in ["N", "n", "Ń"] {
+    for second in ["A", "a", "Aː"] {
+      for between in ["", " ", "-", "."] {
+        written = "{first}{between}{second}{ending}"
+        expect (read_word(" {written} ") is none) == (written == "NA")
       }
     }
   }
