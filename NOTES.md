@@ -7,7 +7,7 @@
 - **Should an added sound be tested on the words that add nothing?** It isn't, so `*∅ > e before [s]` gets a tick beside espa and esta though the language also has ska. The sentence says where it was tested. Trying every place in every word would catch that, but Spanish e before s and a consonant would then fail, since a condition sees one sound on each side.
 - **Should a proposal follow a pattern that changes?** It doesn't. If only one row has a word in some language, realigning that word changes the pattern for all its rows, which lose their ancestor and their exceptions with no notice.
 - **Is a symbol that's in no class evidence against a class?** It is, so "x after a vowel" counts as an explanation beside Ik with a capital I, and likewise for ł, ß or a curly ’. It could count neither way, but one such word would then rule out every class.
-- **Which other entries aren't words?** NA, 0, _ and … are each read as a word, whose language then seems to have lost the row's other sounds. An entry of two words, such as te ika, is read as two sounds. These could be refused, but so would some real words be.
+- **Which other entries aren't words?** An entry of two words, such as te ika, is read as two sounds. It could be refused, but so would some real words be.
 - **Should an invented family's loan always show as an exception?** In about one family in five the right answer lists none for it, and in one in a hundred it lists a word that's regular. Drawing such a family again would change what its number gives.
 
 ## Rules that must always hold
@@ -41,6 +41,7 @@
 ### Files
 - A raised nasal, as in ⁿd, and a tone letter or digit are sounds of their own, unless spaces say otherwise.
 - Any kind of dash or minus sign counts as a dash.
+- `NA` and an entry with no letter are missing words in saved work too, where `N A` is a word. A letter can be of any script, but a mark such as ʰ or ː isn't one, and nor is a plain apostrophe. An ancestor needs no letter.
 - Reading drops stress marks, syllable dots and invisible characters, and composes accents (NFC). A word with any of `, ; / ( ) [ ] ? * #` is refused with its line, since it's likely to be two words or a remark.
 - Work is saved within about a second of a change, and at the end. Undo history and a list's comments aren't saved.
 - Only a file of saved work that this run opened or made is rewritten. If it has changed meanwhile or can't be written, or a list is opened afresh, the work takes the next free name in the current folder, such as romance-2.work.tsv.

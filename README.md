@@ -28,7 +28,8 @@ A list is a CSV or TSV file in UTF-8. Lines at the top that begin with `# ` are 
     sky,laŋi,laŋi,r a ng i
     dog,kuliː,?,kuriː
 
-- An empty cell, `?` or a dash alone is a missing word. A dash inside a word is a gap.
+- An entry that's exactly `NA`, or has no letter, is a missing word: an empty cell, `?`, a dash, `0`, `_` or `…`. Any other placeholder with a letter, such as `na`, `N.A.` or `none`, can't be told from a word, and its language will seem to have lost sounds. A word that's written in digits or signs alone is taken for missing.
+- A dash inside a word is a gap.
 - Each letter is a sound, together with its diacritics and marks such as ʰ and ː. So are tʃ, dʒ and tied letters. To split a word another way, put spaces between all its sounds.
 - Classes such as "a front vowel" go by the International Phonetic Alphabet. Any other symbol can still be a condition by itself.
 

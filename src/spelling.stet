@@ -8,10 +8,13 @@ pub data NotASound { char: Char }
 
 const affricates = ["tʃ", "dʒ"]
 
-// Returns none for a missing word, which is blank, a question mark or only dashes. If the text has
-// spaces, they separate its sounds. Otherwise each letter is one, along with its diacritics.
+// Returns none for a missing word, which is NA or has no letter. If the text has spaces, they
+// separate its sounds. Otherwise each letter is one, along with its diacritics.
 pub fn read_word(written: Str) -> Word? {
-  Word.from_cells(pieces(written).map(piece => as_cell(piece)))
+  text = cleaned(written)
+  is_exactly_na = text == "NA" and not written.chars.any(char => is_prosody(char))
+  if is_exactly_na or not text.chars.any(char => is_letter(char)) { return none }
+  Word.from_cells(pieces(text).map(piece => as_cell(piece)))
 }
 
 // Reads the whole text as one sound, or as a gap. Returns none if it's blank or a question mark.
@@ -35,9 +38,8 @@ fn cleaned(written: Str) -> Text {
   text
 }
 
-fn pieces(written: Str) -> List<Text> {
-  composed = cleaned(written)
-  spaced = unicode.words(composed)
+fn pieces(text: Str) -> List<Text> {
+  spaced = unicode.words(text)
   if spaced is [only] { split_letters(only) } else { spaced.map(piece => "{piece}") }
 }
 
@@ -61,6 +63,9 @@ fn continues(sound: Str, letter: Str) -> Bool {
     or (letter.chars.first() is some(char) and is_mark(char))
     or affricates.any(both => both == "{sound}{letter}")
 }
+
+// Unicode counts some marks, such as ʰ and ː, among its letters.
+fn is_letter(char: Char) -> Bool { unicode.is_letter(char) and not is_mark(char) }
 
 // Whether it belongs to the letter before it. A raised letter does, such as ʰ or ˡ, but a raised
 // nasal as often belongs to the letter after it, and so stands alone.
