@@ -1,5 +1,6 @@
 // These tests run the real main on a simulated machine.
 import file_details
+import tasks
 import extra/tui
 import server/scenarios {
   HostProcess, becomes_true, main_host, read_file, run_command, start_command, write_file,
@@ -174,6 +175,18 @@ test "work that can't be saved is printed at the end" with scenarios {
     press(program, "*1", "NOT SAVED")
     program.type_text("q")
     expect program.wait_for_exit(10s) == 1 and program.terminal_output().contains("*p\tp\tf")
+  })
+}
+
+test "a failed save doesn't hide that other rows lost an ancestor" with scenarios {
+  scenarios.run(main, autostart: false, () => {
+    write_file("words.csv", "meaning,A,B,C\none,pa,fa,\ntwo,pi,fi,\nthree,pu,fu,hu\n")
+    program = start("words.csv", "three")
+    main_host().edit_disk(disk => { disk.free_bytes = 0 })
+    press(program, "*1]]jj ", "Your work isn't saved")
+    _ = tasks.sleep(3s)
+    expect screen(program).contains("2 other rows lost an ancestor")
+    expect screen(program).count("Your work isn't saved") == 1
   })
 }
 

@@ -227,3 +227,23 @@ test "a proposal is out of sight while its pattern is gone, and returns with it"
   expect screen_after("*1 3", list).contains("Nothing is proposed yet")
   expect screen_after("*1 x", list).contains("*ancestor k ?")
 }
+
+// Only the last row has a word in C, so that word decides the pattern of all three.
+const one_witness = "meaning,A,B,C\none,pa,fa,\ntwo,pi,fi,\nthree,pu,fu,hu\n"
+
+test "a move says that other rows lost an ancestor, and moving back restores it" {
+  var tester = Tester.new(one_witness)
+  expect tester.press("*1]]jj ").contains("╯ 2 other rows lost an ancestor. Press u to undo. 1-4")
+  expect not tester.press("x").contains("lost")
+  expect tester.state.findings.forms.all(form => form[0] == :sound("p"))
+  expect screen_after("*1]jj ", one_witness.replace("two,pi,fi,\n", ""))
+    .contains("╯ 1 other row lost an ancestor. Press u to undo. 1-4")
+}
+
+test "a suggestion says so too, in place of its usual message" {
+  (list, keys) = (one_witness.replace("hu", "ahu"), each("A", "]]a"))
+  expect screen_after("*1{keys}", list)
+    .contains("╯ Realigned 1 row. 2 other rows lost an ancestor. Press u to undo. 1-4")
+  expect screen_after(keys, list)
+    .contains("╯ Realigned 1 row by likeness of sounds. Check it, or press u to undo. 1-4")
+}
