@@ -169,7 +169,25 @@ pub fn App.scroll_languages(edit self, step: Int) {
   @first_language = (@first_language + step).clamp(0, @study.languages.size - 1)
 }
 
+// Whether a row that wasn't realigned has a column whose ancestor is gone, or is now another.
+spec fn has_lost_ancestor(before: App, after: App, row: Int) -> Bool {
+  before.study.rows.get(row)?.words == after.study.rows.get(row)?.words
+    and before.findings.forms.get(row) is some(form)
+    and after.findings.forms.get(row) is some(now)
+    and any column, ancestor in form { ancestor is not none and now.get(column) != some(ancestor) }
+}
+
+spec fn reports_losses(before: App, after: App) -> Bool {
+  every row in 0..before.study.rows.size {
+    if has_lost_ancestor(before, after, row) {
+      after.notice.ends_with(" lost an ancestor. Press u to undo.")
+    }
+  }
+}
+
 pub fn App.make_move(edit self, move: Move) {
+  claim reports_losses(old self, self)
+
   var changed = @study.value
   column = changed.apply(move, @cursor) else {
     @notice = @why_refused(move)
@@ -196,6 +214,8 @@ pub fn App.suggest_untouched_rows(edit self) {
 }
 
 fn App.suggest(edit self, rows: [Size]) {
+  claim reports_losses(old self, self)
+
   var changed = @study.value
   for index in rows {
     changed.set_gaps(index, aligner.suggest(@study.rows[index].value))

@@ -1,0 +1,84 @@
+// These tests make drawn moves, and hold each message against what happened to the other rows.
+import random
+import ./screen_reader { Student }
+import ./word { Cell }
+import ./helpers { study_of }
+
+// So many words are missing that one word often decides a pattern. Most patterns have an ancestor.
+fn drawn_study(edit rng: random.Rng) -> Study {
+  words = ["pa", "pa", "fa", "apa", "a", "p-a", "?", "?", "?", "?", "?"]
+  rows = List.filled_by(3 + rng.below(5), _ => {
+    List.filled_by(3, _ => words[rng.below(words.size)]).join(" ")
+  })
+
+  var list = study_of(rows.map(row => row[..]))
+  ancestors: List<Cell?> = [:sound("p"), :sound("a"), :gap, none]
+  for pattern in patterns.gather(list).all {
+    list.propose(pattern.reflexes, ancestors[rng.below(ancestors.size)])
+  }
+
+  list
+}
+
+// Checks the message after a move, and returns the kinds of loss that it had to report.
+fn check_move(edit student: Student, key: Str) -> List<Text> {
+  before = copy student.state
+  lines = student.press(key)
+  (after, message) = (student.state, lines[lines.size - 2])
+  var realigned = 0, losers = Set<Size>(), kinds = List<Text>()
+  for row, form in before.findings.forms {
+    if before.study.rows[row] != after.study.rows[row] {
+      realigned += 1
+      continue
+    }
+
+    for column, ancestor in form {
+      now = after.findings.forms[row][column]
+      if ancestor is none or now == ancestor { continue }
+      losers.add(row)
+      kinds.extend([key, if now is none { "to none" } else { "to another" }])
+    }
+  }
+
+  opening = "Realigned {realigned} row{if realigned == 1 { "" } else { "s" }}"
+  is_suggestion = key is "a" | "A"
+  if losers.is_empty() {
+    expect not message.contains("lost")
+    expect message.starts_with("{opening} by likeness") == (is_suggestion and realigned > 0)
+  } else {
+    loss = "{losers.size} other row{if losers.size == 1 { "" } else { "s" }} lost an ancestor."
+    expect message == "{if is_suggestion { "{opening}. " } else { "" }}{loss} Press u to undo."
+  }
+
+  kinds
+}
+
+const moves: List<Text> = ["<", ">", " ", "x", "a", "A"]
+
+fn check_moves(seed: u32) -> List<Text> {
+  var rng = random.new(seed), kinds = List<Text>()
+  var student = Student.new(drawn_study(edit rng), (80, 12))
+  others = ["j", "j", "jjj", "kk", "h", "l", "u", "*f\r", "*-\r"]
+  for _ in 0..20 {
+    key = others[rng.below(others.size)]
+    if not key.starts_with("*") or student.state.pattern_at_cursor() is not none {
+      expect not student.press(key).any(line => line.contains("lost"))
+    }
+
+    kinds.extend(check_move(edit student, moves[rng.below(moves.size)]))
+  }
+
+  kinds
+}
+
+test "a move says just how many other rows lost an ancestor" (seed: u32) {
+  set_time_limit(120s)
+  _ = check_moves(seed)
+}
+
+test "that holds for every kind of move, and for an ancestor that's replaced" {
+  set_time_limit(120s)
+  var kinds = List<Text>()
+  for seed in 0..100 { kinds.extend(check_moves(u32(seed))) }
+  expect (moves + ["to none", "to another"]).filter(kind => not kinds.has(kind)) == []
+}
