@@ -5,7 +5,6 @@
 - **What are "all the examples" when a word is missing?** Patterns are compared one language at a time, and the examples are all the words that this language has. A row that it has no word for is evidence neither way.
 - **What if missing words leave no good way to gather the columns?** Five columns can each fit the two beside them in a ring, and then some column can't both join the one pattern that it fits and leave the others fitting one. Such a column is listed as unsure, since that claims least.
 - **Should an added sound be tested on the words that add nothing?** It isn't, so `*∅ > e before [s]` gets a tick beside espa and esta though the language also has ska. The sentence says where it was tested. Trying every place in every word would catch that, but Spanish e before s and a consonant would then fail, since a condition sees one sound on each side.
-- **Should a proposal follow a pattern that changes?** It doesn't. If only one row has a word in some language, realigning that word changes the pattern for all its rows, which lose their ancestor and their exceptions with no notice.
 - **Is a symbol that's in no class evidence against a class?** It is, so "x after a vowel" counts as an explanation beside Ik with a capital I, and likewise for ł, ß or a curly ’. It could count neither way, but one such word would then rule out every class.
 - **Which other entries aren't words?** An entry of two words, such as te ika, is read as two sounds. It could be refused, but so would some real words be.
 - **Should an invented family's loan always show as an exception?** In about one family in five the right answer lists none for it, and in one in a hundred it lists a word that's regular. Drawing such a family again would change what its number gives.
@@ -17,6 +16,7 @@
 4. Every exception stays listed with its word.
 5. Every column of every row is counted in exactly one pattern, and agrees with it.
 6. My work comes back as I left it, and saving it never overwrites my word list or anyone else's file.
+7. A move never takes an ancestor from another row without saying so.
 
 ## Other rules that a user would notice
 ### Patterns
@@ -25,6 +25,7 @@
 - A column with a missing word joins a pattern if it shares a sound with it and fits no other. If it fits several, it's listed apart as unsure, and takes their ancestor once they all have the same one.
 - In a rare tangle, a column that fits just one pattern is listed as unsure too. That's only when joining it would leave another pattern's column fitting two, or some column fitting none.
 - A proposal belongs to a pattern, not to a row. If aligning removes or changes the pattern, the proposal is kept out of sight, and returns with it.
+- After a shift, a gap or a suggestion, the message counts the rows that it didn't realign in which some column had an ancestor, and now has none or another. After a suggestion, that takes the place of the usual advice. Undo and redo give no count, since they return to what has been seen.
 - An ancestor of `-` means that the sound was added later. It's tested only in the columns where some language has added a sound, and each sentence on it says so.
 
 ### Conditions
@@ -47,6 +48,7 @@
 - Only a file of saved work that this run opened or made is rewritten. If it has changed meanwhile or can't be written, or a list is opened afresh, the work takes the next free name in the current folder, such as romance-2.work.tsv.
 - A fresh start on a list points to its first file of earlier work, even if there are later ones.
 - A link to a file outside the current folder is refused, though the file's own path works.
+- A failed save is reported after the last key's message, which stays.
 - If the last save fails, the work is printed and the exit code is 1.
 
 ### Invented families

@@ -18,6 +18,8 @@ It looks best at 80 by 24 or more. Press `?` for all the keys, and `q` to quit.
 
 `2` lists the patterns with their surroundings, and `4` shows every row with its reconstruction and its exceptions. In an invented family, `S` shows the solution.
 
+An ancestor belongs to its pattern. If only one row has a word in some language, moving that word can change the pattern for all its rows. You're then told how many other rows lost an ancestor, and `u` brings it back.
+
 Work is saved as you go, in the current folder, here as romance.work.tsv. Open that file to carry on. The word list itself is never changed.
 
 ## Word lists
@@ -39,6 +41,7 @@ Proved, from the table in memory to the findings, for every call that returns:
 - A missing word is never read as a gap, in a column or in the examples of an ancestral sound, and is never an exception.
 - Every column that has a sound is counted in exactly one pattern. Which pattern is only tested.
 - A pattern has the ancestor that you gave it. Without one, it takes that of the patterns that it's listed as fitting, exactly when they all have the same.
+- If a shift, a gap or a suggestion takes an ancestor from a row that it didn't realign, or gives it another, the message says that an ancestor was lost. The number of rows in it, and drawing it, are only tested.
 - Every column that's reconstructed with an ancestral sound is one of that sound's examples, and each language that has any of those words is judged on all of them. A sound that was added later is tested only where some language adds it.
 - A neighbor is the nearest sound on its side, or the edge of the word. An account predicts by the first rule whose condition holds, and predicts nothing if that turns on a neighbor that isn't known. Which letters are in a class is only tested.
 - The exceptions to an account are exactly the words that it fails to predict. Each is filed under its row, has a line in its sound's report and marks that sound as unexplained. Wording and drawing those lines, and that a row lists no others, are only tested.

@@ -177,11 +177,11 @@ spec fn has_lost_ancestor(before: App, after: App, row: Int) -> Bool {
     and any column, ancestor in form { ancestor is not none and now.get(column) != some(ancestor) }
 }
 
+spec fn is_warning(text: Str) -> Bool { text.ends_with(" lost an ancestor. Press u to undo.") }
+
 spec fn reports_losses(before: App, after: App) -> Bool {
   every row in 0..before.study.rows.size {
-    if has_lost_ancestor(before, after, row) {
-      after.notice.ends_with(" lost an ancestor. Press u to undo.")
-    }
+    if has_lost_ancestor(before, after, row) { is_warning(after.notice) }
   }
 }
 
@@ -194,7 +194,7 @@ pub fn App.make_move(edit self, move: Move) {
     return
   }
 
-  @commit(changed)
+  if @realign(changed) is some(warning) { @notice = warning }
   @go_to(@cursor.row, @cursor.language, column)
 }
 
@@ -224,9 +224,40 @@ fn App.suggest(edit self, rows: [Size]) {
   count = rows.count(index => changed.rows[index].words != @study.rows[index].words)
   if count == 0 { return @notice.add("There's no other alignment to suggest.") }
 
-  @commit(changed)
+  realigned = "Realigned {count.with_noun("row", "rows")}"
+  @notice = match @realign(changed) {
+    some(warning) => "{realigned}. {warning}"
+    none => "{realigned} by likeness of sounds. Check it, or press u to undo."
+  }
+
   @go_to(@cursor.row, @cursor.language, @cursor.column)
-  @notice = "Realigned {count.with_noun("row", "rows")} by likeness of sounds. Check it, or press u to undo."
+}
+
+// Commits a move. A proposal stays with its pattern, so if the move changes a pattern that other
+// rows have, they may lose their ancestor. This then returns a warning.
+fn App.realign(edit self, take changed: Study) -> Text? {
+  claim (result is not none)
+    == any row in 0..(old @findings).forms.size { has_lost_ancestor(old self, self, row) }
+
+  claim if result is some(warning) { is_warning(warning) }
+
+  spec before = self
+  (earlier, findings) = (@study, @findings)
+  @commit(changed)
+  var count = 0
+  for row, form in findings.forms {
+    invariant 0 <= count
+      and (count > 0) == any done in 0..row { has_lost_ancestor(before, self, done) }
+
+    if earlier.rows[row].words != @study.rows[row].words { continue }
+    now = @findings.forms[row]
+    if any column, ancestor in form { ancestor is not none and now[column] != ancestor } {
+      count += 1
+    }
+  }
+
+  if count == 0 { return none }
+  "{count.with_noun("other row", "other rows")} lost an ancestor. Press u to undo."
 }
 
 // Replaces the study, as one step that can be undone.

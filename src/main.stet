@@ -58,7 +58,11 @@ fn autosave(edit work: Work) {
   if work.has_changes() and ui.every("save", save_interval) {
     work.save() catch e {
       work.app.file_status = "NOT SAVED"
-      work.app.notice = "Your work isn't saved: {e}"
+
+      // The last key's message stays, since it may be a warning.
+      heading = "Your work isn't saved: "
+      earlier = work.app.notice.cut_text(heading).0.trim()
+      work.app.notice = "{earlier} {heading}{e}".trim()
     }
   }
 }
