@@ -155,6 +155,21 @@ test "an added sound's explanation says that it leaves out the words where none 
     .contains("A: *∅ > e before [s]; ∅ elsewhere (tested only where")
 }
 
+test "a language that adds a sound is tentative, and so is the sound" {
+  var tester = Tester.new("meaning,A,B\none,spa,espa\ntwo,sta,esta\nthree,ska,ska\n", (120, 24))
+  screen = tester.press("A*-\r3")
+  expect screen.contains("│~ *∅ │") and screen.contains("*∅ is tentative")
+  expect screen.contains("✓ A: *∅ > ∅ (tested only where some language adds a sound)")
+  expect screen.contains("~ B: *∅ > e (tested only where some language adds a sound)")
+  expect not screen.contains("It may be chance")
+  expect tester.press("2").contains("~ *∅ 2 regular - e")
+  expect tester.press("4").contains("with 0 exceptions")
+}
+
+test "a finished row keeps its tick though it has an added sound" {
+  expect screen_after("*-\rl*14", "m,A,B\none,-s,es\ntwo,-s,es\n").contains("✓ one *s s es")
+}
+
 test "a proposal can be withdrawn, undone, refused or picked from the list's sounds" {
   expect screen_after(each("*1*\r", "*1u"), palatals).contains("*ancestor ? ?")
   expect screen_after("*k w\r", palatals).contains("Give one sound")
