@@ -45,6 +45,9 @@ pub fn Hypothesis.standing(self) -> Standing {
   claim (result is :unexplained)
     == any each in @developments { not each.verdict.exceptions.is_empty() }
 
+  // Nor is it marked better than any one language is.
+  claim every each in @developments { Int(each.standing()) <= Int(result) }
+
   @developments.map(development => development.standing()).max_by(standing => Int(standing))
     else panic("some language has the sound")
 }
@@ -301,6 +304,11 @@ fn develop(ancestor: Cell, examples: [Example], language: Size) -> Development {
   claim every example in examples { is_covered(example, result.verdict, language) }
   claim every other in result.alternatives {
     other.is_explanation() and other == judge(other.account, examples, language)
+  }
+
+  // The words that add nothing aren't among the examples, so adding a sound never earns a tick.
+  claim if ancestor is :gap and any example in examples { example.reflexes[language] is some(:sound(_)) } {
+    result.standing() is :tentative | :unexplained
   }
 
   accounts = search.accounts(examples, language, ancestor).first_items(max_accounts)

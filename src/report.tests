@@ -4,6 +4,7 @@ import ./helpers { changed_study }
 import ./patterns
 import ./reader { predicted_by }
 import ./screen_reader { Student, cells_of, down, exception_text, named_words, word_text }
+import ./study { Study }
 import ./word { Cell }
 
 data Failure { ancestor: Text, spot: Spot, language: Size, text: Text }
@@ -185,17 +186,23 @@ test "that holds for every kind of sentence, and for many exceptions at once" {
   expect most_in_row >= 4 and most_in_report >= 4
 }
 
+// Calls every sound added that some language lacks.
+fn with_added_sounds(seed: u32) -> Study {
+  var list = changed_study(seed)
+  for pattern in patterns.gather(list).all {
+    if pattern.reflexes.has(Cell.gap) { list.propose(pattern.reflexes, Cell.gap) }
+  }
+
+  list
+}
+
 // A sound could have been added anywhere in any word, but only the columns are its examples.
 test "on every screen, a sentence on an added sound says where it was tested, and no other does" (
   seed: u32,
 ) {
   set_time_limit(120s)
-  var list = changed_study(seed)
+  list = with_added_sounds(seed)
   gathered = patterns.gather(list)
-  for pattern in gathered.all {
-    if pattern.reflexes.has(Cell.gap) { list.propose(pattern.reflexes, Cell.gap) }
-  }
-
   var student = Student.new(list)
   for (screen, count) in [("2", gathered.all.size), ("3", student.state.findings.hypotheses.size)] {
     for index in 0..count {
@@ -204,4 +211,44 @@ test "on every screen, a sentence on an added sound says where it was tested, an
       }
     }
   }
+}
+
+// The mark that a language's line on *∅ should have, or none if it has none of the words.
+fn added_mark(state: App, language: Size) -> Text? {
+  var cells = List<Cell?>()
+  for row, form in state.findings.forms {
+    own = cells_of(state.study.value, row, language) else continue
+    for column, ancestor in form {
+      has_pattern = state.patterns.position(Spot { row, column }) is not none
+      if has_pattern and ancestor == :gap { cells.push(own[column]) }
+    }
+  }
+
+  if cells.is_empty() { return none }
+  has_exception = state.findings.exceptions_by_row.any(row => {
+    row.any(each => each.ancestor is :gap and each.language == language)
+  })
+
+  if has_exception { "✗" } else if cells.all(cell => cell == :gap) { "✓" } else { "~" }
+}
+
+test "only a language that adds nothing gets a tick for *∅, and *∅ itself never does" (seed: u32) {
+  set_time_limit(120s)
+  var student = Student.new(with_added_sounds(seed))
+  marks = [0, 1, 2].map(language => added_mark(student.state, language))
+  if marks.all(mark => mark is none) { return }
+  (worst, standing) = if marks.has("✗") { ("✗", "unexplained") } else { ("~", "tentative") }
+
+  // It comes first among the sounds.
+  lines = student.press("3")
+  expect lines[1].contains("*∅ is {standing}:")
+  expect not lines.any(line => line.contains("no natural class"))
+    or lines.any(line => line.contains("] or "))
+  for language, name in student.state.study.languages {
+    headline = lines.first_where(line => line.contains(" {name}: *∅ > "))
+    expect headline.map(line => "{line.cut(' ').0}") == marks[language]
+  }
+
+  listed = student.press("2").filter(line => line.words().get(1) == "*∅")
+  expect not listed.is_empty() and listed.all(line => line.starts_with(worst))
 }
