@@ -4,7 +4,6 @@
 - **Whose neighboring sound?** The spec doesn't say. The reconstructed word is tried first, then the language's own word, then each sister's, since the sound that caused a change may survive only there.
 - **What are "all the examples" when a word is missing?** Patterns are compared one language at a time, and the examples are all the words that this language has. A row that it has no word for is evidence neither way.
 - **What if missing words leave no good way to gather the columns?** Five columns can each fit the two beside them in a ring, and then some column can't both join the one pattern that it fits and leave the others fitting one. Such a column is listed as unsure, since that claims least.
-- **Should an added sound be tested on the words that add nothing?** It isn't, so `*∅ > e before [s]` gets a tick beside espa and esta though the language also has ska. The sentence says where it was tested. Trying every place in every word would catch that, but Spanish e before s and a consonant would then fail, since a condition sees one sound on each side.
 - **Is a symbol that's in no class evidence against a class?** It is, so "x after a vowel" counts as an explanation beside Ik with a capital I, and likewise for ł, ß or a curly ’. It could count neither way, but one such word would then rule out every class.
 - **Which other entries aren't words?** An entry of two words, such as te ika, is read as two sounds. It could be refused, but so would some real words be.
 - **Should an invented family's loan always show as an exception?** In about one family in five the right answer lists none for it, and in one in a hundred it lists a word that's regular. Drawing such a family again would change what its number gives.
@@ -26,7 +25,7 @@
 - In a rare tangle, a column that fits just one pattern is listed as unsure too. That's only when joining it would leave another pattern's column fitting two, or some column fitting none.
 - A proposal belongs to a pattern, not to a row. If aligning removes or changes the pattern, the proposal is kept out of sight, and returns with it.
 - After a shift, a gap or a suggestion, the message counts the rows that it didn't realign in which some column had an ancestor, and now has none or another. After a suggestion, that takes the place of the usual advice. Undo and redo give no count, since they return to what has been seen.
-- An ancestor of `-` means that the sound was added later. It's tested only in the columns where some language has added a sound, and each sentence on it says so.
+- An ancestor of `-` means that the sound was added later. It's tested only in the columns where some language has added a sound, and each sentence on it says so. So a language that adds a sound is tentative (~) at best, and so is \*∅ wherever its mark is shown. A language that adds nothing keeps ✓, and a row's own mark isn't affected.
 
 ### Conditions
 - A condition names the nearest sound before, after or on both sides, passing over gaps. It can be one sound, a natural class, the edge of the word or, as a last resort, a list of sounds.

@@ -42,7 +42,7 @@ Proved, from the table in memory to the findings, for every call that returns:
 - Every column that has a sound is counted in exactly one pattern. Which pattern is only tested.
 - A pattern has the ancestor that you gave it. Without one, it takes that of the patterns that it's listed as fitting, exactly when they all have the same.
 - If a shift, a gap or a suggestion takes an ancestor from a row that it didn't realign, or gives it another, the message says that an ancestor was lost. The number of rows in it, and drawing it, are only tested.
-- Every column that's reconstructed with an ancestral sound is one of that sound's examples, and each language that has any of those words is judged on all of them. A sound that was added later is tested only where some language adds it.
+- Every column that's reconstructed with an ancestral sound is one of that sound's examples, and each language that has any of those words is judged on all of them. A sound that was added later is tested only where some language adds it, and a language that adds it is tentative at best. A sound is never marked better than any of its languages.
 - A neighbor is the nearest sound on its side, or the edge of the word. An account predicts by the first rule whose condition holds, and predicts nothing if that turns on a neighbor that isn't known. Which letters are in a class is only tested.
 - The exceptions to an account are exactly the words that it fails to predict. Each is filed under its row, has a line in its sound's report and marks that sound as unexplained. Wording and drawing those lines, and that a row lists no others, are only tested.
 - The program writes a file only under a name that's free, or over saved work that still holds what this run last read or wrote. That relies on the library's file calls, which can miss a change that another program makes in the instant before a save. A save fails only after a new file has been tried.

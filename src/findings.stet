@@ -7,7 +7,8 @@ import ./surroundings { around }
 import ./verdict { Example, Exception, Verdict, is_covered, judge }
 import ./word { Cell }
 
-// From the best to the worst. A tentative explanation fits every example, but may do so by chance.
+// From the best to the worst. A tentative explanation fits every example, but may do so by chance,
+// or only because of what wasn't tested.
 pub type Standing = regular | explained | tentative | unexplained
 
 // What became of an ancestral sound in one language.
@@ -19,6 +20,8 @@ pub data Development {
   alternatives: List<Verdict>,
   // The examples of any outcome that only one row has.
   lone_examples: List<Spot>,
+  // Whether the language has a sound where the ancestor had none.
+  adds_sound: Bool,
 }
 
 pub fn Development.standing(self) -> Standing {
@@ -26,6 +29,7 @@ pub fn Development.standing(self) -> Standing {
 
   rules = @verdict.account.rules
   if not @verdict.is_explanation() { return :unexplained }
+  if @adds_sound { return :tentative }
   if rules.is_empty() { return :regular }
   is_weak = not @lone_examples.is_empty() or rules.any(rule => rule.condition.is_list())
   if is_weak { :tentative } else { :explained }
@@ -307,7 +311,8 @@ fn develop(ancestor: Cell, examples: [Example], language: Size) -> Development {
   }
 
   // The words that add nothing aren't among the examples, so adding a sound never earns a tick.
-  claim if ancestor is :gap and any example in examples { example.reflexes[language] is some(:sound(_)) } {
+  claim if ancestor is :gap
+      and any example in examples { example.reflexes[language] is some(:sound(_)) } {
     result.standing() is :tentative | :unexplained
   }
 
@@ -320,6 +325,8 @@ fn develop(ancestor: Cell, examples: [Example], language: Size) -> Development {
     verdict: chosen,
     alternatives: verdicts.filter(other => other.is_explanation()),
     lone_examples: lone_examples(examples, language),
+    adds_sound: ancestor is :gap
+      and examples.any(example => example.reflexes[language] is some(:sound(_))),
   }
 }
 

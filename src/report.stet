@@ -146,13 +146,7 @@ fn support_lines(state: App, development: Development) -> List<Line> {
   match development.standing() {
     :regular => []
     :explained => alternatives
-    :tentative if development.lone_examples.is_empty() => {
-      [remark("It may be chance, since those sounds make no natural class.")] + alternatives
-    }
-    :tentative => {
-      words = development.lone_examples.map(spot => Line.lone_word(spot, language))
-      [remark("It may be chance, since an outcome rests on one word:")] + words + alternatives
-    }
+    :tentative => doubt_lines(development) + alternatives
     :unexplained => {
       guess = account_text(account, language, languages)
       introduction = if account.rules.is_empty() {
@@ -165,6 +159,24 @@ fn support_lines(state: App, development: Development) -> List<Line> {
         + development.verdict.exceptions.map(exception => Line.exception(exception, language))
     }
   }
+}
+
+// Says why an explanation is only tentative.
+fn doubt_lines(development: Development) -> List<Line> {
+  rules = development.verdict.account.rules
+  var lines = List<Line>()
+  if development.adds_sound {
+    lines.push(remark("It may not hold in the words that add nothing."))
+  }
+
+  if not rules.is_empty() and not development.lone_examples.is_empty() {
+    lines.push(remark("It may be chance, since an outcome rests on one word:"))
+    lines.append(development.lone_examples.map(spot => Line.lone_word(spot, development.language)))
+  } else if rules.any(rule => rule.condition.is_list()) {
+    lines.push(remark("It may be chance, since those sounds make no natural class."))
+  }
+
+  lines
 }
 
 fn remark(text: Str) -> Line { :prose([run("  {text}", muted)]) }
