@@ -147,6 +147,26 @@ test "a tentative explanation says what it rests on" {
   expect screen.contains("It may be chance") and screen.contains("si ‘who’")
 }
 
+// The last word has this symbol before its k. All six rows are given *k.
+fn report_beside(symbol: Str) -> Text {
+  rows = "one,ak,ax\ntwo,ok,ox\nthree,uk,ux\nfour,rk,rk\nfive,sk,sk\nsix,{symbol} k,{symbol} k\n"
+  var tester = Tester.new("meaning,A,B\n{rows}", (120, 30))
+  tester.press("l*1]]]l*13")
+}
+
+test "an explanation by a class is tentative beside a symbol that's in no class" {
+  screen = report_beside("I")
+  expect screen.contains("~ B: *k > x after a vowel; k elsewhere") and screen.contains("│~ *k │")
+  expect screen.contains("[I] in Ik ‘six’")
+  expect not screen.contains("Also fits") and not screen.contains("✗")
+}
+
+test "beside a known sound, it has a tick and two other conditions" {
+  screen = report_beside("n")
+  expect screen.contains("✓ B: *k > x after a vowel; k elsewhere")
+    and screen.count("Also fits") == 2
+}
+
 test "an added sound's explanation says that it leaves out the words where none is added" {
   // A adds no e before the s of ska.
   list = "m,A,B\na,espa,-spa\nb,esta,-sta\nc,ska,ska\nd,ap,api\ne,at,ati\n"
