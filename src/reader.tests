@@ -30,12 +30,17 @@ fn side_fits(phrase: Str, line: [Cell?], column: Size) -> Bool? {
     or Class.all.any(class => phrase.cut(' ').1 == class.phrase and class.letters.contains(sound))
 }
 
+fn sides_of(place: Str) -> List<Text> {
+  place.replace("between vowels", "after a vowel and before a vowel")
+    .split_text(" and ")
+    .map(side => "{side}")
+}
+
 fn condition_fits(phrase: Str, words: NamedWords, column: Size) -> Bool? {
   (place, name) = phrase.cut_text(" in ")
   if place == "everywhere" { return true }
   var fits = true
-  for side in place.replace("between vowels", "after a vowel and before a vowel")
-      .split_text(" and ") {
+  for side in sides_of(place) {
     if not try side_fits(side, words[name else ""], column) { fits = false }
   }
 
@@ -52,4 +57,26 @@ pub fn predicted_by(sentence: Str, words: NamedWords, column: Size) -> Text? {
   }
 
   clauses[clauses.size - 1].trim_suffix(" elsewhere")
+}
+
+// The symbols that are in no class, and yet stand where the sentence names one. Each comes with the
+// name of its word.
+pub fn unknown_symbols(sentence: Str, words: NamedWords, column: Size) -> List<(Text, Text)> {
+  clauses = sentence.split_text("; ").list()
+  var found = List<(Text, Text)>()
+  for clause in clauses[..clauses.size - 1] {
+    (_, some(condition)) =
+      clause.trim_prefix("otherwise ").cut(' ') else panic("a rule needs a condition")
+    (place, name) = condition.cut_text(" in ")
+    for side in sides_of(place) {
+      if not Class.all.any(class => side.cut(' ').1 == class.phrase) { continue }
+      step = if side.starts_with("after ") { -1 } else { 1 }
+      symbol = nearest(words[name else ""], column, step) else continue
+      if symbol != "#" and not Class.all.any(class => class.letters.contains(symbol)) {
+        found.push_unique((symbol, name else ""))
+      }
+    }
+  }
+
+  found
 }

@@ -2,8 +2,10 @@
 // then look for the words that they fail for on every screen.
 import ./helpers { changed_study }
 import ./patterns
-import ./reader { predicted_by }
-import ./screen_reader { Student, cells_of, down, exception_text, named_words, word_text }
+import ./reader { predicted_by, unknown_symbols }
+import ./screen_reader {
+  Student, cells_of, down, exception_text, named_words, spelled_at, word_text,
+}
 import ./study { Study }
 import ./word { Cell }
 
@@ -50,6 +52,23 @@ fn lone_words(state: App, ancestor: Str, language: Size) -> List<Text> {
     .map(((spot, _)) => word_text(state.study.value, spot, language))
 }
 
+// How each symbol that's in no class should be listed, as in "[X] in A's Xka ‘m1’".
+fn unknown_lines(sentence: Str, state: App, ancestor: Str, language: Size) -> List<Text> {
+  attested_spots(state, ancestor, language).flat_map(spot => {
+    words = named_words(state, spot.row, language)
+    unknown_symbols(sentence, words, spot.column).map(((symbol, name)) => {
+      owner = match name {
+        "" => ""
+        "the ancestor" => "*"
+        else => "{name}'s "
+      }
+
+      meaning = state.study.rows[spot.row].meaning
+      "[{symbol}] in {owner}{spelled_at(words[name], spot.column)} ‘{meaning}’"
+    })
+  })
+}
+
 fn between(line: Str, opening: Str, closing: Str) -> Str? {
   (try line.strip_prefix(opening)).strip_suffix(closing)
 }
@@ -68,14 +87,20 @@ fn check_language(lines: [Text], state: App, ancestor: Str, language: Size) -> L
 
   others = block.filter_map(line => line.strip_prefix("Also fits: "))
   expect others.size <= 2 and not others.has(sentence)
-  for other in others { expect failures_of(other, state, ancestor, language) == [] }
+  for other in others {
+    expect failures_of(other, state, ancestor, language) == []
+    expect unknown_lines(other, state, ancestor, language) == []
+  }
 
   if mark != "✗" {
     expect failures_of(sentence, state, ancestor, language) == []
     expect not block.any(line => line.contains(" has "))
     lone = if sentence.contains("; ") { lone_words(state, ancestor, language) } else { [] }
-    expect mark == if lone.is_empty() and not sentence.contains("] or ") { "✓" } else { "~" }
-    expect block.filter(line => line.contains("‘")).sorted() == lone.sorted()
+    unknown = unknown_lines(sentence, state, ancestor, language)
+    is_list = sentence.contains("] or ")
+    expect mark == if lone.is_empty() and unknown.is_empty() and not is_list { "✓" } else { "~" }
+    expect block.filter(line => line.contains("‘")).sorted() == (lone + unknown).sorted()
+    expect block.any(line => line.contains("no natural class")) == (is_list and lone.is_empty())
     return []
   }
 
@@ -180,6 +205,9 @@ test "that holds for every kind of sentence, and for many exceptions at once" {
     "has ∅",
     "rests on one word",
     "make no natural class",
+    "[X] in X",
+    "[X] in *",
+    "[X] in A's ",
   ]
 
   expect kinds.filter(kind => not shown.any(line => line.contains(kind))) == []

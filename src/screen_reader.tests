@@ -54,7 +54,10 @@ pub fn named_words(state: App, row: Size, own: Size) -> NamedWords {
 // A word as the lists spell it, which is with a dash only if the gap is in this column.
 pub fn spelled_at(cells: [Cell?], column: Size) -> Text {
   List
-    .filled_by(cells.size, at => cells[at]?.as_sound() else if at == column { "-" } else { "" })
+    .filled_by(cells.size, at => {
+      cell = cells[at] else return "?"
+      cell.as_sound() else if at == column { "-" } else { "" }
+    })
     .join("")
 }
 

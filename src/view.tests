@@ -167,6 +167,19 @@ test "beside a known sound, it has a tick and two other conditions" {
     and screen.count("Also fits") == 2
 }
 
+test "any symbol in no class raises that doubt, unless it's a tone letter or a digit" {
+  for symbol in "ł ß ’ ж H2 ⁿ _ + ½ 7a".words() {
+    screen = report_beside(symbol)
+    expect screen.contains("~ B: *k > x after a vowel") and screen.contains("[{symbol}] in ")
+  }
+
+  // The dash leaves the edge of the word before the k.
+  for symbol in "- ˥ ˦ ˧ ˨ ˩ ˧˥ ˪ ˫ ꜀ ꜒ ꜜ 0 7 55 ¹ ²¹⁴ ₂ ٣".words() {
+    screen = report_beside(symbol)
+    expect screen.contains("✓ B: *k > x after a vowel") and screen.count("Also fits") == 2
+  }
+}
+
 test "an added sound's explanation says that it leaves out the words where none is added" {
   // A adds no e before the s of ska.
   list = "m,A,B\na,espa,-spa\nb,esta,-sta\nc,ska,ska\nd,ap,api\ne,at,ati\n"
