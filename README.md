@@ -34,6 +34,7 @@ A list is a CSV or TSV file in UTF-8. Lines at the top that begin with `# ` are 
 - A dash inside a word is a gap.
 - Each letter is a sound, together with its diacritics and marks such as ʰ and ː. So are tʃ, dʒ and tied letters. To split a word another way, put spaces between all its sounds.
 - Classes such as "a front vowel" go by the International Phonetic Alphabet. Any other symbol can still be a condition by itself.
+- The program can't tell what class a symbol such as I, ł or ’ belongs to, and predicts as if it were in none. An explanation that names a class in its place is tentative (~), and the report names the symbol. But its word may still be listed as an exception, or keep a true condition from being found. Tone letters and digits raise no doubt, even if you write 7 for a consonant. Nor does a letter that you use with a value other than the IPA's, such as y for a glide.
 
 ## What's proved, and what isn't
 Proved, from the table in memory to the findings, for every call that returns:
@@ -44,6 +45,7 @@ Proved, from the table in memory to the findings, for every call that returns:
 - If a shift, a gap or a suggestion takes an ancestor from a row that it didn't realign, or gives it another, the message says that an ancestor was lost. The number of rows in it, and drawing it, are only tested.
 - Every column that's reconstructed with an ancestral sound is one of that sound's examples, and each language that has any of those words is judged on all of them. A sound that was added later is tested only where some language adds it, and a language that adds it is tentative at best. A sound is never marked better than any of its languages.
 - A neighbor is the nearest sound on its side, or the edge of the word. An account predicts by the first rule whose condition holds, and predicts nothing if that turns on a neighbor that isn't known. Which letters are in a class is only tested.
+- An explanation is tentative if it names a class where one of its examples has a symbol that's in none, and no such condition is kept for "Also fits". Which symbols those are, and naming them in the report, are only tested.
 - The exceptions to an account are exactly the words that it fails to predict. Each is filed under its row, has a line in its sound's report and marks that sound as unexplained. Wording and drawing those lines, and that a row lists no others, are only tested.
 - The program writes a file only under a name that's free, or over saved work that still holds what this run last read or wrote. That relies on the library's file calls, which can miss a change that another program makes in the instant before a save. A save fails only after a new file has been tried.
 

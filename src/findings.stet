@@ -4,7 +4,7 @@ import ./patterns { Pattern, Patterns }
 import ./search
 import ./study { Study, is_column_of }
 import ./surroundings { around }
-import ./verdict { Example, Exception, Verdict, is_covered, judge }
+import ./verdict { Account, Example, Exception, Unclassed, Verdict, is_covered, is_in_doubt, judge }
 import ./word { Cell }
 
 // From the best to the worst. A tentative explanation fits every example, but may do so by chance,
@@ -16,10 +16,12 @@ pub data Development {
   language: Size,
   // The best account that was found. It isn't an explanation if it has exceptions.
   verdict: Verdict,
-  // Other accounts that fit every example too.
+  // Other accounts that fit every example too, and that no symbol puts in doubt.
   alternatives: List<Verdict>,
   // The examples of any outcome that only one row has.
   lone_examples: List<Spot>,
+  // The symbols that are in no class, but stand where the account names one.
+  unclassed: List<Unclassed>,
   // Whether the language has a sound where the ancestor had none.
   adds_sound: Bool,
 }
@@ -31,7 +33,9 @@ pub fn Development.standing(self) -> Standing {
   if not @verdict.is_explanation() { return :unexplained }
   if @adds_sound { return :tentative }
   if rules.is_empty() { return :regular }
-  is_weak = not @lone_examples.is_empty() or rules.any(rule => rule.condition.is_list())
+  is_weak = not @lone_examples.is_empty()
+    or not @unclassed.is_empty()
+    or rules.any(rule => rule.condition.is_list())
   if is_weak { :tentative } else { :explained }
 }
 
@@ -298,8 +302,8 @@ fn developments(ancestor: Cell, examples: [Example], language_count: Size) -> Li
   found
 }
 
-// The student is shown this many accounts at most, for each sound in each language.
-const max_accounts = 3
+// The student is shown this many other accounts at most, for each sound in each language.
+const max_alternatives = 2
 
 fn develop(ancestor: Cell, examples: [Example], language: Size) -> Development {
   // Whatever the search proposed, it has been judged against all the examples.
@@ -316,18 +320,49 @@ fn develop(ancestor: Cell, examples: [Example], language: Size) -> Development {
     result.standing() is :tentative | :unexplained
   }
 
-  accounts = search.accounts(examples, language, ancestor).first_items(max_accounts)
-  var verdicts = accounts.map(account => judge(account, examples, language))
-  best = verdicts.find_min_by(each => each.exceptions.size) else panic("there's always an account")
-  chosen = verdicts.remove(best)
+  // Nor does a class, if a word has a symbol there that may or may not belong to it.
+  claim is_beyond_doubt(result.verdict.account, examples, language)
+    or result.standing() is :tentative | :unexplained
+  claim every other in result.alternatives { is_beyond_doubt(other.account, examples, language) }
+
+  accounts = search.accounts(examples, language, ancestor)
+  var best = judge(accounts[0], examples, language), alternatives = List<Verdict>()
+  for account in accounts[1..] {
+    invariant every kept in alternatives { is_beyond_doubt(kept.account, examples, language) }
+
+    if alternatives.size == max_alternatives { break }
+    other = judge(account, examples, language)
+    if other.exceptions.size < best.exceptions.size {
+      best = other
+    } else if other.is_explanation() and unclassed_symbols(account, examples, language).is_empty() {
+      alternatives.push(other)
+    }
+  }
+
   Development {
     language,
-    verdict: chosen,
-    alternatives: verdicts.filter(other => other.is_explanation()),
+    unclassed: unclassed_symbols(best.account, examples, language),
+    verdict: best,
+    alternatives,
     lone_examples: lone_examples(examples, language),
     adds_sound: ancestor is :gap
       and examples.any(example => example.reflexes[language] is some(:sound(_))),
   }
+}
+
+// A row that the language has no word for isn't one of its examples.
+spec fn is_beyond_doubt(account: Account, examples: [Example], language: Size) -> Bool {
+  every example in examples {
+    example.reflexes.get(language) is not some(some(_)) or not is_in_doubt(account, example)
+  }
+}
+
+fn unclassed_symbols(account: Account, examples: [Example], language: Size) -> List<Unclassed> {
+  claim if result.is_empty() { is_beyond_doubt(account, examples, language) }
+
+  examples.flat_map(example => {
+    if example.reflexes[language] is none { [] } else { account.unclassed_symbols(example) }
+  })
 }
 
 fn lone_examples(examples: [Example], language: Size) -> List<Spot> {

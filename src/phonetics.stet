@@ -99,3 +99,18 @@ pub fn classes_of(sound: Str) -> List<Class> {
 }
 
 pub fn Class.has(self, sound: Str) -> Bool { Base.of(sound) is some(base) and base.is_in(self) }
+
+// Whether it's in no class, though it may stand for a sound that's in one. Tone letters and digits
+// are known to be neither vowels nor consonants.
+pub fn is_unclassed(sound: Str) -> Bool {
+  not Class.vowel.has(sound)
+    and not Class.consonant.has(sound)
+    and not sound.chars.all(char => is_tone_letter(char) or is_digit(char))
+}
+
+fn is_tone_letter(char: Char) -> Bool { char is '˥'..='˫' | '\u{a700}'..='\u{a71f}' }
+
+// Raised and lowered digits count too.
+fn is_digit(char: Char) -> Bool {
+  unicode.nfkd("{char}").chars.all(plain => unicode.is_digit(plain))
+}

@@ -8,7 +8,7 @@ import ./look { muted, run, strong }
 import ./columns { Spot }
 import ./search
 import ./surroundings { around }
-import ./verdict { Exception }
+import ./verdict { Exception, Unclassed }
 import ./wording { account_text, sound_text }
 
 // There can be thousands of words, so their lines are only worked out when they're on the screen.
@@ -19,6 +19,8 @@ pub type Line =
   // One language's word, which an explanation rests on or fails for.
   | lone_word(Spot, language: Size)
   | exception(Exception, language: Size)
+  // A symbol that puts a language's explanation in doubt. It may be in another's word.
+  | unclassed(Unclassed, language: Size)
 
 // Enter on a line that has a word goes to that word.
 pub fn show(edit state: App, lines: [Line]) {
@@ -28,6 +30,7 @@ pub fn show(edit state: App, lines: [Line]) {
     :lone_word(spot, language) => ui.styled_text([run("  ")] + word_runs(state, spot, language))
     :exception(exception, language) =>
       ui.styled_text([run("  ")] + exception_runs(state, exception, language))
+    :unclassed(found, language) => ui.styled_text(unclassed_runs(state, found, language))
   })
 
   if lines.get(state.detail) is some(line) and ui.is_pressed(:enter) {
@@ -36,6 +39,12 @@ pub fn show(edit state: App, lines: [Line]) {
       :example(spot) => state.open_word(spot, state.cursor.language)
       :lone_word(spot, language) => state.open_word(spot, language)
       :exception(exception, language) => state.open_word(exception.spot, language)
+      :unclassed(found, language) => {
+        state.open_word(
+          found.spot,
+          if found.witness is :language(owner) { owner } else { language },
+        )
+      }
     }
   }
 }
@@ -69,6 +78,19 @@ pub fn exception_runs(state: App, exception: Exception, language: Size) -> List<
   expected = if exception.expected is some(cell) { ", not {sound_text(cell)}" } else { "" }
   word_runs(state, exception.spot, language)
     + [run(" has {sound_text(exception.found)}{expected}", look.wrong)]
+}
+
+fn unclassed_runs(state: App, found: Unclassed, language: Size) -> List<Run> {
+  row = state.study.rows[found.spot.row]
+  (owner, line) = match found.witness {
+    :ancestor => ("*", state.findings.forms[found.spot.row])
+    :language(witness) if witness == language => ("", row.line(witness))
+    :language(witness) => ("{state.study.languages[witness]}'s ", row.line(witness))
+  }
+
+  [run("  [{found.symbol}] in {owner}")]
+    + look.marked_word(line, found.spot.column)
+    + [run(" ‘{row.meaning}’")]
 }
 
 // One sentence on what became of the sound in one language.
@@ -174,6 +196,11 @@ fn doubt_lines(development: Development) -> List<Line> {
     lines.append(development.lone_examples.map(spot => Line.lone_word(spot, development.language)))
   } else if rules.any(rule => rule.condition.is_list()) {
     lines.push(remark("It may be chance, since those sounds make no natural class."))
+  }
+
+  if not development.unclassed.is_empty() {
+    lines.push(remark("It may not hold, since a symbol's class isn't known:"))
+    lines.append(development.unclassed.map(found => Line.unclassed(found, development.language)))
   }
 
   lines

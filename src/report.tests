@@ -1,6 +1,6 @@
 // These tests read the report on each ancestral sound, hold its sentences against the words, and
 // then look for the words that they fail for on every screen.
-import ./helpers { changed_study }
+import ./helpers { changed_study, study_of }
 import ./patterns
 import ./reader { predicted_by, unknown_symbols }
 import ./screen_reader {
@@ -207,11 +207,43 @@ test "that holds for every kind of sentence, and for many exceptions at once" {
     "make no natural class",
     "[X] in X",
     "[X] in *",
-    "[X] in A's ",
   ]
 
   expect kinds.filter(kind => not shown.any(line => line.contains(kind))) == []
   expect most_in_row >= 4 and most_in_report >= 4
+}
+
+// Gives *k to each row's first column, and opens the report.
+fn reporting_on_k(rows: [Str]) -> Student {
+  var list = study_of(rows)
+  for row in copy list.rows { list.propose(row.reflexes(0), :sound("k")) }
+  var student = Student.new(list)
+  _ = check_reports(edit student)
+  student
+}
+
+test "an unknown symbol in a sister's word is named with that word, and Enter goes to it" {
+  var student = reporting_on_k(["ki sa ?", "ke sa ?", "ka ka ?", "kI ka ?"])
+  lines = student.press("")
+  expect lines.has("~ B: *k > s before a front vowel in A; k elsewhere")
+  expect lines.has("[I] in A's kI ‘4’")
+  _ = student.press("\t{down.repeat(3)}\r")
+  expect student.state.screen is :align and student.state.cursor == study.Place { row: 3 }
+}
+
+test "a symbol raises no doubt further off, or in a row that the language lacks" {
+  var student = reporting_on_k(["ki sa ?", "ke sa ?", "ka ka ?", "koI ka ?", "kI ? ?"])
+  expect student.press("").has("✓ B: *k > s before a front vowel in A; k elsewhere")
+}
+
+test "the conditions that are left out of \"Also fits\" make room for others" {
+  var student = reporting_on_k(["ki si ki", "ki si ki", "ka ka ka", "kI kI kI"])
+  lines = student.press("")
+  expect lines.has("✓ B: *k > s before [i]; k elsewhere")
+  expect lines.filter(line => line.starts_with("Also fits")) == [
+    "Also fits: s at the start of a word and before [i]; k elsewhere",
+    "Also fits: s before [i] in A; k elsewhere",
+  ]
 }
 
 // Calls every sound added that some language lacks.

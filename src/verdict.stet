@@ -1,10 +1,10 @@
 // Decides whether an account of an ancestral sound fits every example. Other code proposes
 // accounts, but only this module can call one an explanation.
 import ./columns { Spot }
-import ./phonetics { Class }
+import ./phonetics { Class, is_unclassed }
 import ./study { Reflexes }
 import ./surroundings { Neighbor, Surroundings }
-import ./word { Cell }
+import ./word { Cell, Sound }
 
 // A column that's held to descend from the ancestral sound, with its surroundings in the
 // reconstructed word and in each language.
@@ -105,6 +105,39 @@ pub fn Account.predict(self, example: Example) -> Cell? {
     @rules.find_where(rule => rule.condition.holds(example) != false) else return @otherwise
   rule = @rules[position]
   if rule.condition.holds(example) == true { rule.outcome } else { none }
+}
+
+// A symbol that's in no class, beside an example in the word of this witness.
+pub data Unclassed { spot: Spot, witness: Witness, symbol: Sound }
+
+// Whether a rule asks for a class on a side where this example has a symbol that's in none.
+pub spec fn is_in_doubt(account: Account, example: Example) -> Bool {
+  any rule in account.rules {
+    (rule.condition.previous is :class(_)
+        and example.seen_by(rule.condition.witness).previous is :sound(before)
+        and is_unclassed(before))
+      or (rule.condition.next is :class(_)
+        and example.seen_by(rule.condition.witness).next is :sound(after)
+        and is_unclassed(after))
+  }
+}
+
+// Such a symbol is predicted as if it were outside the class, but it may well belong inside.
+pub fn Account.unclassed_symbols(self, example: Example) -> List<Unclassed> {
+  claim result.is_empty() == not is_in_doubt(self, example)
+
+  var found = List<Unclassed>()
+  for rule in @rules {
+    Condition { witness, previous, next } = rule.condition
+    neighbors = example.seen_by(witness)
+    for (context, neighbor) in [(previous, neighbors.previous), (next, neighbors.next)] {
+      if context is :class(_) and neighbor is :sound(symbol) and is_unclassed(symbol) {
+        found.push_unique(Unclassed { spot: example.spot, witness, symbol })
+      }
+    }
+  }
+
+  found
 }
 
 pub data Exception { spot: Spot, found: Cell, expected: Cell? }
