@@ -41,6 +41,9 @@ test "it says what's wrong with a file, or that there's no terminal" with scenar
     write_file("words.csv", words)
     write_file("bad.csv", "m,A,B\nx,a,b,c\n")
     expect run_command("bad.csv").stderr == "sisters: line 2: there are more words than languages\n"
+    write_file("two.csv", "meaning,A,B\nfish,ika,te ika\n")
+    refusal = run_command("two.csv")
+    expect refusal.exit_code == 1 and refusal.stderr.starts_with("sisters: line 2: 'te ika' ")
     expect run_command("absent.csv").exit_code == 1
     expect run_command("words.csv").stderr.contains("can't use the terminal")
   })

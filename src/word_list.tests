@@ -74,6 +74,21 @@ test "a mistake is reported with its line" {
   expect problem("m,A,B\nx,\"a,b").starts_with("2: ")
 }
 
+test "an entry of two words is refused with its line" {
+  entry = each("te ika", "pomme de terre")
+  expect problem("meaning,A,B\nfish,ika,{entry}")
+    == "2: '{entry}' looks like several words. Give one word, in its sounds alone"
+}
+
+test "sounds with spaces between them are still read, and so is saved work with two words" {
+  (entry, count) = each(("r a ng i", 4), ("k ai", 2), ("tʃʰ a", 2), ("ka li", 2))
+  expect read("meaning,A,B\nfish,ika,{entry}").rows[0].words[1]?.sounds().size == count
+
+  saved = read("{work_heading}\nmeaning\tA\tB\nfish\ti k a\tte ika\n")
+  expect saved.rows[0].words[1]?.sounds() == ["te", "ika"]
+  expect_round_trip(saved)
+}
+
 test "any text is read or refused" (text: Text) {
   _ = problem(text)
   _ = problem("m,A,B\nx,{text}")
