@@ -1,3 +1,4 @@
+import random
 import ./helpers { Letter, Sketch, sketched_study }
 import ./invent
 
@@ -87,6 +88,48 @@ test "sounds with spaces between them are still read, and so is saved work with 
   saved = read("{work_heading}\nmeaning\tA\tB\nfish\ti k a\tte ika\n")
   expect saved.rows[0].words[1]?.sounds() == ["te", "ika"]
   expect_round_trip(saved)
+}
+
+table Part     | spellings: Str {
+  vowel        | "a i uː ɛ̃"
+  consonant    | "k n tʃ pʰ t͡s"
+  other_symbol | "X ˥"
+  gap          | "-"
+}
+
+test "a list is refused just if a spaced piece is like a word, and saved work never is" (
+  seed: u32,
+) {
+  var rng = random.new(seed)
+  for _ in 0..20 {
+    pieces = List.filled_by(1 + rng.below(3), _ => {
+      List.filled_by(1 + rng.below(4), _ => Part.all[rng.below(Part.all.size)])
+    })
+
+    spelled = pieces.map(
+      parts => parts
+        .map(part => {
+          spellings = part.spellings.words().list()
+          "{spellings[rng.below(spellings.size)]}"
+        })
+        .join("")
+    )
+
+    entry = spelled.join([" ", "  ", "\u{a0}"][rng.below(3)])
+    is_several = pieces.size > 1 and pieces.any(parts => {
+      parts.count(part => part is not :gap) >= 3 and parts.has(:vowel) and parts.has(:consonant)
+    })
+
+    list = "m,A,B\nx,a,a\ny,a,{entry}\n"
+    expect if is_several {
+      problem(list).starts_with("3: '{entry}' ")
+    } else {
+      problem(list) == "none"
+    }
+
+    // An editor may have put a byte-order mark on it.
+    for top in ["", "\u{feff}"] { expect_round_trip(read("{top}{work_heading}\n{list}")) }
+  }
 }
 
 test "any text is read or refused" (text: Text) {
