@@ -4,7 +4,6 @@
 - **Whose neighboring sound?** The spec doesn't say. The reconstructed word is tried first, then the language's own word, then each sister's, since the sound that caused a change may survive only there.
 - **What are "all the examples" when a word is missing?** Patterns are compared one language at a time, and the examples are all the words that this language has. A row that it has no word for is evidence neither way.
 - **What if missing words leave no good way to gather the columns?** Five columns can each fit the two beside them in a ring, and then some column can't both join the one pattern that it fits and leave the others fitting one. Such a column is listed as unsure, since that claims least.
-- **Which other entries aren't words?** An entry of two words, such as te ika, is read as two sounds. It could be refused, but so would some real words be.
 - **Should an invented family's loan always show as an exception?** In about one family in five the right answer lists none for it, and in one in a hundred it lists a word that's regular. Drawing such a family again would change what its number gives.
 
 ## Rules that must always hold
@@ -43,6 +42,7 @@
 - Any kind of dash or minus sign counts as a dash.
 - `NA` and an entry with no letter are missing words in saved work too, where `N A` is a word. A letter can be of any script, but a mark such as ʰ or ː isn't one, and nor is a plain apostrophe. An ancestor needs no letter.
 - Reading drops stress marks, syllable dots and invisible characters, and composes accents (NFC). A word with any of `, ; / ( ) [ ] ? * #` is refused with its line, since it's likely to be two words or a remark.
+- In a word list, an entry with spaces is refused with its line if one of its pieces would by itself be three or more sounds, with both a vowel and a consonant among them. Gaps don't count as sounds. Saved work, which is known by its first line, is never refused for this.
 - Work is saved within about a second of a change, and at the end. Undo history and a list's comments aren't saved.
 - Only a file of saved work that this run opened or made is rewritten. If it has changed meanwhile or can't be written, or a list is opened afresh, the work takes the next free name in the current folder, such as romance-2.work.tsv.
 - A fresh start on a list points to its first file of earlier work, even if there are later ones.

@@ -33,6 +33,7 @@ A list is a CSV or TSV file in UTF-8. Lines at the top that begin with `# ` are 
 - An entry that's exactly `NA`, or has no letter, is a missing word: an empty cell, `?`, a dash, `0`, `_` or `…`. Any other placeholder with a letter, such as `na`, `N.A.` or `none`, can't be told from a word, and its language will seem to have lost sounds. A word that's written in digits or signs alone is taken for missing.
 - A dash inside a word is a gap.
 - Each letter is a sound, together with its diacritics and marks such as ʰ and ː. So are tʃ, dʒ and tied letters. To split a word another way, put spaces between all its sounds.
+- An entry is one word. `te ika` is refused, since the piece ika would by itself be three sounds, with a vowel and a consonant. Shorter words such as `ka li`, or words in another script, can't be told from sounds, and are each read as one. A real sound that looks like a word, such as `t ang` with ang as one sound, is refused too.
 - Classes such as "a front vowel" go by the International Phonetic Alphabet. Any other symbol can still be a condition by itself.
 - The program can't tell what class a symbol such as I, ł or ’ belongs to, and predicts as if it were in none. An explanation that names a class in its place is tentative (~), and the report names the symbol. But its word may still be listed as an exception, or keep a true condition from being found. Tone letters and digits raise no doubt, even if you write 7 for a consonant. Nor does a letter that you use with a value other than the IPA's, such as y for a glide.
 

@@ -17,6 +17,17 @@ pub fn read_word(written: Str) -> Word? {
   Word.from_cells(pieces(text).map(piece => as_cell(piece)))
 }
 
+// Whether what spaces set apart as one sound is likelier to be a word, as ika is in "te ika". A
+// sound that was split off without spaces never is.
+pub fn is_like_word(sound: Str) -> Bool {
+  // Most sounds are too short to need splitting.
+  if sound.size < 3 { return false }
+  parts = split_letters(sound).filter(part => not is_gap(part))
+  parts.size >= 3
+    and parts.any(part => Class.vowel.has(part))
+    and parts.any(part => Class.consonant.has(part))
+}
+
 // Reads the whole text as one sound, or as a gap. Returns none if it's blank or a question mark.
 pub fn read_cell(written: Str) -> Cell? {
   text = cleaned(written)

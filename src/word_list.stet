@@ -27,7 +27,8 @@ pub fn read(text: Str) -> Study {
   body = lines[1..]
   row_count =
     body.find_where(line => line.cells is [only] and only == proposals_heading) else body.size
-  rows = body[..row_count].map(line => read_row(line, languages))
+  is_saved = comments.first() is some(top) and is_saved_work(top)
+  rows = body[..row_count].map(line => read_row(line, languages, is_saved))
   if rows.is_empty() {
     fail Invalid { line: header.number, problem: "no words follow the header" }
   }
@@ -105,13 +106,24 @@ fn Line.entries(self, languages: [Text]) -> List<Text> {
   entries
 }
 
-fn read_row(line: Line, languages: [Text]) -> Row {
+const one_word_advice = "Give one word, in its sounds alone"
+
+fn read_row(line: Line, languages: [Text], is_saved: Bool) -> Row {
   meaning = line.cells[0]
   if meaning.is_empty() { fail line.invalid("the first column needs a meaning") }
   words = line.entries(languages).map(entry => {
-    spelling.read_word(entry) catch e {
-      fail line.invalid("'{e.char}' in '{entry}' isn't a sound. Give one word, in its sounds alone")
+    found = spelling.read_word(entry) catch e {
+      fail line.invalid("'{e.char}' in '{entry}' isn't a sound. {one_word_advice}")
     }
+
+    // Saved work has to open, however its words were split.
+    if not is_saved
+        and found is some(word)
+        and word.sounds().any(sound => spelling.is_like_word(sound)) {
+      fail line.invalid("'{entry}' looks like several words. {one_word_advice}")
+    }
+
+    found
   })
 
   Row { meaning, words }
