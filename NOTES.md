@@ -1,6 +1,7 @@
 # Notes
 
 ## Open questions about the spec
+- **Does a word that has the sound twice count as two words for a near miss?** It does, just as it's listed twice among the exceptions. So sisi for kiki is enough by itself for the near miss "s before [i]". Counting it once would change such answers, and none was expected to change.
 - **Whose neighboring sound?** The spec doesn't say. The reconstructed word is tried first, then the language's own word, then each sister's, since the sound that caused a change may survive only there.
 - **What are "all the examples" when a word is missing?** Patterns are compared one language at a time, and the examples are all the words that this language has. A row that it has no word for is evidence neither way.
 - **What if missing words leave no good way to gather the columns?** Five columns can each fit the two beside them in a ring, and then some column can't both join the one pattern that it fits and leave the others fitting one. Such a column is listed as unsure, since that claims least.
@@ -33,7 +34,7 @@
 - An explanation is marked as tentative if it uses a list, or if an outcome is in only one row. That row's word is then named.
 - An explanation that names a class is tentative too if any example has a symbol that's in no class in that place, even one that an earlier rule decides. Each such symbol is named with the word that it's in, which may be a sister's or the ancestor's. The edge of a word doesn't count, and nor does a sound made of tone letters or digits, raised or not.
 - Up to two other conditions that fit every example are shown too. One that such a symbol puts in doubt is passed over for the next.
-- With no explanation, the exceptions are the words that differ from the commonest outcome, or from a near miss if that leaves fewer. Each of its rules has to remove at least two exceptions to its own "elsewhere". A near miss is always shown as failing.
+- With no explanation, the exceptions are the words that differ from the commonest outcome, or from a near miss if one removes at least two of them. It may fail on other words, so long as it leaves fewer exceptions in all. Each of its rules has to remove at least two exceptions to its own "elsewhere". A near miss is always shown as failing.
 - On the Rows screen, the arrows and `e` stop at each of a row's exceptions, so that none is out of reach.
 - A sound is classed by its first letter, so a diphthong goes by how it starts, and a is neither front nor back. The spellings ch, sh, th, ng, č, š, ž, ñ, ü, ö, ä, þ, ı, ʻ and ' have their usual values. Affricates and clicks count as stops. The IPA's marks for voicing count, so l̥ is voiceless.
 

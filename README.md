@@ -58,6 +58,7 @@ Only tested:
 - Which pattern a column with a missing word joins, against a plain model on drawn lists with many missing words.
 - The natural classes, letter by letter against a second copy of the IPA chart.
 - The sentences and the screens. A model student reads each report on drawn lists, holds its sentences against the words, and looks for the exceptions on the Ancestors, Rows and Align screens. Each pattern's surroundings are compared with its words too.
+- That a near miss puts right at least two words that differ from the commonest outcome, and leaves fewer exceptions in all, on drawn lists. A word that has the sound twice counts twice.
 - Whether the search finds a condition where there is one, that each key makes its change and the screens follow it, undo and invented families.
 - Reading a list, which includes telling a missing word from a real one and splitting words into sounds, and that saved work reads back the same.
 

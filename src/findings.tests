@@ -1,4 +1,5 @@
-import ./helpers { Letter, Sketch, sketched_study, study_of }
+import random
+import ./helpers { Letter, Sketch, changed_study, sketched_study, study_of }
 import ./look { spelled }
 import ./verdict { Condition, Context }
 import ./wording
@@ -145,4 +146,76 @@ test "a word is listed as an exception exactly if the account gets it wrong" (
         .sorted()
       == wrong
   }
+}
+
+// Draws a list in which B's outcome for *k mostly goes by the next sound. A word may have two.
+fn noisy_study(seed: u32) -> Study {
+  var rng = random.new(seed)
+  (outcomes, neighbors) = (["k", "k", "s", "s", "g", "-"], ["a", "i", "e", "u", "p", "l"])
+  usual = neighbors.map(_ => outcomes[rng.below(outcomes.size)])
+  rows = List.filled_by(4 + rng.below(12), _ => {
+    var older = "", newer = ""
+    for _ in 0..if rng.chance(0.2) { 2 } else { 1 } {
+      next = rng.below(neighbors.size)
+      outcome = if rng.chance(0.2) { outcomes[rng.below(outcomes.size)] } else { usual[next] }
+      older.add("k{neighbors[next]}")
+      newer.add("{outcome}{neighbors[next]}")
+    }
+
+    "{older} {if rng.chance(0.1) { "?" } else { newer[..] }}"
+  })
+
+  var list = study_of(rows.map(row => row[..]))
+  for pattern in patterns.gather(list).all { list.propose(pattern.reflexes, pattern.reflexes[0]) }
+  list
+}
+
+// Holds each near miss against the commonest outcome, or against each of them in a tie. A word
+// counts once for each place where it has the sound. Returns the kinds of near miss that it saw.
+fn check_near_misses(list: Study) -> List<Text> {
+  found = test_proposals(list, patterns.gather(list))
+  var kinds = List<Text>()
+  for hypothesis in found.hypotheses {
+    for each in hypothesis.developments {
+      account = each.verdict.account
+      if each.verdict.is_explanation() or account.rules.is_empty() { continue }
+      words = hypothesis.examples.filter_map(example => {
+        spot = example.spot
+        cell = (try list.rows[spot.row].words[each.language]).cell(spot.column)
+        (cell, predict_plainly(each, list, found.forms[spot.row], spot) == cell)
+      })
+
+      counts = words.map(((cell, _)) => words.count(((other, _)) => other == cell))
+      for index, (commonest, _) in words {
+        if counts[index] != counts.max() { continue }
+        expect words.count(((cell, is_right)) => cell != commonest and is_right) >= 2
+        expect each.verdict.exceptions.size < words.count(((cell, _)) => cell != commonest)
+        if words.has((commonest, false)) { kinds.push("fails on the commonest") }
+        if account.otherwise != commonest { kinds.push("another elsewhere") }
+      }
+
+      kinds.push(account.rules.size.with_noun("rule", "rules"))
+    }
+  }
+
+  kinds
+}
+
+test "a near miss removes two words that differ from the commonest, and leaves fewer exceptions" (
+  seed: u32,
+) {
+  _ = check_near_misses(noisy_study(seed))
+  _ = check_near_misses(changed_study(seed))
+}
+
+test "that holds for every kind of near miss" {
+  var seen = List<Text>()
+  for seed in 0..500 { seen.extend(check_near_misses(noisy_study(u32(seed)))) }
+  kinds = ["1 rule", "2 rules", "fails on the commonest", "another elsewhere"]
+  expect kinds.filter(kind => not seen.has(kind)) == []
+}
+
+test "a word that has the sound twice counts twice toward a near miss" {
+  found = tested(["kiki sisi", "ka ka", "ka ka", "ka ka", "ka ga"], ["ks k", "kk k", "kg k"])
+  expect found.account("k", 1) == "unexplained: s before [i]; k elsewhere"
 }

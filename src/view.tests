@@ -108,6 +108,15 @@ test "an exception is marked, listed with its word, and leads back to it" {
   expect screen_after(both_k + "3\t\x1b[B\x1b[B\x1b[B\r", list).contains("New k! i")
 }
 
+test "a near miss may fail on a word that has the commonest outcome" {
+  list = "meaning,A,B\none,kpa,spa\ntwo,kla,sla\nthree,ka,ka\nfour,ki,ki\nfive,kwa,kwa\n"
+  var tester = Tester.new(list, (120, 24))
+  screen = tester.press("*1]]*13")
+  expect screen.contains("✗ B: *k > k or s")
+  expect screen.contains("A near miss is “k before a vowel; s elsewhere”")
+  expect screen.contains("kwa ‘five’ #_w has k, not s") and screen.count(" has ") == 1
+}
+
 test "every row is shown with its reconstruction and its exceptions" {
   list = palatals + "when,ki,si\nkilo,ki,ki\n"
   screen = screen_after(both_k + "[[l*14", list)
