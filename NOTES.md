@@ -2,10 +2,6 @@
 
 ## Open questions about the spec
 - **Does a word that has the sound twice count as two words for a near miss?** It does, just as it's listed twice among the exceptions. So sisi for kiki is enough by itself for the near miss "s before [i]". Counting it once would change such answers, and none was expected to change.
-- **Whose neighboring sound?** The spec doesn't say. The reconstructed word is tried first, then the language's own word, then each sister's, since the sound that caused a change may survive only there.
-- **What are "all the examples" when a word is missing?** Patterns are compared one language at a time, and the examples are all the words that this language has. A row that it has no word for is evidence neither way.
-- **What if missing words leave no good way to gather the columns?** Five columns can each fit the two beside them in a ring, and then some column can't both join the one pattern that it fits and leave the others fitting one. Such a column is listed as unsure, since that claims least.
-- **Should an invented family's loan always show as an exception?** In about one family in five the right answer lists none for it, and in one in a hundred it lists a word that's regular. Drawing such a family again would change what its number gives.
 
 ## Rules that must always hold
 1. Aligning never changes a word's sounds or their order.
@@ -21,13 +17,15 @@
 - Rows count as they stand, aligned or not. A column of nothing but gaps is ignored.
 - A pattern is regular if it's in two or more rows that each have at least two words. Otherwise it's a one-off.
 - A column with a missing word joins a pattern if it shares a sound with it and fits no other. If it fits several, it's listed apart as unsure, and takes their ancestor once they all have the same one.
-- In a rare tangle, a column that fits just one pattern is listed as unsure too. That's only when joining it would leave another pattern's column fitting two, or some column fitting none.
+- In a rare tangle, a column that fits just one pattern is listed as unsure too. That's only when joining it would leave another pattern's column fitting two, or some column fitting none, as when five columns each fit the two beside them in a ring.
 - A proposal belongs to a pattern, not to a row. If aligning removes or changes the pattern, the proposal is kept out of sight, and returns with it.
 - After a shift, a gap or a suggestion, the message counts the rows that it didn't realign in which some column had an ancestor, and now has none or another. After a suggestion, that takes the place of the usual advice. Undo and redo give no count, since they return to what has been seen.
 - An ancestor of `-` means that the sound was added later. It's tested only in the columns where some language has added a sound, and each sentence on it says so. So a language that adds a sound is tentative (~) at best, and so is \*∅ wherever its mark is shown. A language that adds nothing keeps ✓, and a row's own mark isn't affected.
 
 ### Conditions
 - A condition names the nearest sound before, after or on both sides, passing over gaps. It can be one sound, a natural class, the edge of the word or, as a last resort, a list of sounds.
+- The neighbor is looked for in the reconstructed word first, then in the language's own word, then in each sister's, since the sound that caused a change may survive only there.
+- Patterns are compared one language at a time, and the examples are all the words that this language has. A row that it has no word for is evidence neither way.
 - A neighbor that's missing or not yet reconstructed counts neither way, so a condition that needs it isn't offered.
 - Three or more outcomes take rules that apply in order, with one outcome left as "elsewhere".
 - To limit coincidences, a condition on both sides or in a sister's word needs two examples, a sister is consulted on one side only, and a list needs more examples than it has sounds.
@@ -53,5 +51,6 @@
 
 ### Invented families
 - A family has four languages and 48 rows, with some missing words and one loan. Each language has one loss, one conditioned change and one shift, all seen in at least three words.
+- A family isn't drawn again if its loan fails to show as an exception.
 - Saved work finds its solution by the family's number, so a number has to keep giving the same family.
 - The solution gives away only the ancestral words that the student has finished.

@@ -16,7 +16,7 @@ It looks best at 80 by 24 or more. Press `?` for all the keys, and `q` to quit.
 
         ✓ French: *k > ʃ before [a] in Italian; k elsewhere
 
-`2` lists the patterns with their surroundings, and `4` shows every row with its reconstruction and its exceptions. In an invented family, `S` shows the solution.
+`2` lists the patterns with their surroundings, and `4` shows every row with its reconstruction and its exceptions. In an invented family, `S` shows the solution. Each such family has one loan, which doesn't always show as an exception: in about one family in five the right answer lists none for it, and in about one in a hundred it lists a regular word.
 
 An ancestor belongs to its pattern. If only one row has a word in some language, moving that word can change the pattern for all its rows. You're then told how many other rows lost an ancestor, and `u` brings it back.
 
