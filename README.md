@@ -31,6 +31,7 @@ A list is a CSV or TSV file in UTF-8. Lines at the top that begin with `# ` are 
     dog,kuliː,?,kuriː
 
 - An entry that's exactly `NA`, or has no letter, is a missing word: an empty cell, `?`, a dash, `0`, `_` or `…`. Any other placeholder with a letter, such as `na`, `N.A.` or `none`, can't be told from a word, and its language will seem to have lost sounds. A word that's written in digits or signs alone is taken for missing.
+- That goes for saved work too. But work that was saved while `NA` was still read as a word has `N A`, which stays one until you change it to `?` in the file. An ancestor that was given to a pattern with a placeholder such as `0` in it may need giving again.
 - A dash inside a word is a gap.
 - Each letter is a sound, together with its diacritics and marks such as ʰ and ː. So are tʃ, dʒ and tied letters. To split a word another way, put spaces between all its sounds.
 - An entry is one word. `te ika` is refused, since the piece ika would by itself be three sounds, with a vowel and a consonant. Shorter words such as `ka li`, or words in another script, can't be told from sounds, and are each read as one. A real sound that looks like a word, such as `t ang` with ang as one sound, is refused too.

@@ -67,7 +67,7 @@ fn ancestor_runs(state: App, position: Size) -> List<Run> {
   ]
 }
 
-// How the pattern's ancestor has fared where it has several outcomes, then the surroundings, and
+// How the pattern's ancestor has fared where it isn't simply regular, then the surroundings, and
 // then the words.
 fn detail_lines(state: App) -> List<Line> {
   pattern = state.patterns.all[state.pattern]
