@@ -19,8 +19,15 @@ pub fn cell_text(cell: Cell?) -> Text {
   }
 }
 
+// Why all or part of a word is held not to descend from its row's ancestor.
+pub type Reason = loan | unrelated | prefix | suffix
+
+// What's set aside in a word. An affix is a number of sounds and not of columns, so that it stays
+// with them when they're shifted.
+pub data Asides { whole: Reason? = none, prefix: Size = 0, suffix: Size = 0 }
+
 // The gaps after the last sound aren't stored, so a word fits a row of any width.
-pub type Word { pub readonly cells: List<Cell> }
+pub type Word { pub readonly cells: List<Cell>, pub readonly asides: Asides = Asides {} }
 
 // Returns none if there are only gaps, since that isn't a word.
 pub fn Word.from_cells(cells: [Cell]) -> Word? {
@@ -42,12 +49,60 @@ pub fn Word.cell(self, column: Size) -> Cell {
   if column < @cells.size { @cells[column] } else { :gap }
 }
 
+fn sound_count(cells: [Cell]) -> Size { cells.count(cell => cell is :sound(_)) }
+
+fn Word.sounds_before(self, column: Size) -> Size { sound_count(@cells.first_items(column)) }
+
+fn Word.sounds_after(self, column: Size) -> Size {
+  if column < @cells.size { sound_count(@cells[column + 1..]) } else { 0 }
+}
+
+// The affix that covers a column. A prefix reaches back to the row's start, and a suffix on to its
+// end, but neither takes in a gap beside the stem.
+pub fn Word.affix_at(self, column: Size) -> Reason? {
+  if @asides.prefix > 0 and @sounds_before(column) < @asides.prefix { return :prefix }
+  if @asides.suffix > 0 and @sounds_after(column) < @asides.suffix { :suffix } else { none }
+}
+
+// Why the word doesn't count in a column, or none if it does.
+pub fn Word.reason_at(self, column: Size) -> Reason? { @asides.whole else @affix_at(column) }
+
+pub table Refusal | message: Str {
+  missing         | "This word is missing, so there's nothing to set aside."
+  wholly_aside    | "This word is wholly set aside. Take it back to change its affixes."
+  gap             | "This is a gap. An affix has to begin or end at a sound."
+  no_stem         | "That would leave no sound as the stem."
+}
+
+// Sets aside the word, or an affix that ends or begins at this column. If just that is set aside
+// already, it's taken back.
+pub fn Word.set_aside(edit self, reason: Reason, column: Size) {
+  claim @cells == old @cells
+  claim if fails { @asides == old @asides }
+
+  if reason is :loan | :unrelated {
+    @asides.whole = if @asides.whole == reason { none } else { reason }
+    return
+  }
+
+  if @asides.whole is not none { fail Refusal.wholly_aside }
+  if @cell(column) is :gap { fail Refusal.gap }
+  (before, after) = (@sounds_before(column), @sounds_after(column))
+  if reason is :prefix {
+    if after <= @asides.suffix { fail Refusal.no_stem }
+    @asides.prefix = if @asides.prefix == before + 1 { 0 } else { before + 1 }
+  } else {
+    if before <= @asides.prefix { fail Refusal.no_stem }
+    @asides.suffix = if @asides.suffix == after + 1 { 0 } else { after + 1 }
+  }
+}
+
 pub type Move = insert_gap | remove_gap | shift_left | shift_right
 
 // Makes a move at a column. Returns the column where a cursor that follows it belongs, or none if
 // the move can't be made.
 pub fn Word.apply(edit self, move: Move, column: Size) -> Size? {
-  claim @sounds() == (old self).sounds()
+  claim @sounds() == (old self).sounds() and @asides == old @asides
   claim if result is none { @cells == old @cells }
 
   is_gap = @cell(column) is :gap
@@ -84,7 +139,7 @@ pub fn Word.apply(edit self, move: Move, column: Size) -> Size? {
 
 // Replaces the word's gaps with ones in these columns, which are in order.
 pub fn Word.set_gaps(edit self, columns: [Size]) {
-  claim @sounds() == (old self).sounds()
+  claim @sounds() == (old self).sounds() and @asides == old @asides
 
   @cells.retain(cell => cell is not :gap)
   for column in columns { @insert_gap(column) }
