@@ -2,7 +2,7 @@
 import ./columns { Spot }
 import ./patterns { Pattern, Patterns }
 import ./search
-import ./study { Study, is_column_of }
+import ./study { Study, is_aside_in, is_column_of }
 import ./surroundings { around }
 import ./verdict { Account, Example, Exception, Unclassed, Verdict, is_covered, is_in_doubt, judge }
 import ./word { Cell }
@@ -259,7 +259,8 @@ fn ancestor_of(pattern: Pattern, list: Study, gathered: Patterns) -> Cell? {
 // This takes the row's own words, and not its pattern, which may have a sound for a missing word.
 fn example_at(spot: Spot, list: Study, form: [Cell?]) -> Example {
   claim every language, entry in list.rows[spot.row].words {
-    (result.reflexes[language] is none) == (entry is none)
+    (result.reflexes[language] is none)
+      == (entry is none or is_aside_in(list.rows[spot.row].value, language, spot.column))
   }
 
   claim result.spot == spot
@@ -267,7 +268,7 @@ fn example_at(spot: Spot, list: Study, form: [Cell?]) -> Example {
   claim result.ancestral == around(form, spot.column)
   claim result.attested.size == list.rows[spot.row].words.size
   claim every language, neighbors in result.attested {
-    neighbors == around(list.rows[spot.row].line(language), spot.column)
+    neighbors == list.rows[spot.row].neighbors(language, spot.column)
   }
 
   row = list.rows[spot.row]
@@ -275,7 +276,7 @@ fn example_at(spot: Spot, list: Study, form: [Cell?]) -> Example {
     spot,
     reflexes: row.reflexes(spot.column),
     ancestral: around(form, spot.column),
-    attested: List.filled_by(row.words.size, language => around(row.line(language), spot.column)),
+    attested: List.filled_by(row.words.size, language => row.neighbors(language, spot.column)),
   }
 }
 

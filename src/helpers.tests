@@ -1,8 +1,8 @@
 // Builds small studies for the tests.
 import random { Rng }
 import ./patterns
-import ./study { Row, Study }
-import ./word { Cell, Word }
+import ./study { Place, Row, Study }
+import ./word { Cell, Reason, Word }
 import ./word_list
 
 // Each row is its words, with spaces between them. Its meaning is its number, counting from 1.
@@ -94,4 +94,45 @@ pub fn changed_study(seed: u32) -> Study {
   }
 
   list
+}
+
+// Sets aside drawn words and affixes. A pattern that comes of it gets the ancestor, if any, that
+// its first column had.
+pub fn with_asides(list: Study, seed: u32) -> Study {
+  var rng = random.new(seed), changed = copy list
+  reasons: List<Reason> = [:loan, :unrelated, :prefix, :prefix, :suffix, :suffix]
+  for _ in 0..1 + rng.below(3 * list.rows.size) {
+    row = rng.below(list.rows.size)
+    place = Place {
+      row,
+      language: rng.below(list.languages.size),
+      column: rng.below(list.rows[row].width() + 1),
+    }
+
+    changed.set_aside(reasons[rng.below(reasons.size)], place) catch _ { continue }
+  }
+
+  earlier = patterns.gather(list)
+  for pattern in patterns.gather(changed).all {
+    position = earlier.position(pattern.spots[0]) else panic("setting aside adds no column")
+    changed.propose(pattern.reflexes, list.proposals.get(earlier.all[position].reflexes))
+  }
+
+  changed
+}
+
+// A plain model of what's set aside. It finds the columns where the affixes begin and end.
+pub fn plain_reason(found: Word, column: Size) -> Text? {
+  if found.asides.whole is some(reason) { return reason.name }
+  sounds = List.filled_by(found.cells.size, at => at).filter(at => found.cells[at] is not :gap)
+  (prefix, suffix) =
+    (sounds.first_items(found.asides.prefix), sounds.last_items(found.asides.suffix))
+  if prefix.last() is some(last) and column <= last { return "prefix" }
+  if suffix.first() is some(first) and column >= first { "suffix" } else { none }
+}
+
+// What a word has in a column, or none if it's missing or set aside there.
+pub fn counted_cell(entry: Word?, column: Size) -> Cell? {
+  found = try entry
+  if plain_reason(found, column) is none { found.cell(column) } else { none }
 }

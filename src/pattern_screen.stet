@@ -8,7 +8,6 @@ import ./look { doubtful, muted, run, strong }
 import ./patterns { Pattern }
 import ./report { Line }
 import ./study { Study }
-import ./surroundings { around }
 import ./wording
 
 pub const keys = [
@@ -95,8 +94,8 @@ fn surroundings_line(list: Study, pattern: Pattern, language: Size) -> List<Run>
   var previous = Map<Text, Int>(), next = Map<Text, Int>()
   for spot in pattern.spots {
     row = list.rows[spot.row]
-    if row.words[language] is none { continue }
-    neighbors = around(row.line(language), spot.column)
+    if row.reflex(language, spot.column) is none { continue }
+    neighbors = row.neighbors(language, spot.column)
     previous.increment(neighbors.previous.symbol())
     next.increment(neighbors.next.symbol())
   }

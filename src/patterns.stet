@@ -26,10 +26,10 @@ pub fn Patterns.position(self, spot: Spot) -> Size? {
   if spot.column < @by_spot[spot.row].size { @by_spot[spot.row][spot.column] } else { none }
 }
 
-// Whether the pattern has what each of a row's words has in this column.
+// Whether the pattern has what each of a row's words has in this column, if it counts.
 spec fn agrees_with(pattern: Pattern, row: Row, column: Int) -> Bool {
   every language in 0..row.words.size {
-    row.words[language] is none
+    cell_in(row, language, column) is none
       or pattern.reflexes.get(language) == some(cell_in(row, language, column))
   }
 }
@@ -139,7 +139,7 @@ fn plan(list: Study, found: Columns) -> Plan {
 fn missing_count(reflexes: [Cell?]) -> Size { reflexes.count(reflex => reflex is none) }
 
 fn is_recurring(list: Study, spots: [Spot]) -> Bool {
-  compared = spots.filter(spot => list.rows[spot.row].word_count() > 1)
+  compared = spots.filter(spot => list.rows[spot.row].word_count_in(spot.column) > 1)
   compared.any(spot => spot.row != compared[0].row)
 }
 

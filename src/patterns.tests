@@ -1,4 +1,6 @@
-import ./helpers { Sketch, sketched_study, sparse_study, study_of }
+import ./helpers {
+  Sketch, changed_study, counted_cell, sketched_study, sparse_study, study_of, with_asides,
+}
 import ./word { cell_text }
 
 fn gathered(rows: [Str]) -> List<Text> {
@@ -49,7 +51,7 @@ fn expect_each_column_counted(list: Study) {
   for index, row in list.rows {
     for column in 0..row.width() {
       spot = Spot { row: index, column }
-      has_sound = row.words.any(entry => entry is some(word) and word.cell(column) is :sound(_))
+      has_sound = row.words.any(entry => counted_cell(entry, column) is some(:sound(_)))
       expect found.all.sum(pattern => pattern.spots.count(other => other == spot))
         == if has_sound { 1 } else { 0 }
       expect (found.position(spot) is some(position) and found.all[position].spots.has(spot))
@@ -60,9 +62,9 @@ fn expect_each_column_counted(list: Study) {
   for pattern in found.all {
     expect found.all.count(other => other.reflexes == pattern.reflexes) == 1
     for language, reflex in pattern.reflexes {
-      // A pattern shows just what the words that exist have, so it has no gap for a missing one.
+      // A pattern shows just what the words that count have, so it has no gap for a missing one.
       attested = pattern.spots.filter_map(spot => {
-        list.rows[spot.row].words[language].map(word => word.cell(spot.column))
+        counted_cell(list.rows[spot.row].words[language], spot.column)
       })
 
       expect attested.all(cell => cell == reflex) and attested.is_empty() == (reflex is none)
@@ -128,7 +130,11 @@ fn expect_missing_word_rule(list: Study) -> Bool {
       expect columns.all(column => found.fitted_by(column) == [position])
     }
 
-    compared = pattern.spots.map(spot => spot.row).filter(row => list.rows[row].word_count() >= 2)
+    compared = pattern.spots
+      .filter(spot => {
+        list.rows[spot.row].words.count(entry => counted_cell(entry, spot.column) is not none) >= 2
+      })
+      .map(spot => spot.row)
     expect pattern.kind is :unsure or (pattern.kind is :regular) == (Set.of(compared).size >= 2)
   }
 
@@ -141,6 +147,19 @@ test "with many words missing, a column joins the one pattern that it fits, or e
   list = sparse_study(seed)
   expect_each_column_counted(list)
   _ = expect_missing_word_rule(list)
+}
+
+test "a word counts as missing in the columns where it's set aside" (seed: u32, is_sparse: Bool) {
+  list = with_asides(if is_sparse { sparse_study(seed) } else { changed_study(seed) }, seed)
+  expect_each_column_counted(list)
+  _ = expect_missing_word_rule(list)
+}
+
+test "a word isn't one to compare with in the columns of its affix" {
+  var list = study_of(["pe fu", "pe fu"])
+  for row in 0..2 { list.set_aside(:suffix, study.Place { row, column: 1 }) }
+  expect gather(list).all.map(pattern => (pattern.reflexes[0], pattern.kind))
+    == [(:sound("p"), :regular), (none, :one_off)]
 }
 
 test "it takes a rare tangle to leave apart a column that fits just one pattern" {

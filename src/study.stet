@@ -1,5 +1,7 @@
-// The student's work: a word list, how its words are aligned, and the ancestral sounds proposed.
-import ./word { Cell, Move, Sound, Word }
+// The student's work: a word list, how its words are aligned, what's set aside, and the ancestral
+// sounds proposed.
+import ./surroundings { Surroundings, around }
+import ./word { Cell, Move, Reason, Refusal, Sound, Word, is_set_aside }
 
 // Related words with one meaning. There's an entry for each language, which is none if its word is
 // missing.
@@ -14,10 +16,19 @@ pub fn Row.width(self) -> Size {
 }
 
 // What the table shows in a cell, for claims to compare against.
-pub spec fn cell_in(row: Row, language: Int, column: Int) -> Cell? {
+pub spec fn written_in(row: Row, language: Int, column: Int) -> Cell? {
   if language < 0 or language >= row.words.size { return none }
   found = try row.words[language]
   if 0 <= column < found.cells.size { found.cells[column] } else { Cell.gap }
+}
+
+pub spec fn is_aside_in(row: Row, language: Int, column: Int) -> Bool {
+  row.words.get(language) is some(some(found)) and is_set_aside(found, column)
+}
+
+// What counts in a cell. Where a word is set aside, it's as if it were missing.
+pub spec fn cell_in(row: Row, language: Int, column: Int) -> Cell? {
+  if is_aside_in(row, language, column) { none } else { written_in(row, language, column) }
 }
 
 pub spec fn has_sound_in(row: Row, column: Int) -> Bool {
@@ -29,14 +40,18 @@ pub spec fn is_column_of(reflexes: [Cell?], row: Row, column: Int) -> Bool {
     and every language, reflex in reflexes { reflex == cell_in(row, language, column) }
 }
 
-// What a language has in a column.
+// What a language has in a column, if it counts.
 pub fn Row.reflex(self, language: Size, column: Size) -> Cell? {
-  // A missing word has nothing there, and only a word that exists can have a gap.
-  claim (result is none) == (@words[language] is none)
-  claim if @words[language] is some(found) { result == found.cell(column) }
+  // A word that's missing or set aside has nothing there, and only one that counts can have a gap.
+  claim (result is none) == (@words[language] is none or is_aside_in(self, language, column))
+  claim if result is some(cell) {
+    @words[language] is some(found) and cell == found.cell(column)
+  }
+
   claim result == cell_in(self, language, column)
 
-  @words[language].map(found => found.cell(column))
+  found = try @words[language]
+  if found.reason_at(column) is none { found.cell(column) } else { none }
 }
 
 // What each language has in a column, or in a pattern of columns.
@@ -50,21 +65,50 @@ pub fn Row.reflexes(self, column: Size) -> Reflexes {
   List.filled_by(@words.size, language => @reflex(language, column))
 }
 
-// What one language has in each column.
+// What one language has in each column, whether or not it counts.
 pub fn Row.line(self, language: Size) -> List<Cell?> {
   claim result.size == @width()
-  claim every column, cell in result { cell == cell_in(self, language, column) }
+  claim every column, cell in result { cell == written_in(self, language, column) }
 
-  List.filled_by(@width(), column => @reflex(language, column))
+  List.filled_by(@width(), column => @words[language].map(found => found.cell(column)))
+}
+
+// An affix's sounds are neighbors like any others, since an affix can cause a change.
+pub fn Row.neighbors(self, language: Size, column: Size) -> Surroundings {
+  claim if is_aside_in(self, language, column) {
+    result.previous is :unknown and result.next is :unknown
+  } else {
+    result == around(@line(language), column)
+  }
+
+  if @reason_at(language, column) is none {
+    around(@line(language), column)
+  } else {
+    Surroundings { previous: :unknown, next: :unknown }
+  }
+}
+
+// Why a language's word is set aside in a column, or none if it isn't.
+pub fn Row.reason_at(self, language: Size, column: Size) -> Reason? {
+  claim (result is not none) == is_aside_in(self, language, column)
+
+  (try @words[language]).reason_at(column)
 }
 
 pub fn Row.has_gaps(self) -> Bool {
   @words.any(entry => entry is some(found) and found.cells.has(:gap))
 }
 
-pub fn Row.word_count(self) -> Size { @words.count(entry => entry is not none) }
+// A word that's wholly set aside counts as missing.
+pub fn Row.word_count(self) -> Size {
+  @words.count(entry => entry is some(found) and found.asides.whole is none)
+}
 
-// Whether two rows differ in nothing but their gaps.
+pub fn Row.word_count_in(self, column: Size) -> Size {
+  @words.count(entry => entry is some(found) and found.reason_at(column) is none)
+}
+
+// Whether two rows differ in nothing but their gaps and what's set aside.
 spec fn has_same_words(a: Row, b: Row) -> Bool {
   a.meaning == b.meaning
     and a.words.size == b.words.size
@@ -86,6 +130,13 @@ fn Row.set_gaps(edit self, gaps: [List<Size>]) {
   for language in 0..@words.size {
     if edit @words[language] is some(found) { found.set_gaps(gaps[language]) }
   }
+}
+
+fn Row.set_aside(edit self, reason: Reason, language: Size, column: Size) {
+  claim has_same_words(self, old self)
+
+  edit found = @words[language] else fail Refusal.missing
+  found.set_aside(reason, column)
 }
 
 // Rows are shared between copies, so that a copy of a long list is cheap.
@@ -129,6 +180,13 @@ pub fn Study.set_gaps(edit self, index: Size, gaps: [List<Size>]) {
   var row = @rows[index].value
   row.set_gaps(gaps)
   @rows[index] = Frozen.of(row)
+}
+
+// Sets aside the word at this place, or an affix of it, or else takes that back.
+pub fn Study.set_aside(edit self, reason: Reason, place: Place) {
+  var row = @rows[place.row].value
+  row.set_aside(reason, place.language, place.column)
+  @rows[place.row] = Frozen.of(row)
 }
 
 // An ancestor that's a gap says that the sound was added later. None withdraws the proposal.

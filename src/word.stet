@@ -65,7 +65,19 @@ pub fn Word.affix_at(self, column: Size) -> Reason? {
 }
 
 // Why the word doesn't count in a column, or none if it does.
-pub fn Word.reason_at(self, column: Size) -> Reason? { @asides.whole else @affix_at(column) }
+pub fn Word.reason_at(self, column: Size) -> Reason? {
+  claim (result is not none) == is_set_aside(self, column)
+
+  @asides.whole else @affix_at(column)
+}
+
+pub spec fn is_set_aside(found: Word, column: Int) -> Bool {
+  cut = column.clamp(0, found.cells.size)
+  after = (column + 1).clamp(0, found.cells.size)
+  found.asides.whole is not none
+    or found.cells[..cut].count(cell => cell is :sound(_)) < found.asides.prefix
+    or found.cells[after..].count(cell => cell is :sound(_)) < found.asides.suffix
+}
 
 pub table Refusal | message: Str {
   missing         | "This word is missing, so there's nothing to set aside."
