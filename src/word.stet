@@ -49,6 +49,10 @@ pub fn Word.cell(self, column: Size) -> Cell {
   if column < @cells.size { @cells[column] } else { :gap }
 }
 
+fn Word.sound_columns(self) -> List<Size> {
+  List.filled_by(@cells.size, column => Size(column)).filter(column => @cells[column] is :sound(_))
+}
+
 fn sound_count(cells: [Cell]) -> Size { cells.count(cell => cell is :sound(_)) }
 
 fn Word.sounds_before(self, column: Size) -> Size { sound_count(@cells.first_items(column)) }
@@ -62,6 +66,17 @@ fn Word.sounds_after(self, column: Size) -> Size {
 pub fn Word.affix_at(self, column: Size) -> Reason? {
   if @asides.prefix > 0 and @sounds_before(column) < @asides.prefix { return :prefix }
   if @asides.suffix > 0 and @sounds_after(column) < @asides.suffix { :suffix } else { none }
+}
+
+// The first column after the prefix, if there is one.
+pub fn Word.prefix_end(self) -> Size? {
+  if @asides.prefix == 0 { return none }
+  @sound_columns()[@asides.prefix - 1] + 1
+}
+
+pub fn Word.suffix_start(self) -> Size? {
+  if @asides.suffix == 0 { return none }
+  @sound_columns().last_items(@asides.suffix).first()
 }
 
 // Why the word doesn't count in a column, or none if it does.

@@ -1,11 +1,12 @@
 // Reads and writes a word list: a CSV or TSV file with a column of meanings, and a column for each
-// language. Saved work is such a list too, with gaps in its words, and the proposals below them.
+// language. Saved work is such a list too, with gaps and what's set aside marked in its words, and
+// the proposals below them.
 import csv
 import system
 import unicode
-import ./spelling
+import ./spelling { NotASound }
 import ./study { Row, Study }
-import ./word { Word, cell_text }
+import ./word { Reason, Refusal, Word, cell_text }
 
 const work_heading = "# Work saved by sisters, which rewrites this file as you go on."
 const family_heading = "# Invented family "
@@ -112,8 +113,11 @@ fn read_row(line: Line, languages: [Text], is_saved: Bool) -> Row {
   meaning = line.cells[0]
   if meaning.is_empty() { fail line.invalid("the first column needs a meaning") }
   words = line.entries(languages).map(entry => {
-    found = spelling.read_word(entry) catch e {
-      fail line.invalid("'{e.char}' in '{entry}' isn't a sound. {one_word_advice}")
+    found = (if is_saved { read_saved_word(entry) } else { spelling.read_word(entry) }) catch e {
+      fail line.invalid(match e {
+        NotASound(bad) => "'{bad.char}' in '{entry}' isn't a sound. {one_word_advice}"
+        Refusal(_) => "an affix in '{entry}' has to leave a stem, and end in a sound on its side"
+      })
     }
 
     // Saved work has to open, however its words were split.
@@ -127,6 +131,42 @@ fn read_row(line: Line, languages: [Text], is_saved: Bool) -> Row {
   })
 
   Row { meaning, words }
+}
+
+// Saved work has affixes as in "( t a ) t a l ( i )", and a word that's wholly set aside as in
+// "k u m [loan]". No sound has a bracket in it, so any that's left over is refused.
+fn read_saved_word(entry: Str) -> Word? {
+  for reason in [Reason.loan, Reason.unrelated] {
+    rest = entry.strip_suffix(whole_mark(reason)) else continue
+    var found = try read_with_affixes(rest)
+    found.set_aside(reason, 0)
+    return found
+  }
+
+  read_with_affixes(entry)
+}
+
+fn whole_mark(reason: Reason) -> Text { " [{reason.name}]" }
+
+fn read_with_affixes(entry: Str) -> Word? {
+  if not entry.has('(') { return spelling.read_word(entry) }
+  var pieces = entry.words().list(), affixes = List<(Reason, Size)>()
+  if pieces[0] == "(" and pieces.find(")") is some(end) and end > 1 {
+    _ = pieces.remove(end)
+    _ = pieces.remove(0)
+    affixes.push((:prefix, end - 2))
+  }
+
+  if pieces.last() == ")" and pieces.find("(") is some(start) {
+    _ = pieces.pop()
+    _ = pieces.remove(start)
+    affixes.push((:suffix, start))
+  }
+
+  // The gap at the end keeps a lone piece from being split, so that each piece is a column.
+  var found = try spelling.read_word("{pieces.join(" ")} -")
+  for (reason, column) in affixes { found.set_aside(reason, column) }
+  found
 }
 
 fn read_proposal(line: Line, edit list: Study) {
@@ -162,8 +202,20 @@ fn add_line(edit text: Text, first: Text, rest: [Text]) {
 
 fn word_text(entry: Word?) -> Text {
   found = entry else return "?"
-  spaced = found.cells.map(cell => cell_text(cell)).join(" ")
+  var pieces = found.cells.map(cell => cell_text(cell))
+  if found.suffix_start() is some(start) {
+    pieces.insert(start, "(")
+    pieces.push(")")
+  }
+
+  if found.prefix_end() is some(end) {
+    pieces.insert(end, ")")
+    pieces.insert(0, "(")
+  }
 
   // With no space in it, a lone sound such as ng would be read back as two.
-  if found.cells.size == 1 { "{spaced} -" } else { spaced }
+  if pieces.size == 1 { pieces.push("-") }
+  var text = pieces.join(" ")
+  if found.asides.whole is some(reason) { text.add(whole_mark(reason)) }
+  text
 }

@@ -1,5 +1,5 @@
 import random
-import ./helpers { Letter, Sketch, sketched_study }
+import ./helpers { Letter, Sketch, sketched_study, with_asides }
 import ./invent
 
 fn summary(text: Str) -> Text {
@@ -175,6 +175,43 @@ test "alignments, missing words and proposals come back as they were" (
   }
 
   expect_round_trip(list)
+}
+
+test "saved work marks what's set aside in its words" {
+  var list = read("m,A,B,C\none,-ta-tali-ko,kum,ng -")
+  list.set_aside(:prefix, study.Place { column: 2 })
+  list.set_aside(:suffix, study.Place { column: 9 })
+  list.set_aside(:suffix, study.Place { language: 1, column: 2 })
+  list.set_aside(:loan, study.Place { language: 1 })
+  list.set_aside(:unrelated, study.Place { language: 2 })
+  expect write(list).lines()[2]
+    == "one\t( - t a ) - t a l i - ( k o )\tk u ( m ) [loan]\tng - [unrelated]"
+  expect_round_trip(list)
+}
+
+test "what's set aside comes back as it was" (first: Sketch, rest: List<Sketch>, seed: u32) {
+  expect_round_trip(with_asides(sketched_study(first, rest), seed))
+}
+
+test "a word list still can't have brackets, even as saved work writes them" {
+  entry = each("pat(elo)", "(pero)", "p a t ( e l o )", "( t a ) t a", "k u m [loan]")
+  expect problem("m,A,B\nx,fat,{entry}").contains(" in '{entry}' isn't a sound")
+}
+
+test "saved work with damaged brackets is refused with its line" {
+  entries = """
+    pat(elo), ( pero ), ( p e r o ), ( ) p a, p a ( ), p ( a ) t, p a ( - t ), ( p ) ( a ), ( p a,
+    p a ), ) p ( a, ( p ( a ) t ), p a [suffix], p a [loan] [loan], [loan]
+    """
+  for entry in entries.split(',') {
+    expect problem("{work_heading}\nm,A,B\nx,fat,{entry.trim()}").starts_with("3: ")
+  }
+}
+
+test "any mix of brackets in saved work is refused, or comes back as it was" (choices: List<u8>) {
+  pieces = ["(", ")", "p", "ng", "-", "ˈ", "[loan]"]
+  entry = choices.first_items(8).map(choice => pieces[choice % pieces.size]).join(" ")
+  expect_round_trip(read("{work_heading}\nm,A,B\nx,fat,{entry}") catch _ { return })
 }
 
 test "whatever can be read comes back as it was" (meaning: Text, name: Text, written: Text) {
