@@ -2,7 +2,7 @@
 // so a poor suggestion can't harm a word.
 import ./phonetics { Class, classes_of }
 import ./study { Row }
-import ./word { Sound }
+import ./word { Sound, Word }
 
 data Segment { sound: Sound, classes: List<Class> }
 
@@ -26,8 +26,36 @@ fn score(column: Column, segment: Segment) -> Int {
 
 // Returns the columns of the gaps in each language's word, in order.
 pub fn suggest(row: Row) -> List<List<Size>> {
-  words = row.words.map(entry => entry.map(found => found.sounds()) else [])
+  stems = align(row.words.map(entry => entry?.counted_sounds() else []))
 
+  // All the stems move right together, by as much as any prefix needs to fit before its own.
+  var margin = 0
+  for language, stem in stems {
+    if row.words[language] is some(found) and stem.first() is some(start) {
+      margin = max(margin, found.asides.prefix - start)
+    }
+  }
+
+  List.filled_by(stems.size, language => {
+    found = row.words[language] else return []
+    gaps_of(found, stems[language].map(column => Size(column + margin)))
+  })
+}
+
+// The gaps that put a word's stem in these columns, with its affixes right beside it.
+fn gaps_of(found: Word, stem: [Size]) -> List<Size> {
+  if found.asides.whole is not none {
+    return columns_before(found.cells.size).filter(column => found.cells[column] is :gap)
+  }
+
+  columns_before(stem[0] - found.asides.prefix) + columns_before(stem[stem.size - 1])
+    .filter(column => column > stem[0] and not stem.has(column))
+}
+
+fn columns_before(end: Size) -> List<Size> { List.filled_by(end, column => Size(column)) }
+
+// Returns the columns of each word's sounds, in order.
+fn align(words: [List<Sound>]) -> List<List<Size>> {
   // The longest word has lost least, so it's the best guide for the others.
   order = List
     .filled_by(words.size, language => Size(language))
@@ -39,8 +67,8 @@ pub fn suggest(row: Row) -> List<List<Size>> {
   }
 
   List.filled_by(words.size, language => {
-    all = List.filled_by(columns.size, column => Size(column))
-    all.filter(column => not columns[column].any(((owner, _)) => owner == language))
+    columns_before(columns.size)
+      .filter(column => columns[column].any(((owner, _)) => owner == language))
   })
 }
 

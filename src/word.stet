@@ -43,6 +43,15 @@ pub fn Word.from_cells(cells: [Cell]) -> Word? {
 
 pub fn Word.sounds(self) -> List<Sound> { @cells.filter_map(cell => cell.as_sound()) }
 
+// The sounds that aren't set aside.
+pub fn Word.counted_sounds(self) -> List<Sound> {
+  if @asides.whole is not none { return [] }
+  var sounds = @sounds()
+  sounds.truncate(sounds.size - @asides.suffix)
+  sounds.remove_range(0, @asides.prefix)
+  sounds
+}
+
 pub fn Word.text(self) -> Text { @sounds().join("") }
 
 pub fn Word.cell(self, column: Size) -> Cell {
