@@ -50,6 +50,10 @@ fn handle_keys(edit state: App) {
   if ui.is_pressed(:delete) or is_typed("x") { state.make_move(:remove_gap) }
   if is_typed("a") { state.suggest_row() }
   if is_typed("A") { state.suggest_untouched_rows() }
+  if is_typed("b") { state.set_aside(:loan) }
+  if is_typed("o") { state.set_aside(:unrelated) }
+  if is_typed("(") { state.set_aside(:suffix) }
+  if is_typed(")") { state.set_aside(:prefix) }
   if is_typed("n") { state.go_to_next_one_off() }
   if state.pattern_at_cursor() is some(position) {
     if ui.is_pressed(:enter) { state.open_pattern(position) }
@@ -67,8 +71,12 @@ fn row_list(edit state: App) {
 }
 
 fn column_details(state: App) {
-  position =
-    state.pattern_at_cursor() else return ui.text("No word has a sound here.", style: muted)
+  position = state.pattern_at_cursor() else {
+    has_sound = state.row().words.any(entry => entry?.cell(state.cursor.column) is some(:sound(_)))
+    text = if has_sound { "Every sound here is set aside." } else { "No word has a sound here." }
+    return ui.text(text, style: muted)
+  }
+
   pattern = state.patterns.all[position]
   ui.styled_text([
     run(look.pattern_text(pattern.reflexes), look.strong),
@@ -90,25 +98,33 @@ fn column_details(state: App) {
   })
 }
 
-// A line of the grid has a cell for each column, or else a remark.
-data GridLine { label: Run, cells: List<Run> = [], remark: Text = "" }
+// A line of the grid has a cell for each column, and then a remark. A missing word has no cells.
+// `aside` has the columns in which the word is set aside.
+data GridLine { label: Run, cells: List<Run> = [], aside: Set<Size> = Set(), remark: Text = "" }
 
 fn word_line(state: App, language: Size) -> GridLine {
   row = state.row()
   is_current = language == state.cursor.language
   label = run(state.study.languages[language], Style { bold: is_current })
-  if row.words[language] is none { return GridLine { label, remark: "(no word)" } }
+  found = row.words[language] else return GridLine { label, remark: "(no word)" }
+  var aside = Set<Size>(), reasons = List<Str>()
   cells = List.filled_by(row.width(), column => {
-    reflex = row.reflex(language, column)
+    reflex = found.cell(column)
+    if found.reason_at(column) is some(reason) {
+      aside.add(column)
+      reasons.push_unique(reason.name)
+      return run(cell_text(reflex), muted)
+    }
+
     is_exception = state.findings.exceptions_by_row[state.cursor.row].any(each => {
       each.language == language and each.exception.spot.column == column
     })
 
     if is_exception { return run("{cell_text(reflex)}!", look.wrong) }
-    run(cell_text(reflex), if reflex is some(:gap) { muted } else { plain })
+    run(cell_text(reflex), if reflex is :gap { muted } else { plain })
   })
 
-  GridLine { label, cells }
+  GridLine { label, cells, aside, remark: reasons.join(", ") }
 }
 
 // Below the words are their reconstruction, and the number of columns that have each one's pattern.
@@ -129,6 +145,15 @@ fn footer_lines(state: App) -> List<GridLine> {
   ]
 }
 
+// Brackets enclose as much of what's set aside as is in view, which is from `first` up to `end`.
+fn GridLine.bracketed(self, column: Size, first: Int, end: Int) -> Text {
+  text = @cells[column].text
+  if not @aside.has(column) { return " {text} " }
+  opens = column == first or not @aside.has(column - 1)
+  closes = column + 1 == end or not @aside.has(column + 1)
+  "{if opens { "(" } else { " " }}{text}{if closes { ")" } else { " " }}"
+}
+
 // The grid scrolls both ways to keep the cursor in view.
 fn draw_grid(edit frame: Frame, state: App, footer: [GridLine]) {
   cursor = state.cursor
@@ -139,16 +164,26 @@ fn draw_grid(edit frame: Frame, state: App, footer: [GridLine]) {
 
   cell_width =
     (lines.flat_map(line => line.cells).map(cell => tui.display_width(cell.text)).max() else 1) + 2
-  column_count = max((frame.columns - label_width - 1) / cell_width, 1)
+  remark_width =
+    lines.filter(line => not line.aside.is_empty()).map(line => line.remark.size + 1).max() else 0
+  column_count = max((frame.columns - label_width - remark_width - 1) / cell_width, 1)
   first_column = max(cursor.column + 1 - column_count, 0)
   for y, line in lines {
     is_current = first_word + y == cursor.language
     frame.put(0, y, tui.truncate(line.label.text, label_width - 2), line.label.style)
-    frame.put(label_width + 1, y, line.remark, Style { dim: true, reverse: is_current })
-    for column in first_column..min(first_column + column_count, line.cells.size) {
+    end = min(first_column + column_count, line.cells.size)
+    remark_style = Style { dim: true, reverse: is_current and line.cells.is_empty() }
+    frame.put(
+      label_width + max(end - first_column, 0) * cell_width + 1,
+      y,
+      line.remark,
+      remark_style,
+    )
+    for column in first_column..end {
       cell = line.cells[column]
       style = Style { ..cell.style, reverse: is_current and column == cursor.column }
-      frame.put(label_width + (column - first_column) * cell_width, y, " {cell.text} ", style)
+      text = line.bracketed(column, first_column, end)
+      frame.put(label_width + (column - first_column) * cell_width, y, text, style)
     }
 
     if first_column > 0 { frame.put(label_width - 1, y, "‹", muted) }

@@ -7,7 +7,7 @@ import ./columns { Spot }
 import ./patterns { Patterns }
 import ./spelling
 import ./study { Place, Row, Study }
-import ./word { Move }
+import ./word { Move, Reason }
 
 // The study at one time, with the place where it was being changed.
 data Version { study: Frozen<Study>, cursor: Place }
@@ -169,7 +169,7 @@ pub fn App.scroll_languages(edit self, step: Int) {
   @first_language = (@first_language + step).clamp(0, @study.languages.size - 1)
 }
 
-// Whether a row that wasn't realigned has a column whose ancestor is gone, or is now another.
+// Whether a row that wasn't changed has a column whose ancestor is gone, or is now another.
 spec fn has_lost_ancestor(before: App, after: App, row: Int) -> Bool {
   before.study.rows.get(row)?.words == after.study.rows.get(row)?.words
     and before.findings.forms.get(row) is some(form)
@@ -194,7 +194,7 @@ pub fn App.make_move(edit self, move: Move) {
     return
   }
 
-  if @realign(changed) is some(warning) { @notice = warning }
+  if @change_rows(changed) is some(warning) { @notice = warning }
   @go_to(@cursor.row, @cursor.language, column)
 }
 
@@ -203,6 +203,18 @@ fn App.why_refused(self, move: Move) -> Str {
     @row().words[@cursor.language] else return "This word is missing, so there's nothing to align."
   if @cursor.column >= found.cells.size { return "The word has already ended here." }
   if move is :remove_gap { "Only a gap can be removed." } else { "There's no gap to the left." }
+}
+
+pub fn App.set_aside(edit self, reason: Reason) {
+  claim reports_losses(old self, self)
+
+  var changed = @study.value
+  changed.set_aside(reason, @cursor) catch refusal {
+    @notice = refusal.message
+    return
+  }
+
+  if @change_rows(changed) is some(warning) { @notice = warning }
 }
 
 pub fn App.suggest_row(edit self) { @suggest([@cursor.row]) }
@@ -225,7 +237,7 @@ fn App.suggest(edit self, rows: [Size]) {
   if count == 0 { return @notice.add("There's no other alignment to suggest.") }
 
   realigned = "Realigned {count.with_noun("row", "rows")}"
-  @notice = match @realign(changed) {
+  @notice = match @change_rows(changed) {
     some(warning) => "{realigned}. {warning}"
     none => "{realigned} by likeness of sounds. Check it, or press u to undo."
   }
@@ -233,9 +245,9 @@ fn App.suggest(edit self, rows: [Size]) {
   @go_to(@cursor.row, @cursor.language, @cursor.column)
 }
 
-// Commits a move. A proposal stays with its pattern, so if the move changes a pattern that other
-// rows have, they may lose their ancestor. This then returns a warning.
-fn App.realign(edit self, take changed: Study) -> Text? {
+// Commits a change to some rows. A proposal stays with its pattern, so if that changes a pattern
+// that other rows have, they may lose their ancestor. This then returns a warning.
+fn App.change_rows(edit self, take changed: Study) -> Text? {
   claim (result is not none)
     == any row in 0..(old @findings).forms.size { has_lost_ancestor(old self, self, row) }
 

@@ -53,7 +53,7 @@ fn check_move(edit student: Student, key: Str) -> List<Text> {
   kinds
 }
 
-const moves: List<Text> = ["<", ">", " ", "x", "a", "A"]
+const moves: List<Text> = ["<", ">", " ", "x", "a", "A", "b", "o", "(", ")"]
 
 fn check_moves(seed: u32) -> List<Text> {
   var rng = random.new(seed), kinds = List<Text>()

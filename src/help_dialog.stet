@@ -13,12 +13,15 @@ const entries = [
   ("< >", "Shift the sound or gap under the cursor. Also Shift-arrows."),
   ("Space  x", "Open a gap, or close one."),
   ("a  A", "Suggest an alignment for this row, or for all that have no gaps."),
+  ("b  o", "Set this word aside as a loan or as unrelated, or take it back."),
+  ("(  )", "The same for a suffix from this sound, or a prefix up to it."),
   ("*  Enter", "Give this column's pattern an ancestor, or look at the pattern."),
   ("n  e", "Go to the next one-off column, or the next exception."),
   ("S", "Show the solution, if the family is invented."),
   ("", ""),
   ("-  ∅", "A gap: the word has no sound here."),
   ("?", "Not known: a missing word, or a sound not yet reconstructed."),
+  ("pat(elo)", "What's in brackets is set aside, and counts as missing."),
   ("#_a", "Surroundings: here, at the start of a word and before a."),
   ("✓  ~  ✗", "It fits; it's seen once or may be chance; it has exceptions."),
   ("unsure", "A pattern that fits several others, since a word is missing."),

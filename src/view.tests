@@ -251,7 +251,7 @@ test "Esc cancels a proposal" {
 }
 
 test "after any keys, undoing everything gives back the list as it was" (choices: List<u8>) {
-  keys = "1 2 3 4 h j k l [ ] < > - x a A n e u r S *1 *2 *-\r *\r".split(' ').list()
+  keys = "1 2 3 4 h j k l [ ] < > - x a A b o ( ) n e u r S *1 *2 *-\r *\r".split(' ').list()
     + ["\r", "\t", "\x1b[B", "\x1b[C", "\x1b[F"]
   list = palatals + "none,,\nalone,aki,\nkilo,ki,ki\n"
   var tester = Tester.new(list)
@@ -265,7 +265,7 @@ test "after any keys, undoing everything gives back the list as it was" (choices
 test "after each key, the screens show the work as it now is, and it's marked for saving" (
   choices: List<u8>,
 ) {
-  keys = "j l ] [ < > - x a A u r *1 *2 *-\r *\r".split(' ').list()
+  keys = "j l ] [ < > - x a A b o ( ) u r *1 *2 *-\r *\r".split(' ').list()
   var tester = Tester.new(palatals + "none,,\nalone,aki,\nkilo,ki,ki\n")
   for choice in choices.first_items(30) {
     (before, revision) = (word_list.write(tester.state.study.value), tester.state.revision)

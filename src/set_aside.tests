@@ -1,0 +1,126 @@
+// These tests set words and affixes aside by their keys, and read the screens as a student would.
+import ./look
+import ./screen_reader { Student }
+import ./word_list
+
+// The rows are as a word list has them, with spaces between.
+fn student_of(rows: Str, size: (Int, Int) = (80, 24)) -> Student {
+  header = if rows.cut(' ').0.count(",") == 2 { "meaning,A,B" } else { "meaning,A,B,C" }
+  Student.new(word_list.read("{header}\n{rows.replace(" ", "\n")}"), size)
+}
+
+fn Student.patterns(self) -> List<Text> {
+  @state.patterns.all
+    .map(each => "{look.pattern_text(each.reflexes)} {each.kind.name} {each.spots.size}")
+    .sorted()
+}
+
+fn Student.message(edit self, keys: Str) -> Text {
+  lines = @press(keys)
+  lines[lines.size - 2]
+}
+
+fn Student.expect_refusal(edit self, keys: Str, reason: Str) {
+  before = copy @state
+  expect @message(keys).contains(reason)
+  expect @state.study == before.study and @state.revision == before.revision
+  expect @state.past == before.past
+}
+
+const with_unrelated = "one,pa,fa,ha two,pi,fi,hi three,pa,fa,kum"
+
+test "an unrelated word makes no patterns until it's taken back" {
+  var student = student_of(with_unrelated)
+  before = student.patterns()
+  expect before.size == 6
+  expect student.press("]]jjo").has("C (k u m) unrelated")
+  expect student.patterns() == ["a : a : a regular 2", "i : i : i one_off 1", "p : f : h regular 3"]
+  expect student.press("ll").has("Every sound here is set aside.")
+  expect student.press("b").has("C (k u m) loan")
+  expect student.press("b").has("C k u m") and student.patterns() == before
+}
+
+const with_suffix = "one,pat,fat two,pit,fit three,patelo,fat"
+
+test "a suffix makes no losses, and can be moved and taken back" {
+  var student = student_of(with_suffix)
+  before = student.patterns()
+  expect student.press("]]lll(").has("A p a t (e l o) suffix")
+  stems: List<Text> = ["a : a regular 2", "i : i one_off 1", "p : f regular 3", "t : t regular 3"]
+  expect student.patterns() == stems
+  expect student.press("l(").has("A p a t e (l o) suffix")
+  expect student.patterns() == (stems + ["e : - one_off 1"]).sorted()
+  expect student.press("(").has("A p a t e l o") and student.patterns() == before
+}
+
+test "a word is missing in its suffix's columns, but a gap before the suffix is a gap" {
+  var student = student_of("{with_suffix}u")
+  _ = student.press("]]lll(")
+  expect student.patterns().filter(line => line.contains(" : u")) == ["? : u one_off 1"]
+  expect student.press(" ").has("A p a t - (e l o) suffix")
+  expect student.patterns().filter(line => line.contains(" : u")) == ["- : u one_off 1"]
+}
+
+test "a suffix can cause a change" {
+  var student = student_of("one,ka,ka two,ak,ak three,ak,asi four,ok,osi")
+  expect student.patterns().has("- : i regular 2")
+  _ = student.press("]]jll(]ll(")
+  expect not student.patterns().any(line => line.contains(" : i"))
+  expect student.press("h*1[[[*13").has("✓ B: *k > s before [i]; k elsewhere")
+}
+
+test "a prefix goes before the stems, and outlasts the word's being set aside" {
+  var student = student_of("one,tali,tatali")
+  expect student.press("jl)a")[2..4] == ["A - - t a l i", "B (t a) t a l i prefix"]
+  expect student.patterns() == ["a", "i", "l", "t"].map(sound => "{sound} : {sound} one_off 1")
+  student.expect_refusal("l(", "no sound as the stem")
+  student.expect_refusal("lll)", "no sound as the stem")
+  student.expect_refusal("khhhhh(", "This is a gap")
+  expect student.press("jb").has("B (t a t a l i) loan")
+  student.expect_refusal("llll(", "wholly set aside")
+  expect student.press("b").has("B (t a) t a l i prefix")
+}
+
+test "setting aside is refused on a missing word, and says when other rows lose an ancestor" {
+  var student = student_of("one,pa,fa, two,pi,fi, three,pu,fu,hu")
+  _ = student.press("*1jj")
+  for key in "b o ( )".words() { student.expect_refusal(key, "This word is missing") }
+  expect student.message("]]b") == "2 other rows lost an ancestor. Press u to undo."
+  expect student.patterns().has("p : f : ? regular 3")
+  expect student.state.findings.forms.all(form => form[0] is none)
+  expect not student.message("b").contains("lost")
+  expect student.state.findings.forms.all(form => form[0] == :sound("p"))
+}
+
+test "each change can be undone and redone" {
+  var student = student_of(with_suffix)
+  before = student.press("]]l")
+  after = student.press(each("b", "o", "(", ")"))
+  expect after != before and student.press("u") == before and student.press("r") == after
+}
+
+test "the gaps of a word that's wholly set aside don't keep A from its row" {
+  var student = student_of("one,hapi,afi,k-um")
+  expect student.press("jjbA")[2..5] == ["A h a p i", "B - a f i", "C (k - u m) loan"]
+}
+
+test "however the grid is scrolled, it shows what's set aside and why" {
+  var student = student_of("long,abcdefghijklmnopqrstuvwxyz,a")
+  expect student.press("l)lll(").has("A (a b) c d (e f g h i) prefix, suffix ›")
+  expect student.press("l".repeat(15)).has("A ‹(l m n o p q r s t) prefix, suffix ›")
+}
+
+test "the help has the four keys, and still fits on the screen" {
+  var student = student_of(with_suffix)
+  help = student.press("?").join("\n")
+  expect help.contains("b o Set this word aside as a loan or as unrelated, or take it back.")
+  expect help.contains("( ) The same for a suffix from this sound, or a prefix up to it.")
+  expect help.contains("1 Align Line up") and help.contains("since a word is missing.")
+}
+
+test "b and o can still be typed as ancestors" {
+  var student = student_of(with_suffix)
+  sound = each("b", "o")
+  lines = student.press("*{sound}\r")
+  expect lines.has("A p a t") and lines.has("*ancestor {sound} ? ?")
+}
