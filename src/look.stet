@@ -4,7 +4,7 @@ import extra/term_ui as ui
 import extra/tui { Run, Style }
 import ./findings { Standing }
 import ./patterns { Kind }
-import ./word { Cell, cell_text }
+import ./word { Cell, Word, cell_text }
 
 pub const plain = Style {}
 pub const strong = Style { bold: true }
@@ -49,9 +49,19 @@ pub table kind_text(kind: Kind) -> Str {
   :unsure  => "unsure"
 }
 
-// A word with one column picked out. That's the only place where a gap is shown.
-pub fn marked_word(cells: [Cell?], column: Size) -> List<Run> {
-  if cells.all(cell => cell is none) { return [run("?", muted)] }
+// A language's word, with one column picked out unless the word doesn't count there.
+pub fn marked_word(entry: Word?, column: Size) -> List<Run> {
+  found = entry else return [run("?", muted)]
+  if found.reason_at(column) is not none { return [run(found.listed_text(), muted)] }
+  (prefix, suffix) = found.affix_texts()
+  start = found.prefix_end() else 0
+  end = found.suffix_start() else max(found.cells.size, column + 1)
+  stem: List<Cell?> = List.filled_by(end - start, at => found.cell(start + at))
+  [run(prefix, muted)] + marked_cells(stem, column - start) + [run(suffix, muted)]
+}
+
+// The column that's picked out is the only place where a gap is shown.
+pub fn marked_cells(cells: [Cell?], column: Size) -> List<Run> {
   [
     run(spelled(cells[..column])),
     run(cell_text(cells[column]), marked),

@@ -1,6 +1,6 @@
-import ./helpers { changed_study, sparse_study, study_of }
+import ./helpers { changed_study, sparse_study, study_of, with_asides }
 import ./reader { nearest }
-import ./screen_reader { Student, cells_of, down, spelled_at }
+import ./screen_reader { Student, cells_at, down, listed_at }
 
 test "a missing word adds nothing to a pattern's surroundings, and is shown as missing" {
   var student = Student.new(study_of(["apa afa apa", "ipi ? ipi", "upu ? upu"]))
@@ -18,7 +18,7 @@ test "a lost sound has surroundings, but a language with no words has none" {
 // The neighbors on one side, in the words that the language has, with the commonest first.
 fn plain_neighbors(list: Study, pattern: Pattern, language: Size, step: Int) -> Text {
   all = pattern.spots.filter_map(
-    spot => nearest(try cells_of(list, spot.row, language), spot.column, step)
+    spot => nearest(try cells_at(list, spot, language), spot.column, step)
   )
   Set.of(all).keys().sorted_by(sound => -all.count(other => other == sound)).join(" ")
 }
@@ -26,7 +26,7 @@ fn plain_neighbors(list: Study, pattern: Pattern, language: Size, step: Int) -> 
 fn plain_details(list: Study, pattern: Pattern) -> List<Text> {
   var lines = List<Text>()
   for language, name in list.languages {
-    cells = pattern.spots.filter_map(spot => (try cells_of(list, spot.row, language))[spot.column])
+    cells = pattern.spots.filter_map(spot => (try cells_at(list, spot, language))[spot.column])
     lines.push(
       if cells.first() is some(cell) {
         (after, before) = (
@@ -41,9 +41,7 @@ fn plain_details(list: Study, pattern: Pattern) -> List<Text> {
   }
 
   lines + pattern.spots.map(spot => {
-    words = List.filled_by(list.languages.size, language => {
-      cells_of(list, spot.row, language).map(cells => spelled_at(cells, spot.column)) else "?"
-    })
+    words = List.filled_by(list.languages.size, language => listed_at(list, spot, language))
 
     "{list.rows[spot.row].meaning} {words.join(" ")}"
   })
@@ -54,7 +52,17 @@ test "each pattern shows the surroundings and the words that its rows really hav
   is_sparse: Bool,
 ) {
   set_time_limit(120s)
-  list = if is_sparse { sparse_study(seed) } else { changed_study(seed) }
+  check_patterns(if is_sparse { sparse_study(seed) } else { changed_study(seed) })
+}
+
+test "an affix is in brackets and is a neighbor, but what's set aside has no surroundings" (
+  seed: u32,
+) {
+  set_time_limit(120s)
+  check_patterns(with_asides(changed_study(seed), seed))
+}
+
+fn check_patterns(list: Study) {
   var student = Student.new(list, (220, 90))
   for position, pattern in copy student.state.patterns.all {
     lines = student.press(if position == 0 { "2" } else { down })

@@ -7,7 +7,6 @@ import ./findings { Development, Hypothesis }
 import ./look { muted, run, strong }
 import ./columns { Spot }
 import ./search
-import ./surroundings { around }
 import ./verdict { Exception, Unclassed }
 import ./wording { account_text, sound_text }
 
@@ -61,7 +60,7 @@ pub fn example_line(state: App, spot: Spot) -> List<Run> {
   row = state.study.rows[spot.row]
   var runs: List<Run> = [run(unicode.fit(row.meaning, 11) + " ")]
   for language in state.first_language..row.words.size {
-    runs.append(look.padded(look.marked_word(row.line(language), spot.column), look.column_width))
+    runs.append(look.padded(look.marked_word(row.words[language], spot.column), look.column_width))
   }
 
   runs
@@ -69,9 +68,8 @@ pub fn example_line(state: App, spot: Spot) -> List<Run> {
 
 fn word_runs(state: App, spot: Spot, language: Size) -> List<Run> {
   row = state.study.rows[spot.row]
-  line = row.line(language)
-  look.marked_word(line, spot.column)
-    + [run(" ‘{row.meaning}’ "), run(around(line, spot.column).text(), muted)]
+  look.marked_word(row.words[language], spot.column)
+    + [run(" ‘{row.meaning}’ "), run(row.neighbors(language, spot.column).text(), muted)]
 }
 
 pub fn exception_runs(state: App, exception: Exception, language: Size) -> List<Run> {
@@ -82,15 +80,15 @@ pub fn exception_runs(state: App, exception: Exception, language: Size) -> List<
 
 fn unclassed_runs(state: App, found: Unclassed, language: Size) -> List<Run> {
   row = state.study.rows[found.spot.row]
-  (owner, line) = match found.witness {
-    :ancestor => ("*", state.findings.forms[found.spot.row])
-    :language(witness) if witness == language => ("", row.line(witness))
-    :language(witness) => ("{state.study.languages[witness]}'s ", row.line(witness))
+  (owner, marked) = match found.witness {
+    :ancestor => ("*", look.marked_cells(state.findings.forms[found.spot.row], found.spot.column))
+    :language(witness) => (
+      if witness == language { "" } else { "{state.study.languages[witness]}'s " },
+      look.marked_word(row.words[witness], found.spot.column),
+    )
   }
 
-  [run("  [{found.symbol}] in {owner}")]
-    + look.marked_word(line, found.spot.column)
-    + [run(" ‘{row.meaning}’")]
+  [run("  [{found.symbol}] in {owner}")] + marked + [run(" ‘{row.meaning}’")]
 }
 
 // One sentence on what became of the sound in one language.

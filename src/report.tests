@@ -1,23 +1,24 @@
 // These tests read the report on each ancestral sound, hold its sentences against the words, and
 // then look for the words that they fail for on every screen.
-import ./helpers { changed_study, study_of }
+import ./helpers { changed_study, study_of, with_asides }
 import ./patterns
 import ./reader { predicted_by, unknown_symbols }
 import ./screen_reader {
-  Student, cells_of, down, exception_text, named_words, spelled_at, word_text,
+  Student, cells_at, cells_of, down, exception_text, listed_at, named_words, spelled_at, word_text,
 }
 import ./study { Study }
 import ./word { Cell }
 
 data Failure { ancestor: Text, spot: Spot, language: Size, text: Text }
 
-// The columns that are shown with this ancestor, in the rows that the language has a word for.
+// The columns that are shown with this ancestor, where the language has a word that counts.
 fn attested_spots(state: App, ancestor: Str, language: Size) -> List<Spot> {
   var spots = List<Spot>()
   for row, form in state.findings.forms {
     for column, cell in form {
-      if cell == :sound(ancestor) and state.study.rows[row].words[language] is not none {
-        spots.push(Spot { row, column })
+      spot = Spot { row, column }
+      if cell == :sound(ancestor) and cells_at(state.study.value, spot, language) is not none {
+        spots.push(spot)
       }
     }
   }
@@ -27,7 +28,7 @@ fn attested_spots(state: App, ancestor: Str, language: Size) -> List<Spot> {
 
 fn failures_of(sentence: Str, state: App, ancestor: Str, language: Size) -> List<Failure> {
   attested_spots(state, ancestor, language).filter_map(spot => {
-    words = named_words(state, spot.row, language)
+    words = named_words(state, spot, language)
     expected = predicted_by(sentence, words, spot.column)
     if expected == (words[""][spot.column]?.as_sound() else "∅") { return none }
     Failure {
@@ -41,9 +42,8 @@ fn failures_of(sentence: Str, state: App, ancestor: Str, language: Size) -> List
 
 // The words whose outcome is in no other row.
 fn lone_words(state: App, ancestor: Str, language: Size) -> List<Text> {
-  outcomes = attested_spots(state, ancestor, language).map(spot => {
-    (spot, named_words(state, spot.row, language)[""][spot.column])
-  })
+  outcomes = attested_spots(state, ancestor, language)
+    .map(spot => { (spot, named_words(state, spot, language)[""][spot.column]) })
 
   outcomes
     .filter(
@@ -55,7 +55,7 @@ fn lone_words(state: App, ancestor: Str, language: Size) -> List<Text> {
 // How each symbol that's in no class should be listed, as in "[X] in A's Xka ‘m1’".
 fn unknown_lines(sentence: Str, state: App, ancestor: Str, language: Size) -> List<Text> {
   attested_spots(state, ancestor, language).flat_map(spot => {
-    words = named_words(state, spot.row, language)
+    words = named_words(state, spot, language)
     unknown_symbols(sentence, words, spot.column).map(((symbol, name)) => {
       owner = match name {
         "" => ""
@@ -64,7 +64,13 @@ fn unknown_lines(sentence: Str, state: App, ancestor: Str, language: Size) -> Li
       }
 
       meaning = state.study.rows[spot.row].meaning
-      "[{symbol}] in {owner}{spelled_at(words[name], spot.column)} ‘{meaning}’"
+      spelled = if name == "the ancestor" {
+        spelled_at(words[name], spot.column)
+      } else {
+        listed_at(state.study.value, spot, state.study.languages.find(name) else language)
+      }
+
+      "[{symbol}] in {owner}{spelled} ‘{meaning}’"
     })
   })
 }
@@ -171,6 +177,13 @@ test "an explanation is true of every word, and every exception is on every scre
   var student = Student.new(changed_study(seed))
   (_, failures) = check_reports(edit student)
   check_rows(edit student, failures)
+  check_grid(edit student, failures)
+}
+
+test "that holds with words and affixes set aside" (seed: u32) {
+  set_time_limit(120s)
+  var student = Student.new(with_asides(changed_study(seed), seed), (220, 110))
+  (_, failures) = check_reports(edit student)
   check_grid(edit student, failures)
 }
 

@@ -69,7 +69,7 @@ fn row_runs(state: App, index: Size) -> List<Run> {
   reconstruction = if form.is_empty() { "" } else { "*{look.spelled(form)}" }
   runs.append(look.padded([run(reconstruction, look.ancestral)], look.column_width))
   for entry in row.words[state.first_language..] {
-    word = if entry is some(found) { run(found.text()) } else { run("?", muted) }
+    word = if entry is some(found) { run(found.listed_text()) } else { run("?", muted) }
     runs.append(look.padded([word], look.column_width))
   }
 

@@ -2,6 +2,7 @@
 import extra/term_ui as ui
 import ./app { App }
 import ./columns { Spot }
+import ./helpers { counted_cell, plain_reason }
 import ./reader { NamedWords, nearest }
 import ./study { Study }
 import ./view
@@ -40,12 +41,18 @@ pub fn cells_of(list: Study, row: Size, language: Size) -> List<Cell?>? {
   })
 }
 
-pub fn named_words(state: App, row: Size, own: Size) -> NamedWords {
-  form = state.findings.forms[row]
+// The same, but none too if the word is set aside in this column.
+pub fn cells_at(list: Study, spot: Spot, language: Size) -> List<Cell?>? {
+  _ = try counted_cell(list.rows[spot.row].words[language], spot.column)
+  cells_of(list, spot.row, language)
+}
+
+pub fn named_words(state: App, spot: Spot, own: Size) -> NamedWords {
+  form = state.findings.forms[spot.row]
   var words: NamedWords = Map.of_pairs([("the ancestor", form)])
   for language, name in state.study.languages {
     words[if language == own { "" } else { name }] =
-      cells_of(state.study.value, row, language) else List.filled(form.size, none)
+      cells_at(state.study.value, spot, language) else List.filled(form.size, none)
   }
 
   words
@@ -61,17 +68,33 @@ pub fn spelled_at(cells: [Cell?], column: Size) -> Text {
     .join("")
 }
 
+// A language's word as the lists spell it, with brackets around what's set aside. It has a dash
+// only for a gap that counts in this column.
+pub fn listed_at(list: Study, spot: Spot, language: Size) -> Text {
+  found = list.rows[spot.row].words[language] else return "?"
+  List
+    .filled_by(max(found.cells.size, spot.column + 1), at => {
+      is_aside = plain_reason(found, at) is not none
+      match found.cell(at) {
+        :sound(sound) => if is_aside { "({sound})" } else { sound }
+        :gap => if at == spot.column and not is_aside { "-" } else { "" }
+      }
+    })
+    .join("")
+    .replace(")(", "")
+}
+
 // How a word should be listed, as in "ki ‘kilo’ #_i".
 pub fn word_text(list: Study, spot: Spot, language: Size) -> Text {
-  cells = cells_of(list, spot.row, language) else panic("a missing word can't be listed")
+  cells = cells_at(list, spot, language) else panic("a missing word can't be listed")
   previous = nearest(cells, spot.column, -1) else "?"
   next = nearest(cells, spot.column, 1) else "?"
-  "{spelled_at(cells, spot.column)} ‘{list.rows[spot.row].meaning}’ {previous}_{next}"
+  "{listed_at(list, spot, language)} ‘{list.rows[spot.row].meaning}’ {previous}_{next}"
 }
 
 // How an exception should be listed, as in "ki ‘kilo’ #_i has k, not s".
 pub fn exception_text(list: Study, spot: Spot, language: Size, expected: Text?) -> Text {
-  cells = cells_of(list, spot.row, language) else panic("a missing word can't be an exception")
+  cells = cells_at(list, spot, language) else panic("a missing word can't be an exception")
   "{word_text(list, spot, language)} has {cells[spot.column]?.as_sound() else "∅"}"
     + if expected is some(sound) { ", not {sound}" } else { "" }
 }

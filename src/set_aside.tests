@@ -57,7 +57,9 @@ test "a word is missing in its suffix's columns, but a gap before the suffix is 
   var student = student_of("{with_suffix}u")
   _ = student.press("]]lll(")
   expect student.patterns().filter(line => line.contains(" : u")) == ["? : u one_off 1"]
+  expect student.press("").has("three pat(elo) fatu")
   expect student.press(" ").has("A p a t - (e l o) suffix")
+  expect student.press("").has("three pat-(elo) fatu")
   expect student.patterns().filter(line => line.contains(" : u")) == ["- : u one_off 1"]
 }
 
@@ -79,6 +81,8 @@ test "a prefix goes before the stems, and outlasts the word's being set aside" {
   expect student.press("jb").has("B (t a t a l i) loan")
   student.expect_refusal("llll(", "wholly set aside")
   expect student.press("b").has("B (t a) t a l i prefix")
+  expect student.press("").has("one tali (ta)tali")
+  expect student.press("4").has("~ one *???? tali (ta)tali")
 }
 
 test "setting aside is refused on a missing word, and says when other rows lose an ancestor" {

@@ -45,14 +45,35 @@ pub fn Word.sounds(self) -> List<Sound> { @cells.filter_map(cell => cell.as_soun
 
 // The sounds that aren't set aside.
 pub fn Word.counted_sounds(self) -> List<Sound> {
-  if @asides.whole is not none { return [] }
-  var sounds = @sounds()
-  sounds.truncate(sounds.size - @asides.suffix)
-  sounds.remove_range(0, @asides.prefix)
-  sounds
+  if @asides.whole is none { @stem() } else { [] }
 }
 
 pub fn Word.text(self) -> Text { @sounds().join("") }
+
+// The prefix and the suffix in their brackets. Each is empty if there's none.
+pub fn Word.affix_texts(self) -> (Text, Text) {
+  sounds = @sounds()
+  (bracketed(sounds.first_items(@asides.prefix)), bracketed(sounds.last_items(@asides.suffix)))
+}
+
+fn bracketed(sounds: [Sound]) -> Text {
+  if sounds.is_empty() { "" } else { "({sounds.join("")})" }
+}
+
+fn Word.stem(self) -> List<Sound> {
+  sounds = @sounds()
+  copy sounds[@asides.prefix..sounds.size - @asides.suffix]
+}
+
+pub fn Word.text_with_affixes(self) -> Text {
+  (prefix, suffix) = @affix_texts()
+  "{prefix}{@stem().join("")}{suffix}"
+}
+
+// The word as lists show it, such as (pero) or (ta)tali.
+pub fn Word.listed_text(self) -> Text {
+  if @asides.whole is none { @text_with_affixes() } else { "({@text()})" }
+}
 
 pub fn Word.cell(self, column: Size) -> Cell {
   if column < @cells.size { @cells[column] } else { :gap }
