@@ -54,6 +54,11 @@ pub fn App.new(take opened: Study) -> App {
 
 pub fn App.row(self) -> Frozen<Row> { @study.rows[@cursor.row] }
 
+// Whether a row has a word that counts, and an ancestor in every column.
+pub fn App.is_reconstructed(self, row: Size) -> Bool {
+  @study.rows[row].word_count() > 0 and not @findings.forms[row].has(none)
+}
+
 // Puts the cursor as near to a cell as the table allows.
 pub fn App.go_to(edit self, row: Int, language: Int, column: Int) {
   index = row.clamp(0, @study.rows.size - 1)

@@ -7,6 +7,7 @@ import ./findings { Development, Hypothesis }
 import ./look { muted, run, strong }
 import ./columns { Spot }
 import ./search
+import ./study { Aside }
 import ./verdict { Exception, Unclassed }
 import ./wording { account_text, sound_text }
 
@@ -50,10 +51,9 @@ pub fn show(edit state: App, lines: [Line]) {
 
 // Shows whether a row has an exception, has a one-off column, or is finished.
 pub fn row_mark(state: App, row: Size) -> Run {
-  form = state.findings.forms[row]
   if not state.findings.exceptions_by_row[row].is_empty() { return run("✗ ", look.wrong) }
   if state.patterns.first_one_off(row) is not none { return run("~ ", look.doubtful) }
-  if form.is_empty() or form.has(none) { run("  ") } else { run("✓ ", look.right) }
+  if state.is_reconstructed(row) { run("✓ ", look.right) } else { run("  ") }
 }
 
 pub fn example_line(state: App, spot: Spot) -> List<Run> {
@@ -76,6 +76,19 @@ pub fn exception_runs(state: App, exception: Exception, language: Size) -> List<
   expected = if exception.expected is some(cell) { ", not {sound_text(cell)}" } else { "" }
   word_runs(state, exception.spot, language)
     + [run(" has {sound_text(exception.found)}{expected}", look.wrong)]
+}
+
+// As in "B: (pa) ‘four’ loan".
+pub fn aside_runs(state: App, index: Size, aside: Aside) -> List<Run> {
+  row = state.study.rows[index]
+  found = row.words[aside.language] else panic("a missing word can't be set aside")
+  is_affix = aside.reason is :prefix | :suffix
+  [
+    run("{state.study.languages[aside.language]}: ", muted),
+    run(if is_affix { found.text_with_affixes() } else { found.listed_text() }),
+    run(" ‘{row.meaning}’ "),
+    run(aside.reason.name, muted),
+  ]
 }
 
 fn unclassed_runs(state: App, found: Unclassed, language: Size) -> List<Run> {

@@ -7,7 +7,7 @@ import ./screen_reader {
   Student, cells_at, cells_of, down, exception_text, listed_at, named_words, spelled_at, word_text,
 }
 import ./study { Study }
-import ./word { Cell }
+import ./word { Asides, Cell }
 
 data Failure { ancestor: Text, spot: Spot, language: Size, text: Text }
 
@@ -135,10 +135,40 @@ fn check_reports(edit student: Student) -> (List<Text>, List<Failure>) {
   (shown, failures)
 }
 
+// The lines for what's set aside in a row. An affix's line shows the affix, even while its word is
+// wholly set aside.
+fn aside_lines(list: Study, row: Size) -> List<Text> {
+  var lines = List<Text>()
+  for language, entry in list.rows[row].words {
+    Asides { whole, prefix, suffix } = entry?.asides else continue
+    var sounds = entry?.sounds() else continue
+    (name, meaning) = (list.languages[language], list.rows[row].meaning)
+    if whole is some(reason) {
+      lines.push("{name}: ({sounds.join("")}) ‘{meaning}’ {reason.name}")
+    }
+
+    if suffix > 0 {
+      sounds.insert(sounds.size - suffix, "(")
+      sounds.push(")")
+    }
+
+    if prefix > 0 {
+      sounds.insert(prefix, ")")
+      sounds.insert(0, "(")
+    }
+
+    for (size, reason) in [(prefix, "prefix"), (suffix, "suffix")] {
+      if size > 0 { lines.push("{name}: {sounds.join("")} ‘{meaning}’ {reason}") }
+    }
+  }
+
+  lines
+}
+
 fn check_rows(edit student: Student, failures: [Failure]) {
   lines = student.press("4")
   expect lines[1].contains(", with {failures.size} exception")
-  var at = 3
+  var at = 3, aside_count = 0
   for index, row in student.state.study.rows {
     own = failures.filter(failure => failure.spot.row == index).map(failure => {
       "*{failure.ancestor} in {student.state.study.languages[failure.language]}: {failure.text}"
@@ -147,8 +177,15 @@ fn check_rows(edit student: Student, failures: [Failure]) {
     expect lines[at].words().has(row.meaning) and lines[at].starts_with("✗") == not own.is_empty()
     expect lines[at + 1..][..own.size] == own
     at += 1 + own.size
+
+    asides = aside_lines(student.state.study.value, index)
+    expect lines[at..][..asides.size] == asides
+    at += asides.size
+    aside_count += asides.size
   }
 
+  expect lines[1].contains(", and {aside_count} set aside ") or aside_count == 0
+  expect lines[1].contains("set aside") == (aside_count > 0)
   expect lines[at].is_empty()
 }
 
@@ -182,8 +219,9 @@ test "an explanation is true of every word, and every exception is on every scre
 
 test "that holds with words and affixes set aside" (seed: u32) {
   set_time_limit(120s)
-  var student = Student.new(with_asides(changed_study(seed), seed), (220, 110))
+  var student = Student.new(with_asides(changed_study(seed), seed), (220, 140))
   (_, failures) = check_reports(edit student)
+  check_rows(edit student, failures)
   check_grid(edit student, failures)
 }
 

@@ -1,4 +1,5 @@
-// The screen that shows every row with its reconstruction, and with its exceptions below it.
+// The screen that shows every row with its reconstruction. Below it are its exceptions, and what's
+// set aside in it.
 import unicode
 import extra/term_ui as ui
 import extra/tui { Run }
@@ -25,13 +26,13 @@ pub fn show(edit state: App) {
 }
 
 // A list can't scroll within one item, so each exception is an item of its own. A row's lines count
-// from 0, which has its words, and its exceptions follow.
+// from 0, which has its words. Its exceptions follow, and then what's set aside.
 data Item { row: Size, line: Size }
 
 fn row_list(edit state: App) {
   var items = List<Item>(), current = 0
   for row, exceptions in state.findings.exceptions_by_row {
-    for line in 0..=exceptions.size {
+    for line in 0..=exceptions.size + state.study.rows[row].asides().size {
       if row == state.cursor.row and line <= state.detail { current = items.size }
       items.push(Item { row, line })
     }
@@ -39,10 +40,14 @@ fn row_list(edit state: App) {
 
   selected = ui.list("rows", items.size, current, index => {
     Item { row, line } = items[index]
+    exceptions = state.findings.exceptions_by_row[row]
     if line == 0 {
       look.line(row_runs(state, row))
+    } else if line <= exceptions.size {
+      ui.styled_text(exception_line(state, exceptions[line - 1]))
     } else {
-      ui.styled_text(exception_line(state, state.findings.exceptions_by_row[row][line - 1]))
+      aside = state.study.rows[row].asides()[line - 1 - exceptions.size]
+      ui.styled_text([run("    ")] + report.aside_runs(state, row, aside))
     }
   })
 
@@ -54,9 +59,13 @@ fn row_list(edit state: App) {
 
 fn summary(state: App) -> Text {
   rows = state.study.rows.count(row => row.word_count() > 0)
-  done = state.findings.forms.count(form => not form.is_empty() and not form.has(none))
+  done = List
+    .filled_by(state.study.rows.size, row => state.is_reconstructed(row))
+    .count(is_done => is_done)
   exceptions = state.findings.exceptions_by_row.sum(row => row.size)
+  asides = state.study.rows.sum(row => row.asides().size)
   "{done} of {rows.with_noun("row", "rows")} reconstructed, with {exceptions.with_noun("exception", "exceptions")}"
+    + if asides == 0 { "" } else { ", and {asides} set aside" }
 }
 
 fn row_runs(state: App, index: Size) -> List<Run> {
@@ -66,7 +75,7 @@ fn row_runs(state: App, index: Size) -> List<Run> {
     report.row_mark(state, index),
     run(unicode.fit(row.meaning, meaning_width - 1) + " "),
   ]
-  reconstruction = if form.is_empty() { "" } else { "*{look.spelled(form)}" }
+  reconstruction = if row.word_count() == 0 { "" } else { "*{look.spelled(form)}" }
   runs.append(look.padded([run(reconstruction, look.ancestral)], look.column_width))
   for entry in row.words[state.first_language..] {
     word = if entry is some(found) { run(found.listed_text()) } else { run("?", muted) }

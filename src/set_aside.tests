@@ -1,6 +1,6 @@
 // These tests set words and affixes aside by their keys, and read the screens as a student would.
 import ./look
-import ./screen_reader { Student }
+import ./screen_reader { Student, down }
 import ./word_list
 
 // The rows are as a word list has them, with spaces between.
@@ -38,6 +38,33 @@ test "an unrelated word makes no patterns until it's taken back" {
   expect student.press("ll").has("Every sound here is set aside.")
   expect student.press("b").has("C (k u m) loan")
   expect student.press("b").has("C k u m") and student.patterns() == before
+}
+
+test "the Rows screen lists and counts what's set aside" {
+  var student = student_of(with_unrelated)
+  lines = student.press("]]jjo4")
+  expect lines[1].contains(" 0 of 3 rows reconstructed, with 0 exceptions, and 1 set aside ─")
+  expect lines[5..7] == ["three *?? pa fa (kum)", "C: (kum) ‘three’ unrelated"]
+  expect student.press("1b4")[6] == "C: (kum) ‘three’ loan"
+  expect student.press("1b4")[1].contains(" with 0 exceptions ─")
+}
+
+test "a row with all its words set aside is like one with none, and isn't finished" {
+  var student = student_of("one,pa,fa two,pi,fi")
+  lines = student.press("bjo4")
+  expect lines[1].contains(" 0 of 1 row reconstructed, with 0 exceptions, and 2 set aside ")
+  expect lines[3] == "one (pa) (fa)"
+}
+
+test "on a small screen, the arrows reach all that's set aside" {
+  var student = student_of("one,tatali,tatali,tatali", (80, 7))
+  var seen = student.press(")lllll(hhhhhbj".repeat(3) + "4")
+  for _ in 0..9 { seen.extend(student.press(down)) }
+  for name in ["A", "B", "C"] {
+    for line in ["(tatali) ‘one’ loan", "(t)atal(i) ‘one’ prefix", "(t)atal(i) ‘one’ suffix"] {
+      expect seen.any(shown => shown.starts_with("{name}: {line}"))
+    }
+  }
 }
 
 const with_suffix = "one,pat,fat two,pit,fit three,patelo,fat"

@@ -108,6 +108,30 @@ pub fn Row.word_count_in(self, column: Size) -> Size {
   @words.count(entry => entry is some(found) and found.reason_at(column) is none)
 }
 
+// A word that's set aside, or one of its affixes.
+pub data Aside { language: Size, reason: Reason }
+
+// All that's set aside in the row, which takes in the affixes of a word that's wholly set aside.
+pub fn Row.asides(self) -> List<Aside> {
+  claim every language, entry in @words {
+    if entry is some(found) {
+      (if found.asides.whole is some(reason) { result.has(Aside { language, reason }) })
+        and (found.asides.prefix == 0 or result.has(Aside { language, reason: :prefix }))
+        and (found.asides.suffix == 0 or result.has(Aside { language, reason: :suffix }))
+    }
+  }
+
+  var all = List<Aside>()
+  for language, entry in @words {
+    asides = entry?.asides else continue
+    if asides.whole is some(reason) { all.push(Aside { language, reason }) }
+    if asides.prefix > 0 { all.push(Aside { language, reason: :prefix }) }
+    if asides.suffix > 0 { all.push(Aside { language, reason: :suffix }) }
+  }
+
+  all
+}
+
 // Whether two rows differ in nothing but their gaps and what's set aside.
 spec fn has_same_words(a: Row, b: Row) -> Bool {
   a.meaning == b.meaning
