@@ -82,6 +82,16 @@ test "work is saved beside the list, and can be carried on" with scenarios {
   })
 }
 
+test "a suffix and the gap before it are there when the work is carried on" with scenarios {
+  scenarios.run(main, autostart: false, () => {
+    write_file("words.csv", "meaning,A,B\none,pat,fat\ntwo,pit,fit\nthree,patelo,fatu\n")
+    quit_after(start("words.csv", "three"), "]]lll( q")
+    program = start("words.work.tsv", "three")
+    press(program, "]]", "p  a  t  - (e  l  o) suffix")
+    press(program, "4", "A: pat(elo) ‘three’ suffix")
+  })
+}
+
 test "a fresh start on the same list leaves the earlier work alone" with scenarios {
   scenarios.run(main, autostart: false, () => {
     write_file("words.csv", words)

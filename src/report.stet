@@ -7,7 +7,7 @@ import ./findings { Development, Hypothesis }
 import ./look { muted, run, strong }
 import ./columns { Spot }
 import ./search
-import ./study { Aside }
+import ./study { Aside, Study }
 import ./verdict { Exception, Unclassed }
 import ./wording { account_text, sound_text }
 
@@ -21,6 +21,8 @@ pub type Line =
   | exception(Exception, language: Size)
   // A symbol that puts a language's explanation in doubt. It may be in another's word.
   | unclassed(Unclassed, language: Size)
+  // A word that's set aside in one of the sound's columns.
+  | aside(row: Size, Aside)
 
 // Enter on a line that has a word goes to that word.
 pub fn show(edit state: App, lines: [Line]) {
@@ -31,6 +33,7 @@ pub fn show(edit state: App, lines: [Line]) {
     :exception(exception, language) =>
       ui.styled_text([run("  ")] + exception_runs(state, exception, language))
     :unclassed(found, language) => ui.styled_text(unclassed_runs(state, found, language))
+    :aside(row, aside) => ui.styled_text([run("  ")] + aside_runs(state, row, aside))
   })
 
   if lines.get(state.detail) is some(line) and ui.is_pressed(:enter) {
@@ -39,6 +42,7 @@ pub fn show(edit state: App, lines: [Line]) {
       :example(spot) => state.open_word(spot, state.cursor.language)
       :lone_word(spot, language) => state.open_word(spot, language)
       :exception(exception, language) => state.open_word(exception.spot, language)
+      :aside(row, aside) => state.open_word(Spot { row, column: 0 }, aside.language)
       :unclassed(found, language) => {
         state.open_word(
           found.spot,
@@ -137,8 +141,20 @@ spec fn lists_exceptions(lines: [Line], development: Development) -> Bool {
   }
 }
 
+// Whether every word that's set aside in one of the sound's columns has a line, with its reason.
+spec fn lists_asides(lines: [Line], list: Study, hypothesis: Hypothesis) -> Bool {
+  every example in hypothesis.examples {
+    every language in 0..list.languages.size {
+      if list.rows.get(example.spot.row)?.reason_at(language, example.spot.column) is some(reason) {
+        lines.has(Line.aside(example.spot.row, Aside { language, reason }))
+      }
+    }
+  }
+}
+
 pub fn hypothesis_lines(state: App, hypothesis: Hypothesis) -> List<Line> {
   claim every development in hypothesis.developments { lists_exceptions(result, development) }
+  claim lists_asides(result, state.study.value, hypothesis)
 
   var lines = List<Line>()
   for development in hypothesis.developments {
@@ -146,7 +162,25 @@ pub fn hypothesis_lines(state: App, hypothesis: Hypothesis) -> List<Line> {
     lines.append(support_lines(state, development))
   }
 
-  lines + pattern_lines(state, hypothesis)
+  lines + pattern_lines(state, hypothesis) + set_aside_lines(state.study.value, hypothesis)
+}
+
+// A word is listed once for each reason, however many of the columns that covers.
+fn set_aside_lines(list: Study, hypothesis: Hypothesis) -> List<Line> {
+  claim lists_asides(result, list, hypothesis)
+
+  var found = Set<(Size, Aside)>()
+  for example in hypothesis.examples {
+    Spot { row, column } = example.spot
+    for language in 0..list.languages.size {
+      if list.rows[row].reason_at(language, column) is some(reason) {
+        found.add((row, Aside { language, reason }))
+      }
+    }
+  }
+
+  if found.is_empty() { return [] }
+  [Line.prose([run("Set aside:", strong)])] + found.map(((row, aside)) => Line.aside(row, aside))
 }
 
 fn pattern_lines(state: App, hypothesis: Hypothesis) -> List<Line> {

@@ -1,6 +1,6 @@
 // These tests read the report on each ancestral sound, hold its sentences against the words, and
 // then look for the words that they fail for on every screen.
-import ./helpers { changed_study, study_of, with_asides }
+import ./helpers { changed_study, plain_reason, study_of, with_asides }
 import ./patterns
 import ./reader { predicted_by, unknown_symbols }
 import ./screen_reader {
@@ -119,6 +119,29 @@ fn check_language(lines: [Text], state: App, ancestor: Str, language: Size) -> L
   failures
 }
 
+// The report ends with each word that's set aside in one of the sound's columns, and has no others.
+fn check_asides(lines: [Text], state: App, ancestor: Str) {
+  list = state.study.value
+  var expected = List<Text>()
+  for row, form in state.findings.forms {
+    for column, cell in form {
+      if cell != :sound(ancestor) { continue }
+      for language, entry in list.rows[row].words {
+        reason = plain_reason(entry else continue, column) else continue
+        word = listed_at(list, Spot { row, column }, language)
+        expected.push_unique(
+          "{list.languages[language]}: {word} ‘{list.rows[row].meaning}’ {reason}"
+        )
+      }
+    }
+  }
+
+  body = lines[..lines.size - 3].filter(line => not line.is_empty())
+  start = body.find("Set aside:")
+  expect (start is none) == expected.is_empty()
+  if start is some(at) { expect body[at + 1..] == expected }
+}
+
 // Goes through the sounds on screen 3. Returns what it showed, and the words that were exceptions.
 fn check_reports(edit student: Student) -> (List<Text>, List<Failure>) {
   sounds = student.state.findings.forms.flat_map(form => form.filter_map(cell => cell?.as_sound()))
@@ -128,6 +151,7 @@ fn check_reports(edit student: Student) -> (List<Text>, List<Failure>) {
     own = [0, 1, 2].flat_map(language => check_language(lines, student.state, ancestor, language))
     expect lines[1].contains("*{ancestor} is ")
     expect lines[1].contains(" is unexplained") == not own.is_empty()
+    check_asides(lines, student.state, ancestor)
     shown.extend(lines)
     failures.extend(own)
   }

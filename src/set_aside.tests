@@ -1,6 +1,7 @@
 // These tests set words and affixes aside by their keys, and read the screens as a student would.
 import ./look
 import ./screen_reader { Student, down }
+import ./study { Place }
 import ./word_list
 
 // The rows are as a word list has them, with spaces between.
@@ -67,6 +68,30 @@ test "on a small screen, the arrows reach all that's set aside" {
   }
 }
 
+// The lines of the report that's in view, down to the last that has anything on it.
+fn Student.report(edit self, keys: Str) -> List<Text> {
+  lines = @press(keys)
+  lines[1..lines.size - 3].filter(line => not line.is_empty())
+}
+
+test "a loan is no exception, but its sound's report still ends with it" {
+  var student = student_of("one,pa,fa two,pi,fi three,pu,fu four,pa,pa")
+  before = student.report("*1]]]*13")
+  expect before[0].contains("*p is unexplained") and before.has("pa ‘four’ #_a has p, not f")
+
+  report = student.report("1jb3")
+  expect report[0].contains(" *p is regular: 1 pattern, 4 examples ") and report.has("✓ B: *p > f")
+  expect report.last_items(2) == ["Set aside:", "B: (pa) ‘four’ loan"]
+  expect student.message("1e") == "There are no exceptions."
+  expect student.report("u3") == before
+}
+
+test "Enter on a word that a report lists as set aside goes to that word" {
+  var student = student_of("one,pa,fa two,pi,fi three,pa,pa")
+  _ = student.press("*1]]jb[[k3\t\x1b[F\r")
+  expect student.state.screen is :align and student.state.cursor == Place { row: 2, language: 1 }
+}
+
 const with_suffix = "one,pat,fat two,pit,fit three,patelo,fat"
 
 test "a suffix makes no losses, and can be moved and taken back" {
@@ -78,6 +103,19 @@ test "a suffix makes no losses, and can be moved and taken back" {
   expect student.press("l(").has("A p a t e (l o) suffix")
   expect student.patterns() == (stems + ["e : - one_off 1"]).sorted()
   expect student.press("(").has("A p a t e l o") and student.patterns() == before
+}
+
+test "a suffix with columns to itself adds nothing to the ancestor, and is in no report" {
+  var student = student_of(with_suffix)
+  expect student.press("]]lll([[*1l*1l*1]l*14")[5..7]
+    == ["✓ three *pat pat(elo) fat", "A: pat(elo) ‘three’ suffix"]
+  expect student.state.findings.hypotheses.size == 4
+  for key in ["3", down, down, down] { expect not student.report(key).has("Set aside:") }
+}
+
+test "a report lists a suffix that shares a column with its sound" {
+  var student = student_of("{with_suffix}u")
+  expect student.report("]]lll(*13").last_items(2) == ["Set aside:", "A: pat(elo) ‘three’ suffix"]
 }
 
 test "a word is missing in its suffix's columns, but a gap before the suffix is a gap" {
