@@ -1,4 +1,5 @@
 // These tests set words and affixes aside by their keys, and read the screens as a student would.
+import ./invent
 import ./look
 import ./screen_reader { Student, down }
 import ./study { Place }
@@ -192,4 +193,34 @@ test "b and o can still be typed as ancestors" {
   sound = each("b", "o")
   lines = student.press("*{sound}\r")
   expect lines.has("A p a t") and lines.has("*ancestor {sound} ? ?")
+}
+
+// The lines of an invented family's solution that are about what's set aside.
+fn Student.solution(edit self, keys: Str) -> List<Text> {
+  lines = @press("{keys}S").filter(line => line.contains("the loan") or line.contains("wasn't"))
+  _ = @press("S")
+  lines
+}
+
+test "the solution says whether the loan is set aside, and names any other word that is" {
+  var student = Student.new(invent.family(3).puzzle(), (78, 30))
+  key = each("b", "o")
+  expect student.solution("") == ["You didn't set aside the loan."]
+
+  // These are Kessic's word for ‘water’, and then Aruvan's for ‘root’.
+  other = "Kessic's word for ‘water’, (ia), wasn't borrowed."
+  expect student.solution("jj{key}") == ["You didn't set aside the loan.", other]
+  expect student.solution("kk{"]".repeat(12)}l(") == ["You didn't set aside the loan.", other]
+  expect student.state.row().words[0]?.listed_text() == "u(talu)"
+  expect student.solution(key) == ["You set aside the loan.", other]
+
+  var reopened = Student.new(word_list.read(word_list.write(student.state.study.value)), (78, 30))
+  expect reopened.solution("") == ["You set aside the loan.", other]
+}
+
+test "setting aside all of a row's words doesn't give its ancestor away" {
+  var student = Student.new(invent.family(3).puzzle(), (80, 40))
+  screen = student.press("bjbjbjbS").join("\n")
+  expect student.state.row().word_count() == 0
+  expect screen.contains("You have 0 of the 48") and not screen.contains("’ was *")
 }
