@@ -1,6 +1,6 @@
 // Works out all that the screens show from a study. Its claims go from the table to the findings.
 import ./columns { Spot, label_at }
-import ./findings { Findings, RowException, has_example }
+import ./findings { Findings, RowException, has_example, ignores_asides }
 import ./patterns { Patterns }
 import ./study { Study, has_sound_in }
 import ./word { Cell }
@@ -51,6 +51,9 @@ pub fn analyze(list: Study) -> Analysis {
       }
     }
   }
+
+  // A word is never evidence or an exception where it's set aside.
+  claim every hypothesis in result.findings.hypotheses { ignores_asides(hypothesis, list) }
 
   gathered = patterns.gather(list)
   tested = findings.test_proposals(list, gathered)

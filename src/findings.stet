@@ -137,6 +137,8 @@ pub fn test_proposals(list: Study, gathered: Patterns) -> Findings {
     }
   }
 
+  claim every hypothesis in result.hypotheses { ignores_asides(hypothesis, list) }
+
   ancestors = gathered.all.map(pattern => ancestor_of(pattern, list, gathered))
   forms: List<List<Cell?>> = gathered.by_spot.map(columns => columns.map(entry => {
     if entry is some(position) { ancestors[position] } else { :gap }
@@ -156,6 +158,31 @@ pub fn test_proposals(list: Study, gathered: Patterns) -> Findings {
 pub spec fn has_example(hypothesis: Hypothesis, spot: Spot, list: Study) -> Bool {
   spot.row < list.rows.size and any example in hypothesis.examples {
     example.spot == spot and is_column_of(example.reflexes, list.rows[spot.row].value, spot.column)
+  }
+}
+
+spec fn counts_at(list: Study, spot: Spot, language: Int) -> Bool {
+  spot.row < list.rows.size and not is_aside_in(list.rows[spot.row].value, language, spot.column)
+}
+
+// Whether no example has a sound or a gap that's set aside, and no exception does.
+pub spec fn ignores_asides(hypothesis: Hypothesis, list: Study) -> Bool {
+  (every example in hypothesis.examples {
+    every language, reflex in example.reflexes {
+      reflex is none or counts_at(list, example.spot, language)
+    }
+  })
+    and every each in hypothesis.developments {
+      every exception in each.verdict.exceptions { counts_at(list, exception.spot, each.language) }
+    }
+}
+
+// Whether each exception is a word that the language has in one of the examples.
+spec fn has_real_exceptions(development: Development, examples: [Example]) -> Bool {
+  every exception in development.verdict.exceptions {
+    any example in examples {
+      example.spot == exception.spot and example.reflexes.get(development.language) is some(some(_))
+    }
   }
 }
 
@@ -226,10 +253,18 @@ fn test_ancestor(
       and every example in result.examples { is_covered(example, each.verdict, each.language) }
   }
 
+  claim ignores_asides(result, list)
+
   spots = positions
     .flat_map(position => gathered.all[position].spots)
     .sorted_by(spot => (spot.row, spot.column))
   examples = spots.map(spot => example_at(spot, list, forms[spot.row]))
+  prove every example in examples {
+    every language, reflex in example.reflexes {
+      reflex is none or counts_at(list, example.spot, language)
+    }
+  }
+
   Hypothesis {
     ancestor,
     patterns: positions,
@@ -284,7 +319,8 @@ fn developments(ancestor: Cell, examples: [Example], language_count: Size) -> Li
   // Every language that has any of the words is judged on all of them.
   claim every language in 0..language_count {
     every example in examples {
-      example.reflexes[language] is none or any each in result { each.language == language }
+      example.reflexes.get(language) is not some(some(_))
+        or any each in result { each.language == language }
     }
   }
 
@@ -292,6 +328,8 @@ fn developments(ancestor: Cell, examples: [Example], language_count: Size) -> Li
   claim every each in result {
     every example in examples { is_covered(example, each.verdict, each.language) }
   }
+
+  claim every each in result { has_real_exceptions(each, examples) }
 
   var found = List<Development>()
   for language in 0..language_count {
@@ -310,6 +348,7 @@ fn develop(ancestor: Cell, examples: [Example], language: Size) -> Development {
   // Whatever the search proposed, it has been judged against all the examples.
   claim result.language == language
   claim result.verdict == judge(result.verdict.account, examples, language)
+  claim has_real_exceptions(result, examples)
   claim every example in examples { is_covered(example, result.verdict, language) }
   claim every other in result.alternatives {
     other.is_explanation() and other == judge(other.account, examples, language)

@@ -170,9 +170,19 @@ fn set_aside_lines(list: Study, hypothesis: Hypothesis) -> List<Line> {
   claim lists_asides(result, list, hypothesis)
 
   var found = Set<(Size, Aside)>()
-  for example in hypothesis.examples {
+  for at, example in hypothesis.examples {
+    invariant every done in hypothesis.examples[..at] {
+      every language in 0..list.languages.size { has_aside(found, list, done.spot, language) }
+    }
+
     Spot { row, column } = example.spot
     for language in 0..list.languages.size {
+      invariant every done in hypothesis.examples[..at] {
+        every any_one in 0..list.languages.size { has_aside(found, list, done.spot, any_one) }
+      }
+
+      invariant every done in 0..language { has_aside(found, list, example.spot, done) }
+
       if list.rows[row].reason_at(language, column) is some(reason) {
         found.add((row, Aside { language, reason }))
       }
@@ -180,7 +190,14 @@ fn set_aside_lines(list: Study, hypothesis: Hypothesis) -> List<Line> {
   }
 
   if found.is_empty() { return [] }
-  [Line.prose([run("Set aside:", strong)])] + found.map(((row, aside)) => Line.aside(row, aside))
+  [Line.prose([run("Set aside:", strong)])]
+    + found.keys().map(((row, aside)) => Line.aside(row, aside))
+}
+
+spec fn has_aside(found: Set<(Size, Aside)>, list: Study, spot: Spot, language: Size) -> Bool {
+  if list.rows.get(spot.row)?.reason_at(language, spot.column) is some(reason) {
+    found.has((spot.row, Aside { language, reason }))
+  }
 }
 
 fn pattern_lines(state: App, hypothesis: Hypothesis) -> List<Line> {

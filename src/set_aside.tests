@@ -1,4 +1,6 @@
 // These tests set words and affixes aside by their keys, and read the screens as a student would.
+import random
+import ./helpers { changed_study }
 import ./invent
 import ./look
 import ./screen_reader { Student, down }
@@ -223,4 +225,40 @@ test "setting aside all of a row's words doesn't give its ancestor away" {
   screen = student.press("bjbjbjbS").join("\n")
   expect student.state.row().word_count() == 0
   expect screen.contains("You have 0 of the 48") and not screen.contains("’ was *")
+}
+
+// Takes back all that's set aside in the word under the cursor, each by the key that set it aside.
+fn Student.take_back(edit self) {
+  Place { row, language, .. } = @state.cursor
+  found = copy @state.study.rows[row].words[language] else return
+  if found.asides.whole is some(reason) {
+    _ = @press(if reason is :loan { "b" } else { "o" })
+  }
+
+  home = "h".repeat(@state.row().width())
+  if found.prefix_end() is some(end) { _ = @press("{home}{"l".repeat(end - 1)})") }
+  if found.suffix_start() is some(start) { _ = @press("{home}{"l".repeat(start)}(") }
+}
+
+test "setting aside moves no sound or gap, and taking it all back restores every finding" (
+  seed: u32,
+) {
+  set_time_limit(120s)
+  var rng = random.new(seed), student = Student.new(changed_study(seed), (80, 12))
+  before = copy student.state
+  keys = ["j", "j", "]", "h", "l", "l", "b", "o", "(", "(", ")", ")"]
+  _ = student.press(List.filled_by(30, _ => keys[rng.below(keys.size)]).join(""))
+  for index, row in student.state.study.rows {
+    expect row.words.map(entry => entry?.cells)
+      == before.study.rows[index].words.map(entry => entry?.cells)
+  }
+
+  cursor = student.state.cursor
+  for _ in 0..=cursor.row * 3 + cursor.language {
+    student.take_back()
+    _ = student.press("k")
+  }
+
+  expect student.state.study == before.study
+  expect student.state.patterns == before.patterns and student.state.findings == before.findings
 }

@@ -141,15 +141,25 @@ spec fn has_same_words(a: Row, b: Row) -> Bool {
 
 fn sounds(entry: Word?) -> List<Sound>? { entry.map(found => found.sounds()) }
 
+spec fn has_same_asides(a: Row, b: Row) -> Bool {
+  a.words.size == b.words.size
+    and every language in 0..a.words.size { a.words[language]?.asides == b.words[language]?.asides }
+}
+
+spec fn has_same_cells(a: Row, b: Row) -> Bool {
+  a.words.size == b.words.size
+    and every language in 0..a.words.size { a.words[language]?.cells == b.words[language]?.cells }
+}
+
 fn Row.apply(edit self, move: Move, language: Size, column: Size) -> Size? {
-  claim has_same_words(self, old self)
+  claim has_same_words(self, old self) and has_same_asides(self, old self)
 
   edit found = @words[language] else return none
   found.apply(move, column)
 }
 
 fn Row.set_gaps(edit self, gaps: [List<Size>]) {
-  claim has_same_words(self, old self)
+  claim has_same_words(self, old self) and has_same_asides(self, old self)
 
   for language in 0..@words.size {
     if edit @words[language] is some(found) { found.set_gaps(gaps[language]) }
@@ -157,7 +167,7 @@ fn Row.set_gaps(edit self, gaps: [List<Size>]) {
 }
 
 fn Row.set_aside(edit self, reason: Reason, language: Size, column: Size) {
-  claim has_same_words(self, old self)
+  claim has_same_words(self, old self) and has_same_cells(self, old self)
 
   edit found = @words[language] else fail Refusal.missing
   found.set_aside(reason, column)
@@ -193,6 +203,8 @@ pub data Place { row: Size = 0, language: Size = 0, column: Size = 0 }
 
 // Returns the column that the cursor moves to, or none if the move can't be made.
 pub fn Study.apply(edit self, move: Move, place: Place) -> Size? {
+  claim every index, row in @rows { has_same_asides(row.value, (old @rows)[index].value) }
+
   var row = @rows[place.row].value
   column = try row.apply(move, place.language, place.column)
   @rows[place.row] = Frozen.of(row)
@@ -201,6 +213,8 @@ pub fn Study.apply(edit self, move: Move, place: Place) -> Size? {
 
 // Realigns a row. For each language, `gaps` has the columns of its gaps, in order.
 pub fn Study.set_gaps(edit self, index: Size, gaps: [List<Size>]) {
+  claim every at, row in @rows { has_same_asides(row.value, (old @rows)[at].value) }
+
   var row = @rows[index].value
   row.set_gaps(gaps)
   @rows[index] = Frozen.of(row)
@@ -208,6 +222,11 @@ pub fn Study.set_gaps(edit self, index: Size, gaps: [List<Size>]) {
 
 // Sets aside the word at this place, or an affix of it, or else takes that back.
 pub fn Study.set_aside(edit self, reason: Reason, place: Place) {
+  // No sound or gap moves, and no proposal is lost, so that taking it back loses nothing.
+  claim every index, row in @rows { has_same_cells(row.value, (old @rows)[index].value) }
+  claim identical(@proposals, old @proposals)
+  claim if fails { @rows == old @rows }
+
   var row = @rows[place.row].value
   row.set_aside(reason, place.language, place.column)
   @rows[place.row] = Frozen.of(row)

@@ -28,6 +28,8 @@ pub data Asides { whole: Reason? = none, prefix: Size = 0, suffix: Size = 0 }
 
 // The gaps after the last sound aren't stored, so a word fits a row of any width.
 pub type Word { pub readonly cells: List<Cell>, pub readonly asides: Asides = Asides {} }
+  // Some sound is always left as the stem.
+  claim @asides.prefix + @asides.suffix < @cells.count(cell => cell is :sound(_))
 
 // Returns none if there are only gaps, since that isn't a word.
 pub fn Word.from_cells(cells: [Cell]) -> Word? {
@@ -136,6 +138,11 @@ pub table Refusal | message: Str {
 pub fn Word.set_aside(edit self, reason: Reason, column: Size) {
   claim @cells == old @cells
   claim if fails { @asides == old @asides }
+  claim if reason is :loan | :unrelated {
+    succeeds
+      and @asides
+        == Asides { ..old @asides, whole: if old @asides.whole == reason { none } else { reason } }
+  }
 
   if reason is :loan | :unrelated {
     @asides.whole = if @asides.whole == reason { none } else { reason }
@@ -152,6 +159,20 @@ pub fn Word.set_aside(edit self, reason: Reason, column: Size) {
     if before <= @asides.prefix { fail Refusal.no_stem }
     @asides.suffix = if @asides.suffix == after + 1 { 0 } else { after + 1 }
   }
+}
+
+// Doing the same again gives back the word as it was, unless it replaced a reason or a boundary.
+// This is here for its claim, and nothing calls it.
+pub fn is_taken_back(found: Word, reason: Reason, column: Size) -> Bool {
+  require found.asides.whole is none
+  require reason is not :prefix or found.asides.prefix == 0
+  require reason is not :suffix or found.asides.suffix == 0
+  claim result
+
+  var changed = copy found
+  changed.set_aside(reason, column) catch _ { return changed == found }
+  changed.set_aside(reason, column) catch _ { return false }
+  changed == found
 }
 
 pub type Move = insert_gap | remove_gap | shift_left | shift_right
