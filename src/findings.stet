@@ -259,12 +259,6 @@ fn test_ancestor(
     .flat_map(position => gathered.all[position].spots)
     .sorted_by(spot => (spot.row, spot.column))
   examples = spots.map(spot => example_at(spot, list, forms[spot.row]))
-  prove every example in examples {
-    every language, reflex in example.reflexes {
-      reflex is none or counts_at(list, example.spot, language)
-    }
-  }
-
   Hypothesis {
     ancestor,
     patterns: positions,

@@ -171,14 +171,10 @@ fn set_aside_lines(list: Study, hypothesis: Hypothesis) -> List<Line> {
 
   var found = Set<(Size, Aside)>()
   for at, example in hypothesis.examples {
-    invariant every done in hypothesis.examples[..at] {
-      every language in 0..list.languages.size { has_aside(found, list, done.spot, language) }
-    }
-
     Spot { row, column } = example.spot
     for language in 0..list.languages.size {
       invariant every done in hypothesis.examples[..at] {
-        every any_one in 0..list.languages.size { has_aside(found, list, done.spot, any_one) }
+        every other in 0..list.languages.size { has_aside(found, list, done.spot, other) }
       }
 
       invariant every done in 0..language { has_aside(found, list, example.spot, done) }
