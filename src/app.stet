@@ -56,7 +56,7 @@ pub fn App.row(self) -> Frozen<Row> { @study.rows[@cursor.row] }
 
 // Whether a row has a word that counts, and an ancestor in every column.
 pub fn App.is_reconstructed(self, row: Size) -> Bool {
-  @study.rows[row].word_count() > 0 and not @findings.forms[row].has(none)
+  @study.rows[row].has_words() and not @findings.forms[row].has(none)
 }
 
 // Puts the cursor as near to a cell as the table allows.

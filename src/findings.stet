@@ -2,7 +2,7 @@
 import ./columns { Spot }
 import ./patterns { Pattern, Patterns }
 import ./search
-import ./study { Study, is_aside_in, is_column_of }
+import ./study { Aside, Study, is_aside_in, is_column_of }
 import ./surroundings { around }
 import ./verdict { Account, Example, Exception, Unclassed, Verdict, is_covered, is_in_doubt, judge }
 import ./word { Cell }
@@ -73,6 +73,7 @@ pub data Findings {
   forms: List<List<Cell?>>,
   hypotheses: List<Hypothesis>,
   exceptions_by_row: List<List<RowException>>,
+  asides_by_row: List<List<Aside>>,
 }
 
 pub fn test_proposals(list: Study, gathered: Patterns) -> Findings {
@@ -137,7 +138,9 @@ pub fn test_proposals(list: Study, gathered: Patterns) -> Findings {
     }
   }
 
+  // What's set aside counts for nothing, but it's listed under its row.
   claim every hypothesis in result.hypotheses { ignores_asides(hypothesis, list) }
+  claim every index, row in list.rows { result.asides_by_row.get(index) == row.asides() }
 
   ancestors = gathered.all.map(pattern => ancestor_of(pattern, list, gathered))
   forms: List<List<Cell?>> = gathered.by_spot.map(columns => columns.map(entry => {
@@ -150,6 +153,7 @@ pub fn test_proposals(list: Study, gathered: Patterns) -> Findings {
     ancestors,
     forms,
     exceptions_by_row: exceptions_by_row(hypotheses, list.rows.size),
+    asides_by_row: list.rows.map(row => row.asides()),
     hypotheses,
   }
 }

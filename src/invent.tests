@@ -24,7 +24,7 @@ test "the right answer leaves no exception, once the loan is taken out" {
 test "a puzzle starts with no gaps, and has missing words" {
   list = family(FamilyNumber(each(0, 7, 4_294_967_295))).puzzle()
   expect list.rows.size == 48 and not list.rows.any(row => row.has_gaps())
-  expect list.rows.any(row => row.word_count() == 3)
+  expect list.rows.any(row => row.word_count_in(0) == 3)
 }
 
 test "a number always gives the same family" {

@@ -32,7 +32,7 @@ data Item { row: Size, line: Size }
 fn row_list(edit state: App) {
   var items = List<Item>(), current = 0
   for row, exceptions in state.findings.exceptions_by_row {
-    for line in 0..=exceptions.size + state.study.rows[row].asides().size {
+    for line in 0..=exceptions.size + state.findings.asides_by_row[row].size {
       if row == state.cursor.row and line <= state.detail { current = items.size }
       items.push(Item { row, line })
     }
@@ -46,7 +46,7 @@ fn row_list(edit state: App) {
     } else if line <= exceptions.size {
       ui.styled_text(exception_line(state, exceptions[line - 1]))
     } else {
-      aside = state.study.rows[row].asides()[line - 1 - exceptions.size]
+      aside = state.findings.asides_by_row[row][line - 1 - exceptions.size]
       ui.styled_text([run("    ")] + report.aside_runs(state, row, aside))
     }
   })
@@ -58,12 +58,12 @@ fn row_list(edit state: App) {
 }
 
 fn summary(state: App) -> Text {
-  rows = state.study.rows.count(row => row.word_count() > 0)
+  rows = state.study.rows.count(row => row.has_words())
   done = List
     .filled_by(state.study.rows.size, row => state.is_reconstructed(row))
     .count(is_done => is_done)
   exceptions = state.findings.exceptions_by_row.sum(row => row.size)
-  asides = state.study.rows.sum(row => row.asides().size)
+  asides = state.findings.asides_by_row.sum(row => row.size)
   "{done} of {rows.with_noun("row", "rows")} reconstructed, with {exceptions.with_noun("exception", "exceptions")}"
     + if asides == 0 { "" } else { ", and {asides} set aside" }
 }
@@ -75,7 +75,7 @@ fn row_runs(state: App, index: Size) -> List<Run> {
     report.row_mark(state, index),
     run(unicode.fit(row.meaning, meaning_width - 1) + " "),
   ]
-  reconstruction = if row.word_count() == 0 { "" } else { "*{look.spelled(form)}" }
+  reconstruction = if row.has_words() { "*{look.spelled(form)}" } else { "" }
   runs.append(look.padded([run(reconstruction, look.ancestral)], look.column_width))
   for entry in row.words[state.first_language..] {
     word = if entry is some(found) { run(found.listed_text()) } else { run("?", muted) }

@@ -223,7 +223,7 @@ test "the solution says whether the loan is set aside, and names any other word 
 test "setting aside all of a row's words doesn't give its ancestor away" {
   var student = Student.new(invent.family(3).puzzle(), (80, 40))
   screen = student.press("bjbjbjbS").join("\n")
-  expect student.state.row().word_count() == 0
+  expect not student.state.row().has_words()
   expect screen.contains("You have 0 of the 48") and not screen.contains("’ was *")
 }
 

@@ -95,13 +95,13 @@ pub fn Row.reason_at(self, language: Size, column: Size) -> Reason? {
   (try @words[language]).reason_at(column)
 }
 
-// Here and in `word_count`, a word that's wholly set aside counts as missing.
+// Here and in `has_words`, a word that's wholly set aside counts as missing.
 pub fn Row.has_gaps(self) -> Bool {
   @words.any(entry => entry is some(found) and found.asides.whole is none and found.cells.has(:gap))
 }
 
-pub fn Row.word_count(self) -> Size {
-  @words.count(entry => entry is some(found) and found.asides.whole is none)
+pub fn Row.has_words(self) -> Bool {
+  @words.any(entry => entry is some(found) and found.asides.whole is none)
 }
 
 pub fn Row.word_count_in(self, column: Size) -> Size {
