@@ -1,5 +1,6 @@
 #!/usr/bin/env python3
-"""Works on a list the size of a comparative dictionary, and checks that every word is kept."""
+"""Works on a list the size of a comparative dictionary, and checks that every word is kept, and
+all that's set aside."""
 import random
 import sys
 
@@ -36,7 +37,21 @@ with open("large.tsv", "w", encoding="utf-8") as file:
     for pattern, ancestor in ancestors.items():
         print(f"*{ancestor}", *pattern, sep="\t", file=file)
 
-program = Program("large.tsv")
+
+def work_on(path, steps):
+    """Times each step, and returns each row's words as they were saved."""
+    program = Program(path)
+    for name, keys, expected in steps:
+        print(f"{name}: {program.press(keys, expected):.2f} s")
+    program.quit()
+    with open("large.work.tsv", encoding="utf-8") as file:
+        return [line.rstrip("\n").split("\t")[1:] for line in file if line.startswith("word")]
+
+
+def unaligned(saved):
+    return [[word.replace(" ", "").replace("-", "") for word in words] for words in saved]
+
+
 steps = [
     ("open", "", "word0"),
     ("shift, unaligned", ">?", "Help"),
@@ -47,10 +62,33 @@ steps = [
     ("rows", "4", "reconstructed"),
     ("move 20 times", "\x1b[B" * 20, "word20"),
 ]
-for name, keys, expected in steps:
-    print(f"{name}: {program.press(keys, expected):.2f} s")
-program.quit()
+assert unaligned(work_on("large.tsv", steps)) == rows
 
+
+def set_aside(word):
+    """Marks a drawn part of a word as saved work does."""
+    sounds, draw = word.replace("-", "").split(), rng.random()
+    if draw < 0.2 and len(sounds) > 3:
+        return " ".join(["(", sounds[0], ")", *sounds[1:-2], "(", *sounds[-2:], ")"])
+    return f"{word} [loan]" if draw > 0.9 and word != "?" else word
+
+
+# The same work again, with much of it set aside in all but the first row.
 with open("large.work.tsv", encoding="utf-8") as file:
-    saved = [line.rstrip("\n").split("\t")[1:] for line in file if line.startswith("word")]
-assert [[word.replace(" ", "").replace("-", "") for word in words] for words in saved] == rows
+    lines = [line.rstrip("\n").split("\t") for line in file]
+for cells in lines[3:2 + row_count]:
+    cells[1:] = map(set_aside, cells[1:])
+with open("large.work.tsv", "w", encoding="utf-8") as file:
+    file.writelines("\t".join(cells) + "\n" for cells in lines)
+
+expected = unaligned(cells[1:] for cells in lines[2:2 + row_count])
+expected[0][0] += "[unrelated]"
+count = sum(word.count("(") + word.count("[") for words in expected for word in words)
+steps = [
+    ("open, with words set aside", "", "word0"),
+    ("set aside", "o", "unrelated"),
+    ("align all, with words set aside", "A", "Realigned"),
+    ("end of a report", "3\t\x1b[F", "loan"),
+    ("rows, with words set aside", "4", f"{count} set aside"),
+]
+assert unaligned(work_on("large.work.tsv", steps)) == expected
