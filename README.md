@@ -18,7 +18,9 @@ It looks best at 80 by 24 or more. Press `?` for all the keys, and `q` to quit.
 
 `2` lists the patterns with their surroundings, and `4` shows every row with its reconstruction and its exceptions. In an invented family, `S` shows the solution. Each such family has one loan, which doesn't always show as an exception: in about one family in five the right answer lists none for it, and in about one in a hundred it lists a regular word.
 
-An ancestor belongs to its pattern. If only one row has a word in some language, moving that word can change the pattern for all its rows. You're then told how many other rows lost an ancestor, and `u` brings it back.
+An ancestor belongs to its pattern. If only one row has a word in some language, moving that word or setting it aside can change the pattern for all its rows. You're then told how many other rows lost an ancestor, and `u` brings it back.
+
+Some words and endings don't descend from the row's ancestor. On the Align screen, `b` sets the word under the cursor aside as a loan, and `o` as unrelated. `(` sets aside this sound and all after it as a suffix, and `)` this sound and all before it as a prefix. The same key takes it back. What's set aside counts as missing, though an affix's sounds can still be the cause of a change beside them. It's shown in brackets, as in (pero) or frat(ɛlːo), and is listed below its row and at the end of the report on each sound whose columns it's in. The solution says whether you've set the loan aside.
 
 Work is saved as you go, in the current folder, here as romance.work.tsv. Open that file to carry on. The word list itself is never changed.
 
@@ -32,7 +34,7 @@ A list is a CSV or TSV file in UTF-8. Lines at the top that begin with `# ` are 
 
 - An entry that's exactly `NA`, or has no letter, is a missing word: an empty cell, `?`, a dash, `0`, `_` or `…`. Any other placeholder with a letter, such as `na`, `N.A.` or `none`, can't be told from a word, and its language will seem to have lost sounds. A word that's written in digits or signs alone is taken for missing.
 - That goes for saved work too. But work that was saved while `NA` was still read as a word has `N A`, which stays one until you change it to `?` in the file. An ancestor that was given to a pattern with a placeholder such as `0` in it may need giving again.
-- A dash inside a word is a gap.
+- A dash inside a word is a gap. Brackets are refused, so set a word or an affix aside in the program.
 - Each letter is a sound, together with its diacritics and marks such as ʰ and ː. So are tʃ, dʒ and tied letters. To split a word another way, put spaces between all its sounds.
 - An entry is one word. `te ika` is refused, since the piece ika would by itself be three sounds, with a vowel and a consonant. Shorter words such as `ka li`, or words in another script, can't be told from sounds, and are each read as one. A real sound that looks like a word, such as `t ang` with ang as one sound, is refused too.
 - Classes such as "a front vowel" go by the International Phonetic Alphabet. Any other symbol can still be a condition by itself.
@@ -42,11 +44,14 @@ A list is a CSV or TSV file in UTF-8. Lines at the top that begin with `# ` are 
 Proved, from the table in memory to the findings, for every call that returns:
 - No shift, gap or suggested alignment adds or drops a word, or changes its sounds or their order.
 - A missing word is never read as a gap, in a column or in the examples of an ancestral sound, and is never an exception.
+- Nor is a word read as a sound or a gap where it's set aside, and it's never an exception there. Below, it counts as missing there.
+- Setting aside moves no sound or gap, drops no proposal and always leaves a stem. No shift, gap or suggestion changes what's set aside. If a word has nothing set aside, the same key twice leaves it as it was. That the findings then return is only tested.
+- Each word or affix that's set aside is filed under its row with its reason. A sound's report has a line for each word that's set aside in one of its examples. Wording and drawing those lines, and that there are no others, are only tested.
 - Every column that has a sound is counted in exactly one pattern. Which pattern is only tested.
 - A pattern has the ancestor that you gave it. Without one, it takes that of the patterns that it's listed as fitting, exactly when they all have the same.
-- If a shift, a gap or a suggestion takes an ancestor from a row that it didn't realign, or gives it another, the message says that an ancestor was lost. The number of rows in it, and drawing it, are only tested.
+- If a shift, a gap, a suggestion or setting aside takes an ancestor from a row that it didn't change, or gives it another, the message says that an ancestor was lost. The number of rows in it, and drawing it, are only tested.
 - Every column that's reconstructed with an ancestral sound is one of that sound's examples, and each language that has any of those words is judged on all of them. A sound that was added later is tested only where some language adds it, and a language that adds it is tentative at best. A sound is never marked better than any of its languages.
-- A neighbor is the nearest sound on its side, or the edge of the word. An account predicts by the first rule whose condition holds, and predicts nothing if that turns on a neighbor that isn't known. Which letters are in a class is only tested.
+- A neighbor is the nearest sound on its side, even in an affix, or the edge of the word. An account predicts by the first rule whose condition holds, and predicts nothing if that turns on a neighbor that isn't known. Which letters are in a class is only tested.
 - An explanation is tentative if it names a class where one of its examples has a symbol that's in none, and no such condition is kept for "Also fits". Which symbols those are, and naming them in the report, are only tested.
 - The exceptions to an account are exactly the words that it fails to predict. Each is filed under its row, has a line in its sound's report and marks that sound as unexplained. Wording and drawing those lines, and that a row lists no others, are only tested.
 - The program writes a file only under a name that's free, or over saved work that still holds what this run last read or wrote. That relies on the library's file calls, which can miss a change that another program makes in the instant before a save. A save fails only after a new file has been tried.
@@ -57,8 +62,9 @@ Checked on every call, by code that's proved to do so:
 
 Only tested:
 - Which pattern a column with a missing word joins, against a plain model on drawn lists with many missing words.
+- Where each key puts an affix's boundary, and when it's refused. That a word that's wholly set aside gives just the findings that a missing one does, and that a suggestion goes by the stems alone, on drawn lists.
 - The natural classes, letter by letter against a second copy of the IPA chart.
-- The sentences and the screens. A model student reads each report on drawn lists, holds its sentences against the words, and looks for the exceptions on the Ancestors, Rows and Align screens. Each pattern's surroundings are compared with its words too.
+- The sentences and the screens. A model student reads each report on drawn lists, holds its sentences against the words, and looks for the exceptions on the Ancestors, Rows and Align screens. Each pattern's surroundings are compared with its words too. That's also done with words and affixes set aside.
 - That a near miss puts right at least two words that differ from the commonest outcome, and leaves fewer exceptions in all, on drawn lists. A word that has the sound twice counts twice.
 - Whether the search finds a condition where there is one, that each key makes its change and the screens follow it, undo and invented families.
 - Reading a list, which includes telling a missing word from a real one and splitting words into sounds, and that saved work reads back the same.
