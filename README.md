@@ -44,7 +44,7 @@ A list is a CSV or TSV file in UTF-8. Lines at the top that begin with `# ` are 
 Proved, from the table in memory to the findings, for every call that returns:
 - No shift, gap or suggested alignment adds or drops a word, or changes its sounds or their order.
 - A missing word is never read as a gap, in a column or in the examples of an ancestral sound, and is never an exception.
-- Nor is a word read as a sound or a gap where it's set aside, and it's never an exception there. Below, it counts as missing there.
+- Nor is a word read as a sound or a gap where it's set aside, and it's never an exception there. The rest of this list treats it as missing in those columns.
 - Setting aside moves no sound or gap, drops no proposal and always leaves a stem. No shift, gap or suggestion changes what's set aside. If a word has nothing set aside, the same key twice leaves it as it was. That the findings then return is only tested.
 - Each word or affix that's set aside is filed under its row with its reason. A sound's report has a line for each word that's set aside in one of its examples. Wording and drawing those lines, and that there are no others, are only tested.
 - Every column that has a sound is counted in exactly one pattern. Which pattern is only tested.

@@ -95,7 +95,7 @@ fn Word.sounds_after(self, column: Size) -> Size {
 
 // The affix that covers a column. A prefix reaches back to the row's start, and a suffix on to its
 // end, but neither takes in a gap beside the stem.
-pub fn Word.affix_at(self, column: Size) -> Reason? {
+fn Word.affix_at(self, column: Size) -> Reason? {
   if @asides.prefix > 0 and @sounds_before(column) < @asides.prefix { return :prefix }
   if @asides.suffix > 0 and @sounds_after(column) < @asides.suffix { :suffix } else { none }
 }
