@@ -1,7 +1,9 @@
 # Notes
 
 ## Open questions about the spec
-- **Are the affixes of a word that's wholly set aside still listed?** They are, since nothing is to be hidden. With (ta)tali as a loan, the Rows screen has a line for the loan (tatali) and one for the prefix of (ta)tali, and counts 2 set aside. Elsewhere the word is just (tatali), a loan.
+- **What if the sheet's name is taken by a file that isn't a sheet,** such as your own notes, or a word list called romance.txt? Rule 6 is kept: the file is left alone, no sheet is written, and the message says why.
+- **Does "No language keeps this sound as it was." belong on the sheet?** It's there, since it's a warning in the report and no part of a table.
+- **Which sheet does romance-2.work.tsv give?** It gives romance-2.txt when it's opened, since saved work doesn't record its list, which may have been romance-2.csv. An earlier romance.txt then stays as it was.
 
 ## Rules that must always hold
 1. Aligning never changes a word's sounds or their order.
@@ -14,6 +16,8 @@
 8. What's set aside is never counted as a match, a loss or an exception, and taking it back restores every finding.
 9. Whatever is set aside stays listed, with its word and reason.
 10. Setting aside never changes a word's sounds, their order or its gaps.
+11. The sheet says just what the screens say when I press `w`, with every exception and all that's set aside.
+12. Writing a sheet changes no alignment, proposal or finding.
 
 ## Other rules that a user would notice
 ### Patterns
@@ -47,7 +51,7 @@
 - A word counts as missing from its suffix's first sound to the row's end, and from the row's start to its prefix's last sound. A gap between affix and stem is still a gap. In the other columns, an affix's sounds are still neighbors.
 - What's set aside can be shifted, and an affix stays with its sounds. A suggestion goes by the stems alone, leaves a wholly set-aside word as it is, and puts an affix right beside its stem.
 - Lists use brackets, as in (pero), frat(ɛlːo) and (ta)tali, and pick out no sound of a word that's set aside in their column. The Align screen brackets the cells that don't count, and gives the reason beside them.
-- On the Rows screen, each loan, unrelated word, prefix and suffix has a line below its row's exceptions, and the heading counts them.
+- On the Rows screen, each loan, unrelated word, prefix and suffix has a line below its row's exceptions, and the heading counts them. The affixes of a word that's wholly set aside stay listed there, and are counted.
 - A sound's report ends with the words that are set aside in any of its columns, each once for each reason. They aren't exceptions, they change no mark, and `e` passes them by.
 
 ### Files
@@ -63,6 +67,13 @@
 - A link to a file outside the current folder is refused, though the file's own path works.
 - A failed save is reported after the last key's message, which stays.
 - If the last save fails, the work is printed and the exit code is 1.
+
+### The sheet
+- Only `w` writes it, on any of the four screens, but not while a dialog is open. There's nothing to undo, and it never has an invented family's solution.
+- It has every language, and whole names and meanings, however the screens are scrolled or cut.
+- A tab or a line break in a name or a meaning is written as a space. As on the screens, a mark of text direction is left out, and any other control character is `?`.
+- It replaces an earlier sheet, from this run or another, along with any edits to it. A file counts as a sheet if it begins with a report's heading or the Rows heading, and has the Rows heading with the languages' names below it. So one with your name added at the top is left alone.
+- A sheet that can't be written leaves the earlier one whole, and isn't tried again until the next `w`.
 
 ### Invented families
 - A family has four languages and 48 rows, with some missing words and one loan. Each language has one loss, one conditioned change and one shift, all seen in at least three words.
