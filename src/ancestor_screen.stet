@@ -35,8 +35,7 @@ pub fn show(edit state: App) {
     })
 
     hypothesis = hypotheses[state.hypothesis]
-    counts = "{hypothesis.patterns.size.with_noun("pattern", "patterns")}, {hypothesis.examples.size.with_noun("example", "examples")}"
-    title = "*{sound_text(hypothesis.ancestor)} is {hypothesis.standing().name}: {counts}"
+    title = report.heading(hypothesis)
     ui.component(title, () => ui.panel(title, width: :fill, padding: (1, 0), () => {
       report.show(edit state, report.hypothesis_lines(state, hypothesis))
     }))

@@ -6,6 +6,7 @@ import ./app { App }
 import ./findings { Development, Hypothesis }
 import ./look { muted, run, strong }
 import ./columns { Spot }
+import ./patterns { Pattern }
 import ./search
 import ./study { Aside, Study }
 import ./verdict { Exception, Unclassed }
@@ -14,6 +15,8 @@ import ./wording { account_text, sound_text }
 // There can be thousands of words, so their lines are only worked out when they're on the screen.
 pub type Line =
   | prose(List<Run>)
+  // The heading of a pattern's table of words.
+  | pattern(position: Size)
   // A row, in all the languages.
   | example(Spot)
   // One language's word, which an explanation rests on or fails for.
@@ -26,19 +29,13 @@ pub type Line =
 
 // Enter on a line that has a word goes to that word.
 pub fn show(edit state: App, lines: [Line]) {
-  state.detail = ui.list("details", lines.size, state.detail, index => match lines[index] {
-    :prose(runs) => ui.styled_text(runs)
-    :example(spot) => look.line(example_line(state, spot))
-    :lone_word(spot, language) => ui.styled_text([run("  ")] + word_runs(state, spot, language))
-    :exception(exception, language) =>
-      ui.styled_text([run("  ")] + exception_runs(state, exception, language))
-    :unclassed(found, language) => ui.styled_text(unclassed_runs(state, found, language))
-    :aside(row, aside) => ui.styled_text([run("  ")] + aside_runs(state, row, aside))
+  state.detail = ui.list("details", lines.size, state.detail, index => {
+    ui.styled_text(line_runs(state, lines[index]), wraps: lines[index] is not :example(_))
   })
 
   if lines.get(state.detail) is some(line) and ui.is_pressed(:enter) {
     match line {
-      :prose(_) => {}
+      :prose(_) | :pattern(_) => {}
       :example(spot) => state.open_word(spot, state.cursor.language)
       :lone_word(spot, language) => state.open_word(spot, language)
       :exception(exception, language) => state.open_word(exception.spot, language)
@@ -53,11 +50,33 @@ pub fn show(edit state: App, lines: [Line]) {
   }
 }
 
+pub fn line_runs(state: App, line: Line) -> List<Run> {
+  match line {
+    :prose(runs) => runs
+    :pattern(position) => pattern_runs(state.patterns.all[position])
+    :example(spot) => example_line(state, spot)
+    :lone_word(spot, language) => [run("  ")] + word_runs(state, spot, language)
+    :exception(exception, language) => [run("  ")] + exception_runs(state, exception, language)
+    :unclassed(found, language) => unclassed_runs(state, found, language)
+    :aside(row, aside) => [run("  ")] + aside_runs(state, row, aside)
+  }
+}
+
+pub fn heading(hypothesis: Hypothesis) -> Text {
+  patterns = hypothesis.patterns.size.with_noun("pattern", "patterns")
+  examples = hypothesis.examples.size.with_noun("example", "examples")
+  "*{sound_text(hypothesis.ancestor)} is {hypothesis.standing().name}: {patterns}, {examples}"
+}
+
 // Shows whether a row has an exception, has a one-off column, or is finished.
 pub fn row_mark(state: App, row: Size) -> Run {
   if not state.findings.exceptions_by_row[row].is_empty() { return run("✗ ", look.wrong) }
   if state.patterns.first_one_off(row) is not none { return run("~ ", look.doubtful) }
   if state.is_reconstructed(row) { run("✓ ", look.right) } else { run("  ") }
+}
+
+fn pattern_runs(pattern: Pattern) -> List<Run> {
+  [run(look.pattern_text(pattern.reflexes), strong), run("  {look.kind_text(pattern.kind)}", muted)]
 }
 
 pub fn example_line(state: App, spot: Spot) -> List<Run> {
@@ -203,12 +222,9 @@ fn pattern_lines(state: App, hypothesis: Hypothesis) -> List<Line> {
     lines.push(:prose([run("No language keeps this sound as it was.", look.doubtful)]))
   }
 
-  for pattern in patterns {
-    lines.push(:prose([
-      run(look.pattern_text(pattern.reflexes), strong),
-      run("  {look.kind_text(pattern.kind)}", muted),
-    ]))
-    lines.append(pattern.spots.map(spot => Line.example(spot)))
+  for position in hypothesis.patterns {
+    lines.push(:pattern(position))
+    lines.append(state.patterns.all[position].spots.map(spot => Line.example(spot)))
   }
 
   lines

@@ -31,8 +31,8 @@ data Item { row: Size, line: Size }
 
 fn row_list(edit state: App) {
   var items = List<Item>(), current = 0
-  for row, exceptions in state.findings.exceptions_by_row {
-    for line in 0..=exceptions.size + state.findings.asides_by_row[row].size {
+  for row in 0..state.study.rows.size {
+    for line in 0..=count_below(state, row) {
       if row == state.cursor.row and line <= state.detail { current = items.size }
       items.push(Item { row, line })
     }
@@ -40,14 +40,10 @@ fn row_list(edit state: App) {
 
   selected = ui.list("rows", items.size, current, index => {
     Item { row, line } = items[index]
-    exceptions = state.findings.exceptions_by_row[row]
     if line == 0 {
       look.line(row_runs(state, row))
-    } else if line <= exceptions.size {
-      ui.styled_text(exception_line(state, exceptions[line - 1]))
     } else {
-      aside = state.findings.asides_by_row[row][line - 1 - exceptions.size]
-      ui.styled_text([run("    ")] + report.aside_runs(state, row, aside))
+      ui.styled_text(line_below(state, row, line - 1))
     }
   })
 
@@ -57,7 +53,7 @@ fn row_list(edit state: App) {
   }
 }
 
-fn summary(state: App) -> Text {
+pub fn summary(state: App) -> Text {
   rows = state.study.rows.count(row => row.has_words())
   done = List
     .filled_by(state.study.rows.size, row => state.is_reconstructed(row))
@@ -70,19 +66,35 @@ fn summary(state: App) -> Text {
 
 fn row_runs(state: App, index: Size) -> List<Run> {
   row = state.study.rows[index]
-  form = state.findings.forms[index]
   var runs: List<Run> = [
     report.row_mark(state, index),
     run(unicode.fit(row.meaning, meaning_width - 1) + " "),
   ]
-  reconstruction = if row.has_words() { "*{look.spelled(form)}" } else { "" }
-  runs.append(look.padded([run(reconstruction, look.ancestral)], look.column_width))
-  for entry in row.words[state.first_language..] {
-    word = if entry is some(found) { run(found.listed_text()) } else { run("?", muted) }
-    runs.append(look.padded([word], look.column_width))
+  for cell in word_cells(state, index, state.first_language) {
+    runs.append(look.padded([cell], look.column_width))
   }
 
   runs
+}
+
+// A row's reconstruction, and then its words from this language on.
+pub fn word_cells(state: App, index: Size, first_language: Size) -> List<Run> {
+  row = state.study.rows[index]
+  reconstruction = if row.has_words() { "*{look.spelled(state.findings.forms[index])}" } else { "" }
+  [run(reconstruction, look.ancestral)] + row.words[first_language..].map(entry => {
+    if entry is some(found) { run(found.listed_text()) } else { run("?", muted) }
+  })
+}
+
+pub fn count_below(state: App, row: Size) -> Int {
+  state.findings.exceptions_by_row[row].size + state.findings.asides_by_row[row].size
+}
+
+pub fn line_below(state: App, row: Size, position: Size) -> List<Run> {
+  exceptions = state.findings.exceptions_by_row[row]
+  if position < exceptions.size { return exception_line(state, exceptions[position]) }
+  aside = state.findings.asides_by_row[row][position - exceptions.size]
+  [run("    ")] + report.aside_runs(state, row, aside)
 }
 
 fn exception_line(state: App, each: RowException) -> List<Run> {
