@@ -1,0 +1,126 @@
+import ./helpers { changed_study, with_asides }
+import ./screen_reader { Student, down }
+import ./word_list
+
+const stops = "meaning,A,B\none,pa,fa\ntwo,pi,fi\nthree,pu,fu\nfour,pa,pa\n"
+
+fn sheet_after(keys: Str, list: Str = stops) -> Text {
+  var student = Student.new(word_list.read(list), (80, 24))
+  _ = student.press(keys)
+  text(student.state)
+}
+
+// The lines that aren't blank, with one space between words.
+fn squeezed(sheet: Str) -> List<Text> {
+  sheet.lines().map(line => line.words().list().join(" ")).filter(line => not line.is_empty())
+}
+
+test "the sheet has each report without its tables, and then the rows" {
+  expect sheet_after("*1]]]*1") == """
+    *p is unexplained: 2 patterns, 4 examples
+    ✓ A: *p > p
+    ✗ B: *p > f or p, and no condition was found to separate them
+      Exceptions to f:
+      pa ‘four’ #_a has p, not f
+
+    0 of 4 rows reconstructed, with 1 exception
+      Meaning  Ancestor  A   B
+      one      *p?       pa  fa
+    ~ two      *p?       pi  fi
+    ~ three    *p?       pu  fu
+    ✗ four     *p?       pa  pa
+        *p in B: pa ‘four’ #_a has p, not f
+
+    """
+}
+
+test "what's set aside is in its sound's report, and below its row" {
+  expect squeezed(sheet_after("*1]]]*1jb")) == [
+    "*p is regular: 1 pattern, 4 examples",
+    "✓ A: *p > p",
+    "✓ B: *p > f",
+    "Set aside:",
+    "B: (pa) ‘four’ loan",
+    "0 of 4 rows reconstructed, with 0 exceptions, and 1 set aside",
+    "Meaning Ancestor A B",
+    "~ one *p? pa fa",
+    "~ two *p? pi fi",
+    "~ three *p? pu fu",
+    "~ four *p? pa (pa)",
+    "B: (pa) ‘four’ loan",
+  ]
+}
+
+test "with nothing proposed, there are only the rows" {
+  expect squeezed(sheet_after("")) == [
+    "0 of 4 rows reconstructed, with 0 exceptions",
+    "Meaning Ancestor A B",
+    "one *?? pa fa",
+    "~ two *?? pi fi",
+    "~ three *?? pu fu",
+    "~ four *?? pa pa",
+  ]
+}
+
+test "the affixes of a word that's wholly set aside stay listed" {
+  expect squeezed(sheet_after("jl)b", "meaning,A,B\none,tali,tatali\n")).last_items(2)
+    == ["B: (tatali) ‘one’ loan", "B: (ta)tali ‘one’ prefix"]
+}
+
+expect squeezed(sheet_after("*w\r")).has("No language keeps this sound as it was.")
+
+test "long names, meanings and words are whole, however the table is scrolled" {
+  (meaning, word) = ("mother's elder brother ".repeat(9).trim(), "pata".repeat(30))
+  list = "m,Old High German,Middle Low German\n{meaning},{word},pa\n"
+  expect squeezed(sheet_after("4\x1b[C", list))[1..] == [
+    "Meaning Ancestor Old High German Middle Low German",
+    "~ {meaning} *{"?".repeat(120)} {word} pa",
+  ]
+}
+
+test "a control character in a name or a meaning breaks no line and adds no color" {
+  list = "m,\"Old\nNorse\",B\n\"to\tgo\r\nup\u{2028}\x1b[31mx\u{202e}y\",pa,fa\n"
+  expect squeezed(sheet_after("b", list))[1..] == [
+    "Meaning Ancestor Old Norse B",
+    "~ to go up ?[31mxy *?? (pa) fa",
+    "Old Norse: (pa) ‘to go up ?[31mxy’ loan",
+  ]
+}
+
+// What a student would copy from the panel that's in view: its title, and the lines in it.
+fn copied_panel(screen: [Text]) -> List<Text> {
+  title = (screen[1].cut_text("╮╭").1 else screen[1]).replace("╭", "").cut_text("─").0.trim()
+  ["{title}"] + screen[2..screen.size - 3].filter(line => not line.is_empty())
+}
+
+// Copies each report and the rows by hand, on a screen where nothing wraps or scrolls.
+fn copied_by_hand(edit student: Student) -> List<Text> {
+  var copied = List<Text>()
+  for index in 0..student.state.findings.hypotheses.size {
+    panel = copied_panel(student.press(if index == 0 { "3" } else { down }))
+    tables = panel.find_where(line => line.contains(" : ")) else panic("a sound has a pattern")
+    copied.extend(panel[..tables])
+    copied.extend(panel[panel.find("Set aside:") else panel.size..])
+  }
+
+  copied + copied_panel(student.press("4"))
+}
+
+test "the sheet says just what the screens say" (seed: u32) {
+  set_time_limit(120s)
+  list = if seed % 3 == 0 { changed_study(seed) } else { with_asides(changed_study(seed), seed) }
+  var student = Student.new(list, (220, 140))
+  expect squeezed(text(student.state)) == copied_by_hand(edit student)
+}
+
+test "that holds with any keys, though the screen is small, scrolled or on the solution" (
+  choices: List<u8>,
+) {
+  set_time_limit(120s)
+  keys = "1 2 3 4 j l ] [ < > x A b o ( ) e u r S *1 *2 *-\r *\r".split(' ').list()
+    + ["\r", "\t", down, "\x1b[C"]
+  var student = Student.new(word_list.read("# Invented family 3\n{stops}none,,\n"), (40, 12))
+  for choice in choices.first_items(30) { _ = student.press(keys[choice % keys.size]) }
+  var reader = Student.new(student.state.study.value)
+  expect squeezed(text(student.state)) == copied_by_hand(edit reader)
+}
