@@ -51,6 +51,25 @@ fn aligned_rows(state: App) -> List<Text> {
   unicode.format_table(cells, []).lines().map(line => "{line}")
 }
 
+// A sheet has no mark of its own, so it's known by its headings. Notes that were copied by hand may
+// have one of those too, and an essay may quote a whole sheet, so the first line counts too.
+pub fn is_sheet(contents: Str) -> Bool {
+  all = contents.lines()
+  rows = all.find_where(line => is_rows_heading(line)) else return false
+  (rows == 0 or is_report_heading(all[0]))
+    and all.get(rows + 1) is some(names)
+    and names.words().list() is ["Meaning", "Ancestor", ..]
+}
+
+fn is_report_heading(line: Str) -> Bool {
+  line.starts_with("*")
+    and line.words().list() is [.., "is", _, _, "pattern," | "patterns,", _, "example" | "examples"]
+}
+
+fn is_rows_heading(line: Str) -> Bool {
+  line.words().list() is [_, "of", _, "row" | "rows", "reconstructed,", "with", ..]
+}
+
 // A name or a meaning can have any character, but it mustn't break a line or add a color.
 fn plain(runs: [Run]) -> Text {
   var line = ""

@@ -124,3 +124,32 @@ test "that holds with any keys, though the screen is small, scrolled or on the s
   var reader = Student.new(student.state.study.value)
   expect squeezed(text(student.state)) == copied_by_hand(edit reader)
 }
+
+test "every sheet is known for one, so that it can be replaced" (seed: u32) {
+  expect is_sheet(text(App.new(with_asides(changed_study(seed), seed))))
+}
+
+test "so is one with no report, a single row or odd names" {
+  name = each("A", "\u{200f}", "\"x\ny\"", "1 of 1 row reconstructed")
+  keys = each("", "*1", "*-\r", "bjb")
+  expect is_sheet(sheet_after(keys, "m,{name},B\none,p,f\n"))
+}
+
+test "a sheet stays one if an editor adds to its end, or changes its line endings" {
+  sheet = sheet_after(each("", "*1"))
+  expect is_sheet(sheet + "See me.\n") and is_sheet(sheet.replace("\n", "\r\n"))
+}
+
+test "a list, saved work, notes and an essay that quotes a sheet aren't sheets" {
+  sheet = sheet_after(each("", "*1"))
+  expect not is_sheet(
+    each(
+      "",
+      stops,
+      word_list.write(word_list.read(stops)),
+      sheet.cut_text("  Meaning").0,
+      "*p is regular: 1 pattern, 3 examples\nAsk about four.\n",
+      "My essay\n\n{sheet}",
+    )
+  )
+}
