@@ -18,6 +18,7 @@ const entries = [
   ("*  Enter", "Give this column's pattern an ancestor, or look at the pattern."),
   ("n  e", "Go to the next one-off column, or the next exception."),
   ("S", "Show the solution, if the family is invented."),
+  ("w", "Write the reports and the rows to a sheet, to hand in."),
   ("", ""),
   ("-  ∅", "A gap: the word has no sound here."),
   ("?", "Not known: a missing word, or a sound not yet reconstructed."),

@@ -8,13 +8,16 @@ import terminal
 import extra/term_ui as ui
 import ./app { App }
 import ./invent { FamilyNumber }
+import ./look
+import ./sheet
 import ./start_screen
 import ./view
 import ./word_list
-import ./work_file { Opened, WorkFile }
+import ./work_file { NameTaken, Opened, WorkFile }
 
-// The program only ever writes a file under a name that's free, or over its own saved work.
-claim never uses files except [files.read, io.save_new, work_file.replace_own]
+// The program only ever writes a file under a name that's free, over its own saved work, or over a
+// sheet.
+claim never uses files except [files.read, io.save_new, work_file.replace_own, WorkFile.save_sheet]
 
 // Aligns related words, gathers their sound correspondences and tests ancestral sounds.
 data Options {
@@ -67,6 +70,19 @@ fn autosave(edit work: Work) {
   }
 }
 
+// Returns the message. The work is only read, so there's nothing to save or to undo.
+fn Work.write_sheet(self) -> Text {
+  name = @file.sheet_name()
+  @file.save_sheet(sheet.text(@app)) catch e {
+    return match e {
+      NameTaken(taken) => "Can't write {name}: {taken.message}"
+      io.Error(error) => "Can't write {error.unquoted()}"
+    }
+  }
+
+  "Wrote {name}."
+}
+
 // If there's no work yet, the student first chooses what to open.
 fn run_views(edit work: Work?) -> ui.Ending {
   if work is none {
@@ -81,6 +97,7 @@ fn run_views(edit work: Work?) -> ui.Ending {
   edit current = work else panic("something has been opened")
   ui.run(edit current, (edit draft, edit provider) => with ui.View = edit provider {
     view.show(edit draft.app)
+    if look.is_typed("w") { draft.app.notice = draft.write_sheet() }
     autosave(edit draft)
   })
 }

@@ -236,3 +236,126 @@ test "with no arguments, a menu offers an invented family and the lists in the f
     expect has_text("words.work.tsv", "*p\tp\tf")
   })
 }
+
+const stops = "meaning,A,B\none,pa,fa\ntwo,pi,fi\nthree,pu,fu\nfour,pa,pa\n"
+
+// The sheet's lines that aren't blank, with one space between words.
+fn sheet_lines(name: Str) -> List<Text> {
+  (read_file(name) else panic("it wasn't written")).lines()
+    .map(line => line.words().list().join(" "))
+    .filter(line => not line.is_empty())
+}
+
+test "w writes the sheet, and only w replaces it" with scenarios {
+  scenarios.run(main, autostart: false, () => {
+    // The simulated machine comes with this folder.
+    expect io.list_names(".") == ["data"]
+    write_file("stops.csv", stops)
+    program = start("stops.csv", "four")
+    press(program, "*1]]]*1w", "Wrote stops.txt.")
+    first = sheet_lines("stops.txt")
+    expect first == [
+      "*p is unexplained: 2 patterns, 4 examples",
+      "✓ A: *p > p",
+      "✗ B: *p > f or p, and no condition was found to separate them",
+      "Exceptions to f:",
+      "pa ‘four’ #_a has p, not f",
+      "0 of 4 rows reconstructed, with 1 exception",
+      "Meaning Ancestor A B",
+      "one *p? pa fa",
+      "~ two *p? pi fi",
+      "~ three *p? pu fu",
+      "✗ four *p? pa pa",
+      "*p in B: pa ‘four’ #_a has p, not f",
+    ]
+
+    press(program, "jb", "loan")
+    expect becomes_true(5s, () => has_text("stops.work.tsv", "[loan]"))
+    expect sheet_lines("stops.txt") == first
+
+    press(program, "4w", "Wrote stops.txt.")
+    second = sheet_lines("stops.txt")
+    expect second[0] == "*p is regular: 1 pattern, 4 examples"
+    expect second.has("✓ B: *p > f") and second.has("Set aside:")
+    expect second.has("0 of 4 rows reconstructed, with 0 exceptions, and 1 set aside")
+    expect second.count(line => line == "B: (pa) ‘four’ loan") == 2
+    expect not has_text("stops.txt", "has p, not f")
+
+    quit_after(program, "uq")
+    expect sheet_lines("stops.txt") == second
+    expect io.list_names(".") == ["data", "stops.csv", "stops.txt", "stops.work.tsv"]
+  })
+}
+
+test "w works on each screen, and is no change to the work" with scenarios {
+  key = each("", "2", "3", "4", "2\t")
+  scenarios.run(main, autostart: false, () => {
+    write_file("stops.csv", stops)
+    program = start("stops.csv", "four")
+    press(program, "{key}w", "Wrote stops.txt.")
+    lines = sheet_lines("stops.txt")
+    expect lines[0] == "0 of 4 rows reconstructed, with 0 exceptions"
+    expect lines.size == 6 and lines.count(line => line.contains(" *?? ")) == 4
+    press(program, "u", "There's nothing to undo.")
+    quit_after(program, "q")
+    expect io.list_names(".") == ["data", "stops.csv", "stops.txt"]
+  })
+}
+
+test "the sheet has the keys before w and none after, and redo outlasts it" with scenarios {
+  scenarios.run(main, autostart: false, () => {
+    write_file("stops.csv", stops)
+    quit_after(start("stops.csv", "four"), "*1*2uwrq")
+    expect sheet_lines("stops.txt")[0] == "*p is regular: 1 pattern, 3 examples"
+    expect has_text("stops.work.tsv", "*f\tp\tf")
+  })
+}
+
+test "an invented family's sheet has no solution" with scenarios {
+  scenarios.run(main, autostart: false, () => {
+    program = start("--invent 3", "water")
+    press(program, "S", "borrowed")
+    program.type_text("\x1b")
+    expect becomes_true(5s, () => not screen(program).contains("borrowed"))
+    press(program, "w", "Wrote family-3.txt.")
+    expect sheet_lines("family-3.txt").size == 2 + 48
+    expect not has_text("family-3.txt", "borrowed") and not has_text("family-3.txt", ">")
+  })
+}
+
+test "w can still be typed as an ancestor, and saved work gives its list's sheet" with scenarios {
+  scenarios.run(main, autostart: false, () => {
+    write_file("stops.csv", stops)
+    quit_after(start("stops.csv", "four"), "*w\r?w?q")
+    expect has_text("stops.work.tsv", "*w\tp\tf") and read_file("stops.txt") is none
+    press(start("stops.work.tsv", "four"), "w", "Wrote stops.txt.")
+    expect sheet_lines("stops.txt")[0] == "*w is regular: 1 pattern, 3 examples"
+  })
+}
+
+test "the help has w, and still fits on the screen" with scenarios {
+  scenarios.run(main, autostart: false, () => {
+    program = start("--invent 3", "water")
+    press(program, "?", "w           Write the reports and the rows to a sheet")
+    expect screen(program).contains("Line up") and screen(program).contains("a word is missing.")
+  })
+}
+
+test "a word list that has the sheet's name is left alone, and so are notes" with scenarios {
+  (opened, contents, message) = each(
+    ("stops.txt", stops, "Can't write stops.txt: it's the file that you opened."),
+    ("stops.csv", stops, "Can't write stops.txt: a file of that name isn't a sheet."),
+    ("stops.csv", "Ask about four.\n", "Can't write stops.txt: a file of that name isn't a sheet."),
+  )
+
+  scenarios.run(main, autostart: false, () => {
+    write_file("stops.csv", stops)
+    write_file("stops.txt", contents)
+    program = start(opened, "four")
+    press(program, "*1w", message)
+    expect read_file("stops.txt") == contents
+    io.rename("stops.txt", "mine.txt")
+    press(program, "w", "Wrote stops.txt.")
+    expect sheet_lines("stops.txt")[0] == "*p is regular: 1 pattern, 3 examples"
+  })
+}

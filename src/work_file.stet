@@ -1,6 +1,7 @@
-// Opens word lists, and saves the student's work without overwriting anything else.
+// Opens word lists, and saves the student's work and sheet without overwriting anything else.
 import io
 import ./invent { FamilyNumber }
+import ./sheet
 import ./study { Study }
 import ./word_list
 
@@ -9,8 +10,9 @@ type OwnFile { path: Path, contents: Frozen<Text> }
   // A word list is never taken for one.
   claim word_list.is_saved_work(@contents.value)
 
-// Where work is saved. Until it has a file of its own, `stem` is what one will be named after.
-pub type WorkFile { stem: Text, owned: OwnFile? = none }
+// Where work is saved. `stem` is what the sheet and any new file of work are named after, and
+// `source` is the file that was opened.
+pub type WorkFile { stem: Text, source: Path? = none, owned: OwnFile? = none }
 
 pub data Opened { study: Study, file: WorkFile }
 
@@ -25,7 +27,7 @@ pub fn open(path: Path) -> Opened {
     none
   }
 
-  Opened { study, file: WorkFile { stem, owned } }
+  Opened { study, file: WorkFile { stem, source: path, owned } }
 }
 
 pub fn open_invented(number: FamilyNumber) -> Opened {
@@ -94,3 +96,29 @@ fn create(stem: Str, text: Str) -> Path {
     return path
   }
 }
+
+pub fn WorkFile.sheet_name(self) -> Text { "{@stem}.txt" }
+
+// Why a file that has the sheet's name is left alone.
+pub table NameTaken | message: Str {
+  by_source         | "it's the file that you opened. Rename that, and press w again."
+  by_other          | "a file of that name isn't a sheet. Rename that, and press w again."
+}
+
+// This replaces an earlier sheet, whichever run wrote it, but no other file.
+pub fn WorkFile.save_sheet(self, text: Str) {
+  claim never uses files except [files.read, io.update]
+  claim if succeeds { io.update returned _ }
+
+  path: Path = "./{@sheet_name()}"
+  if @source is some(source) and io.is_same_file(source, path) { fail NameTaken.by_source }
+  io.update(path, wait: max_wait, f: found => {
+    claim if succeeds and found is some(bytes) { holds_sheet(bytes) }
+    claim if succeeds { result == text.bytes }
+
+    if found is some(bytes) and not holds_sheet(bytes) { fail NameTaken.by_other }
+    copy text.bytes
+  })
+}
+
+fn holds_sheet(bytes: [u8]) -> Bool { bytes.utf8() is some(text) and sheet.is_sheet(text) }
