@@ -359,3 +359,79 @@ test "a word list that has the sheet's name is left alone, and so are notes" wit
     expect sheet_lines("stops.txt")[0] == "*p is regular: 1 pattern, 3 examples"
   })
 }
+
+test "a sheet that was opened as a word list is left alone too" with scenarios {
+  scenarios.run(main, autostart: false, () => {
+    write_file("stops.csv", stops)
+    quit_after(start("stops.csv", "four"), "bwq")
+    before = read_file("stops.txt")
+    press(start("stops.txt", "four"), "w", "it's the file that you opened")
+    expect read_file("stops.txt") == before
+  })
+}
+
+test "a later run replaces the sheet, in the current folder wherever the list is" with scenarios {
+  scenarios.run(main, autostart: false, () => {
+    io.make_folders("stick")
+    write_file("stick/stops.csv", stops)
+    quit_after(start("stick/stops.csv", "four"), each("wq", "*1wq"))
+    quit_after(start("stick/stops.csv", "four"), "*2wq")
+    expect sheet_lines("stops.txt")[0] == "*f is regular: 1 pattern, 3 examples"
+    expect io.list_names("stick") == ["stops.csv"]
+  })
+}
+
+test "if the sheet can't be written, the message says why and work goes on" with scenarios {
+  (is_full, reason) = each((true, "the disk is full"), (false, "access is denied"))
+  scenarios.run(main, autostart: false, () => {
+    write_file("stops.csv", stops)
+    program = start("stops.csv", "four")
+    press(program, "w", "Wrote stops.txt.")
+    before = read_file("stops.txt")
+    if is_full {
+      main_host().edit_disk(disk => { disk.free_bytes = 0 })
+    } else {
+      file_details.chmod("stops.txt", 0o444)
+    }
+
+    press(program, "*1w", "Can't write ")
+    expect screen(program).contains(reason) and read_file("stops.txt") == before
+
+    main_host().edit_disk(disk => { disk.free_bytes = 1_000_000 })
+    file_details.chmod("stops.txt", 0o644)
+    press(program, "*2w", "Wrote stops.txt.")
+    expect sheet_lines("stops.txt")[0] == "*f is regular: 1 pattern, 3 examples"
+  })
+}
+
+test "a failure while it's written leaves the old sheet or the new" with scenarios {
+  scenarios.run(main, autostart: false, () => {
+    write_file("stops.csv", stops)
+    quit_after(start("stops.csv", "four"), "*1wq")
+    fresh = read_file("stops.txt")
+    quit_after(start("stops.csv", "four"), "wq")
+    stale = read_file("stops.txt")
+    program = start("stops.work.tsv", "four")
+    simulate(() => {
+      program.type_text("wq")
+      _ = program.wait_for_exit(10s)
+    })
+
+    after = read_file("stops.txt")
+    expect stale != fresh and (after == fresh or after == stale)
+    expect after == fresh or not program.terminal_output().contains("Wrote")
+  })
+}
+
+test "two runs that write the sheet at once leave one whole sheet" with scenarios {
+  scenarios.run(main, autostart: false, () => {
+    write_file("stops.csv", stops)
+    programs = [start("stops.csv", "four"), start("stops.csv", "four")]
+    for index, program in programs { program.type_text("*{index + 1}w") }
+    for program in programs { press(program, "", "Wrote stops.txt.") }
+    lines = sheet_lines("stops.txt")
+    ancestor = lines[0].cut(' ').0
+    expect ancestor is "*p" | "*f" and lines.size == 9
+    expect lines.count(line => line.contains(" {ancestor}? ")) == 3
+  })
+}
