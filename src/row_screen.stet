@@ -7,6 +7,7 @@ import ./app { App }
 import ./findings { RowException }
 import ./look { muted, run }
 import ./report
+import ./study { Aside }
 import ./wording { sound_text }
 
 pub const keys = [("↑↓", "choose"), ("Enter", "align"), ("e", "next exception"), ("←→", "scroll")]
@@ -93,11 +94,14 @@ pub fn count_below(state: App, row: Size) -> Int {
 pub fn line_below(state: App, row: Size, position: Size) -> List<Run> {
   exceptions = state.findings.exceptions_by_row[row]
   if position < exceptions.size { return exception_line(state, exceptions[position]) }
-  aside = state.findings.asides_by_row[row][position - exceptions.size]
+  aside_line(state, row, state.findings.asides_by_row[row][position - exceptions.size])
+}
+
+pub fn aside_line(state: App, row: Size, aside: Aside) -> List<Run> {
   [run("    ")] + report.aside_runs(state, row, aside)
 }
 
-fn exception_line(state: App, each: RowException) -> List<Run> {
+pub fn exception_line(state: App, each: RowException) -> List<Run> {
   [run("    *{sound_text(each.ancestor)} in {state.study.languages[each.language]}: ", muted)]
     + report.exception_runs(state, each.exception, each.language)
 }

@@ -5,35 +5,70 @@ import extra/tui { Run }
 import ./app { App }
 import ./findings { Hypothesis }
 import ./look { run }
-import ./report
+import ./report { Line }
 import ./row_screen
+import ./study { Aside }
 
 pub fn text(state: App) -> Text { lines(state).join("\n") + "\n" }
 
 fn lines(state: App) -> List<Text> {
+  // Every sound has its report, and every row has its exceptions and all that's set aside.
+  claim every hypothesis in state.findings.hypotheses {
+    every line in report_lines(state, hypothesis) { result.has(line) }
+  }
+
+  claim every row in 0..state.study.rows.size {
+    every line in lines_below(state, row) { result.has(line) }
+  }
+
   state.findings.hypotheses.flat_map(hypothesis => report_lines(state, hypothesis))
     + row_lines(state)
 }
 
 // A report without its tables of patterns, and then a blank line.
 fn report_lines(state: App, hypothesis: Hypothesis) -> List<Text> {
-  body = report.hypothesis_lines(state, hypothesis)
-    .filter(line => line is not (:pattern(_) | :example(_)))
-    .map(line => plain(report.line_runs(state, line)))
-  [plain([run(report.heading(hypothesis))])] + body + [""]
-}
-
-fn row_lines(state: App) -> List<Text> {
-  aligned = aligned_rows(state)
-  var all: List<Text> = [row_screen.summary(state), aligned[0]]
-  for row in 0..state.study.rows.size {
-    all.push(aligned[row + 1])
-    for position in 0..row_screen.count_below(state, row) {
-      all.push(plain(row_screen.line_below(state, row, position)))
+  // Leaving out the tables drops no exception, and nothing that's set aside.
+  claim every development in hypothesis.developments {
+    every exception in development.verdict.exceptions {
+      result.has(line_text(state, Line.exception(exception, development.language)))
     }
   }
 
-  all
+  claim every example in hypothesis.examples {
+    every language in 0..state.study.languages.size {
+      if state.study.rows.get(example.spot.row)?.reason_at(language, example.spot.column)
+          is some(reason) {
+        result.has(line_text(state, Line.aside(example.spot.row, Aside { language, reason })))
+      }
+    }
+  }
+
+  body = report.hypothesis_lines(state, hypothesis)
+    .filter(line => line is not (:pattern(_) | :example(_)))
+    .map(line => line_text(state, line))
+  [plain([run(report.heading(hypothesis))])] + body + [""]
+}
+
+fn line_text(state: App, line: Line) -> Text { plain(report.line_runs(state, line)) }
+
+fn row_lines(state: App) -> List<Text> {
+  aligned = aligned_rows(state)
+  rows = List.filled_by(state.study.rows.size, row => [aligned[row + 1]] + lines_below(state, row))
+  [row_screen.summary(state), aligned[0]] + rows.flat_map(own => own)
+}
+
+fn lines_below(state: App, row: Size) -> List<Text> {
+  claim every each in state.findings.exceptions_by_row[row] {
+    result.has(plain(row_screen.exception_line(state, each)))
+  }
+
+  claim every aside in state.findings.asides_by_row[row] {
+    result.has(plain(row_screen.aside_line(state, row, aside)))
+  }
+
+  List.filled_by(row_screen.count_below(state, row), position => {
+    plain(row_screen.line_below(state, row, position))
+  })
 }
 
 // The columns' names, and then a line for each row. A column is as wide as its widest cell.
