@@ -10,9 +10,9 @@ import time
 
 
 class Program:
-    def __init__(self, *arguments):
+    def __init__(self, *arguments, columns=80, lines=24):
         self.keyboard, terminal = pty.openpty()
-        fcntl.ioctl(terminal, termios.TIOCSWINSZ, struct.pack("4H", 24, 80, 0, 0))
+        fcntl.ioctl(terminal, termios.TIOCSWINSZ, struct.pack("4H", lines, columns, 0, 0))
         command = [os.environ["PROGRAM"], *arguments]
         self.process = subprocess.Popen(command, stdin=terminal, stdout=terminal, stderr=terminal)
         os.close(terminal)

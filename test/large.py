@@ -1,7 +1,8 @@
 #!/usr/bin/env python3
 """Works on a list the size of a comparative dictionary, and checks that every word is kept, and
-all that's set aside."""
+all that's set aside, in saved work and on the sheet."""
 import random
+import re
 import sys
 
 from driver import Program
@@ -55,7 +56,8 @@ def unaligned(saved):
 steps = [
     ("open", "", "word0"),
     ("shift, unaligned", ">?", "Help"),
-    ("patterns, unaligned", "?2", "Kind"),
+    ("sheet, unaligned", "?w", "Wrote"),
+    ("patterns, unaligned", "2", "Kind"),
     ("align all", "1uA", "Realigned"),
     ("shift, aligned", ">?", "Help"),
     ("propose", "?l*x\r3", "Sounds"),
@@ -90,5 +92,13 @@ steps = [
     ("align all, with words set aside", "A", "Realigned"),
     ("end of a report", "3\t\x1b[F", "loan"),
     ("rows, with words set aside", "4", f"{count} set aside"),
+    ("replace the sheet", "w", "Wrote"),
 ]
 assert unaligned(work_on("large.work.tsv", steps)) == expected
+
+with open("large.txt", encoding="utf-8") as file:
+    heading, below = re.split(r"\n  Meaning .*\n", file.read())
+exceptions = int(re.search(r"reconstructed, with (\d+) exception", heading)[1])
+assert heading.count(" has ") == below.count(" has ") == exceptions
+assert len(re.findall(r"’ (loan|unrelated|prefix|suffix)\n", below)) == count
+assert len(below.splitlines()) == row_count + exceptions + count

@@ -1,5 +1,5 @@
 #!/usr/bin/env python3
-"""Follows the tour in README.md, and then carries on from the work that it saved."""
+"""Follows the tour in README.md, carries on from the work that it saved, and writes its sheet."""
 import pathlib
 
 from driver import Program
@@ -19,3 +19,22 @@ program = Program("romance.work.tsv")
 program.press("", "goat")
 program.press("3", explanation)
 program.quit()
+
+
+def sheet_after_tour(columns, lines):
+    program = Program(str(romance), columns=columns, lines=lines)
+    program.press("", "goat")
+    program.press("A*1" + "]" * 6 + "*1" + "3w", "Wrote")
+    program.quit()
+    sheet = pathlib.Path("romance.txt")
+    written = sheet.read_bytes()
+    sheet.unlink()
+    return written
+
+
+sheet = sheet_after_tour(80, 24)
+assert sheet == sheet_after_tour(40, 12)
+lines = [" ".join(line.split()) for line in sheet.decode().splitlines()]
+assert f"✓ French: {explanation}" in lines
+rows = lines[lines.index("Meaning Ancestor Italian Spanish Portuguese French") + 1:]
+assert len(rows) == 24 and "~ dog *k??? kane ? kãu ʃjɛ̃" in rows
