@@ -24,6 +24,8 @@ Some words and endings don't descend from the row's ancestor. On the Align scree
 
 Work is saved as you go, in the current folder, here as romance.work.tsv. Open that file to carry on. The word list itself is never changed.
 
+`w` writes a sheet to hand in, as plain text in the current folder: here romance.txt, or family-7.txt for invented family 7. It has each ancestral sound's report, without the tables of patterns, and then the Rows screen, with nothing cut short. Pressing `w` again replaces it, so edit a copy. If the name belongs to your word list, or to a file that doesn't begin as a sheet does, that's left alone and the message says so.
+
 ## Word lists
 A list is a CSV or TSV file in UTF-8. Lines at the top that begin with `# ` are comments.
 
@@ -54,7 +56,8 @@ Proved, from the table in memory to the findings, for every call that returns:
 - A neighbor is the nearest sound on its side, even in an affix, or the edge of the word. An account predicts by the first rule whose condition holds, and predicts nothing if that turns on a neighbor that isn't known. Which letters are in a class is only tested.
 - An explanation is tentative if it names a class where one of its examples has a symbol that's in none, and no such condition is kept for "Also fits". Which symbols those are, and naming them in the report, are only tested.
 - The exceptions to an account are exactly the words that it fails to predict. Each is filed under its row, has a line in its sound's report and marks that sound as unexplained. Wording and drawing those lines, and that a row lists no others, are only tested.
-- The program writes a file only under a name that's free, or over saved work that still holds what this run last read or wrote. That relies on the library's file calls, which can miss a change that another program makes in the instant before a save. A save fails only after a new file has been tried.
+- The sheet has a line for each exception and for each word or affix that's set aside, and a sound's report there keeps all such lines that it has on the screen. Wording those lines, their order and joining them into the file are only tested.
+- The program writes a file only under a name that's free, over saved work that still holds what this run last read or wrote, or over a file that it takes for a sheet. Telling a sheet from other files, and sparing the file that you opened, are only tested. This relies on the library's file calls, which can miss a change that another program makes in the instant before a save. Saving your work fails only after a new file has been tried.
 
 Checked on every call, by code that's proved to do so:
 - An account counts as an explanation only if it predicts all of the examples. So two words that differ in the very same surroundings are never called explained.
@@ -65,8 +68,9 @@ Only tested:
 - Where each key puts an affix's boundary, and when it's refused. That a word that's wholly set aside gives just the findings that a missing one does, and that a suggestion goes by the stems alone, on drawn lists.
 - The natural classes, letter by letter against a second copy of the IPA chart.
 - The sentences and the screens. A model student reads each report on drawn lists, holds its sentences against the words, and looks for the exceptions on the Ancestors, Rows and Align screens. Each pattern's surroundings are compared with its words too. That's also done with words and affixes set aside.
+- That the sheet says just what the Ancestors and Rows screens say, on drawn lists and after drawn keys. Its name, that only `w` writes it, that it has no solution, and that a failed write leaves the old sheet or the new.
 - That a near miss puts right at least two words that differ from the commonest outcome, and leaves fewer exceptions in all, on drawn lists. A word that has the sound twice counts twice.
 - Whether the search finds a condition where there is one, that each key makes its change and the screens follow it, undo and invented families.
 - Reading a list, which includes telling a missing word from a real one and splitting words into sounds, and that saved work reads back the same.
 
-A move takes under 0.1 s in a list of 2,000 rows and 10 languages, or half a second if it's all reconstructed and many words are irregular. With 10,000 rows and 20 it takes about a second, or two if it's unaligned and half of the words are missing.
+A move takes under 0.1 s in a list of 2,000 rows and 10 languages, or half a second if it's all reconstructed and many words are irregular. With 10,000 rows and 20 it takes about a second, or two if it's unaligned and half of the words are missing. That list's sheet takes about a quarter of a second.
