@@ -43,34 +43,40 @@ A list is a CSV or TSV file in UTF-8. Lines at the top that begin with `# ` are 
 - The program can't tell what class a symbol such as I, ł or ’ belongs to, and predicts as if it were in none. An explanation that names a class in its place is tentative (~), and the report names the symbol. But its word may still be listed as an exception, or keep a true condition from being found. Tone letters and digits raise no doubt, even if you write 7 for a consonant. Nor does a letter that you use with a value other than the IPA's, such as y for a glide.
 
 ## What's proved, and what isn't
-Proved, from the table in memory to the findings, for every call that returns:
-- No shift, gap or suggested alignment adds or drops a word, or changes its sounds or their order.
-- A missing word is never read as a gap, in a column or in the examples of an ancestral sound, and is never an exception.
-- Nor is a word read as a sound or a gap where it's set aside, and it's never an exception there. The rest of this list treats it as missing in those columns.
-- Setting aside moves no sound or gap, drops no proposal and always leaves a stem. No shift, gap or suggestion changes what's set aside. If a word has nothing set aside, the same key twice leaves it as it was. That the findings then return is only tested.
-- Each word or affix that's set aside is filed under its row with its reason. A sound's report has a line for each word that's set aside in one of its examples. Wording and drawing those lines, and that there are no others, are only tested.
+The proofs are about what the program works out from the table in memory. They don't rule out a crash. That each key makes its change, that the results are then worked out afresh, and how they're worded and drawn on the screens and the sheet, are only tested.
+
+Below, a sound's *examples* are the columns that are reconstructed with it. An *account* says what became of it in one language, such as "ʃ before [a]; k elsewhere".
+
+Proved:
+- No shift, gap or suggested alignment adds or drops a word, changes its sounds or their order, or changes what's set aside.
+- A missing word is never read as a gap, and is never an exception.
+- Where a word is set aside, it's never counted as a sound, a gap or an exception. The rest of this list treats it as missing in those columns.
+- Setting aside moves no sound or gap, deletes no proposal and always leaves a stem. If a word has nothing set aside, the same key twice leaves it as it was. That the patterns and reports then return is only tested.
 - Every column that has a sound is counted in exactly one pattern. Which pattern is only tested.
-- A pattern has the ancestor that you gave it. Without one, it takes that of the patterns that it's listed as fitting, exactly when they all have the same.
-- If a shift, a gap, a suggestion or setting aside takes an ancestor from a row that it didn't change, or gives it another, the message says that an ancestor was lost. The number of rows in it, and drawing it, are only tested.
-- Every column that's reconstructed with an ancestral sound is one of that sound's examples, and each language that has any of those words is judged on all of them. A sound that was added later is tested only where some language adds it, and a language that adds it is tentative at best. A sound is never marked better than any of its languages.
-- A neighbor is the nearest sound on its side, even in an affix, or the edge of the word. An account predicts by the first rule whose condition holds, and predicts nothing if that turns on a neighbor that isn't known. Which letters are in a class is only tested.
-- An explanation is tentative if it names a class where one of its examples has a symbol that's in none, and no such condition is kept for "Also fits". Which symbols those are, and naming them in the report, are only tested.
-- The exceptions to an account are exactly the words that it fails to predict. Each is filed under its row, has a line in its sound's report and marks that sound as unexplained. Wording and drawing those lines, and that a row lists no others, are only tested.
-- The sheet has a line for each exception and for each word or affix that's set aside, and a sound's report there keeps all such lines that it has on the screen. Wording those lines, their order and joining them into the file are only tested.
-- The program writes a file only under a name that's free, over saved work that still holds what this run last read or wrote, or over a file that it takes for a sheet. Telling a sheet from other files, and sparing the file that you opened, are only tested. This relies on the library's file calls, which can miss a change that another program makes in the instant before a save. Saving your work fails only after a new file has been tried.
+- A pattern has the ancestor that you gave it. If you gave none to an unsure pattern, it takes one just when all the patterns that it's listed as fitting have the same.
+- If a shift, a gap, a suggestion or setting aside takes an ancestor from a row that it didn't change, or gives it another, the message says that an ancestor was lost. The number of rows in that message is only tested.
+- No column that's reconstructed with a sound is left out of its examples, and each language is judged on all those that it has a word for. A sound is never marked better than its worst language.
+- A sound that was added later (\*∅) is judged only on the columns where some language adds it, so a language that adds it is tentative at best.
+- A sound's neighbor is the nearest sound on that side, even in an affix, or else the edge of the word. But the reconstructed word leaves out any column whose sounds are all set aside, so its edge may be just the edge of the stem.
+- An account predicts by the first rule whose condition holds, and predicts nothing if that turns on a neighbor that isn't known.
+- If an explanation names a class, such as "a front vowel", and an example has a symbol of unknown class in that place, the explanation is tentative. No such condition is offered under "Also fits".
+- The exceptions to an account are exactly the words that it fails to predict, and any exception marks its sound as unexplained.
+- Every exception, and every word or affix that's set aside, is listed under its row. A sound's report lists all its exceptions, and every word that's set aside in one of its examples. The sheet keeps all those lines. That nothing else is listed, and that each line is in its right place on the sheet, are only tested.
+- The program writes a file only under a free name, over a file that it takes for a sheet, or over one that it takes for its own saved work and finds unchanged. Telling those from your word list and other files, and remembering what the saved work held, are only tested. A change that another program makes in the instant before a save can be missed.
+- A save of your work fails only after a new file has been tried. That it's saved whenever it needs to be isn't proved.
 
 Checked on every call, by code that's proved to do so:
 - An account counts as an explanation only if it predicts all of the examples. So two words that differ in the very same surroundings are never called explained.
-- Every column agrees with its pattern. If one didn't, the program would panic and not show it.
+- Every column agrees with its pattern. If one didn't, the program would report an internal error and not show it.
 
 Only tested:
 - Which pattern a column with a missing word joins, against a plain model on drawn lists with many missing words.
 - Where each key puts an affix's boundary, and when it's refused. That a word that's wholly set aside gives just the findings that a missing one does, and that a suggestion goes by the stems alone, on drawn lists.
-- The natural classes, letter by letter against a second copy of the IPA chart.
+- Which class each symbol is in, if any, letter by letter against a second copy of the IPA chart.
 - The sentences and the screens. A model student reads each report on drawn lists, holds its sentences against the words, and looks for the exceptions on the Ancestors, Rows and Align screens. Each pattern's surroundings are compared with its words too. That's also done with words and affixes set aside.
 - That the sheet says just what the Ancestors and Rows screens say, on drawn lists and after drawn keys. Its name, that only `w` writes it, that it has no solution, and that a failed write leaves the old sheet or the new.
 - That a near miss puts right at least two words that differ from the commonest outcome, and leaves fewer exceptions in all, on drawn lists. A word that has the sound twice counts twice.
-- Whether the search finds a condition where there is one, that each key makes its change and the screens follow it, undo and invented families.
+- Whether the search finds a condition where there is one, undo and invented families.
 - Reading a list, which includes telling a missing word from a real one and splitting words into sounds, and that saved work reads back the same.
 
 A move takes under 0.1 s in a list of 2,000 rows and 10 languages, or half a second if it's all reconstructed and many words are irregular. With 10,000 rows and 20 it takes about a second, or two if it's unaligned and half of the words are missing. That list's sheet takes about a quarter of a second.
