@@ -435,3 +435,52 @@ test "two runs that write the sheet at once leave one whole sheet" with scenario
     expect lines.count(line => line.contains(" {ancestor}? ")) == 3
   })
 }
+
+// Quits, and returns the name of the file that the work is said to be in.
+fn quit_for_name(program: HostProcess) -> Text? {
+  quit_after(program, "q")
+  named_file(program)
+}
+
+fn named_file(program: HostProcess) -> Text? {
+  output = program.terminal_output()
+  (try output.cut_text("Your work is in ").1).cut_text(". Open ").0.trim_prefix("./")
+}
+
+fn press_and_wait(program: HostProcess, keys: Str) {
+  program.type_text(keys)
+  _ = tasks.sleep(2s)
+}
+
+test "saved work that has been deleted is written again at the end, even with no change"
+    with scenarios {
+  scenarios.run(main, autostart: false, () => {
+    write_file("stops.csv", stops)
+    program = start("stops.csv", "four")
+    press_and_wait(program, "*1")
+    press_and_wait(program, "]]]*1jb")
+    io.remove("stops.work.tsv")
+    expect quit_for_name(program) == "stops.work.tsv"
+    expect has_text("stops.work.tsv", "*p\tp\tf")
+    expect has_text("stops.work.tsv", "four\tp a\tp a [loan]")
+
+    saved = read_file("stops.work.tsv")
+    reopened = start("stops.work.tsv", "four")
+    io.remove("stops.work.tsv")
+    expect quit_for_name(reopened) == "stops.work.tsv" and read_file("stops.work.tsv") == saved
+  })
+}
+
+test "an older copy that's put back is left alone, and the work takes the next name"
+    with scenarios {
+  scenarios.run(main, autostart: false, () => {
+    write_file("stops.csv", stops)
+    program = start("stops.csv", "four")
+    press_and_wait(program, "*1")
+    older = read_file("stops.work.tsv") else panic("it wasn't saved")
+    press_and_wait(program, "]]]*1jb")
+    write_file("stops.work.tsv", older)
+    expect quit_for_name(program) == "stops-2.work.tsv"
+    expect read_file("stops.work.tsv") == older and has_text("stops-2.work.tsv", "p a [loan]")
+  })
+}
