@@ -124,6 +124,11 @@ table exit_code(ending: ui.Ending) -> u8 {
 
 // However the screen was closed, the work is saved, or else printed so that it isn't lost.
 fn finish(edit work: Work) {
+  // Anything may have become of the file since the last change, so it's only named after a save.
+  claim before io.print_error(_) {
+    last WorkFile.save(_, saved) returned _ and saved == (old work).app.study.value
+  }
+
   if work.has_changes() {
     work.save() catch e {
       Console.print(word_list.write(work.app.study.value))

@@ -5,6 +5,7 @@ import extra/tui
 import server/scenarios {
   HostProcess, becomes_true, main_host, read_file, run_command, start_command, write_file,
 }
+import ./screen_reader { Student }
 
 const words = "meaning,Old,New\nfish,pisk,fisk\nfire,hapi,afi\n"
 
@@ -482,5 +483,99 @@ test "an older copy that's put back is left alone, and the work takes the next n
     write_file("stops.work.tsv", older)
     expect quit_for_name(program) == "stops-2.work.tsv"
     expect read_file("stops.work.tsv") == older and has_text("stops-2.work.tsv", "p a [loan]")
+  })
+}
+
+table Edit | keys: Str {
+  propose  | "*1"
+  other    | "*2"
+  loan     | "b"
+  next_row | "]"
+  undo     | "u"
+}
+
+type Mishap = nothing | deleted | older_copy | cut_short | commented
+type Exit = quit | ctrl_c | terminated | hung_up
+
+// One run of the program. The mishap befalls the saved work once the earlier edits have been saved.
+data Sitting { earlier: List<Edit>, mishap: Mishap, later: List<Edit>, exit: Exit }
+
+// The student has the same keys, and no files.
+fn make_edits(program: HostProcess, edit student: Student, edits: [Edit], pause: Duration) {
+  for each in edits.first_items(3) {
+    program.type_text(each.keys)
+    _ = student.press(each.keys)
+  }
+
+  _ = tasks.sleep(pause)
+}
+
+// Returns what someone else has left in the file, if that's not what it held.
+fn befall(name: Text, mishap: Mishap, older: Text?) -> Text? {
+  saved = try read_file(name)
+  left: Text = match mishap {
+    :nothing => return none
+    :deleted => {
+      io.remove("./{name}")
+      return none
+    }
+    :older_copy => try older
+    :cut_short => saved.cut_text("three").0
+    :commented => saved.replace("\nmeaning", "\n# Ask about four.\nmeaning")
+  }
+
+  write_file(name, left)
+  if left == saved { none } else { left }
+}
+
+fn end_run(program: HostProcess, exit: Exit) {
+  match exit {
+    :quit => program.type_text("q")
+    :ctrl_c => program.type_text("\x03")
+    :terminated => program.signal(:term)
+    :hung_up => program.signal(:hup)
+  }
+
+  expect program.wait_for_exit(10s) is not none
+}
+
+fn has_work(name: Str, student: Student) -> Bool {
+  saved = word_list.read(read_file(name) else return false) catch _ { return false }
+  saved.rows == student.state.study.rows and saved.proposals == student.state.study.proposals
+}
+
+fn folder_state() -> List<(Text, io.Stat?)> {
+  io.list_names(".").map(name => (name, io.stat("./{name}")))
+}
+
+test "however a run ends and whatever befalls its file, the one that's named has the work" (
+  sittings: List<Sitting>,
+) with scenarios {
+  set_time_limit(120s)
+  scenarios.run(main, autostart: false, () => {
+    write_file("stops.csv", stops)
+    var opened = "stops.csv", work = word_list.read(stops)
+    for sitting in sittings.first_items(3) {
+      own: Text = if opened == "stops.csv" { "stops.work.tsv" } else { opened }
+      older = read_file(own)
+      program = start(opened, "four")
+      var student = Student.new(work, (80, 24))
+      make_edits(program, edit student, sitting.earlier, 2s)
+      foreign = befall(own, sitting.mishap, older)
+      make_edits(program, edit student, sitting.later, 100ms)
+      (was_saved, before) = (has_work(own, student), folder_state())
+      end_run(program, sitting.exit)
+
+      named = named_file(program) else {
+        expect opened == "stops.csv" and student.state.revision == 0
+        expect folder_state() == before
+        continue
+      }
+
+      expect has_work(named, student)
+      expect if foreign is none { named == own } else { read_file(own) == foreign }
+      if was_saved { expect named == own and folder_state() == before }
+      (opened, work) = (named, student.state.study.value)
+    }
   })
 }
