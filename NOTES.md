@@ -18,6 +18,7 @@
 10. Setting aside never changes a word's sounds, their order or its gaps.
 11. The sheet says just what the screens say when I press `w`, with every exception and all that's set aside.
 12. Writing a sheet changes no alignment, proposal or finding.
+13. The file that's named at the end holds my work as I left it.
 
 ## Other rules that a user would notice
 ### Patterns
@@ -61,7 +62,8 @@
 - Reading drops stress marks, syllable dots and invisible characters, and composes accents (NFC). A word with any of `, ; / ( ) [ ] ? * #` is refused with its line, since it's likely to be two words or a remark.
 - In a word list, an entry with spaces is refused with its line if one of its pieces would by itself be three or more sounds, with both a vowel and a consonant among them. Gaps don't count as sounds. Saved work, which is known by its first line, is never refused for this.
 - Saved work writes affixes as `( t a ) t a l ( i )`, and a wholly set-aside word as `k u m [loan]` or `k u m [unrelated]`. Any other brackets are refused, as all are in a word list.
-- Work is saved within about a second of a change, and at the end. Undo history and a list's comments aren't saved.
+- Work is saved within about a second of a change, and however the program ends, even with no change since it was opened or last saved. A deleted file is then written again. Undo history and a list's comments aren't saved.
+- Nothing is written while the file already holds the work, even if someone has changed its comments or its layout.
 - Only a file of saved work that this run opened or made is rewritten. If it has changed meanwhile or can't be written, or a list is opened afresh, the work takes the next free name in the current folder, such as romance-2.work.tsv.
 - A fresh start on a list points to its first file of earlier work, even if there are later ones.
 - A link to a file outside the current folder is refused, though the file's own path works.

@@ -22,7 +22,7 @@ An ancestor belongs to its pattern. If only one row has a word in some language,
 
 Some words and endings don't descend from the row's ancestor. On the Align screen, `b` sets the word under the cursor aside as a loan, and `o` as unrelated. `(` sets aside this sound and all after it as a suffix, and `)` this sound and all before it as a prefix. The same key takes it back. What's set aside counts as missing, though an affix's sounds can still be the cause of a change beside them. It's shown in brackets, as in (pero) or frat(ɛlːo), and is listed below its row and at the end of the report on each sound whose columns it's in. The solution says whether you've set the loan aside.
 
-Work is saved as you go, in the current folder, here as romance.work.tsv. Open that file to carry on. The word list itself is never changed.
+Work is saved as you go, in the current folder, here as romance.work.tsv. Open that file to carry on. If it has been deleted by the time you quit, it's written again, and if something else has changed it, your work takes the next free name. The last message says which file has it. The word list itself is never changed.
 
 `w` writes a sheet to hand in, as plain text in the current folder: here romance.txt, or family-7.txt for invented family 7. It has each ancestral sound's report, without the tables of patterns, and then the Rows screen, with nothing cut short. Pressing `w` again replaces it, so edit a copy. If the name belongs to your word list, or to a file that doesn't begin as a sheet does, that's left alone and the message says so.
 
@@ -63,7 +63,7 @@ Proved:
 - The exceptions to an account are exactly the words that it fails to predict, and any exception marks its sound as unexplained.
 - Every exception, and every word or affix that's set aside, is listed under its row. A sound's report lists all its exceptions, and every word that's set aside in one of its examples. The sheet keeps all those lines. That nothing else is listed, and that each line is in its right place on the sheet, are only tested.
 - The program writes a file only under a free name, over a file that it takes for a sheet, or over one that it takes for its own saved work and finds unchanged. Telling those from your word list and other files, and remembering what the saved work held, are only tested. A change that another program makes in the instant before a save can be missed.
-- A save of your work fails only after a new file has been tried. That it's saved whenever it needs to be isn't proved.
+- The last message names a file only after a save of the work as you left it. A save either writes the work, or finds it in the file already, and it fails only after a new file has been tried. Telling that a file holds the work, that the message has the right name, and that the work is saved as you go, are only tested.
 
 Checked on every call, by code that's proved to do so:
 - An account counts as an explanation only if it predicts all of the examples. So two words that differ in the very same surroundings are never called explained.

@@ -129,16 +129,14 @@ fn finish(edit work: Work) {
     last WorkFile.save(_, saved) returned _ and saved == (old work).app.study.value
   }
 
-  if work.has_changes() {
-    work.save() catch e {
-      Console.print(word_list.write(work.app.study.value))
-      fail e
-    }
+  if not work.has_changes() and work.file.name() is none { return }
+  work.save() catch e {
+    Console.print(word_list.write(work.app.study.value))
+    fail e
   }
 
-  if work.file.name() is some(name) {
-    io.print_error("Your work is in {name}. Open that file to carry on.")
-  }
+  name = work.file.name() else panic("it was just saved")
+  io.print_error("Your work is in {name}. Open that file to carry on.")
 }
 
 fn main() -> u8 {

@@ -579,3 +579,30 @@ test "however a run ends and whatever befalls its file, the one that's named has
     }
   })
 }
+
+test "saved work that's only looked at isn't written, even if it's read-only or laid out by hand"
+    with scenarios {
+  scenarios.run(main, autostart: false, () => {
+    write_file("stops.csv", stops)
+    quit_after(start("stops.csv", "four"), "*1q")
+    _ = befall("stops.work.tsv", :commented, none)
+    file_details.chmod("stops.work.tsv", each(0o644, 0o444))
+    before = folder_state()
+    program = start("stops.work.tsv", "four")
+    program.type_text(each("", "bu"))
+    expect quit_for_name(program) == "stops.work.tsv" and folder_state() == before
+  })
+}
+
+test "if deleted work can't be written again, it's printed and no file is named" with scenarios {
+  scenarios.run(main, autostart: false, () => {
+    write_file("stops.csv", stops)
+    program = start("stops.csv", "four")
+    press(program, "*1", "stops.work.tsv")
+    io.remove("stops.work.tsv")
+    main_host().edit_disk(disk => { disk.free_bytes = 0 })
+    program.type_text("q")
+    expect program.wait_for_exit(10s) == 1 and program.terminal_output().contains("*p\tp\tf")
+    expect named_file(program) is none
+  })
+}

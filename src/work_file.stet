@@ -5,8 +5,9 @@ import ./sheet
 import ./study { Study }
 import ./word_list
 
-// A file of saved work, with what it held when this run last read or wrote it.
-type OwnFile { path: Path, contents: Frozen<Text> }
+// A file of saved work, with the text and the work that it held when this run opened it or last
+// wrote it.
+type OwnFile { path: Path, contents: Frozen<Text>, work: Study }
   // A word list is never taken for one.
   claim word_list.is_saved_work(@contents.value)
 
@@ -22,7 +23,7 @@ pub fn open(path: Path) -> Opened {
   stem = name.cut_last('.').0.trim_suffix(".work")
   study = word_list.read(text)
   owned = if word_list.is_saved_work(text) {
-    OwnFile { path, contents: Frozen.of(text) }
+    OwnFile { path, contents: Frozen.of(text), work: study }
   } else {
     none
   }
@@ -47,11 +48,20 @@ fn new_name(stem: Str, attempt: Int) -> Text {
   if attempt == 1 { "{stem}.work.tsv" } else { "{stem}-{attempt}.work.tsv" }
 }
 
-// If someone else has changed the file, or it can't be written, the work goes to a new one.
+// Nothing is written if the file already holds the work. Otherwise, if someone else has changed the
+// file, or it can't be written, the work goes to a new one.
 pub fn WorkFile.save(edit self, list: Study) {
   // Whatever has become of its own file, the work isn't left unsaved while a new one could be made.
   claim if fails { create called }
 
+  // The work is only taken to be saved if it has just been found in the file, or written.
+  claim if succeeds {
+    OwnFile.holds(_, list) returned true
+      or replace_own(_, word_list.write(list)) returned true
+      or create(_, word_list.write(list)) returned _
+  }
+
+  if @owned is some(owned) and owned.holds(list) { return }
   text = word_list.write(list)
   path = if @owned is some(owned) and replace_own(owned, text) {
     owned.path
@@ -59,7 +69,21 @@ pub fn WorkFile.save(edit self, list: Study) {
     create(@stem, text)
   }
 
-  @owned = OwnFile { path, contents: Frozen.of(text) }
+  @owned = OwnFile { path, contents: Frozen.of(text), work: list }
+}
+
+// Whether the file would open with just this work, whoever wrote it and however it's laid out.
+fn OwnFile.holds(self, list: Study) -> Bool {
+  claim never uses files except [files.read]
+
+  {
+    // Reading a pipe could wait forever.
+    if io.stat(@path)?.kind != :file { return false }
+    found = io.read_text(@path)
+    if found == @contents.value { @work == list } else { word_list.read(found) == list }
+  } catch _ {
+    false
+  }
 }
 
 data ChangedByOthers {}
@@ -70,10 +94,12 @@ const max_wait = 2s
 fn replace_own(owned: OwnFile, text: Str) -> Bool {
   claim never uses files except [io.update]
   claim before io.update(path, _, _, _) { path == owned.path }
+  claim if result { io.update returned _ }
 
   io.update(owned.path, wait: max_wait, f: found => {
     // The file is replaced only if it still holds just what this run last saw there.
     claim if succeeds and found is some(bytes) { bytes == owned.contents.value.bytes }
+    claim if succeeds { result == text.bytes }
 
     if found is some(bytes) and bytes != owned.contents.value.bytes { fail ChangedByOthers {} }
     copy text.bytes
@@ -87,6 +113,9 @@ fn replace_own(owned: OwnFile, text: Str) -> Bool {
 // Saves under the first name that's free, in the working folder.
 fn create(stem: Str, text: Str) -> Path {
   claim io.save_new called
+  claim if succeeds {
+    last io.save_new(_, saved, _) returned _ and saved == text.bytes
+  }
 
   var attempt = 0
   loop {
