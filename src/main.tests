@@ -606,3 +606,38 @@ test "if deleted work can't be written again, it's printed and no file is named"
     expect named_file(program) is none
   })
 }
+
+const edited_message = "Can't write stops.txt: it has been edited"
+
+test "a sheet that has been edited is left alone until it's renamed" with scenarios {
+  is_added_to = each(true, false)
+  scenarios.run(main, autostart: false, () => {
+    write_file("stops.csv", stops)
+    program = start("stops.csv", "four")
+    press(program, "*1w", "Wrote stops.txt.")
+    written = read_file("stops.txt") else panic("it wasn't written")
+    mine = if is_added_to {
+      written + "My answer to question 2\n"
+    } else {
+      written.replace("fu", "fo")
+    }
+
+    write_file("stops.txt", mine)
+    press_and_wait(program, "]]]*1w")
+    expect read_file("stops.txt") == mine
+    expect screen(program).contains(edited_message) and screen(program).contains("Rename")
+    quit_after(program, "q")
+
+    later = start("stops.work.tsv", "four")
+    press(later, "w", edited_message)
+    expect read_file("stops.txt") == mine
+    io.rename("stops.txt", "mine.txt")
+    press(later, "w", "Wrote stops.txt.")
+    expect sheet_lines("stops.txt")[0] == "*p is unexplained: 2 patterns, 4 examples"
+    quit_after(later, "q")
+
+    first = read_file("stops.txt")
+    press(start("stops.work.tsv", "four"), "w", "Wrote stops.txt.")
+    expect read_file("stops.txt") == first and read_file("mine.txt") == mine
+  })
+}
