@@ -3,8 +3,10 @@ import file_details
 import tasks
 import extra/tui
 import server/scenarios {
-  HostProcess, becomes_true, main_host, read_file, run_command, start_command, write_file,
+  HostProcess, becomes_true, main_host, read_file, read_file_bytes, run_command, start_command,
+  write_file,
 }
+import ./helpers { changed_study }
 import ./screen_reader { Student }
 
 const words = "meaning,Old,New\nfish,pisk,fisk\nfire,hapi,afi\n"
@@ -639,5 +641,71 @@ test "a sheet that has been edited is left alone until it's renamed" with scenar
     first = read_file("stops.txt")
     press(start("stops.work.tsv", "four"), "w", "Wrote stops.txt.")
     expect read_file("stops.txt") == first and read_file("mine.txt") == mine
+  })
+}
+
+// What an editor may do to a sheet, at some byte or line of it.
+type Damage =
+  | insert(u8)
+  | overwrite(u8)
+  | delete
+  | cut
+  | drop_line
+  | swap_lines
+  | crlf
+  | mark
+  | double
+
+fn damaged(written: Text, damage: Damage, position: u16) -> List<u8> {
+  var bytes = copy written.bytes, lines = written.lines()
+  (at, line) = (position % bytes.size, position % lines.size)
+  match damage {
+    :insert(byte) => bytes.insert(bytes.size - position % (bytes.size + 1), byte)
+    :overwrite(byte) => bytes[at] = byte
+    :delete => _ = bytes.remove(bytes.size - 1 - at)
+    :cut => bytes.truncate(at)
+    :drop_line => {
+      _ = lines.remove(lines.size - 1 - line)
+      return concat([lines.join("\n"), "\n"])
+    }
+    :swap_lines => {
+      lines.swap(line, (line + 1) % lines.size)
+      return concat([lines.join("\n"), "\n"])
+    }
+    :crlf => return written.replace("\n", "\r\n").into_bytes()
+    :mark => return concat(["\u{feff}", written])
+    :double => return concat([written, written])
+  }
+
+  bytes
+}
+
+test "w replaces the sheet of any run or list just if it's exactly as it was written" (
+  seed: u32,
+  damages: List<(Damage, u16)>,
+) with scenarios {
+  set_time_limit(120s)
+  scenarios.run(main, autostart: false, () => {
+    io.make_folders("other")
+    write_file("other/stops.tsv", word_list.write(changed_study(seed)).cut('\n').1 else "")
+    quit_after(start("other/stops.tsv", "m0"), "wq")
+    written = read_file("stops.txt") else panic("it wasn't written")
+    write_file("stops.csv", stops)
+    program = start("stops.csv", "four")
+    press(program, "w", "Wrote stops.txt.")
+    fresh = read_file_bytes("stops.txt")
+    expect sheet_lines("stops.txt")[0] == "0 of 4 rows reconstructed, with 0 exceptions"
+
+    for (damage, position) in damages.first_items(8) {
+      left = damaged(written, damage, position)
+      write_file("stops.txt", left)
+      press_and_wait(program, "w")
+      if left == written.bytes {
+        expect read_file_bytes("stops.txt") == fresh
+      } else {
+        expect read_file_bytes("stops.txt") == left
+        expect screen(program).contains("Can't write stops.txt: ")
+      }
+    }
   })
 }
