@@ -1,8 +1,6 @@
 # Notes
 
 ## Open questions about the spec
-- **What if the sheet's name is taken by a file that isn't a sheet,** such as your own notes, or a word list called romance.txt? Rule 6 is kept: the file is left alone, no sheet is written, and the message says why.
-- **Does "No language keeps this sound as it was." belong on the sheet?** It's there, since it's a warning in the report and no part of a table.
 - **Which sheet does romance-2.work.tsv give?** It gives romance-2.txt when it's opened, since saved work doesn't record its list, which may have been romance-2.csv. An earlier romance.txt then stays as it was.
 
 ## Rules that must always hold
@@ -19,6 +17,7 @@
 11. The sheet says just what the screens say when I press `w`, with every exception and all that's set aside.
 12. Writing a sheet changes no alignment, proposal or finding.
 13. The file that's named at the end holds my work as I left it.
+14. `w` never destroys anything that I wrote.
 
 ## Other rules that a user would notice
 ### Patterns
@@ -74,7 +73,10 @@
 - Only `w` writes it, on any of the four screens, but not while a dialog is open. There's nothing to undo, and it never has an invented family's solution.
 - It has every language, and whole names and meanings, however the screens are scrolled or cut.
 - A tab or a line break in a name or a meaning is written as a space. As on the screens, a mark of text direction is left out, and any other control character is `?`.
-- It replaces an earlier sheet, from this run or another, along with any edits to it. A file counts as a sheet if it begins with a report's heading or the Rows heading, and has the Rows heading with the languages' names below it. So one with your name added at the top is left alone.
+- It keeps the warning "No language keeps this sound as it was."
+- Its last line is a checksum of the rest, and the same work always gives the same sheet.
+- It replaces an unedited sheet, whichever run or list wrote it. Any changed byte is an edit, even other line endings.
+- A file that's left alone is called an edited or older sheet if it has the checksum's line, or the Rows heading with the languages' names below it. Any other is said not to be a sheet.
 - A sheet that can't be written leaves the earlier one whole, and isn't tried again until the next `w`.
 
 ### Invented families

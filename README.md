@@ -24,7 +24,7 @@ Some words and endings don't descend from the row's ancestor. On the Align scree
 
 Work is saved as you go, in the current folder, here as romance.work.tsv. Open that file to carry on. If it has been deleted by the time you quit, it's written again, and if something else has changed it, your work takes the next free name. The last message says which file has it. The word list itself is never changed.
 
-`w` writes a sheet to hand in, as plain text in the current folder: here romance.txt, or family-7.txt for invented family 7. It has each ancestral sound's report, without the tables of patterns, and then the Rows screen, with nothing cut short. Pressing `w` again replaces it, so edit a copy. If the name belongs to your word list, or to a file that doesn't begin as a sheet does, that's left alone and the message says so.
+`w` writes a sheet to hand in, as plain text in the current folder: here romance.txt, or family-7.txt for invented family 7. It has each ancestral sound's report, without the tables of patterns, and then the Rows screen, with nothing cut short. Its last line is a checksum, so pressing `w` again replaces it only if it hasn't been edited in any way. An edited sheet, your word list or any other file of that name is left alone: no sheet is written, and the message says why. Rename that file, and press `w` again. A sheet from an older version, with no checksum, can't be told from an edited one, so it's left alone too.
 
 ## Word lists
 A list is a CSV or TSV file in UTF-8. Lines at the top that begin with `# ` are comments.
@@ -62,7 +62,7 @@ Proved:
 - If an explanation names a class, such as "a front vowel", and an example has a symbol of unknown class in that place, the explanation is tentative. No such condition is offered under "Also fits".
 - The exceptions to an account are exactly the words that it fails to predict, and any exception marks its sound as unexplained.
 - Every exception, and every word or affix that's set aside, is listed under its row. A sound's report lists all its exceptions, and every word that's set aside in one of its examples. The sheet keeps all those lines. That nothing else is listed, and that each line is in its right place on the sheet, are only tested.
-- The program writes a file only under a free name, over a file that it takes for a sheet, or over one that it takes for its own saved work and finds unchanged. Telling those from your word list and other files, and remembering what the saved work held, are only tested. A change that another program makes in the instant before a save can be missed.
+- The program writes a file only under a free name, over a file that it takes for an unedited sheet, or over one that it takes for its own saved work and finds unchanged. Telling those from an edited sheet, your word list and other files, and remembering what the saved work held, are only tested. A change that another program makes in the instant before a save can be missed.
 - The last message names a file only after a save of the work as you left it. A save either writes the work, or finds it in the file already, and it fails only after a new file has been tried. Telling that a file holds the work, that the message has the right name, and that the work is saved as you go, are only tested.
 
 Checked on every call, by code that's proved to do so:

@@ -15,8 +15,8 @@ import ./view
 import ./word_list
 import ./work_file { NameTaken, Opened, WorkFile }
 
-// The program only ever writes a file under a name that's free, over its own saved work, or over a
-// sheet.
+// The program only ever writes a file under a name that's free, over its own saved work, or over an
+// unedited sheet.
 claim never uses files except [files.read, io.save_new, work_file.replace_own, WorkFile.save_sheet]
 
 // Aligns related words, gathers their sound correspondences and tests ancestral sounds.

@@ -242,9 +242,12 @@ test "with no arguments, a menu offers an invented family and the lists in the f
 
 const stops = "meaning,A,B\none,pa,fa\ntwo,pi,fi\nthree,pu,fu\nfour,pa,pa\n"
 
-// The sheet's lines that aren't blank, with one space between words.
+// The sheet's lines above the checksum that aren't blank, with one space between words.
 fn sheet_lines(name: Str) -> List<Text> {
-  (read_file(name) else panic("it wasn't written")).lines()
+  written = read_file(name) else panic("it wasn't written")
+  expect sheet.is_unedited(written)
+  lines = written.lines()
+  lines[..lines.size - 1]
     .map(line => line.words().list().join(" "))
     .filter(line => not line.is_empty())
 }
@@ -707,5 +710,17 @@ test "w replaces the sheet of any run or list just if it's exactly as it was wri
         expect screen(program).contains("Can't write stops.txt: ")
       }
     }
+  })
+}
+
+test "a sheet from before there were checksums is left alone" with scenarios {
+  scenarios.run(main, autostart: false, () => {
+    write_file("stops.csv", stops)
+    program = start("stops.csv", "four")
+    press(program, "w", "Wrote stops.txt.")
+    older = "{(read_file("stops.txt") else panic("it wasn't written")).cut_text("Checksum").0}"
+    write_file("stops.txt", older)
+    press(program, "w", "or is from an older version. Rename")
+    expect read_file("stops.txt") == older
   })
 }

@@ -1,5 +1,6 @@
 // The sheet that's handed in: each sound's report and then the Rows screen, as plain text. It takes
 // its words from the screens, but nothing from how they're scrolled or cut.
+import crc
 import unicode
 import extra/tui { Run }
 import ./app { App }
@@ -9,7 +10,21 @@ import ./report { Line }
 import ./row_screen
 import ./study { Aside }
 
-pub fn text(state: App) -> Text { lines(state).join("\n") + "\n" }
+pub fn text(state: App) -> Text {
+  body = lines(state).join("\n") + "\n"
+  body + checksum_line(body)
+}
+
+// Earlier sheets are only replaced if they end with this very line, so its wording has to stay.
+const checksum_label = "Checksum of the lines above: "
+
+fn checksum_line(body: [u8]) -> Text { "{checksum_label}{crc.crc64(0, body).hex(16)}\n" }
+
+// Whether this is a sheet, byte for byte as some run wrote it.
+pub fn is_unedited(contents: [u8]) -> Bool {
+  end = contents.size - checksum_line([]).size
+  end >= 0 and contents[end..] == checksum_line(contents[..end]).bytes
+}
 
 fn lines(state: App) -> List<Text> {
   // Every sound has its report, and every row has its exceptions and all that's set aside.
@@ -86,19 +101,13 @@ fn aligned_rows(state: App) -> List<Text> {
   unicode.format_table(cells, []).lines().map(line => "{line}")
 }
 
-// A sheet has no mark of its own, so it's known by its headings. Notes that were copied by hand may
-// have one of those too, and an essay may quote a whole sheet, so the first line counts too.
-pub fn is_sheet(contents: Str) -> Bool {
+// Whether a file seems to have begun as a sheet, which may be an old one with no checksum. This
+// only decides what the student is told.
+pub fn looks_like_sheet(contents: Str) -> Bool {
+  if contents.contains(checksum_label) { return true }
   all = contents.lines()
   rows = all.find_where(line => is_rows_heading(line)) else return false
-  (rows == 0 or is_report_heading(all[0]))
-    and all.get(rows + 1) is some(names)
-    and names.words().list() is ["Meaning", "Ancestor", ..]
-}
-
-fn is_report_heading(line: Str) -> Bool {
-  line.starts_with("*")
-    and line.words().list() is [.., "is", _, _, "pattern," | "patterns,", _, "example" | "examples"]
+  all.get(rows + 1) is some(names) and names.words().list() is ["Meaning", "Ancestor", ..]
 }
 
 fn is_rows_heading(line: Str) -> Bool {

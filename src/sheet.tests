@@ -10,9 +10,19 @@ fn sheet_after(keys: Str, list: Str = stops) -> Text {
   text(student.state)
 }
 
-// The lines that aren't blank, with one space between words.
+// All but the checksum, which is just what a sheet had before there was one.
+fn body_of(sheet: Str) -> Text {
+  (body, last) = sheet.trim_suffix("\n").cut_last('\n')
+  expect last is some(line) and line.starts_with("Checksum ")
+  "{body}\n"
+}
+
+// The lines above the checksum that aren't blank, with one space between words.
 fn squeezed(sheet: Str) -> List<Text> {
-  sheet.lines().map(line => line.words().list().join(" ")).filter(line => not line.is_empty())
+  body_of(sheet)
+    .lines()
+    .map(line => line.words().list().join(" "))
+    .filter(line => not line.is_empty())
 }
 
 test "the sheet has each report without its tables, and then the rows" {
@@ -30,6 +40,7 @@ test "the sheet has each report without its tables, and then the rows" {
     ~ three    *p?       pu  fu
     ✗ four     *p?       pa  pa
         *p in B: pa ‘four’ #_a has p, not f
+    Checksum of the lines above: 2e2ad9ecd5583d24
 
     """
 }
@@ -126,30 +137,48 @@ test "that holds with any keys, though the screen is small, scrolled or on the s
 }
 
 test "every sheet is known for one, so that it can be replaced" (seed: u32) {
-  expect is_sheet(text(App.new(with_asides(changed_study(seed), seed))))
+  expect is_unedited(text(App.new(with_asides(changed_study(seed), seed))))
 }
 
 test "so is one with no report, a single row or odd names" {
   name = each("A", "\u{200f}", "\"x\ny\"", "1 of 1 row reconstructed")
   keys = each("", "*1", "*-\r", "bjb")
-  expect is_sheet(sheet_after(keys, "m,{name},B\none,p,f\n"))
+  expect is_unedited(sheet_after(keys, "m,{name},B\none,p,f\n"))
 }
 
-test "a sheet stays one if an editor adds to its end, or changes its line endings" {
-  sheet = sheet_after(each("", "*1"))
-  expect is_sheet(sheet + "See me.\n") and is_sheet(sheet.replace("\n", "\r\n"))
+test "a sheet is edited if any one byte is added, changed or lost, or if it's cut anywhere" {
+  written = sheet_after("*1]]]*1").into_bytes()
+  for at, byte in written {
+    (before, after) = (written[..at], written[at + 1..])
+    expect not is_unedited(before) and not is_unedited(concat([before, after]))
+    expect not is_unedited(concat([before, [byte ^ 1], after]))
+    expect not is_unedited(concat([before, [byte, byte], after]))
+  }
 }
 
-test "a list, saved work, notes and an essay that quotes a sheet aren't sheets" {
+test "an edited sheet still looks like one, and so does an old one with no checksum" {
   sheet = sheet_after(each("", "*1"))
-  expect not is_sheet(
-    each(
-      "",
-      stops,
-      word_list.write(word_list.read(stops)),
-      sheet.cut_text("  Meaning").0,
-      "*p is regular: 1 pattern, 3 examples\nAsk about four.\n",
-      "My essay\n\n{sheet}",
-    )
+  changed = each(
+    sheet + "See me.\n",
+    "My essay\n\n{sheet}",
+    sheet.replace("\n", "\r\n"),
+    sheet.replace("Meaning", "Gloss"),
+    body_of(sheet),
+    "My name\n{body_of(sheet)}",
   )
+
+  expect looks_like_sheet(changed) and not is_unedited(changed)
+}
+
+test "a list, saved work and notes aren't sheets" {
+  sheet = sheet_after(each("", "*1"))
+  other = each(
+    "",
+    stops,
+    word_list.write(word_list.read(stops)),
+    sheet.cut_text("  Meaning").0,
+    "*p is regular: 1 pattern, 3 examples\nAsk about four.\n",
+  )
+
+  expect not looks_like_sheet(other) and not is_unedited(other)
 }

@@ -131,10 +131,11 @@ pub fn WorkFile.sheet_name(self) -> Text { "{@stem}.txt" }
 // Why a file that has the sheet's name is left alone.
 pub table NameTaken | message: Str {
   by_source         | "it's the file that you opened. Rename that, and press w again."
+  by_edited         | "it has been edited, or is from an older version. Rename it, and press w again."
   by_other          | "a file of that name isn't a sheet. Rename that, and press w again."
 }
 
-// This replaces an earlier sheet, whichever run wrote it, but no other file.
+// This replaces an unedited sheet, whichever run wrote it, but no other file.
 pub fn WorkFile.save_sheet(self, text: Str) {
   claim never uses files except [files.read, io.update]
   claim if succeeds { io.update returned _ }
@@ -142,12 +143,17 @@ pub fn WorkFile.save_sheet(self, text: Str) {
   path: Path = "./{@sheet_name()}"
   if @source is some(source) and io.is_same_file(source, path) { fail NameTaken.by_source }
   io.update(path, wait: max_wait, f: found => {
-    claim if succeeds and found is some(bytes) { holds_sheet(bytes) }
+    claim if succeeds and found is some(bytes) { sheet.is_unedited(bytes) }
     claim if succeeds { result == text.bytes }
 
-    if found is some(bytes) and not holds_sheet(bytes) { fail NameTaken.by_other }
+    if found is some(bytes) and not sheet.is_unedited(bytes) {
+      fail if sheet.looks_like_sheet(bytes.utf8_lossy()) {
+        NameTaken.by_edited
+      } else {
+        NameTaken.by_other
+      }
+    }
+
     copy text.bytes
   })
 }
-
-fn holds_sheet(bytes: [u8]) -> Bool { bytes.utf8() is some(text) and sheet.is_sheet(text) }

@@ -101,4 +101,4 @@ with open("large.txt", encoding="utf-8") as file:
 exceptions = int(re.search(r"reconstructed, with (\d+) exception", heading)[1])
 assert heading.count(" has ") == below.count(" has ") == exceptions
 assert len(re.findall(r"’ (loan|unrelated|prefix|suffix)\n", below)) == count
-assert len(below.splitlines()) == row_count + exceptions + count
+assert len(below.splitlines()) == row_count + exceptions + count + 1  # and the checksum

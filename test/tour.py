@@ -36,5 +36,5 @@ sheet = sheet_after_tour(80, 24)
 assert sheet == sheet_after_tour(40, 12)
 lines = [" ".join(line.split()) for line in sheet.decode().splitlines()]
 assert f"✓ French: {explanation}" in lines
-rows = lines[lines.index("Meaning Ancestor Italian Spanish Portuguese French") + 1:]
+rows = lines[lines.index("Meaning Ancestor Italian Spanish Portuguese French") + 1:-1]
 assert len(rows) == 24 and "~ dog *k??? kane ? kãu ʃjɛ̃" in rows
