@@ -488,6 +488,7 @@ test "an older copy that's put back is left alone, and the work takes the next n
     write_file("stops.work.tsv", older)
     expect quit_for_name(program) == "stops-2.work.tsv"
     expect read_file("stops.work.tsv") == older and has_text("stops-2.work.tsv", "p a [loan]")
+    press(start("stops-2.work.tsv", "four"), "w", "Wrote stops.txt.")
   })
 }
 
@@ -722,5 +723,39 @@ test "a sheet from before there were checksums is left alone" with scenarios {
     write_file("stops.txt", older)
     press(program, "w", "or is from an older version. Rename")
     expect read_file("stops.txt") == older
+  })
+}
+
+test "a second attempt at a family writes the family's sheet" with scenarios {
+  scenarios.run(main, autostart: false, () => {
+    quit_after(start("--invent 3", "water"), "Aq")
+    quit_after(start("--invent 3", "water"), "Awq")
+    press(start("family-3-2.work.tsv", "water"), "*1w", "Wrote family-3.txt.")
+    expect sheet_lines("family-3.txt")[0].starts_with("*i is ")
+    expect read_file("family-3-2.txt") is none
+  })
+}
+
+test "a second attempt at a list doesn't replace another list's sheet" with scenarios {
+  scenarios.run(main, autostart: false, () => {
+    write_file("stops.csv", stops)
+    write_file("stops-2.csv", words)
+    quit_after(start("stops-2.csv", "fish"), "wq")
+    other = read_file("stops-2.txt")
+    for _ in 0..2 { quit_after(start("stops.csv", "four"), "*1q") }
+    press(start("stops-2.work.tsv", "four"), "w", "Wrote stops.txt.")
+    expect read_file("stops-2.txt") == other
+  })
+}
+
+test "a list's own name may end in a number, and outlasts renaming the work" with scenarios {
+  scenarios.run(main, autostart: false, () => {
+    write_file("stops-2.csv", stops)
+    quit_after(start("stops-2.csv", "four"), "*1q")
+    program = start("stops-2.work.tsv", "four")
+    press(program, "w", "Wrote stops-2.txt.")
+    quit_after(program, "q")
+    io.rename("stops-2.work.tsv", "mine.work.tsv")
+    press(start("mine.work.tsv", "four"), "w", "Wrote stops-2.txt.")
   })
 }
