@@ -759,3 +759,54 @@ test "a list's own name may end in a number, and outlasts renaming the work" wit
     press(start("mine.work.tsv", "four"), "w", "Wrote stops-2.txt.")
   })
 }
+
+// How saved work comes by another name or folder between two runs.
+type Journey = renamed(u8) | moved | displaced
+
+const odd_names = [
+  "stops", "stops-2", "family-7", "a.b", "x.work.y", " ñ, 100% \"ə\" ", "two\nlines",
+]
+
+test "the sheet is named after what the work began from, wherever the work has been" (
+  origin: u8?,
+  journeys: List<Journey>,
+) with scenarios {
+  set_time_limit(120s)
+  scenarios.run(main, autostart: false, () => {
+    name: Text = if origin is some(choice) {
+      odd_names[choice % odd_names.size]
+    } else {
+      "family-3"
+    }
+
+    io.make_folders("stick")
+
+    // A list goes by its own name, even if it was copied from an invented family.
+    write_file("stick/{name}.csv", "# Invented family 7\n{stops}")
+    first = start(if origin is none { "--invent 3" } else { "'stick/{name}.csv'" }, "times seen")
+    quit_after(first, "bq")
+    io.rename("./{name}.work.tsv", "first.work.tsv")
+
+    var file = "first.work.tsv"
+    for index, journey in journeys.first_items(3) {
+      saved = read_file(file) else panic("it was saved")
+      file = match journey {
+        :renamed(choice) => "{odd_names[choice % odd_names.size]}.work.tsv"
+        :moved => "stick/copy{index}.tsv"
+        :displaced => "taken{index}.work.tsv"
+      }
+
+      write_file(file, saved)
+      program = start("'{file}'", "times seen")
+      if journey is :displaced {
+        write_file(file, "Someone else's file")
+        file = "taken{index}-2.work.tsv"
+      }
+
+      quit_after(program, "bwq")
+      expect io.list_names(".").filter(each => each.ends_with(".txt")) == ["{name}.txt"]
+      expect not io.list_names("stick").any(each => each.ends_with(".txt"))
+      io.remove("./{name}.txt")
+    }
+  })
+}
