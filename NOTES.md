@@ -1,7 +1,7 @@
 # Notes
 
 ## Open questions about the spec
-- **Which sheet does romance-2.work.tsv give?** It gives romance-2.txt when it's opened, since saved work doesn't record its list, which may have been romance-2.csv. An earlier romance.txt then stays as it was.
+None.
 
 ## Rules that must always hold
 1. Aligning never changes a word's sounds or their order.
@@ -63,7 +63,7 @@
 - Saved work writes affixes as `( t a ) t a l ( i )`, and a wholly set-aside word as `k u m [loan]` or `k u m [unrelated]`. Any other brackets are refused, as all are in a word list.
 - Work is saved within about a second of a change, and however the program ends, even with no change since it was opened or last saved. A deleted file is then written again. Undo history and a list's comments aren't saved.
 - Nothing is written while the file already holds the work, even if someone has changed its comments or its layout.
-- Only a file of saved work that this run opened or made is rewritten. If it has changed meanwhile or can't be written, or a list is opened afresh, the work takes the next free name in the current folder, such as romance-2.work.tsv.
+- Only a file of saved work that this run opened or made is rewritten. If it has changed meanwhile or can't be written, or a list is opened afresh, the work takes the next free name in the current folder, after the file that was opened, such as romance-2.work.tsv.
 - A fresh start on a list points to its first file of earlier work, even if there are later ones.
 - A link to a file outside the current folder is refused, though the file's own path works.
 - A failed save is reported after the last key's message, which stays.
@@ -71,6 +71,7 @@
 
 ### The sheet
 - Only `w` writes it, on any of the four screens, but not while a dialog is open. There's nothing to undo, and it never has an invented family's solution.
+- Saved work records the name of its list or family in a line such as `# Begun from: romance`, which names the sheet. Older work gains that line when it's next written, with the name that it then goes by. A name with a slash is ignored.
 - It has every language, and whole names and meanings, however the screens are scrolled or cut.
 - A tab or a line break in a name or a meaning is written as a space. As on the screens, a mark of text direction is left out, and any other control character is `?`.
 - It keeps the warning "No language keeps this sound as it was."

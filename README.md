@@ -24,7 +24,9 @@ Some words and endings don't descend from the row's ancestor. On the Align scree
 
 Work is saved as you go, in the current folder, here as romance.work.tsv. Open that file to carry on. If it has been deleted by the time you quit, it's written again, and if something else has changed it, your work takes the next free name. The last message says which file has it. The word list itself is never changed.
 
-`w` writes a sheet to hand in, as plain text in the current folder: here romance.txt, or family-7.txt for invented family 7. It has each ancestral sound's report, without the tables of patterns, and then the Rows screen, with nothing cut short. Its last line is a checksum, so pressing `w` again replaces it only if it hasn't been edited in any way. An edited sheet, your word list or any other file of that name is left alone: no sheet is written, and the message says why. Rename that file, and press `w` again. A sheet from an older version, with no checksum, can't be told from an edited one, so it's left alone too.
+`w` writes a sheet to hand in, as plain text in the current folder: here romance.txt, or family-7.txt for invented family 7. That's the name of the list or family that the work began from, whatever the saved work is now called. Work that an older version saved goes by its family's number, or else by its own name.
+
+The sheet has each ancestral sound's report, without the tables of patterns, and then the Rows screen, with nothing cut short. Its last line is a checksum, so pressing `w` again replaces it only if it hasn't been edited in any way. An edited sheet, your word list or any other file of that name is left alone: no sheet is written, and the message says why. Rename that file, and press `w` again. A sheet from an older version, with no checksum, can't be told from an edited one, so it's left alone too.
 
 ## Word lists
 A list is a CSV or TSV file in UTF-8. Lines at the top that begin with `# ` are comments.

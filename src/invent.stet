@@ -1,7 +1,7 @@
 // Invents a family of languages, by putting made-up words through regular sound changes. Saved work
 // refers to a family by its number, so the same number always has to give the same family.
 import random { Rng }
-import ./study { Row, Study }
+import ./study { Row, Study, family_name }
 import ./surroundings { around }
 import ./verdict { Context }
 import ./word { Cell, Sound, Word }
@@ -82,7 +82,8 @@ pub data Family {
 
 // The list that the student starts from, with nothing aligned.
 pub fn Family.puzzle(self) -> Study {
-  var list = Study.new(@languages.map(language => language.name), @rows, @number)
+  var list =
+    Study.new(@languages.map(language => language.name), @rows, @number, family_name(@number))
   for index in 0..@rows.size { list.set_gaps(index, List.filled(@languages.size, [])) }
   list
 }

@@ -72,8 +72,8 @@ fn autosave(edit work: Work) {
 
 // Returns the message. The work is only read, so there's nothing to save or to undo.
 fn Work.write_sheet(self) -> Text {
-  name = @file.sheet_name()
-  @file.save_sheet(sheet.text(@app)) catch e {
+  name = sheet.file_name(@app)
+  @file.save_sheet(name, sheet.text(@app)) catch e {
     return match e {
       NameTaken(taken) => "Can't write {name}: {taken.message}"
       io.Error(error) => "Can't write {error.unquoted()}"

@@ -810,3 +810,19 @@ test "the sheet is named after what the work began from, wherever the work has b
     }
   })
 }
+
+test "older saved work opens, and keeps the name that it went by once it's saved again"
+    with scenarios {
+  (comment, sheet_name) = each(("", "stops-2.txt"), ("# Invented family 3\n", "family-3.txt"))
+  scenarios.run(main, autostart: false, () => {
+    heading = "# Work saved by sisters, which rewrites this file as you go on.\n"
+    older = "{heading}{comment}meaning\tA\tB\none\tp a\tf a\n"
+    write_file("stops-2.work.tsv", older)
+    quit_after(start("stops-2.work.tsv", "one"), "wq")
+    expect read_file(sheet_name) is not none and read_file("stops-2.work.tsv") == older
+
+    quit_after(start("stops-2.work.tsv", "one"), "*1q")
+    io.rename("stops-2.work.tsv", "mine.work.tsv")
+    press(start("mine.work.tsv", "one"), "w", "Wrote {sheet_name}.")
+  })
+}

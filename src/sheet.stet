@@ -10,6 +10,8 @@ import ./report { Line }
 import ./row_screen
 import ./study { Aside }
 
+pub fn file_name(state: App) -> Text { "{state.study.name}.txt" }
+
 pub fn text(state: App) -> Text {
   body = lines(state).join("\n") + "\n"
   body + checksum_line(body)

@@ -179,6 +179,8 @@ pub type Study {
   pub readonly rows: List<Frozen<Row>>,
   // The number of the invented family that the words come from, if they do.
   pub readonly family: u32?,
+  // What the list or the family that the work began from is called, such as romance or family-7.
+  pub readonly name: Text,
   // A proposal outlasts its pattern, so that it's still there if aligning brings the pattern back.
   pub readonly proposals: Map<Reflexes, Cell> = Map(),
 }
@@ -192,11 +194,18 @@ pub type Study {
       }
   }
 
-pub fn Study.new(take languages: List<Text>, rows: [Row], family: u32? = none) -> Study {
+pub fn Study.new(
+  take languages: List<Text>,
+  rows: [Row],
+  family: u32? = none,
+  name: Str = "",
+) -> Study {
   require not rows.is_empty() and rows.all(row => row.words.size == languages.size)
 
-  Study { languages, rows: rows.map(row => Frozen.of(row)), family }
+  Study { languages, rows: rows.map(row => Frozen.of(row)), family, name }
 }
+
+pub fn family_name(number: u32) -> Text { "family-{number}" }
 
 // A cell of the table.
 pub data Place { row: Size = 0, language: Size = 0, column: Size = 0 }

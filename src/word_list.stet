@@ -5,10 +5,11 @@ import csv
 import system
 import unicode
 import ./spelling { NotASound }
-import ./study { Row, Study }
+import ./study { Row, Study, family_name }
 import ./word { Reason, Refusal, Word, cell_text }
 
 const work_heading = "# Work saved by sisters, which rewrites this file as you go on."
+const name_heading = "# Begun from:"
 const family_heading = "# Invented family "
 const proposals_heading = "# Ancestral sounds"
 
@@ -21,7 +22,8 @@ pub Invalid is Shown {
 // `number` is where it begins in the file.
 type Line { number: Int, cells: List<Text> }
 
-pub fn read(text: Str) -> Study {
+// `own_name` is what the file is called, without its extension.
+pub fn read(text: Str, own_name: Str = "") -> Study {
   (comments, lines) = split_lines(text)
   header = lines.first() else fail Invalid { line: 1, problem: "the list is empty" }
   languages = read_languages(header)
@@ -34,11 +36,26 @@ pub fn read(text: Str) -> Study {
     fail Invalid { line: header.number, problem: "no words follow the header" }
   }
 
-  family =
-    comments.filter_map(comment => u32.of(try (try comment.strip_prefix(family_heading)).to_int()))
-  var list = Study.new(languages, rows, family.first())
+  family = comments
+    .filter_map(comment => u32.of(try (try comment.strip_prefix(family_heading)).to_int()))
+    .first()
+  saved_name = if is_saved {
+    read_name(comments) else family.map(number => family_name(number))
+  } else {
+    none
+  }
+
+  var list = Study.new(languages, rows, family, saved_name else own_name)
   for line in body[min(row_count + 1, body.size)..] { read_proposal(line, edit list) }
   list
+}
+
+// Older saved work has no name. One that was edited into a path is passed over, so that the sheet
+// stays in the current folder.
+fn read_name(comments: [Text]) -> Text? {
+  comments
+    .filter_map(comment => (try comment.strip_prefix(name_heading)).trim().percent_decode())
+    .first_where(name => not name.has('/'))
 }
 
 // Whether the text was written by this program, and not by the author of a word list.
@@ -181,7 +198,8 @@ fn read_proposal(line: Line, edit list: Study) {
 pub fn write(list: Study) -> Text {
   claim is_saved_work(result)
 
-  var text = ""
+  // A file's name can have any character, even a line break.
+  var text = "{name_heading} {list.name.percent_encode()}\n"
   if list.family is some(number) { text.add("{family_heading}{number}\n") }
   add_line(edit text, "meaning", list.languages)
   for row in list.rows {

@@ -141,14 +141,15 @@ fn expect_round_trip(list: Study) {
   text = write(list)
   again = read(text)
   expect is_saved_work(text) and again.family == list.family and again.proposals == list.proposals
-  expect again.languages == list.languages and again.rows == list.rows
+  expect again.languages == list.languages and again.rows == list.rows and again.name == list.name
 }
 
 test "saved work is a word list that a person can read" {
-  var list = read("m,A,B\nfire,hapi,-afi\nof,ng -,")
+  var list = read("m,A,B\nfire,hapi,-afi\nof,ng -,", "words")
   list.propose([:sound("h"), :gap], :sound("h"))
   list.propose([:sound("ng"), none], :gap)
   expect write(list).lines()[1..] == [
+    "# Begun from: words",
     "meaning\tA\tB",
     "fire\th a p i\t- a f i",
     "of\tng -\t?",
@@ -159,6 +160,25 @@ test "saved work is a word list that a person can read" {
 
   expect_round_trip(list)
   expect_round_trip(invent.family(7).puzzle())
+}
+
+test "saved work keeps the name of its list, whatever either file is called" (name: Text) {
+  // A file's name has no slash.
+  first = name.replace("/", "")
+  expect read(write(read("m,A,B\nx,p,f", first)), "other").name == first
+}
+
+test "older saved work goes by its family or its own name, and a list always by its own" {
+  (comments, expected) = each(
+    ("{work_heading}\n", "own"),
+    ("{work_heading}\n# Invented family 3\n", "family-3"),
+    ("\u{feff}{work_heading}\n# Begun from: a%20b\n# Invented family 3\n", "a b"),
+    ("{work_heading}\n# Begun from: ../notes\n", "own"),
+    ("{work_heading}\n# Begun from: 100%\n", "own"),
+    ("# Begun from: notes\n# Invented family 3\n", "own"),
+  )
+
+  expect read("{comments}m,A,B\nx,p,f", "own").name == expected
 }
 
 test "alignments, missing words and proposals come back as they were" (
@@ -184,7 +204,7 @@ test "saved work marks what's set aside in its words" {
   list.set_aside(:suffix, study.Place { language: 1, column: 2 })
   list.set_aside(:loan, study.Place { language: 1 })
   list.set_aside(:unrelated, study.Place { language: 2 })
-  expect write(list).lines()[2]
+  expect write(list).lines()[3]
     == "one\t( - t a ) - t a l i - ( k o )\tk u ( m ) [loan]\tng - [unrelated]"
   expect_round_trip(list)
 }

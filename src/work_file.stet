@@ -11,7 +11,7 @@ type OwnFile { path: Path, contents: Frozen<Text>, work: Study }
   // A word list is never taken for one.
   claim word_list.is_saved_work(@contents.value)
 
-// Where work is saved. `stem` is what the sheet and any new file of work are named after, and
+// Where work is saved. `stem` is what any new file of work is named after, and
 // `source` is the file that was opened.
 pub type WorkFile { stem: Text, source: Path? = none, owned: OwnFile? = none }
 
@@ -21,7 +21,7 @@ pub fn open(path: Path) -> Opened {
   text = io.read_text(path)
   name = path.display().split('/').last() else panic("splitting gives at least one part")
   stem = name.cut_last('.').0.trim_suffix(".work")
-  study = word_list.read(text)
+  study = word_list.read(text, stem)
   owned = if word_list.is_saved_work(text) {
     OwnFile { path, contents: Frozen.of(text), work: study }
   } else {
@@ -32,7 +32,8 @@ pub fn open(path: Path) -> Opened {
 }
 
 pub fn open_invented(number: FamilyNumber) -> Opened {
-  Opened { study: invent.family(number).puzzle(), file: WorkFile { stem: "family-{number}" } }
+  study = invent.family(number).puzzle()
+  Opened { file: WorkFile { stem: study.name }, study }
 }
 
 // The file that holds the work, if there is one yet.
@@ -80,7 +81,7 @@ fn OwnFile.holds(self, list: Study) -> Bool {
     // Reading a pipe could wait forever.
     if io.stat(@path)?.kind != :file { return false }
     found = io.read_text(@path)
-    if found == @contents.value { @work == list } else { word_list.read(found) == list }
+    if found == @contents.value { @work == list } else { word_list.read(found, list.name) == list }
   } catch _ {
     false
   }
@@ -126,8 +127,6 @@ fn create(stem: Str, text: Str) -> Path {
   }
 }
 
-pub fn WorkFile.sheet_name(self) -> Text { "{@stem}.txt" }
-
 // Why a file that has the sheet's name is left alone.
 pub table NameTaken | message: Str {
   by_source         | "it's the file that you opened. Rename that, and press w again."
@@ -136,11 +135,11 @@ pub table NameTaken | message: Str {
 }
 
 // This replaces an unedited sheet, whichever run wrote it, but no other file.
-pub fn WorkFile.save_sheet(self, text: Str) {
+pub fn WorkFile.save_sheet(self, name: Str, text: Str) {
   claim never uses files except [files.read, io.update]
   claim if succeeds { io.update returned _ }
 
-  path: Path = "./{@sheet_name()}"
+  path: Path = "./{name}"
   if @source is some(source) and io.is_same_file(source, path) { fail NameTaken.by_source }
   io.update(path, wait: max_wait, f: found => {
     claim if succeeds and found is some(bytes) { sheet.is_unedited(bytes) }

@@ -78,12 +78,12 @@ def set_aside(word):
 # The same work again, with much of it set aside in all but the first row.
 with open("large.work.tsv", encoding="utf-8") as file:
     lines = [line.rstrip("\n").split("\t") for line in file]
-for cells in lines[3:2 + row_count]:
+for cells in lines[4:3 + row_count]:
     cells[1:] = map(set_aside, cells[1:])
 with open("large.work.tsv", "w", encoding="utf-8") as file:
     file.writelines("\t".join(cells) + "\n" for cells in lines)
 
-expected = unaligned(cells[1:] for cells in lines[2:2 + row_count])
+expected = unaligned(cells[1:] for cells in lines[3:3 + row_count])
 expected[0][0] += "[unrelated]"
 count = sum(word.count("(") + word.count("[") for words in expected for word in words)
 steps = [
