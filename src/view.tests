@@ -304,3 +304,22 @@ test "a suggestion says so too, in place of its usual message" {
   expect screen_after(keys, list)
     .contains("╯ Realigned 1 row by likeness of sounds. Check it, or press u to undo. 1-4")
 }
+
+// Gives every pattern A's sound as its ancestor, and returns all the reports.
+fn reports_from_a(list: Str) -> Text {
+  var tester = Tester.new(list, (120, 24))
+  _ = tester.press("2" + "*1\x1b[B".repeat(tester.state.patterns.all.size))
+  count = tester.state.findings.hypotheses.size
+  List.filled_by(count, index => tester.press("3\x1b[H" + "\x1b[B".repeat(index))).join(" ")
+}
+
+test "the ancestor's condition is shown, though it says where the sound stayed the same" {
+  list =
+    "meaning,A,B,C\n1,sta,sta,sta\n2,sti,sti,sti\n3,ata,aθa,ata\n4,nti,nθi,ati\n5,rta,rθa,ata\n"
+  expect reports_from_a(list).contains("✓ B: *t > t after [s] in the ancestor; θ elsewhere")
+}
+
+test "the ancestor's condition is shown, though it needs both sides" {
+  list = "meaning,A,B\n1,ata,ida\n2,ota,uda\n3,at,at\n4,ta,ta\n5,ot,ot\n"
+  expect reports_from_a(list).contains("✓ B: *t > d between vowels in the ancestor; t elsewhere")
+}
