@@ -1,6 +1,8 @@
 import random
-import ./helpers { Letter, Sketch, changed_study, sketched_study, study_of }
+import ./helpers { Letter, Sketch, changed_study, sketched_study, study_of, with_asides }
 import ./look { spelled }
+import ./phonetics { Class }
+import ./reader { nearest }
 import ./verdict { Condition, Context }
 import ./wording
 
@@ -218,4 +220,108 @@ test "that holds for every kind of near miss" {
 test "a word that has the sound twice counts twice toward a near miss" {
   found = tested(["kiki sisi", "ka ka", "ka ka", "ka ka", "ka ga"], ["ks k", "kk k", "kg k"])
   expect found.account("k", 1) == "unexplained: s before [i]; k elsewhere"
+}
+
+// A column of a reconstructed word, with what one language has there.
+data Descent { form: List<Cell?>, column: Size, outcome: Cell }
+
+// Anything at all, the neighbor on this side, and every class that it's in.
+fn plain_contexts(descent: Descent, step: Int) -> List<Context> {
+  symbol = nearest(descent.form, descent.column, step) else return [:anything]
+  [Context.anything, Context.one_of([if symbol == "#" { :edge } else { :sound(symbol) }])]
+    + Class.all.filter(class => class.letters.contains(symbol)).map(class => Context.class(class))
+}
+
+// Whether some condition with no list picks out just the words with the sample's outcome.
+fn is_picked_out(sample: Descent, all: [Descent]) -> Bool {
+  is_lone = all.count(each => each.outcome == sample.outcome) < 2
+  plain_contexts(sample, -1).any(previous => plain_contexts(sample, 1).any(next => {
+    (previous is :anything or next is :anything or not is_lone) and all.all(each => {
+      fits_plainly(previous, each.form, each.column, -1) is some(after)
+        and fits_plainly(next, each.form, each.column, 1) is some(before)
+        and (after and before) == (each.outcome == sample.outcome)
+    })
+  }))
+}
+
+// A plain model, which tries the outcomes in every order.
+fn is_explained_by_ancestor(all: [Descent]) -> Bool {
+  samples = Map.of(all, each => (each.outcome, each)).values()
+  samples.size == 1 or samples.any(sample => {
+    is_picked_out(sample, all)
+      and is_explained_by_ancestor(all.filter(each => each.outcome != sample.outcome))
+  })
+}
+
+// Draws a list in which B's outcome for *k goes by up to two conditions in A's word. The neighbors
+// in B and C often change along with it, so that their words seem to explain it too.
+fn misleading_study(seed: u32) -> Study {
+  var rng = random.new(seed)
+  (neighbors, sides) = ("aiunt-", ["aiunt-", "aiunt-", "aiu", "aiu", "nt", "iu", "a", "-", "an"])
+  outcomes = rng.sample(["k", "s", "g"], 2 + rng.below(2))
+  conditions = outcomes[1..].map(_ => (sides[rng.below(sides.size)], sides[rng.below(sides.size)]))
+  tendency = [0.0, 0.9, 1.0][rng.below(3)]
+  rows = List.filled_by(4 + rng.below(10), _ => {
+    (previous, next) = (neighbors[rng.below(6)], neighbors[rng.below(6)])
+    rule = conditions.find_where(((after, before)) => after.has(previous) and before.has(next))
+    index = rule else conditions.size
+    sisters = [outcomes[index], "k"].map(outcome => {
+      if rng.chance(0.04) { return "?" }
+      changed = if rng.chance(tendency) { "eol"[index] } else { previous }
+      "{Char(changed)}{outcome}{Char(next)}"
+    })
+
+    "{Char(previous)}k{Char(next)} {sisters.join(" ")}"
+  })
+
+  var list = study_of(rows.map(row => row[..]))
+  for pattern in patterns.gather(list).all {
+    if rng.chance(0.97) { list.propose(pattern.reflexes, pattern.reflexes[0]) }
+  }
+
+  list
+}
+
+// Returns the kinds of explanation in the ancestor that it saw.
+fn check_ancestor_comes_first(list: Study) -> List<Text> {
+  found = test_proposals(list, patterns.gather(list))
+  var kinds = List<Text>()
+  for hypothesis in found.hypotheses {
+    for each in hypothesis.developments {
+      descents = hypothesis.examples.filter_map(example => Descent {
+        form: found.forms[example.spot.row],
+        column: example.spot.column,
+        outcome: try example.reflexes[each.language],
+      })
+
+      rules = each.verdict.account.rules
+      is_shown = each.verdict.is_explanation()
+        and rules.all(rule => rule.condition.witness is :ancestor and not rule.condition.is_list())
+      expect is_shown == is_explained_by_ancestor(descents)
+      if not is_shown { continue }
+      kinds.push(rules.size.with_noun("rule", "rules"))
+      if rules.any(rule => rule.condition.is_two_sided()) { kinds.push("both sides") }
+      if rules.any(rule => rule.outcome == hypothesis.ancestor) { kinds.push("stayed the same") }
+    }
+  }
+
+  kinds
+}
+
+test "if the reconstructed word explains every example with no list, no other word is used" (
+  seed: u32,
+) {
+  _ = check_ancestor_comes_first(misleading_study(seed))
+  _ = check_ancestor_comes_first(changed_study(seed))
+  _ = check_ancestor_comes_first(with_asides(changed_study(seed), seed))
+}
+
+test "that holds for every kind of explanation in the ancestor" {
+  var seen = List<Text>()
+  for seed in 0..500 {
+    seen.extend(check_ancestor_comes_first(misleading_study(u32(seed))))
+  }
+
+  kinds = ["1 rule", "2 rules", "both sides", "stayed the same"]
+  expect kinds.filter(kind => not seen.has(kind)) == []
 }
