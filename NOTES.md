@@ -1,7 +1,7 @@
 # Notes
 
 ## Open questions about the spec
-None.
+- **May the reconstructed word's explanation give one outcome two rules,** as in "t after [s]; otherwise θ before a vowel; t elsewhere"? It may not, since enough such rules would make a list. Each outcome has one condition, or is "elsewhere".
 
 ## Rules that must always hold
 1. Aligning never changes a word's sounds or their order.
@@ -18,6 +18,7 @@ None.
 12. Writing a sheet changes no alignment, proposal or finding.
 13. The file that's named at the end holds my work as I left it.
 14. `w` never destroys anything that I wrote.
+15. If the reconstructed word explains every example without a list, the explanation shown uses no other word.
 
 ## Other rules that a user would notice
 ### Patterns
@@ -31,7 +32,8 @@ None.
 
 ### Conditions
 - A condition names the nearest sound before, after or on both sides, passing over gaps. It can be one sound, a natural class, the edge of the word or, as a last resort, a list of sounds.
-- The neighbor is looked for in the reconstructed word first, then in the language's own word, then in each sister's, since the sound that caused a change may survive only there.
+- An explanation in the reconstructed word alone, with no list, comes first, even if it says where the sound stayed the same or needs both sides. Conditions in other words can still be under "Also fits".
+- Otherwise the language's own word and each sister's are tried too, since the sound that caused a change may survive only there. In order of weight, a rule is preferred if it has no list, says where the sound changed, isn't in a sister's word, has one side, and is in the reconstructed word.
 - Patterns are compared one language at a time, and the examples are all the words that this language has. A row that it has no word for is evidence neither way.
 - A neighbor that's missing or not yet reconstructed counts neither way, so a condition that needs it isn't offered.
 - Three or more outcomes take rules that apply in order, with one outcome left as "elsewhere".

@@ -16,6 +16,8 @@ It looks best at 80 by 24 or more. Press `?` for all the keys, and `q` to quit.
 
         ✓ French: *k > ʃ before [a] in Italian; k elsewhere
 
+A sister's word is used here because the vowels have no ancestors yet. Whenever the reconstructed word explains every example without a list of sounds, that's the explanation shown.
+
 `2` lists the patterns with their surroundings, and `4` shows every row with its reconstruction and its exceptions. In an invented family, `S` shows the solution. Each such family has one loan, which doesn't always show as an exception: in about one family in five the right answer lists none for it, and in about one in a hundred it lists a regular word.
 
 An ancestor belongs to its pattern. If only one row has a word in some language, moving that word or setting it aside can change the pattern for all its rows. You're then told how many other rows lost an ancestor, and `u` brings it back.
@@ -78,7 +80,8 @@ Only tested:
 - The sentences and the screens. A model student reads each report on drawn lists, holds its sentences against the words, and looks for the exceptions on the Ancestors, Rows and Align screens. Each pattern's surroundings are compared with its words too. That's also done with words and affixes set aside.
 - That the sheet says just what the Ancestors and Rows screens say, on drawn lists and after drawn keys. Its name, that only `w` writes it, that it has no solution, and that a failed write leaves the old sheet or the new.
 - That a near miss puts right at least two words that differ from the commonest outcome, and leaves fewer exceptions in all, on drawn lists. A word that has the sound twice counts twice.
-- Whether the search finds a condition where there is one, undo and invented families.
+- That an explanation in the reconstructed word is the one shown whenever there is one with no list, against a plain search on drawn lists.
+- Whether the search finds any other condition where there is one, undo and invented families.
 - Reading a list, which includes telling a missing word from a real one and splitting words into sounds, and that saved work reads back the same.
 
 A move takes under 0.1 s in a list of 2,000 rows and 10 languages, or half a second if it's all reconstructed and many words are irregular. With 10,000 rows and 20 it takes about a second, or two if it's unaligned and half of the words are missing. That list's sheet takes about a quarter of a second.

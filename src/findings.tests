@@ -325,3 +325,14 @@ test "that holds for every kind of explanation in the ancestor" {
   kinds = ["1 rule", "2 rules", "both sides", "stayed the same"]
   expect kinds.filter(kind => not seen.has(kind)) == []
 }
+
+test "the ancestor doesn't come first if it needs a list, or has one example of both sides" {
+  (rows, expected) = each(
+    (["Xk is", "Yk is", "Xk is", "Zk ak", "Wk ak"], "explained: s after [i]; k elsewhere"),
+    (["aka isa", "ak ak", "ka ka"], "tentative: s after [i]; k elsewhere"),
+  )
+
+  var list = study_of(rows)
+  for pattern in patterns.gather(list).all { list.propose(pattern.reflexes, pattern.reflexes[0]) }
+  expect test_proposals(list, patterns.gather(list)).account("k", 1) == expected
+}

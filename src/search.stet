@@ -34,9 +34,17 @@ pub fn accounts(examples: [Example], language: Size, ancestor: Cell) -> List<Acc
 
   if problem.outcomes is [only] { return [Account { otherwise: only }] }
 
-  exact = problem.exact_accounts(problem.attested())
-  if not exact.is_empty() { return exact }
-  problem.outcomes.first_items(2).map(otherwise => problem.closest_account(otherwise))
+  exact = problem.exact_accounts(problem.witnesses())
+  if exact.is_empty() {
+    return problem.outcomes.first_items(2).map(otherwise => problem.closest_account(otherwise))
+  }
+
+  // Another word may fit by chance, however simple its condition, so the reconstructed word comes
+  // first if it can explain everything by itself.
+  ancestral = problem.exact_accounts([:ancestor])
+      .first_where(account => not account.rules.any(rule => rule.condition.is_list()))
+    else return exact
+  [ancestral] + exact.filter(account => account != ancestral)
 }
 
 // The commonest comes first. In a tie, the one that's unchanged does.
@@ -67,10 +75,10 @@ fn Problem.left_by(self, rule: Rule, remaining: Remaining) -> Remaining {
 
 // Takes off one outcome at a time. That never makes another harder to separate, so there's no need
 // to go back on a choice. The accounts differ only in their last rule.
-fn Problem.exact_accounts(self, all: Remaining) -> List<Account> {
-  var remaining = all, rules = List<Rule>(), left = @outcomes
+fn Problem.exact_accounts(self, witnesses: [Witness]) -> List<Account> {
+  var remaining = @attested(), rules = List<Rule>(), left = @outcomes
   loop {
-    exact = @candidates(remaining)
+    exact = @candidates(remaining, witnesses)
       .filter(candidate => candidate.is_exact())
       .map(candidate => candidate.rule)
     best = exact.first() else return []
@@ -93,7 +101,7 @@ fn Problem.closest_account(self, otherwise: Cell) -> Account {
   var remaining = @attested(), rules = List<Rule>()
   loop {
     otherwise_count = remaining.count(index => @outcome_at(index) == otherwise)
-    useful = @candidates(remaining).filter(candidate => {
+    useful = @candidates(remaining, @witnesses()).filter(candidate => {
       outcome = candidate.rule.outcome
       outcome != otherwise
         and not rules.any(rule => rule.outcome == outcome)
@@ -111,7 +119,7 @@ fn Problem.closest_account(self, otherwise: Cell) -> Account {
 }
 
 // Every rule that's worth trying, the most plausible first.
-fn Problem.candidates(self, remaining: Remaining) -> List<Candidate> {
+fn Problem.candidates(self, remaining: Remaining, witnesses: [Witness]) -> List<Candidate> {
   var totals: Tally = List.filled(@outcomes.size, 0)
   positions =
     Map.of_pairs(List.filled_by(@outcomes.size, position => (@outcomes[position], position)))
@@ -119,7 +127,7 @@ fn Problem.candidates(self, remaining: Remaining) -> List<Candidate> {
   for (_, outcome) in labeled { totals[outcome] += 1 }
 
   var found = List<Candidate>()
-  for witness in @witnesses() {
+  for witness in witnesses {
     var seen = Map<Surroundings, Tally>()
     for (index, outcome) in labeled {
       seen.get_or_insert_by(
