@@ -826,3 +826,16 @@ test "older saved work opens, and keeps the name that it went by once it's saved
     press(start("mine.work.tsv", "one"), "w", "Wrote {sheet_name}.")
   })
 }
+
+test "the solution begins by saying how to read it, and still fits on the screen" with scenarios {
+  scenarios.run(main, autostart: false, () => {
+    program = start("--invent 7", "Belmi")
+    press(program, "]".repeat(12), "s   a   ɲ")
+    press(program, "S", "You have 0 of the 48 ancestral words right.")
+    lines = screen(program).cut_text("Answers").1?.lines() else panic("the solution is open")
+    expect lines[1].contains(
+      "│ The changes happen all at once, and each condition is in the ancestor. "
+    )
+    expect lines[2].contains("│ Belmi ") and lines[3].contains("*h > ∅ at the start of a word")
+  })
+}
