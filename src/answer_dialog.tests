@@ -1,0 +1,50 @@
+import ./invent
+import ./reader { NamedWords, predicted_by }
+import ./screen_reader { Student }
+import ./word { Cell }
+
+// Applies a line such as "*p *t > b d between vowels" to a word, with its condition in `seen`.
+fn follow(line: Str, seen: [Cell?], edit word: List<Cell?>) {
+  (left, some(right)) = line.replace("*", "").cut_text(" > ") else panic("it's a change")
+  (sources, rest) = (left.words().list(), right.words().list())
+  condition = rest[sources.size..].join(" ")
+  words: NamedWords = Map.of_pairs([("", copy seen)])
+  for column, cell in seen {
+    position = sources.find(cell?.as_sound() else continue) else continue
+    if predicted_by("yes {condition}; no elsewhere", words, column) == "yes" {
+      word[column] = if rest[position] == "∅" { Cell.gap } else { Cell.sound(rest[position]) }
+    }
+  }
+}
+
+// A student takes sound changes in order, unless told not to.
+fn descendant(solution: [Text], language: Str, ancestor: [Text]) -> Text {
+  is_at_once = solution[0].contains("all at once") and solution[0].contains("is in the ancestor")
+  start = (solution.find(language) else panic("the language isn't listed")) + 1
+  original: List<Cell?> = ancestor.map(sound => :sound(sound))
+  var word = copy original
+  for line in solution[start..] {
+    if not line.starts_with("*") { break }
+    follow(line, if is_at_once { copy original } else { copy word }, edit word)
+  }
+
+  word.filter_map(cell => cell?.as_sound()).join("")
+}
+
+test "following the solution gives every word of the family but the loan" (number: u32) {
+  set_time_limit(120s)
+  family = invent.family(number)
+  var student = Student.new(family.puzzle(), (78, 24))
+  screen = student.press("S")
+  title = screen.find_where(line => line.contains("Answers")) else panic("the solution is open")
+  solution = screen[title + 1..]
+  expect solution.has("You have 0 of the 48 ancestral words right.")
+  for index, row in family.rows {
+    for language, entry in row.words {
+      if (index, language) == (family.loan.row, family.loan.borrower) { continue }
+      found = entry else continue
+      expect descendant(solution, family.languages[language].name, family.ancestors[index])
+        == found.text()
+    }
+  }
+}
