@@ -18,7 +18,7 @@ It looks best at 80 by 24 or more. Press `?` for all the keys, and `q` to quit.
 
 A sister's word is used here because the vowels have no ancestors yet. Whenever the reconstructed word explains every example without a list of sounds, that's the explanation shown.
 
-`2` lists the patterns with their surroundings, and `4` shows every row with its reconstruction and its exceptions. In an invented family, `S` shows the solution. Each such family has one loan, which doesn't always show as an exception: in about one family in five the right answer lists none for it, and in about one in a hundred it lists a regular word.
+`2` lists the patterns with their surroundings, and `4` shows every row with its reconstruction and its exceptions. In an invented family, `S` shows the solution, whose changes happen all at once, with each condition in the ancestor. Each such family has one loan, which doesn't always show as an exception: in about one family in five the right answer lists none for it, and in about one in a hundred it lists a regular word.
 
 An ancestor belongs to its pattern. If only one row has a word in some language, moving that word or setting it aside can change the pattern for all its rows. You're then told how many other rows lost an ancestor, and `u` brings it back.
 
@@ -81,7 +81,7 @@ Only tested:
 - That the sheet says just what the Ancestors and Rows screens say, on drawn lists and after drawn keys. Its name, that only `w` writes it, that it has no solution, and that a failed write leaves the old sheet or the new.
 - That a near miss puts right at least two words that differ from the commonest outcome, and leaves fewer exceptions in all, on drawn lists. A word that has the sound twice counts twice.
 - That an explanation in the reconstructed word is the one shown whenever there is one with no list, against a plain search on drawn lists.
-- Whether the search finds any other condition where there is one, undo and invented families.
+- Whether the search finds any other condition where there is one, undo and invented families. A model student follows the solutions of drawn families, and gets every word but the loan.
 - Reading a list, which includes telling a missing word from a real one and splitting words into sounds, and that saved work reads back the same.
 
 A move takes under 0.1 s in a list of 2,000 rows and 10 languages, or half a second if it's all reconstructed and many words are irregular. With 10,000 rows and 20 it takes about a second, or two if it's unaligned and half of the words are missing. That list's sheet takes about a quarter of a second.

@@ -9,6 +9,7 @@ import ./wording
 
 pub fn show(edit state: App, family: Family) {
   ui.dialog("answers", "Answers (Esc closes them, PgDn scrolls)", width: :fixed(78), () => {
+    ui.text("The changes happen all at once, and each condition is in the ancestor.")
     for language in family.languages {
       ui.label(language.name, style: strong)
       for change in language.changes { ui.text("  {change_text(change)}") }
