@@ -690,6 +690,7 @@ test "w replaces the sheet of any run or list just if it's exactly as it was wri
 ) with scenarios {
   set_time_limit(120s)
   scenarios.run(main, autostart: false, () => {
+    // Without its first line, saved work is a word list.
     io.make_folders("other")
     write_file("other/stops.tsv", word_list.write(changed_study(seed)).cut('\n').1 else "")
     quit_after(start("other/stops.tsv", "m0"), "wq")

@@ -11,8 +11,8 @@ type OwnFile { path: Path, contents: Frozen<Text>, work: Study }
   // A word list is never taken for one.
   claim word_list.is_saved_work(@contents.value)
 
-// Where work is saved. `stem` is what any new file of work is named after, and
-// `source` is the file that was opened.
+// Where work is saved. `stem` is what any new file of work is named after, and `source` is the file
+// that was opened.
 pub type WorkFile { stem: Text, source: Path? = none, owned: OwnFile? = none }
 
 pub data Opened { study: Study, file: WorkFile }
