@@ -494,7 +494,7 @@ test "an older copy that's put back is left alone, and the work takes the next n
 
 table Edit | keys: Str {
   propose  | "*1"
-  other    | "*2"
+  other    | "*f\r"
   loan     | "b"
   next_row | "]"
   undo     | "u"
