@@ -650,6 +650,7 @@ test "a sheet that has been edited is left alone until it's renamed" with scenar
 
 // What an editor may do to a sheet, at some byte or line of it.
 type Damage =
+  | nothing
   | insert(u8)
   | overwrite(u8)
   | delete
@@ -664,6 +665,7 @@ fn damaged(written: Text, damage: Damage, position: u16) -> List<u8> {
   var bytes = copy written.bytes, lines = written.lines()
   (at, line) = (position % bytes.size, position % lines.size)
   match damage {
+    :nothing => {}
     :insert(byte) => bytes.insert(bytes.size - position % (bytes.size + 1), byte)
     :overwrite(byte) => bytes[at] = byte
     :delete => _ = bytes.remove(bytes.size - 1 - at)
