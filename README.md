@@ -40,8 +40,8 @@ A list is a CSV or TSV file in UTF-8. Lines at the top that begin with `# ` are 
 
 - An entry that's exactly `NA`, or has no letter, is a missing word: an empty cell, `?`, a dash, `0`, `_` or `…`. Any other placeholder with a letter, such as `na`, `N.A.` or `none`, can't be told from a word, and its language will seem to have lost sounds. A word that's written in digits or signs alone is taken for missing.
 - That goes for saved work too. But work that was saved while `NA` was still read as a word has `N A`, which stays one until you change it to `?` in the file. An ancestor that was given to a pattern with a placeholder such as `0` in it may need giving again.
-- A dash inside a word is a gap. Brackets are refused, so set a word or an affix aside in the program.
-- Each letter is a sound, together with its diacritics and marks such as ʰ and ː. So are tʃ, dʒ and tied letters. To split a word another way, put spaces between all its sounds.
+- A dash inside a word is a gap. The brackets `( ) [ ]` are refused, so set a word or an affix aside in the program. Any other bracket, such as ⟨ or {, is read as a sound.
+- Each letter is a sound, together with its diacritics and marks such as ʰ and ː. So are tied letters, tʃ and dʒ. But tʃ and dʒ are split in two if either letter has a combining diacritic, as in dʒ̊, unless spaces or a tie say otherwise. To split a word another way, put spaces between all its sounds.
 - An entry is one word. `te ika` is refused, since the piece ika would by itself be three sounds, with a vowel and a consonant. Shorter words such as `ka li`, or words in another script, can't be told from sounds, and are each read as one. A real sound that looks like a word, such as `t ang` with ang as one sound, is refused too.
 - Classes such as "a front vowel" go by the International Phonetic Alphabet. Any other symbol can still be a condition by itself.
 - The program can't tell what class a symbol such as I, ł or ’ belongs to, and predicts as if it were in none. An explanation that names a class in its place is tentative (~), and the report names the symbol. But its word may still be listed as an exception, or keep a true condition from being found. Tone letters and digits raise no doubt, even if you write 7 for a consonant. Nor does a letter that you use with a value other than the IPA's, such as y for a glide.
@@ -84,4 +84,4 @@ Only tested:
 - Whether the search finds any other condition where there is one, undo and invented families. A model student follows the solutions of drawn families, and gets every word but the loan.
 - Reading a list, which includes telling a missing word from a real one and splitting words into sounds, and that saved work reads back the same.
 
-A move takes under 0.1 s in a list of 2,000 rows and 10 languages, or half a second if it's all reconstructed and many words are irregular. With 10,000 rows and 20 it takes about a second, or two if it's unaligned and half of the words are missing. That list's sheet takes about a quarter of a second.
+A move takes under 0.1 s in a list of 2,000 rows and 10 languages, or half a second if it's all reconstructed and many words are irregular. With 10,000 rows and 20 it takes about a second, or two if it's unaligned and half of the words are missing. That list's sheet takes about a quarter of a second. Many languages make a move slow, even in a short list. With 200 reconstructed rows and a tenth of the sounds irregular, it takes about 2 s for 20 languages and 10 s for 50.
