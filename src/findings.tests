@@ -1,5 +1,7 @@
 import random
-import ./helpers { Letter, Sketch, changed_study, sketched_study, study_of, with_asides }
+import ./helpers {
+  Letter, Sketch, changed_study, reconstructed_from_a, sketched_study, study_of, with_asides,
+}
 import ./look { spelled }
 import ./phonetics { Class }
 import ./reader { nearest }
@@ -167,9 +169,7 @@ fn noisy_study(seed: u32) -> Study {
     "{older} {if rng.chance(0.1) { "?" } else { newer[..] }}"
   })
 
-  var list = study_of(rows.map(row => row[..]))
-  for pattern in patterns.gather(list).all { list.propose(pattern.reflexes, pattern.reflexes[0]) }
-  list
+  reconstructed_from_a(rows.map(row => row[..]))
 }
 
 // Holds each near miss against the commonest outcome, or against each of them in a tie. A word
@@ -274,9 +274,10 @@ fn misleading_study(seed: u32) -> Study {
     "{Char(previous)}k{Char(next)} {sisters.join(" ")}"
   })
 
-  var list = study_of(rows.map(row => row[..]))
+  // A few patterns are left with no ancestor.
+  var list = reconstructed_from_a(rows.map(row => row[..]))
   for pattern in patterns.gather(list).all {
-    if rng.chance(0.97) { list.propose(pattern.reflexes, pattern.reflexes[0]) }
+    if not rng.chance(0.97) { list.propose(pattern.reflexes, none) }
   }
 
   list
@@ -332,7 +333,6 @@ test "the ancestor doesn't come first if it needs a list, or has one example of 
     (["aka isa", "ak ak", "ka ka"], "tentative: s after [i]; k elsewhere"),
   )
 
-  var list = study_of(rows)
-  for pattern in patterns.gather(list).all { list.propose(pattern.reflexes, pattern.reflexes[0]) }
+  list = reconstructed_from_a(rows)
   expect test_proposals(list, patterns.gather(list)).account("k", 1) == expected
 }

@@ -5,12 +5,22 @@ import ./study { Place, Row, Study }
 import ./word { Cell, Reason, Word }
 import ./word_list
 
+// B has f for p in every row but the last.
+pub const stops = "meaning,A,B\none,pa,fa\ntwo,pi,fi\nthree,pu,fu\nfour,pa,pa\n"
+
 // Each row is its words, with spaces between them. Its meaning is its number, counting from 1.
 pub fn study_of(rows: [Str]) -> Study {
   names = "A B C D E F G H I J".words().list().first_items(rows[0].words().count())
   var text = "meaning,{names.join(",")}\n"
   for index, row in rows { text.add("{index + 1},{row.replace(" ", ",")}\n") }
   word_list.read(text) catch e { panic("a test's list is invalid: {e}") }
+}
+
+// Gives every pattern A's sound as its ancestor.
+pub fn reconstructed_from_a(rows: [Str]) -> Study {
+  var list = study_of(rows)
+  for pattern in patterns.gather(list).all { list.propose(pattern.reflexes, pattern.reflexes[0]) }
+  list
 }
 
 // There are few choices, so that generated columns often match. A word of only gaps is missing.

@@ -6,10 +6,25 @@ import server/scenarios {
   HostProcess, becomes_true, main_host, read_file, read_file_bytes, run_command, start_command,
   write_file,
 }
-import ./helpers { changed_study }
+import ./helpers { changed_study, stops }
 import ./screen_reader { Student }
 
 const words = "meaning,Old,New\nfish,pisk,fisk\nfire,hapi,afi\n"
+
+// Each of these runs a scene on a new machine, whose current folder has just the list that it
+// names.
+fn with_no_list(scene: fn()) { scenarios.run(main, autostart: false, scene) }
+
+fn with_words(scene: fn()) { with_list("words.csv", words, scene) }
+
+fn with_stops(scene: fn()) { with_list("stops.csv", stops, scene) }
+
+fn with_list(name: Str, contents: Str, scene: fn()) {
+  with_no_list(() => {
+    write_file(name, contents)
+    scene()
+  })
+}
 
 fn screen(program: HostProcess) -> Text {
   var pane = tui.Pane.new(80, 24, 0)
@@ -31,8 +46,7 @@ fn start(arguments: Str, expected: Str) -> HostProcess {
 
 test "a word list opens, and q or Ctrl-C ends the program" with scenarios {
   (key, code) = each(("q", 0), ("\x03", 130))
-  scenarios.run(main, autostart: false, () => {
-    write_file("words.csv", words)
+  with_words(() => {
     program = start("words.csv", "fish")
     program.type_text(key)
     expect program.wait_for_exit(1s) == code
@@ -40,8 +54,7 @@ test "a word list opens, and q or Ctrl-C ends the program" with scenarios {
 }
 
 test "it says what's wrong with a file, or that there's no terminal" with scenarios {
-  scenarios.run(main, autostart: false, () => {
-    write_file("words.csv", words)
+  with_words(() => {
     write_file("bad.csv", "m,A,B\nx,a,b,c\n")
     expect run_command("bad.csv").stderr == "sisters: line 2: there are more words than languages\n"
     write_file("two.csv", "meaning,A,B\nfish,ika,te ika\n")
@@ -53,7 +66,7 @@ test "it says what's wrong with a file, or that there's no terminal" with scenar
 }
 
 test "an invented family opens by its number, and comes with answers" with scenarios {
-  scenarios.run(main, autostart: false, () => {
+  with_no_list(() => {
     program = start("--invent 7", "Belmi")
     press(program, "S", "You have 0 of the 48 ancestral words right")
     expect run_command("words.csv --invent 7").exit_code == 2
@@ -70,8 +83,7 @@ fn has_text(path: Str, expected: Str) -> Bool {
 }
 
 test "work is saved beside the list, and can be carried on" with scenarios {
-  scenarios.run(main, autostart: false, () => {
-    write_file("words.csv", words)
+  with_words(() => {
     quit_after(start("words.csv", "fish"), "q")
     expect read_file("words.work.tsv") is none
 
@@ -86,7 +98,7 @@ test "work is saved beside the list, and can be carried on" with scenarios {
 }
 
 test "a suffix and the gap before it are there when the work is carried on" with scenarios {
-  scenarios.run(main, autostart: false, () => {
+  with_no_list(() => {
     write_file("words.csv", "meaning,A,B\none,pat,fat\ntwo,pit,fit\nthree,patelo,fatu\n")
     quit_after(start("words.csv", "three"), "]]lll( q")
     program = start("words.work.tsv", "three")
@@ -96,8 +108,7 @@ test "a suffix and the gap before it are there when the work is carried on" with
 }
 
 test "a fresh start on the same list leaves the earlier work alone" with scenarios {
-  scenarios.run(main, autostart: false, () => {
-    write_file("words.csv", words)
+  with_words(() => {
     quit_after(start("words.csv", "fish"), "*1q")
     quit_after(start("words.csv", "Open words.work.tsv"), "*2q")
     expect has_text("words.work.tsv", "*p\tp\tf") and has_text("words-2.work.tsv", "*f\tp\tf")
@@ -105,7 +116,7 @@ test "a fresh start on the same list leaves the earlier work alone" with scenari
 }
 
 test "a word list isn't overwritten, even if it's named like saved work" with scenarios {
-  scenarios.run(main, autostart: false, () => {
+  with_no_list(() => {
     write_file("words.work.tsv", words)
     quit_after(start("words.work.tsv", "fish"), "*1q")
     expect read_file("words.work.tsv") == words and has_text("words-2.work.tsv", "*p\tp\tf")
@@ -113,8 +124,7 @@ test "a word list isn't overwritten, even if it's named like saved work" with sc
 }
 
 test "a file that someone changes between two saves is left as they made it" with scenarios {
-  scenarios.run(main, autostart: false, () => {
-    write_file("words.csv", words)
+  with_words(() => {
     program = start("words.csv", "fish")
     press(program, "*1", "words.work.tsv")
     edited = (read_file("words.work.tsv") else panic("it wasn't saved")).replace("fire", "fume")
@@ -125,8 +135,7 @@ test "a file that someone changes between two saves is left as they made it" wit
 }
 
 test "saved work that's read-only is left alone" with scenarios {
-  scenarios.run(main, autostart: false, () => {
-    write_file("words.csv", words)
+  with_words(() => {
     quit_after(start("words.csv", "fish"), "*1q")
     file_details.chmod("words.work.tsv", 0o444)
     quit_after(start("words.work.tsv", "fish"), "*2q")
@@ -135,8 +144,7 @@ test "saved work that's read-only is left alone" with scenarios {
 }
 
 test "work is still saved after the folder that it was opened from has been moved" with scenarios {
-  scenarios.run(main, autostart: false, () => {
-    write_file("words.csv", words)
+  with_words(() => {
     quit_after(start("words.csv", "fish"), "*1q")
     io.make_folders("stick")
     io.rename("words.work.tsv", "stick/words.work.tsv")
@@ -148,8 +156,7 @@ test "work is still saved after the folder that it was opened from has been move
 }
 
 test "undoing a change that has been saved is saved too" with scenarios {
-  scenarios.run(main, autostart: false, () => {
-    write_file("words.csv", words)
+  with_words(() => {
     program = start("words.csv", "fish")
     press(program, "*1", "words.work.tsv")
     quit_after(program, "uq")
@@ -159,8 +166,7 @@ test "undoing a change that has been saved is saved too" with scenarios {
 }
 
 test "two runs on one file both keep their work" with scenarios {
-  scenarios.run(main, autostart: false, () => {
-    write_file("words.csv", words)
+  with_words(() => {
     quit_after(start("words.csv", "fish"), "]j q")
     programs = [start("words.work.tsv", "fish"), start("words.work.tsv", "fish")]
     for index, program in programs { program.type_text("*{index + 1}q") }
@@ -173,8 +179,7 @@ test "two runs on one file both keep their work" with scenarios {
 
 test "work survives a signal, and a kill once it has been saved" with scenarios {
   is_killed = each(false, true)
-  scenarios.run(main, autostart: false, () => {
-    write_file("words.csv", words)
+  with_words(() => {
     program = start("words.csv", "fish")
     press(program, "*1", if is_killed { "words.work.tsv" } else { "*ancestor    p" })
     program.signal(if is_killed { :kill } else { :term })
@@ -184,8 +189,7 @@ test "work survives a signal, and a kill once it has been saved" with scenarios 
 }
 
 test "work that can't be saved is printed at the end" with scenarios {
-  scenarios.run(main, autostart: false, () => {
-    write_file("words.csv", words)
+  with_words(() => {
     program = start("words.csv", "fish")
     main_host().edit_disk(disk => { disk.free_bytes = 0 })
     press(program, "*1", "NOT SAVED")
@@ -195,7 +199,7 @@ test "work that can't be saved is printed at the end" with scenarios {
 }
 
 test "a failed save doesn't hide that other rows lost an ancestor" with scenarios {
-  scenarios.run(main, autostart: false, () => {
+  with_no_list(() => {
     write_file("words.csv", "meaning,A,B,C\none,pa,fa,\ntwo,pi,fi,\nthree,pu,fu,hu\n")
     program = start("words.csv", "three")
     main_host().edit_disk(disk => { disk.free_bytes = 0 })
@@ -208,8 +212,7 @@ test "a failed save doesn't hide that other rows lost an ancestor" with scenario
 
 test "a failure during a save leaves the old work or the new, and the list as it was"
     with scenarios {
-  scenarios.run(main, autostart: false, () => {
-    write_file("words.csv", words)
+  with_words(() => {
     quit_after(start("words.csv", "fish"), "]j q")
     before = read_file("words.work.tsv") else panic("it wasn't saved")
     program = start("words.work.tsv", "fish")
@@ -226,9 +229,8 @@ test "a failure during a save leaves the old work or the new, and the list as it
 
 test "with no arguments, a menu offers an invented family and the lists in the folder"
     with scenarios {
-  scenarios.run(main, autostart: false, () => {
+  with_words(() => {
     write_file("bad.csv", "m,A,B\nx,a,b,c\n")
-    write_file("words.csv", words)
     press(start("", "Invent a family"), "\r", "times seen")
     quit_after(start("", "Open words.csv"), "q")
 
@@ -240,23 +242,16 @@ test "with no arguments, a menu offers an invented family and the lists in the f
   })
 }
 
-const stops = "meaning,A,B\none,pa,fa\ntwo,pi,fi\nthree,pu,fu\nfour,pa,pa\n"
-
-// The sheet's lines above the checksum that aren't blank, with one space between words.
 fn sheet_lines(name: Str) -> List<Text> {
   written = read_file(name) else panic("it wasn't written")
   expect sheet.is_unedited(written)
-  lines = written.lines()
-  lines[..lines.size - 1]
-    .map(line => line.words().list().join(" "))
-    .filter(line => not line.is_empty())
+  sheet.squeezed(written)
 }
 
 test "w writes the sheet, and only w replaces it" with scenarios {
-  scenarios.run(main, autostart: false, () => {
-    // The simulated machine comes with this folder.
-    expect io.list_names(".") == ["data"]
-    write_file("stops.csv", stops)
+  with_stops(() => {
+    // The simulated machine comes with the folder data.
+    expect io.list_names(".") == ["data", "stops.csv"]
     program = start("stops.csv", "four")
     press(program, "*1]]]*1w", "Wrote stops.txt.")
     first = sheet_lines("stops.txt")
@@ -295,8 +290,7 @@ test "w writes the sheet, and only w replaces it" with scenarios {
 
 test "w works on each screen, and is no change to the work" with scenarios {
   key = each("", "2", "3", "4", "2\t")
-  scenarios.run(main, autostart: false, () => {
-    write_file("stops.csv", stops)
+  with_stops(() => {
     program = start("stops.csv", "four")
     press(program, "{key}w", "Wrote stops.txt.")
     lines = sheet_lines("stops.txt")
@@ -309,8 +303,7 @@ test "w works on each screen, and is no change to the work" with scenarios {
 }
 
 test "the sheet has the keys before w and none after, and redo outlasts it" with scenarios {
-  scenarios.run(main, autostart: false, () => {
-    write_file("stops.csv", stops)
+  with_stops(() => {
     quit_after(start("stops.csv", "four"), "*1*2uwrq")
     expect sheet_lines("stops.txt")[0] == "*p is regular: 1 pattern, 3 examples"
     expect has_text("stops.work.tsv", "*f\tp\tf")
@@ -318,7 +311,7 @@ test "the sheet has the keys before w and none after, and redo outlasts it" with
 }
 
 test "an invented family's sheet has no solution" with scenarios {
-  scenarios.run(main, autostart: false, () => {
+  with_no_list(() => {
     program = start("--invent 3", "water")
     press(program, "S", "borrowed")
     program.type_text("\x1b")
@@ -330,8 +323,7 @@ test "an invented family's sheet has no solution" with scenarios {
 }
 
 test "w can still be typed as an ancestor, and saved work gives its list's sheet" with scenarios {
-  scenarios.run(main, autostart: false, () => {
-    write_file("stops.csv", stops)
+  with_stops(() => {
     quit_after(start("stops.csv", "four"), "*w\r?w?q")
     expect has_text("stops.work.tsv", "*w\tp\tf") and read_file("stops.txt") is none
     press(start("stops.work.tsv", "four"), "w", "Wrote stops.txt.")
@@ -340,7 +332,7 @@ test "w can still be typed as an ancestor, and saved work gives its list's sheet
 }
 
 test "the help has w, and still fits on the screen" with scenarios {
-  scenarios.run(main, autostart: false, () => {
+  with_no_list(() => {
     program = start("--invent 3", "water")
     press(program, "?", "w           Write the reports and the rows to a sheet")
     expect screen(program).contains("Line up") and screen(program).contains("a word is missing.")
@@ -354,8 +346,7 @@ test "a word list that has the sheet's name is left alone, and so are notes" wit
     ("stops.csv", "Ask about four.\n", "Can't write stops.txt: a file of that name isn't a sheet."),
   )
 
-  scenarios.run(main, autostart: false, () => {
-    write_file("stops.csv", stops)
+  with_stops(() => {
     write_file("stops.txt", contents)
     program = start(opened, "four")
     press(program, "*1w", message)
@@ -367,8 +358,7 @@ test "a word list that has the sheet's name is left alone, and so are notes" wit
 }
 
 test "a sheet that was opened as a word list is left alone too" with scenarios {
-  scenarios.run(main, autostart: false, () => {
-    write_file("stops.csv", stops)
+  with_stops(() => {
     quit_after(start("stops.csv", "four"), "bwq")
     before = read_file("stops.txt")
     press(start("stops.txt", "four"), "w", "it's the file that you opened")
@@ -377,7 +367,7 @@ test "a sheet that was opened as a word list is left alone too" with scenarios {
 }
 
 test "a later run replaces the sheet, in the current folder wherever the list is" with scenarios {
-  scenarios.run(main, autostart: false, () => {
+  with_no_list(() => {
     io.make_folders("stick")
     write_file("stick/stops.csv", stops)
     quit_after(start("stick/stops.csv", "four"), each("wq", "*1wq"))
@@ -389,8 +379,7 @@ test "a later run replaces the sheet, in the current folder wherever the list is
 
 test "if the sheet can't be written, the message says why and work goes on" with scenarios {
   (is_full, reason) = each((true, "the disk is full"), (false, "access is denied"))
-  scenarios.run(main, autostart: false, () => {
-    write_file("stops.csv", stops)
+  with_stops(() => {
     program = start("stops.csv", "four")
     press(program, "w", "Wrote stops.txt.")
     before = read_file("stops.txt")
@@ -411,8 +400,7 @@ test "if the sheet can't be written, the message says why and work goes on" with
 }
 
 test "a failure while it's written leaves the old sheet or the new" with scenarios {
-  scenarios.run(main, autostart: false, () => {
-    write_file("stops.csv", stops)
+  with_stops(() => {
     quit_after(start("stops.csv", "four"), "*1wq")
     fresh = read_file("stops.txt")
     quit_after(start("stops.csv", "four"), "wq")
@@ -430,8 +418,7 @@ test "a failure while it's written leaves the old sheet or the new" with scenari
 }
 
 test "two runs that write the sheet at once leave one whole sheet" with scenarios {
-  scenarios.run(main, autostart: false, () => {
-    write_file("stops.csv", stops)
+  with_stops(() => {
     programs = [start("stops.csv", "four"), start("stops.csv", "four")]
     for index, program in programs { program.type_text("*{index + 1}w") }
     for program in programs { press(program, "", "Wrote stops.txt.") }
@@ -460,8 +447,7 @@ fn press_and_wait(program: HostProcess, keys: Str) {
 
 test "saved work that has been deleted is written again at the end, even with no change"
     with scenarios {
-  scenarios.run(main, autostart: false, () => {
-    write_file("stops.csv", stops)
+  with_stops(() => {
     program = start("stops.csv", "four")
     press_and_wait(program, "*1")
     press_and_wait(program, "]]]*1jb")
@@ -479,8 +465,7 @@ test "saved work that has been deleted is written again at the end, even with no
 
 test "an older copy that's put back is left alone, and the work takes the next name"
     with scenarios {
-  scenarios.run(main, autostart: false, () => {
-    write_file("stops.csv", stops)
+  with_stops(() => {
     program = start("stops.csv", "four")
     press_and_wait(program, "*1")
     older = read_file("stops.work.tsv") else panic("it wasn't saved")
@@ -558,8 +543,7 @@ test "however a run ends and whatever befalls its file, the one that's named has
   sittings: List<Sitting>,
 ) with scenarios {
   set_time_limit(120s)
-  scenarios.run(main, autostart: false, () => {
-    write_file("stops.csv", stops)
+  with_stops(() => {
     var opened = "stops.csv", work = word_list.read(stops)
     for sitting in sittings.first_items(3) {
       own: Text = if opened == "stops.csv" { "stops.work.tsv" } else { opened }
@@ -588,8 +572,7 @@ test "however a run ends and whatever befalls its file, the one that's named has
 
 test "saved work that's only looked at isn't written, even if it's read-only or laid out by hand"
     with scenarios {
-  scenarios.run(main, autostart: false, () => {
-    write_file("stops.csv", stops)
+  with_stops(() => {
     quit_after(start("stops.csv", "four"), "*1q")
     _ = befall("stops.work.tsv", :commented, none)
     file_details.chmod("stops.work.tsv", each(0o644, 0o444))
@@ -601,8 +584,7 @@ test "saved work that's only looked at isn't written, even if it's read-only or 
 }
 
 test "if deleted work can't be written again, it's printed and no file is named" with scenarios {
-  scenarios.run(main, autostart: false, () => {
-    write_file("stops.csv", stops)
+  with_stops(() => {
     program = start("stops.csv", "four")
     press(program, "*1", "stops.work.tsv")
     io.remove("stops.work.tsv")
@@ -617,8 +599,7 @@ const edited_message = "Can't write stops.txt: it has been edited"
 
 test "a sheet that has been edited is left alone until it's renamed" with scenarios {
   is_added_to = each(true, false)
-  scenarios.run(main, autostart: false, () => {
-    write_file("stops.csv", stops)
+  with_stops(() => {
     program = start("stops.csv", "four")
     press(program, "*1w", "Wrote stops.txt.")
     written = read_file("stops.txt") else panic("it wasn't written")
@@ -691,13 +672,12 @@ test "w replaces the sheet of any run or list just if it's exactly as it was wri
   damages: List<(Damage, u16)>,
 ) with scenarios {
   set_time_limit(120s)
-  scenarios.run(main, autostart: false, () => {
+  with_stops(() => {
     // Without its first line, saved work is a word list.
     io.make_folders("other")
     write_file("other/stops.tsv", word_list.write(changed_study(seed)).cut('\n').1 else "")
     quit_after(start("other/stops.tsv", "m0"), "wq")
     written = read_file("stops.txt") else panic("it wasn't written")
-    write_file("stops.csv", stops)
     program = start("stops.csv", "four")
     press(program, "w", "Wrote stops.txt.")
     fresh = read_file_bytes("stops.txt")
@@ -718,8 +698,7 @@ test "w replaces the sheet of any run or list just if it's exactly as it was wri
 }
 
 test "a sheet from before there were checksums is left alone" with scenarios {
-  scenarios.run(main, autostart: false, () => {
-    write_file("stops.csv", stops)
+  with_stops(() => {
     program = start("stops.csv", "four")
     press(program, "w", "Wrote stops.txt.")
     older = "{(read_file("stops.txt") else panic("it wasn't written")).cut_text("Checksum").0}"
@@ -730,7 +709,7 @@ test "a sheet from before there were checksums is left alone" with scenarios {
 }
 
 test "a second attempt at a family writes the family's sheet" with scenarios {
-  scenarios.run(main, autostart: false, () => {
+  with_no_list(() => {
     quit_after(start("--invent 3", "water"), "Aq")
     quit_after(start("--invent 3", "water"), "Awq")
     press(start("family-3-2.work.tsv", "water"), "*1w", "Wrote family-3.txt.")
@@ -740,8 +719,7 @@ test "a second attempt at a family writes the family's sheet" with scenarios {
 }
 
 test "a second attempt at a list doesn't replace another list's sheet" with scenarios {
-  scenarios.run(main, autostart: false, () => {
-    write_file("stops.csv", stops)
+  with_stops(() => {
     write_file("stops-2.csv", words)
     quit_after(start("stops-2.csv", "fish"), "wq")
     other = read_file("stops-2.txt")
@@ -752,7 +730,7 @@ test "a second attempt at a list doesn't replace another list's sheet" with scen
 }
 
 test "a list's own name may end in a number, and outlasts renaming the work" with scenarios {
-  scenarios.run(main, autostart: false, () => {
+  with_no_list(() => {
     write_file("stops-2.csv", stops)
     quit_after(start("stops-2.csv", "four"), "*1q")
     program = start("stops-2.work.tsv", "four")
@@ -775,7 +753,7 @@ test "the sheet is named after what the work began from, wherever the work has b
   journeys: List<Journey>,
 ) with scenarios {
   set_time_limit(120s)
-  scenarios.run(main, autostart: false, () => {
+  with_no_list(() => {
     name: Text = if origin is some(choice) {
       odd_names[choice % odd_names.size]
     } else {
@@ -817,7 +795,7 @@ test "the sheet is named after what the work began from, wherever the work has b
 test "older saved work opens, and keeps the name that it went by once it's saved again"
     with scenarios {
   (comment, sheet_name) = each(("", "stops-2.txt"), ("# Invented family 3\n", "family-3.txt"))
-  scenarios.run(main, autostart: false, () => {
+  with_no_list(() => {
     heading = "# Work saved by sisters, which rewrites this file as you go on.\n"
     older = "{heading}{comment}meaning\tA\tB\none\tp a\tf a\n"
     write_file("stops-2.work.tsv", older)
@@ -831,7 +809,7 @@ test "older saved work opens, and keeps the name that it went by once it's saved
 }
 
 test "the solution begins by saying how to read it, and still fits on the screen" with scenarios {
-  scenarios.run(main, autostart: false, () => {
+  with_no_list(() => {
     program = start("--invent 7", "Belmi")
     press(program, "]".repeat(12), "s   a   ɲ")
     press(program, "S", "You have 0 of the 48 ancestral words right.")

@@ -1,6 +1,6 @@
 // These tests set words and affixes aside by their keys, and read the screens as a student would.
 import random
-import ./helpers { changed_study }
+import ./helpers { changed_study, stops }
 import ./invent
 import ./look
 import ./screen_reader { Student, down }
@@ -78,7 +78,7 @@ fn Student.report(edit self, keys: Str) -> List<Text> {
 }
 
 test "a loan is no exception, but its sound's report still ends with it" {
-  var student = student_of("one,pa,fa two,pi,fi three,pu,fu four,pa,pa")
+  var student = Student.new(word_list.read(stops), (80, 24))
   before = student.report("*1]]]*13")
   expect before[0].contains("*p is unexplained") and before.has("pa ‘four’ #_a has p, not f")
 

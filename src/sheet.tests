@@ -1,8 +1,6 @@
-import ./helpers { changed_study, with_asides }
+import ./helpers { changed_study, stops, with_asides }
 import ./screen_reader { Student, down }
 import ./word_list
-
-const stops = "meaning,A,B\none,pa,fa\ntwo,pi,fi\nthree,pu,fu\nfour,pa,pa\n"
 
 fn sheet_after(keys: Str, list: Str = stops) -> Text {
   var student = Student.new(word_list.read(list), (80, 24))
@@ -18,7 +16,7 @@ fn body_of(sheet: Str) -> Text {
 }
 
 // The lines above the checksum that aren't blank, with one space between words.
-fn squeezed(sheet: Str) -> List<Text> {
+pub fn squeezed(sheet: Str) -> List<Text> {
   body_of(sheet)
     .lines()
     .map(line => line.words().list().join(" "))
