@@ -1,4 +1,6 @@
+import server/scenarios
 import ./invent
+import ./main { press, screen, start, with_no_list }
 import ./reader { NamedWords, predicted_by }
 import ./screen_reader { Student }
 import ./word { Cell }
@@ -47,4 +49,17 @@ test "following the solution gives every word of the family but the loan" (numbe
         == found.text()
     }
   }
+}
+
+test "the solution begins by saying how to read it, and still fits on the screen" with scenarios {
+  with_no_list(() => {
+    program = start("--invent 7", "Belmi")
+    press(program, "]".repeat(12), "s   a   ɲ")
+    press(program, "S", "You have 0 of the 48 ancestral words right.")
+    lines = screen(program).cut_text("Answers").1?.lines() else panic("the solution is open")
+    expect lines[1].contains(
+      "│ The changes happen all at once, and each condition is in the ancestor. "
+    )
+    expect lines[2].contains("│ Belmi ") and lines[3].contains("*h > ∅ at the start of a word")
+  })
 }
