@@ -1,5 +1,6 @@
 // Reads the screens as a student does, for the tests that hold them against the table.
 import extra/term_ui as ui
+import extra/tui { Frame }
 import ./app { App }
 import ./columns { Spot }
 import ./helpers { counted_cell, plain_reason }
@@ -7,23 +8,36 @@ import ./reader { NamedWords, nearest }
 import ./study { Study }
 import ./view
 import ./word { Cell }
+import ./word_list
 
 pub const down = "\x1b[B"
 
 // By default, the screen is large enough that nothing wraps or scrolls.
-pub type Student { pub readonly state: App, session: ui.Session }
+pub type Student { pub readonly state: App, pub session: ui.Session }
 
 pub fn Student.new(list: Study, size: (Int, Int) = (220, 70)) -> Student {
   Student { state: App.new(list), session: ui.Session.new(size) }
 }
 
+// Opens a list's text on a screen of the usual size.
+pub fn Student.open(list: Str, size: (Int, Int) = (80, 24)) -> Student {
+  Student.new(word_list.read(list), size)
+}
+
+pub fn Student.frame(edit self, keys: Str) -> Frame {
+  @session.send_keys(keys)
+  @session.render((edit provider) => with ui.View = edit provider { view.show(edit @state) })
+}
+
+// Returns all that's on the screen after these keys, as one line with one space between words.
+pub fn Student.whole_screen(edit self, keys: Str) -> Text {
+  @frame(keys).text().words().list().join(" ")
+}
+
 // Returns the lines that follow these keys, with one space between words. Where two panels are side
 // by side, it reads the second.
 pub fn Student.press(edit self, keys: Str) -> List<Text> {
-  @session.send_keys(keys)
-  frame =
-    @session.render((edit provider) => with ui.View = edit provider { view.show(edit @state) })
-  frame.text().lines().map(line => {
+  @frame(keys).text().lines().map(line => {
     (first, second) = line.cut_text("││")
     (second else first).replace("│", " ").words().list().join(" ")
   })

@@ -10,7 +10,7 @@ import ./word_list
 // The rows are as a word list has them, with spaces between.
 fn student_of(rows: Str, size: (Int, Int) = (80, 24)) -> Student {
   header = if rows.cut(' ').0.count(",") == 2 { "meaning,A,B" } else { "meaning,A,B,C" }
-  Student.new(word_list.read("{header}\n{rows.replace(" ", "\n")}"), size)
+  Student.open("{header}\n{rows.replace(" ", "\n")}", size)
 }
 
 fn Student.patterns(self) -> List<Text> {
@@ -78,7 +78,7 @@ fn Student.report(edit self, keys: Str) -> List<Text> {
 }
 
 test "a loan is no exception, but its sound's report still ends with it" {
-  var student = Student.new(word_list.read(stops), (80, 24))
+  var student = Student.open(stops)
   before = student.report("*1]]]*13")
   expect before[0].contains("*p is unexplained") and before.has("pa ‘four’ #_a has p, not f")
 
@@ -216,7 +216,7 @@ test "the solution says whether the loan is set aside, and names any other word 
   expect student.state.row().words[0]?.listed_text() == "u(talu)"
   expect student.solution(key) == ["You set aside the loan.", other]
 
-  var reopened = Student.new(word_list.read(word_list.write(student.state.study.value)), (78, 30))
+  var reopened = Student.open(word_list.write(student.state.study.value), (78, 30))
   expect reopened.solution("") == ["You set aside the loan.", other]
 }
 

@@ -3,7 +3,7 @@ import ./screen_reader { Student, down }
 import ./word_list
 
 fn sheet_after(keys: Str, list: Str = stops) -> Text {
-  var student = Student.new(word_list.read(list), (80, 24))
+  var student = Student.open(list)
   _ = student.press(keys)
   text(student.state)
 }
@@ -128,7 +128,7 @@ test "that holds with any keys, though the screen is small, scrolled or on the s
   set_time_limit(120s)
   keys = "1 2 3 4 j l ] [ < > x A b o ( ) e u r S *1 *2 *-\r *\r".split(' ').list()
     + ["\r", "\t", down, "\x1b[C"]
-  var student = Student.new(word_list.read("# Invented family 3\n{stops}none,,\n"), (40, 12))
+  var student = Student.open("# Invented family 3\n{stops}none,,\n", (40, 12))
   for choice in choices.first_items(30) { _ = student.press(keys[choice % keys.size]) }
   var reader = Student.new(student.state.study.value)
   expect squeezed(text(student.state)) == copied_by_hand(edit reader)

@@ -1,28 +1,14 @@
 // A Session runs the view with no terminal.
-import extra/tui { Frame }
 import ./analysis { analyze }
 import ./invent
+import ./screen_reader { Student }
 import ./word_list
 
 const words = "meaning,Old,New,Far\nfire,hapi,afi,api\nfish,pisk,fisk,\n"
 
-type Tester { state: App, session: ui.Session }
-
-fn Tester.new(list: Str, size: (Int, Int) = (80, 24)) -> Tester {
-  Tester { state: App.new(word_list.read(list)), session: ui.Session.new(size) }
-}
-
-fn Tester.frame(edit self, keys: Str) -> Frame {
-  @session.send_keys(keys)
-  @session.render((edit provider) => with ui.View = edit provider { show(edit @state) })
-}
-
-// Returns the screen after these keys, with one space between words.
-fn Tester.press(edit self, keys: Str) -> Text { @frame(keys).text().words().list().join(" ") }
-
 fn screen_after(keys: Str, list: Str = words) -> Text {
-  var tester = Tester.new(list)
-  tester.press(keys)
+  var student = Student.open(list)
+  student.whole_screen(keys)
 }
 
 test "keys shift sounds and gaps" {
@@ -41,7 +27,7 @@ test "a missing word has no gaps, and can't be given any" {
 test "a placeholder is shown as no word, and makes no pattern of lost sounds" {
   list = "meaning,A,B,C\nfire,afi,afi,ahi\nsky,lani,lani,{each("NA", "0", "_", "…")}\n"
   expect screen_after("]", list).contains("C (no word)")
-  patterns = Tester.new(list).state.patterns.all.map(pattern => {
+  patterns = Student.open(list).state.patterns.all.map(pattern => {
     "{look.pattern_text(pattern.reflexes)} {pattern.kind.name} {pattern.spots.size}"
   })
 
@@ -110,8 +96,8 @@ test "an exception is marked, listed with its word, and leads back to it" {
 
 test "a near miss may fail on a word that has the commonest outcome" {
   list = "meaning,A,B\none,kpa,spa\ntwo,kla,sla\nthree,ka,ka\nfour,ki,ki\nfive,kwa,kwa\n"
-  var tester = Tester.new(list, (120, 24))
-  screen = tester.press("*1]]*13")
+  var student = Student.open(list, (120, 24))
+  screen = student.whole_screen("*1]]*13")
   expect screen.contains("✗ B: *k > k or s")
   expect screen.contains("A near miss is “k before a vowel; s elsewhere”")
   expect screen.contains("kwa ‘five’ #_w has k, not s") and screen.count(" has ") == 1
@@ -136,13 +122,13 @@ test "a sound is marked by the language that fares worst, in the lists of sounds
 
 test "the solution gives away only the ancestral words that are finished" {
   invented = invent.family(7)
-  var tester = Tester.new(word_list.write(invented.puzzle()), (80, 100))
-  expect not tester.press("S").contains("’ was *")
+  var student = Student.open(word_list.write(invented.puzzle()), (80, 100))
+  expect not student.whole_screen("S").contains("’ was *")
 
-  _ = tester.press("S" + "*x\rl".repeat(tester.state.row().width()))
-  screen = tester.press("S")
+  _ = student.whole_screen("S" + "*x\rl".repeat(student.state.row().width()))
+  screen = student.whole_screen("S")
   expect screen.contains("‘water’ was *{invented.ancestors[0].join("")}")
-  expect screen.count("’ was *") == tester.state.findings.forms.count(form => not form.has(none))
+  expect screen.count("’ was *") == student.state.findings.forms.count(form => not form.has(none))
 }
 
 expect screen_after("S").contains("Only an invented family")
@@ -159,8 +145,8 @@ test "a tentative explanation says what it rests on" {
 // The last word has this symbol before its k. All six rows are given *k.
 fn report_beside(symbol: Str) -> Text {
   rows = "one,ak,ax\ntwo,ok,ox\nthree,uk,ux\nfour,rk,rk\nfive,sk,sk\nsix,{symbol} k,{symbol} k\n"
-  var tester = Tester.new("meaning,A,B\n{rows}", (120, 30))
-  tester.press("l*1]]]l*13")
+  var student = Student.open("meaning,A,B\n{rows}", (120, 30))
+  student.whole_screen("l*1]]]l*13")
 }
 
 test "an explanation by a class is tentative beside a symbol that's in no class" {
@@ -192,20 +178,20 @@ test "any symbol in no class raises that doubt, unless it's a tone letter or a d
 test "an added sound's explanation says that it leaves out the words where none is added" {
   // A adds no e before the s of ska.
   list = "m,A,B\na,espa,-spa\nb,esta,-sta\nc,ska,ska\nd,ap,api\ne,at,ati\n"
-  var tester = Tester.new(list, (120, 24))
-  expect tester.press("*-\r]]]ll*-\r3")
+  var student = Student.open(list, (120, 24))
+  expect student.whole_screen("*-\r]]]ll*-\r3")
     .contains("A: *∅ > e before [s]; ∅ elsewhere (tested only where")
 }
 
 test "a language that adds a sound is tentative, and so is the sound" {
-  var tester = Tester.new("meaning,A,B\none,spa,espa\ntwo,sta,esta\nthree,ska,ska\n", (120, 24))
-  screen = tester.press("A*-\r3")
+  var student = Student.open("meaning,A,B\none,spa,espa\ntwo,sta,esta\nthree,ska,ska\n", (120, 24))
+  screen = student.whole_screen("A*-\r3")
   expect screen.contains("│~ *∅ │") and screen.contains("*∅ is tentative")
   expect screen.contains("✓ A: *∅ > ∅ (tested only where some language adds a sound)")
   expect screen.contains("~ B: *∅ > e (tested only where some language adds a sound)")
   expect not screen.contains("It may be chance")
-  expect tester.press("2").contains("~ *∅ 2 regular - e")
-  expect tester.press("4").contains("with 0 exceptions")
+  expect student.whole_screen("2").contains("~ *∅ 2 regular - e")
+  expect student.whole_screen("4").contains("with 0 exceptions")
 }
 
 test "a finished row keeps its tick though it has an added sound" {
@@ -220,8 +206,8 @@ test "a proposal can be withdrawn, undone, refused or picked from the list's sou
 }
 
 test "the grid scrolls to the cursor" {
-  var tester = Tester.new("m,A,B,C,D\nlong,a,a,a,abcdefghijklmnopqrstuvwxyz", (50, 12))
-  expect ui.highlighted_text(tester.frame("jjj" + "l".repeat(30))).words().last() == "z"
+  var student = Student.open("m,A,B,C,D\nlong,a,a,a,abcdefghijklmnopqrstuvwxyz", (50, 12))
+  expect ui.highlighted_text(student.frame("jjj" + "l".repeat(30))).words().last() == "z"
 }
 
 test "no keys or clicks change a word, on a screen of any size" (
@@ -229,53 +215,55 @@ test "no keys or clicks change a word, on a screen of any size" (
   rows: u8,
   choices: List<u8>,
 ) {
-  var tester = Tester.new(words, (Int(columns), Int(rows % 40)))
-  _ = tester.frame("")
+  var student = Student.open(words, (Int(columns), Int(rows % 40)))
+  _ = student.frame("")
   for choice in choices.first_items(60) {
-    events = tester.session.active_events()
-    tester.session.send_event(events[choice % events.size])
-    _ = tester.frame("")
+    events = student.session.active_events()
+    student.session.send_event(events[choice % events.size])
+    _ = student.frame("")
   }
 
-  spelled = tester.state.study.rows.flat_map(
+  spelled = student.state.study.rows.flat_map(
     row => row.words.map(entry => entry.map(w => w.text()) else "?")
   )
   expect spelled == ["hapi", "afi", "api", "pisk", "fisk", "?"]
 }
 
 test "Esc cancels a proposal" {
-  var tester = Tester.new(palatals)
-  _ = tester.press("*k")
-  tester.session.send_event(:key(:escape, :plain))
-  expect not tester.press("").contains("Ancestor of") and tester.state.study.proposals.is_empty()
+  var student = Student.open(palatals)
+  _ = student.whole_screen("*k")
+  student.session.send_event(:key(:escape, :plain))
+  expect not student.whole_screen("").contains("Ancestor of")
+    and student.state.study.proposals.is_empty()
 }
 
 test "after any keys, undoing everything gives back the list as it was" (choices: List<u8>) {
   keys = "1 2 3 4 h j k l [ ] < > - x a A b o ( ) n e u r S *1 *2 *-\r *\r".split(' ').list()
     + ["\r", "\t", "\x1b[B", "\x1b[C", "\x1b[F"]
   list = palatals + "none,,\nalone,aki,\nkilo,ki,ki\n"
-  var tester = Tester.new(list)
-  for choice in choices.first_items(40) { _ = tester.frame(keys[choice % keys.size]) }
-  tester.session.send_event(:key(:escape, :plain))
-  _ = tester.frame("")
-  _ = tester.frame("u".repeat(tester.state.past.size))
-  expect word_list.write(tester.state.study.value) == word_list.write(word_list.read(list))
+  var student = Student.open(list)
+  for choice in choices.first_items(40) { _ = student.frame(keys[choice % keys.size]) }
+  student.session.send_event(:key(:escape, :plain))
+  _ = student.frame("")
+  _ = student.frame("u".repeat(student.state.past.size))
+  expect word_list.write(student.state.study.value) == word_list.write(word_list.read(list))
 }
 
 test "after each key, the screens show the work as it now is, and it's marked for saving" (
   choices: List<u8>,
 ) {
   keys = "j l ] [ < > - x a A b o ( ) u r *1 *2 *-\r *\r".split(' ').list()
-  var tester = Tester.new(palatals + "none,,\nalone,aki,\nkilo,ki,ki\n")
+  var student = Student.open(palatals + "none,,\nalone,aki,\nkilo,ki,ki\n")
   for choice in choices.first_items(30) {
-    (before, revision) = (word_list.write(tester.state.study.value), tester.state.revision)
-    _ = tester.frame(keys[choice % keys.size])
-    saved = word_list.write(tester.state.study.value)
-    expect saved == before or tester.state.revision > revision
+    (before, revision) = (word_list.write(student.state.study.value), student.state.revision)
+    _ = student.frame(keys[choice % keys.size])
+    saved = word_list.write(student.state.study.value)
+    expect saved == before or student.state.revision > revision
 
     // They're what a later run would show, from the saved work alone.
     reopened = analyze(word_list.read(saved))
-    expect tester.state.patterns == reopened.patterns and tester.state.findings == reopened.findings
+    expect student.state.patterns == reopened.patterns
+      and student.state.findings == reopened.findings
   }
 }
 
@@ -289,10 +277,11 @@ test "a proposal is out of sight while its pattern is gone, and returns with it"
 const one_witness = "meaning,A,B,C\none,pa,fa,\ntwo,pi,fi,\nthree,pu,fu,hu\n"
 
 test "a move says that other rows lost an ancestor, and moving back restores it" {
-  var tester = Tester.new(one_witness)
-  expect tester.press("*1]]jj ").contains("╯ 2 other rows lost an ancestor. Press u to undo. 1-4")
-  expect not tester.press("x").contains("lost")
-  expect tester.state.findings.forms.all(form => form[0] == :sound("p"))
+  var student = Student.open(one_witness)
+  expect student.whole_screen("*1]]jj ")
+    .contains("╯ 2 other rows lost an ancestor. Press u to undo. 1-4")
+  expect not student.whole_screen("x").contains("lost")
+  expect student.state.findings.forms.all(form => form[0] == :sound("p"))
   expect screen_after("*1]jj ", one_witness.replace("two,pi,fi,\n", ""))
     .contains("╯ 1 other row lost an ancestor. Press u to undo. 1-4")
 }
@@ -307,10 +296,10 @@ test "a suggestion says so too, in place of its usual message" {
 
 // Gives every pattern A's sound as its ancestor, and returns all the reports.
 fn reports_from_a(list: Str) -> Text {
-  var tester = Tester.new(list, (120, 24))
-  _ = tester.press("2" + "*1\x1b[B".repeat(tester.state.patterns.all.size))
-  count = tester.state.findings.hypotheses.size
-  List.filled_by(count, index => tester.press("3\x1b[H" + "\x1b[B".repeat(index))).join(" ")
+  var student = Student.open(list, (120, 24))
+  _ = student.whole_screen("2" + "*1\x1b[B".repeat(student.state.patterns.all.size))
+  count = student.state.findings.hypotheses.size
+  List.filled_by(count, index => student.whole_screen("3\x1b[H" + "\x1b[B".repeat(index))).join(" ")
 }
 
 test "the ancestor's condition is shown, though it says where the sound stayed the same" {
