@@ -2,8 +2,9 @@ import server/scenarios
 import ./invent
 import ./main { press, screen, start, with_no_list }
 import ./reader { NamedWords, predicted_by }
-import ./screen_reader { Student }
+import ./screen_reader { Student, screen_after }
 import ./word { Cell }
+import ./word_list
 
 // Applies a line such as "*p *t > b d between vowels" to a word, with its condition in `seen`.
 fn follow(line: Str, seen: [Cell?], edit word: List<Cell?>) {
@@ -63,3 +64,46 @@ test "the solution begins by saying how to read it, and still fits on the screen
     expect lines[2].contains("│ Belmi ") and lines[3].contains("*h > ∅ at the start of a word")
   })
 }
+
+test "the solution gives away only the ancestral words that are finished" {
+  invented = invent.family(7)
+  var student = Student.open(word_list.write(invented.puzzle()), (80, 100))
+  expect not student.whole_screen("S").contains("’ was *")
+
+  _ = student.whole_screen("S" + "*x\rl".repeat(student.state.row().width()))
+  screen = student.whole_screen("S")
+  expect screen.contains("‘water’ was *{invented.ancestors[0].join("")}")
+  expect screen.count("’ was *") == student.state.findings.forms.count(form => not form.has(none))
+}
+
+// The lines of an invented family's solution that are about what's set aside.
+fn Student.solution(edit self, keys: Str) -> List<Text> {
+  lines = @press("{keys}S").filter(line => line.contains("the loan") or line.contains("wasn't"))
+  _ = @press("S")
+  lines
+}
+
+test "the solution says whether the loan is set aside, and names any other word that is" {
+  var student = Student.new(invent.family(3).puzzle(), (78, 30))
+  key = each("b", "o")
+  expect student.solution("") == ["You didn't set aside the loan."]
+
+  // These are Kessic's word for ‘water’, and then Aruvan's for ‘root’.
+  other = "Kessic's word for ‘water’, (ia), wasn't borrowed."
+  expect student.solution("jj{key}") == ["You didn't set aside the loan.", other]
+  expect student.solution("kk{"]".repeat(12)}l(") == ["You didn't set aside the loan.", other]
+  expect student.state.row().words[0]?.listed_text() == "u(talu)"
+  expect student.solution(key) == ["You set aside the loan.", other]
+
+  var reopened = Student.open(word_list.write(student.state.study.value), (78, 30))
+  expect reopened.solution("") == ["You set aside the loan.", other]
+}
+
+test "setting aside all of a row's words doesn't give its ancestor away" {
+  var student = Student.new(invent.family(3).puzzle(), (80, 40))
+  screen = student.press("bjbjbjbS").join("\n")
+  expect not student.state.row().has_words()
+  expect screen.contains("You have 0 of the 48") and not screen.contains("’ was *")
+}
+
+expect screen_after("S").contains("Only an invented family")

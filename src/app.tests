@@ -1,8 +1,35 @@
-// These tests make drawn moves, and hold each message against what happened to the other rows.
+// These tests make moves, and hold each message against what happened to the other rows.
 import random
-import ./screen_reader { Student }
+import ./screen_reader { Student, screen_after }
 import ./word { Cell }
 import ./helpers { study_of }
+
+test "a proposal is out of sight while its pattern is gone, and returns with it" {
+  list = "m,Old,New\nwho,ki,si\n"
+  expect screen_after("*1 3", list).contains("Nothing is proposed yet")
+  expect screen_after("*1 x", list).contains("*ancestor k ?")
+}
+
+// Only the last row has a word in C, so that word decides the pattern of all three.
+const one_witness = "meaning,A,B,C\none,pa,fa,\ntwo,pi,fi,\nthree,pu,fu,hu\n"
+
+test "a move says that other rows lost an ancestor, and moving back restores it" {
+  var student = Student.open(one_witness)
+  expect student.whole_screen("*1]]jj ")
+    .contains("╯ 2 other rows lost an ancestor. Press u to undo. 1-4")
+  expect not student.whole_screen("x").contains("lost")
+  expect student.state.findings.forms.all(form => form[0] == :sound("p"))
+  expect screen_after("*1]jj ", one_witness.replace("two,pi,fi,\n", ""))
+    .contains("╯ 1 other row lost an ancestor. Press u to undo. 1-4")
+}
+
+test "a suggestion says so too, in place of its usual message" {
+  (list, keys) = (one_witness.replace("hu", "ahu"), each("A", "]]a"))
+  expect screen_after("*1{keys}", list)
+    .contains("╯ Realigned 1 row. 2 other rows lost an ancestor. Press u to undo. 1-4")
+  expect screen_after(keys, list)
+    .contains("╯ Realigned 1 row by likeness of sounds. Check it, or press u to undo. 1-4")
+}
 
 // So many words are missing that one word often decides a pattern. Most patterns have an ancestor.
 fn drawn_study(edit rng: random.Rng) -> Study {

@@ -8,6 +8,17 @@ import ./word_list
 // B has f for p in every row but the last.
 pub const stops = "meaning,A,B\none,pa,fa\ntwo,pi,fi\nthree,pu,fu\nfour,pa,pa\n"
 
+// New has lost the h of hapi, and Far has no word for fish.
+pub const losses = "meaning,Old,New,Far\nfire,hapi,afi,api\nfish,pisk,fisk,\n"
+
+pub const lenition =
+  "meaning,Old,New\nfather,pata,fada\nfoot,pita,fida\nstone,tapi,tafi\nout,uta,ta\n"
+
+pub const palatals = "m,Old,New\nwho,ki,si\nwhat,ke,se\ndog,ka,ka\ncow,ko,ko\n"
+
+// The keys that give *k to the patterns k : s and k : k of that list.
+pub const both_k = "*1]]*k\r"
+
 // Each row is its words, with spaces between them. Its meaning is its number, counting from 1.
 pub fn study_of(rows: [Str]) -> Study {
   names = "A B C D E F G H I J".words().list().first_items(rows[0].words().count())

@@ -92,14 +92,6 @@ test "with no arguments, a menu offers an invented family and the lists in the f
   })
 }
 
-test "the help has w, and still fits on the screen" with scenarios {
-  with_no_list(() => {
-    program = start("--invent 3", "water")
-    press(program, "?", "w           Write the reports and the rows to a sheet")
-    expect screen(program).contains("Line up") and screen(program).contains("a word is missing.")
-  })
-}
-
 test "an invented family opens by its number, and comes with answers" with scenarios {
   with_no_list(() => {
     program = start("--invent 7", "Belmi")

@@ -1,6 +1,18 @@
-import ./helpers { changed_study, sparse_study, study_of, with_asides }
+import ./helpers { changed_study, lenition, sparse_study, study_of, with_asides }
 import ./reader { nearest }
-import ./screen_reader { Student, cells_at, down, listed_at }
+import ./screen_reader { Student, cells_at, down, listed_at, screen_after }
+
+test "a pattern is shown with its surroundings and its words" {
+  screen = screen_after("\r", lenition)
+  expect screen.contains("3 regular p f")
+  expect screen.contains("Old p after # a before i a") and screen.contains("stone tapi tafi")
+}
+
+test "Enter on one of a pattern's words goes to it" {
+  expect screen_after("\r\t\x1b[F\r", lenition).contains("Old t a p i")
+}
+
+expect screen_after("2", "m,A,B\nx,,").contains("This list has no words")
 
 test "a missing word adds nothing to a pattern's surroundings, and is shown as missing" {
   var student = Student.new(study_of(["apa afa apa", "ipi ? ipi", "upu ? upu"]))

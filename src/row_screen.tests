@@ -1,6 +1,20 @@
-import ./helpers { study_of }
-import ./screen_reader { Student, down }
+import ./helpers { both_k, palatals, study_of }
+import ./screen_reader { Student, down, screen_after }
 import ./study { Study }
+
+test "every row is shown with its reconstruction and its exceptions" {
+  list = palatals + "when,ki,si\nkilo,ki,ki\n"
+  screen = screen_after(both_k + "[[l*14", list)
+  expect screen.contains("3 of 6 rows reconstructed, with 1 exception")
+  expect screen.contains("✓ who *ki ki si") and screen.contains("~ dog *k? ka ka")
+  expect screen.contains("✗ kilo *ki ki ki │ │ *k in New: ki ‘kilo’ #_i has k, not s")
+  expect screen_after(both_k + "4ee\r", list).contains("New k! i")
+  expect screen_after("e", list).contains("There are no exceptions")
+}
+
+test "a finished row keeps its tick though it has an added sound" {
+  expect screen_after("*-\rl*14", "m,A,B\none,-s,es\ntwo,-s,es\n").contains("✓ one *s s es")
+}
 
 const odd_sounds = ["b", "d", "f", "g", "h"]
 

@@ -3,7 +3,7 @@ import extra/term_ui as ui
 import extra/tui { Frame }
 import ./app { App }
 import ./columns { Spot }
-import ./helpers { counted_cell, plain_reason }
+import ./helpers { counted_cell, losses, plain_reason }
 import ./reader { NamedWords, nearest }
 import ./study { Study }
 import ./view
@@ -41,6 +41,11 @@ pub fn Student.press(edit self, keys: Str) -> List<Text> {
     (first, second) = line.cut_text("││")
     (second else first).replace("│", " ").words().list().join(" ")
   })
+}
+
+pub fn screen_after(keys: Str, list: Str = losses) -> Text {
+  var student = Student.open(list)
+  student.whole_screen(keys)
 }
 
 // A language's word, cell by cell, or none if it's missing.

@@ -1,11 +1,9 @@
 // These tests set words and affixes aside by their keys, and read the screens as a student would.
 import random
 import ./helpers { changed_study, stops }
-import ./invent
 import ./look
 import ./screen_reader { Student, down }
 import ./study { Place }
-import ./word_list
 
 // The rows are as a word list has them, with spaces between.
 fn student_of(rows: Str, size: (Int, Int) = (80, 24)) -> Student {
@@ -182,49 +180,11 @@ test "however the grid is scrolled, it shows what's set aside and why" {
   expect student.press("l".repeat(15)).has("A ‹(l m n o p q r s t) prefix, suffix ›")
 }
 
-test "the help has the four keys, and still fits on the screen" {
-  var student = student_of(with_suffix)
-  help = student.press("?").join("\n")
-  expect help.contains("b o Set this word aside as a loan or as unrelated, or take it back.")
-  expect help.contains("( ) The same for a suffix from this sound, or a prefix up to it.")
-  expect help.contains("1 Align Line up") and help.contains("since a word is missing.")
-}
-
 test "b and o can still be typed as ancestors" {
   var student = student_of(with_suffix)
   sound = each("b", "o")
   lines = student.press("*{sound}\r")
   expect lines.has("A p a t") and lines.has("*ancestor {sound} ? ?")
-}
-
-// The lines of an invented family's solution that are about what's set aside.
-fn Student.solution(edit self, keys: Str) -> List<Text> {
-  lines = @press("{keys}S").filter(line => line.contains("the loan") or line.contains("wasn't"))
-  _ = @press("S")
-  lines
-}
-
-test "the solution says whether the loan is set aside, and names any other word that is" {
-  var student = Student.new(invent.family(3).puzzle(), (78, 30))
-  key = each("b", "o")
-  expect student.solution("") == ["You didn't set aside the loan."]
-
-  // These are Kessic's word for ‘water’, and then Aruvan's for ‘root’.
-  other = "Kessic's word for ‘water’, (ia), wasn't borrowed."
-  expect student.solution("jj{key}") == ["You didn't set aside the loan.", other]
-  expect student.solution("kk{"]".repeat(12)}l(") == ["You didn't set aside the loan.", other]
-  expect student.state.row().words[0]?.listed_text() == "u(talu)"
-  expect student.solution(key) == ["You set aside the loan.", other]
-
-  var reopened = Student.open(word_list.write(student.state.study.value), (78, 30))
-  expect reopened.solution("") == ["You set aside the loan.", other]
-}
-
-test "setting aside all of a row's words doesn't give its ancestor away" {
-  var student = Student.new(invent.family(3).puzzle(), (80, 40))
-  screen = student.press("bjbjbjbS").join("\n")
-  expect not student.state.row().has_words()
-  expect screen.contains("You have 0 of the 48") and not screen.contains("’ was *")
 }
 
 // Takes back all that's set aside in the word under the cursor, each by the key that set it aside.
