@@ -70,13 +70,13 @@ test "an explanation by a class is tentative beside a symbol that's in no class"
   expect not screen.contains("Also fits") and not screen.contains("✗")
 }
 
-test "beside a known sound, it has a tick and two other conditions" {
+test "an explanation by a class has a tick and two other conditions beside a known sound" {
   screen = report_beside("n")
   expect screen.contains("✓ B: *k > x after a vowel; k elsewhere")
     and screen.count("Also fits") == 2
 }
 
-test "any symbol in no class raises that doubt, unless it's a tone letter or a digit" {
+test "any symbol in no class makes a class tentative, unless it's a tone letter or a digit" {
   for symbol in "ł ß ’ ж H2 ⁿ _ + ½ 7a".words() {
     screen = report_beside(symbol)
     expect screen.contains("~ B: *k > x after a vowel") and screen.contains("[{symbol}] in ")

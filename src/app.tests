@@ -23,7 +23,7 @@ test "a move says that other rows lost an ancestor, and moving back restores it"
     .contains("╯ 1 other row lost an ancestor. Press u to undo. 1-4")
 }
 
-test "a suggestion says so too, in place of its usual message" {
+test "a suggestion says that other rows lost an ancestor, in place of its usual message" {
   (list, keys) = (one_witness.replace("hu", "ahu"), each("A", "]]a"))
   expect screen_after("*1{keys}", list)
     .contains("╯ Realigned 1 row. 2 other rows lost an ancestor. Press u to undo. 1-4")
@@ -103,7 +103,7 @@ test "a move says just how many other rows lost an ancestor" (seed: u32) {
   _ = check_moves(seed)
 }
 
-test "that holds for every kind of move, and for an ancestor that's replaced" {
+test "every kind of move reports lost ancestors, and counts one that's replaced" {
   set_time_limit(120s)
   var kinds = List<Text>()
   for seed in 0..100 { kinds.extend(check_moves(u32(seed))) }

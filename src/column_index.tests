@@ -1,6 +1,6 @@
 import random
 
-test "it finds what comparing each column would" (seed: u8) {
+test "the index finds what comparing each column would" (seed: u8) {
   var rng = random.new(seed), index = ColumnIndex.new(4), columns = List<List<Cell?>>()
   choices: List<Cell?> = [none, :gap, :sound("p"), :sound("f")]
   for _ in 0..200 {

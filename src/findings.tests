@@ -210,7 +210,7 @@ test "a near miss removes two words that differ from the commonest, and leaves f
   _ = check_near_misses(changed_study(seed))
 }
 
-test "that holds for every kind of near miss" {
+test "every kind of near miss is drawn, and each leaves fewer exceptions" {
   var seen = List<Text>()
   for seed in 0..500 { seen.extend(check_near_misses(noisy_study(u32(seed)))) }
   kinds = ["1 rule", "2 rules", "fails on the commonest", "another elsewhere"]
@@ -317,7 +317,7 @@ test "if the reconstructed word explains every example with no list, no other wo
   _ = check_ancestor_comes_first(with_asides(changed_study(seed), seed))
 }
 
-test "that holds for every kind of explanation in the ancestor" {
+test "every kind of explanation in the ancestor is drawn, and each comes first" {
   var seen = List<Text>()
   for seed in 0..500 {
     seen.extend(check_ancestor_comes_first(misleading_study(u32(seed))))

@@ -65,7 +65,7 @@ test "a word list opens, and q or Ctrl-C ends the program" with scenarios {
   })
 }
 
-test "it says what's wrong with a file, or that there's no terminal" with scenarios {
+test "the program says what's wrong with a file, or that there's no terminal" with scenarios {
   with_words(() => {
     write_file("bad.csv", "m,A,B\nx,a,b,c\n")
     expect run_command("bad.csv").stderr == "sisters: line 2: there are more words than languages\n"

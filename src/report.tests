@@ -241,7 +241,9 @@ test "an explanation is true of every word, and every exception is on every scre
   check_grid(edit student, failures)
 }
 
-test "that holds with words and affixes set aside" (seed: u32) {
+test "explanations and exceptions are right on every screen with words and affixes set aside" (
+  seed: u32,
+) {
   set_time_limit(120s)
   var student = Student.new(with_asides(changed_study(seed), seed), (220, 140))
   (_, failures) = check_reports(edit student)
@@ -249,7 +251,7 @@ test "that holds with words and affixes set aside" (seed: u32) {
   check_grid(edit student, failures)
 }
 
-test "that holds for every kind of sentence, and for many exceptions at once" {
+test "every kind of sentence in a report is drawn and true, with many exceptions at once" {
   set_time_limit(120s)
   var shown = List<Text>(), most_in_row = 0, most_in_report = 0
   for seed in 0..40 {

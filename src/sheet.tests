@@ -122,7 +122,7 @@ test "the sheet says just what the screens say" (seed: u32) {
   expect squeezed(text(student.state)) == copied_by_hand(edit student)
 }
 
-test "that holds with any keys, though the screen is small, scrolled or on the solution" (
+test "after any keys, the sheet is whole though the screen is small, scrolled or on the solution" (
   choices: List<u8>,
 ) {
   set_time_limit(120s)
@@ -138,7 +138,7 @@ test "every sheet is known for one, so that it can be replaced" (seed: u32) {
   expect is_unedited(text(App.new(with_asides(changed_study(seed), seed))))
 }
 
-test "so is one with no report, a single row or odd names" {
+test "a sheet with no report, a single row or odd names is known to be unedited" {
   name = each("A", "\u{200f}", "\"x\ny\"", "1 of 1 row reconstructed")
   keys = each("", "*1", "*-\r", "bjb")
   expect is_unedited(sheet_after(keys, "m,{name},B\none,p,f\n"))

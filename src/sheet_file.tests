@@ -139,7 +139,7 @@ test "a word list that has the sheet's name is left alone, and so are notes" wit
   })
 }
 
-test "a sheet that was opened as a word list is left alone too" with scenarios {
+test "a sheet that was opened as a word list is left alone" with scenarios {
   with_stops(() => {
     quit_after(start("stops.csv", "four"), "bwq")
     before = read_file("stops.txt")
@@ -283,7 +283,7 @@ test "if the sheet can't be written, the message says why and work goes on" with
   })
 }
 
-test "a failure while it's written leaves the old sheet or the new" with scenarios {
+test "a failure while the sheet is written leaves the old sheet or the new" with scenarios {
   with_stops(() => {
     quit_after(start("stops.csv", "four"), "*1wq")
     fresh = read_file("stops.txt")

@@ -98,7 +98,7 @@ test "no number, sign or accent makes a word without a letter, but any may stand
   }
 }
 
-test "a mark such as ʰ or a stress mark makes no word either" {
+test "a mark such as ʰ or a stress mark makes no word" {
   for mark in "{trailing_marks} ˈ ˌ".words() {
     expect cells(mark) == "missing" and cells("{mark}0") == "missing"
   }
