@@ -1,6 +1,7 @@
 // These tests read the reports on small lists. report.tests does that on drawn ones.
-import ./helpers { both_k, palatals }
-import ./screen_reader { Student, screen_after }
+import ./helpers { both_k, palatals, reconstructed_from_a, study_of }
+import ./screen_reader { Student, down, screen_after }
+import ./study { Place }
 
 test "two patterns with one ancestor get an explanation" {
   expect screen_after(both_k, palatals).contains("*ancestor k ?")
@@ -25,6 +26,16 @@ test "the ancestor's condition is shown, though it says where the sound stayed t
 test "the ancestor's condition is shown, though it needs both sides" {
   list = "meaning,A,B\n1,ata,ida\n2,ota,uda\n3,at,at\n4,ta,ta\n5,ot,ot\n"
   expect reports_from_a(list).contains("✓ B: *t > d between vowels in the ancestor; t elsewhere")
+}
+
+test "only the best condition in the ancestor goes ahead of simpler ones in other words" {
+  rows = ["ata ida", "ota uda", "at at", "ta ta", "ot ot"]
+  var student = Student.new(reconstructed_from_a(rows), (120, 30))
+  expect student.press("3\x1b[F")[3..6] == [
+    "✓ B: *t > d between vowels in the ancestor; t elsewhere",
+    "Also fits: d after a high vowel; t elsewhere",
+    "Also fits: d after a vowel and before a low vowel in the ancestor; t elsewhere",
+  ]
 }
 
 test "an exception is marked, listed with its word, and leads back to it" {
@@ -54,6 +65,22 @@ test "a sound is marked by the language that fares worst, in the lists of sounds
 test "a tentative explanation says what it rests on" {
   screen = screen_after("*1]*13", "m,Old,New\nwho,ki,si\ndog,ka,ka\ncow,ko,ko")
   expect screen.contains("It may be chance") and screen.contains("si ‘who’")
+}
+
+test "an explanation with two doubts gives both, and Enter goes to the word that one names" {
+  rows = ["ak ax", "ok ox", "uk ux", "Ik Ik", "rk rk", "sk sg"]
+  var student = Student.new(study_of(rows), (120, 30))
+  expect student.press("l*1]]]l*1]]l*1[[[[[3")[3..8] == [
+    "~ B: *k > g after [s]; otherwise x after a vowel; k elsewhere",
+    "It may be chance, since an outcome rests on one word:",
+    "sg ‘6’ s_#",
+    "It may not hold, since a symbol's class isn't known:",
+    "[I] in Ik ‘4’",
+  ]
+
+  _ = student.press("\t{down.repeat(3)}\r")
+  expect student.state.screen is :align
+  expect student.state.cursor == Place { row: 5, language: 1, column: 1 }
 }
 
 // The last word has this symbol before its k. All six rows are given *k.

@@ -19,6 +19,11 @@ pub const palatals = "m,Old,New\nwho,ki,si\nwhat,ke,se\ndog,ka,ka\ncow,ko,ko\n"
 // The keys that give *k to the patterns k : s and k : k of that list.
 pub const both_k = "*1]]*k\r"
 
+// The first row's column fits two patterns, and the others make patterns of every kind and size.
+pub const with_unsure_column = [
+  "p ? p", "p p p", "p f p", "p f p", "a a a", "k k k", "k k k", "p b f", "p b f", "p b f",
+]
+
 // Each row is its words, with spaces between them. Its meaning is its number, counting from 1.
 pub fn study_of(rows: [Str]) -> Study {
   names = "A B C D E F G H I J".words().list().first_items(rows[0].words().count())

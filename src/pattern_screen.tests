@@ -1,4 +1,6 @@
-import ./helpers { changed_study, lenition, sparse_study, study_of, with_asides }
+import ./helpers {
+  changed_study, lenition, sparse_study, study_of, with_asides, with_unsure_column,
+}
 import ./reader { nearest }
 import ./screen_reader { Student, cells_at, down, listed_at, screen_after }
 
@@ -6,6 +8,19 @@ test "a pattern is shown with its surroundings and its words" {
   screen = screen_after("\r", lenition)
   expect screen.contains("3 regular p f")
   expect screen.contains("Old p after # a before i a") and screen.contains("stone tapi tafi")
+}
+
+test "patterns are listed by kind, then by their commonest sound, and then by their count" {
+  var student = Student.new(study_of(with_unsure_column), (120, 30))
+  expect student.press("").has("It could be p : f : p, or p : p : p")
+  expect student.press("2")[3..9] == [
+    "2 regular k k k",
+    "3 regular p b f",
+    "2 regular p f p",
+    "1 one-off a a a",
+    "1 one-off p p p",
+    "1 unsure p ? p",
+  ]
 }
 
 test "Enter on one of a pattern's words goes to it" {

@@ -1,4 +1,4 @@
-import ./helpers { both_k, palatals, study_of }
+import ./helpers { both_k, palatals, study_of, with_unsure_column }
 import ./screen_reader { Student, down, screen_after }
 import ./study { Study }
 
@@ -14,6 +14,15 @@ test "every row is shown with its reconstruction and its exceptions" {
 
 test "a finished row keeps its tick though it has an added sound" {
   expect screen_after("*-\rl*14", "m,A,B\none,-s,es\ntwo,-s,es\n").contains("✓ one *s s es")
+}
+
+test "the languages scroll as far as the last, and start again when the screen is changed" {
+  (right, left) = ("\x1b[C", "\x1b[D")
+  var student = Student.new(study_of(with_unsure_column), (120, 30))
+  expect student.press("4{right}")[2] == "Meaning Ancestor B C"
+  expect student.press(right.repeat(5))[2] == "Meaning Ancestor C"
+  expect student.press(left)[2] == "Meaning Ancestor B C"
+  expect student.press("24")[2] == "Meaning Ancestor A B C"
 }
 
 const odd_sounds = ["b", "d", "f", "g", "h"]

@@ -108,6 +108,18 @@ test "saved work that's read-only is left alone" with scenarios {
   })
 }
 
+test "saved work with a byte-order mark is carried on, but under the next name" with scenarios {
+  with_stops(() => {
+    quit_after(start("stops.csv", "four"), "*1]]]jbq")
+    marked = "\u{feff}{read_file("stops.work.tsv") else panic("it wasn't saved")}"
+    write_file("stops.work.tsv", marked)
+    program = start("stops.work.tsv", "four")
+    press(program, "*2w", "Wrote stops.txt.")
+    expect quit_for_name(program) == "stops-2.work.tsv" and read_file("stops.work.tsv") == marked
+    expect has_text("stops-2.work.tsv", "p a [loan]") and has_text("stops-2.work.tsv", "*f\tp\tf")
+  })
+}
+
 test "work is still saved after the folder that it was opened from has been moved" with scenarios {
   with_words(() => {
     quit_after(start("words.csv", "fish"), "*1q")

@@ -1,4 +1,4 @@
-import ./helpers { changed_study, stops, with_asides }
+import ./helpers { changed_study, stops, study_of, with_asides }
 import ./screen_reader { Student, down }
 import ./word_list
 
@@ -69,6 +69,25 @@ test "with nothing proposed, there are only the rows" {
     "~ three *?? pu fu",
     "~ four *?? pa pa",
   ]
+}
+
+// The lines of the report on *k below B's headline.
+fn exceptions_to_k(rows: [Str]) -> List<Text> {
+  var student = Student.new(study_of(rows), (120, 30))
+  _ = student.press("*1]]]*1")
+  lines = squeezed(text(student.state))
+  copy lines[3..lines.find_where(line => line.contains(" reconstructed, ")) else lines.size]
+}
+
+test "a near miss has to get right twice as many words as it leaves out of its outcome" {
+  changed: List<Str> = ["ki si", "kim sim", "kit sit"]
+  rows = changed + ["kam kam", "kat kat", "kap kap", "kum kum", "kut kut", "kup kup", "ka sa"]
+  expect exceptions_to_k(rows)
+    == ["A near miss is “s before [i]; k elsewhere”. It fails for:", "sa ‘10’ #_a has s, not k"]
+
+  lines = exceptions_to_k(rows + ["ku su"])
+  expect lines[0] == "Exceptions to k:"
+  expect lines[1..].map(line => line.cut(' ').0) == ["si", "sim", "sit", "sa", "su"]
 }
 
 test "the affixes of a word that's wholly set aside stay listed" {

@@ -148,6 +148,16 @@ test "a sheet that was opened as a word list is left alone" with scenarios {
   })
 }
 
+test "a folder that has the sheet's name is left alone" with scenarios {
+  with_stops(() => {
+    io.make_folders("stops.txt")
+    program = start("stops.csv", "four")
+    press(program, "w", "Can't write ./stops.txt: it's a folder")
+    quit_after(program, "q")
+    expect io.list_names("stops.txt").is_empty()
+  })
+}
+
 const edited_message = "Can't write stops.txt: it has been edited"
 
 test "a sheet that has been edited is left alone until it's renamed" with scenarios {
