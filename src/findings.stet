@@ -364,15 +364,14 @@ fn develop(ancestor: Cell, examples: [Example], language: Size) -> Development {
   claim every other in result.alternatives { is_beyond_doubt(other.account, examples, language) }
 
   accounts = search.accounts(examples, language, ancestor)
-  var best = judge(accounts[0], examples, language), alternatives = List<Verdict>()
+  best = judge(accounts[0], examples, language)
+  var alternatives = List<Verdict>()
   for account in accounts[1..] {
     invariant every kept in alternatives { is_beyond_doubt(kept.account, examples, language) }
 
     if alternatives.size == max_alternatives { break }
     other = judge(account, examples, language)
-    if other.exceptions.size < best.exceptions.size {
-      best = other
-    } else if other.is_explanation() and unclassed_symbols(account, examples, language).is_empty() {
+    if other.is_explanation() and unclassed_symbols(account, examples, language).is_empty() {
       alternatives.push(other)
     }
   }

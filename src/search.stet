@@ -20,8 +20,19 @@ data Candidate { rule: Rule, hits: Int, false_hits: Int, misses: Int }
 
 fn Candidate.is_exact(self) -> Bool { @false_hits == 0 and @misses == 0 }
 
-// Returns at least one account, the most plausible first. Those that fit exactly are followed by
-// those that come closest.
+// How many more examples the rule would get right than wrong.
+fn Candidate.gain(self) -> Int { @hits - @false_hits }
+
+// An account that doesn't fit exactly, with the number of examples that it gets right.
+data Guess { account: Account, hits: Int }
+
+// Returns at least one account. This is the whole order in which they're shown:
+//
+// 1. The best that fits exactly by the reconstructed word alone, with no list. Another word may fit
+//    by chance, however simple its condition.
+// 2. The others that fit exactly, in any word, by the `rule_rank` of their last rules.
+//
+// If none fits exactly, there's only the closest account.
 pub fn accounts(examples: [Example], language: Size, ancestor: Cell) -> List<Account> {
   require examples.any(example => example.reflexes[language] is not none)
 
@@ -35,16 +46,60 @@ pub fn accounts(examples: [Example], language: Size, ancestor: Cell) -> List<Acc
   if problem.outcomes is [only] { return [Account { otherwise: only }] }
 
   exact = problem.exact_accounts(problem.witnesses())
-  if exact.is_empty() {
-    return problem.outcomes.first_items(2).map(otherwise => problem.closest_account(otherwise))
-  }
+  if exact.is_empty() { return [problem.closest_account()] }
 
-  // Another word may fit by chance, however simple its condition, so the reconstructed word comes
-  // first if it can explain everything by itself.
-  ancestral = problem.exact_accounts([:ancestor])
-      .first_where(account => not account.rules.any(rule => rule.condition.is_list()))
-    else return exact
-  [ancestral] + exact.filter(account => account != ancestral)
+  first = problem.ancestral_account() else return exact
+  [first] + exact.filter(account => account != first)
+}
+
+// The reconstructed word is searched by itself, since a search of all the words may take an earlier
+// rule from another.
+fn Problem.ancestral_account(self) -> Account? {
+  @exact_accounts([:ancestor])
+    .first_where(account => not account.rules.any(rule => rule.condition.is_list()))
+}
+
+// Only this many of the commonest outcomes are tried as a guess's "elsewhere".
+const max_guesses = 2
+
+// The guess that gets the most examples right. In a tie, it's the one with the commoner
+// "elsewhere".
+fn Problem.closest_account(self) -> Account {
+  guesses = @outcomes.first_items(max_guesses).map(otherwise => @guess(otherwise))
+  closest = guesses.min_by(guess => -guess.hits) else panic("some word has an outcome")
+  closest.account
+}
+
+// The order of single rules within one search, the lowest first. A rule should say where the sound
+// changed, and not where it didn't, by the simplest condition in the most direct evidence.
+fn Problem.rule_rank(self, rule: Rule) -> (Bool, Bool, Bool, Bool, Bool, Int) {
+  condition = rule.condition
+  (
+    condition.is_list(),
+    rule.outcome == @ancestor,
+    @is_sister(condition.witness),
+    condition.is_two_sided(),
+    condition.witness is not :ancestor,
+    if condition.is_two_sided() {
+      breadth_rank(condition.previous) + breadth_rank(condition.next)
+    } else {
+      narrowness_rank(condition.previous) + narrowness_rank(condition.next)
+    },
+  )
+}
+
+// On one side, a single sound claims less than a class that happens to fit too.
+fn narrowness_rank(context: Context) -> Int {
+  if context is :class(class) { 1 + Int(class) } else { 0 }
+}
+
+// On both sides, "between vowels" is likelier than any pair of sounds.
+fn breadth_rank(context: Context) -> Int {
+  match context {
+    :class(class) => Int(class)
+    :one_of([:edge]) => 0
+    else => phonetics.Class.all.size
+  }
 }
 
 // The commonest comes first. In a tie, the one that's unchanged does.
@@ -95,30 +150,43 @@ fn Problem.exact_accounts(self, witnesses: [Witness]) -> List<Account> {
   }
 }
 
-// Adds rules for as long as one is mostly right, removes at least two exceptions, and leaves at
-// least two examples of what happens otherwise.
-fn Problem.closest_account(self, otherwise: Cell) -> Account {
-  var remaining = @attested(), rules = List<Rule>()
+// Adds the rule that gains the most, for as long as one is good enough. With no rule, the guess is
+// that every word has the same outcome, and with any, it's a near miss.
+fn Problem.guess(self, otherwise: Cell) -> Guess {
+  var remaining = @attested(), rules = List<Rule>(), rule_hits = 0
   loop {
     otherwise_count = remaining.count(index => @outcome_at(index) == otherwise)
     useful = @candidates(remaining, @witnesses()).filter(candidate => {
       outcome = candidate.rule.outcome
       outcome != otherwise
         and not rules.any(rule => rule.outcome == outcome)
-        and not candidate.rule.condition.is_list()
-        and candidate.hits - candidate.false_hits >= 2
-        and otherwise_count - candidate.false_hits >= 2
-        and candidate.hits >= 2 * (candidate.false_hits + candidate.misses)
+        and candidate.suits_near_miss(otherwise_count)
     })
 
-    best = useful.min_by(candidate => candidate.false_hits - candidate.hits)
-      else return Account { rules, otherwise }
+    best = useful.min_by(candidate => -candidate.gain())
+      else return Guess { account: Account { rules, otherwise }, hits: rule_hits + otherwise_count }
     remaining = @left_by(best.rule, remaining)
     rules.push(best.rule)
+    rule_hits += best.hits
   }
 }
 
-// Every rule that's worth trying, the most plausible first.
+// A near miss isn't built around one odd word, in a rule or as its "elsewhere".
+const min_gain = 2
+const min_left_elsewhere = 2
+
+// A mistake is an example that a rule gets wrong, or that has its outcome and is left out.
+const min_hits_per_mistake = 2
+
+// `otherwise_count` is the number of remaining examples that have the outcome of "elsewhere".
+fn Candidate.suits_near_miss(self, otherwise_count: Int) -> Bool {
+  not @rule.condition.is_list()
+    and @gain() >= min_gain
+    and otherwise_count - @false_hits >= min_left_elsewhere
+    and @hits >= min_hits_per_mistake * (@false_hits + @misses)
+}
+
+// Every rule that's worth trying, in the order of `rule_rank`.
 fn Problem.candidates(self, remaining: Remaining, witnesses: [Witness]) -> List<Candidate> {
   var totals: Tally = List.filled(@outcomes.size, 0)
   positions =
@@ -151,7 +219,7 @@ fn Problem.candidates(self, remaining: Remaining, witnesses: [Witness]) -> List<
     }
   }
 
-  found.sort_by(candidate => @rank(candidate.rule))
+  found.sort_by(candidate => @rule_rank(candidate.rule))
   found
 }
 
@@ -172,38 +240,6 @@ fn Problem.is_credible(self, condition: Condition, hits: Int) -> Bool {
   }
 
   hits >= 2 or not (condition.is_two_sided() or @is_sister(condition.witness))
-}
-
-// A lower rank is more plausible. A rule should say where the sound changed, and not where it
-// didn't, by the simplest condition in the most direct evidence.
-fn Problem.rank(self, rule: Rule) -> (Bool, Bool, Bool, Bool, Bool, Int) {
-  condition = rule.condition
-  (
-    condition.is_list(),
-    rule.outcome == @ancestor,
-    @is_sister(condition.witness),
-    condition.is_two_sided(),
-    condition.witness is not :ancestor,
-    if condition.is_two_sided() {
-      breadth_rank(condition.previous) + breadth_rank(condition.next)
-    } else {
-      narrowness_rank(condition.previous) + narrowness_rank(condition.next)
-    },
-  )
-}
-
-// On one side, a single sound claims less than a class that happens to fit too.
-fn narrowness_rank(context: Context) -> Int {
-  if context is :class(class) { 1 + Int(class) } else { 0 }
-}
-
-// On both sides, "between vowels" is likelier than any pair of sounds.
-fn breadth_rank(context: Context) -> Int {
-  match context {
-    :class(class) => Int(class)
-    :one_of([:edge]) => 0
-    else => phonetics.Class.all.size
-  }
 }
 
 // Counts the outcomes under each condition that some example meets. A side is used only if it's

@@ -28,7 +28,8 @@ fn best(sound: Str, rows: [Str]) -> Text {
   list = study_of(rows)
   examples = examples_of(sound, list)
   verdicts = accounts(examples, 1, :sound(sound)).map(account => judge(account, examples, 1))
-  chosen = verdicts.min_by(each => each.exceptions.size) else panic("there's always an account")
+  expect verdicts.size == 1 or verdicts.all(each => each.is_explanation())
+  chosen = verdicts[0]
   exceptions = chosen.exceptions.map(exception => " !{exception.spot.row + 1}").join("")
   wording.account_text(chosen.account, 1, list.languages) + exceptions
 }
