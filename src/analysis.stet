@@ -1,7 +1,9 @@
 // Works out all that the screens show from a study. Its claims go from the table to the findings.
 import ./columns { Spot, label_at }
-import ./findings { Findings, RowException, has_example, ignores_asides }
+import ./findings { Findings }
+import ./hypothesis { has_example, ignores_asides }
 import ./patterns { Patterns }
+import ./row_exceptions { RowException }
 import ./study { Study, has_sound_in }
 import ./word { Cell }
 

@@ -1,4 +1,6 @@
 import random
+import ./columns { Spot }
+import ./development { Development }
 import ./helpers {
   Letter, Sketch, changed_study, reconstructed_from_a, sketched_study, study_of, with_asides,
 }

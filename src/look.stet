@@ -2,7 +2,7 @@
 import unicode
 import extra/term_ui as ui
 import extra/tui { Run, Style }
-import ./findings { Standing }
+import ./development { Standing }
 import ./patterns { Kind }
 import ./word { Cell, Word, cell_text }
 

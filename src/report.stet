@@ -3,7 +3,8 @@ import unicode
 import extra/term_ui as ui
 import extra/tui { Run }
 import ./app { App }
-import ./findings { Development, Hypothesis }
+import ./development { Development }
+import ./hypothesis { Hypothesis }
 import ./look { muted, run, strong }
 import ./columns { Spot }
 import ./patterns { Pattern }

@@ -4,9 +4,9 @@ import unicode
 import extra/term_ui as ui
 import extra/tui { Run }
 import ./app { App }
-import ./findings { RowException }
 import ./look { muted, run }
 import ./report
+import ./row_exceptions { RowException }
 import ./study { Aside }
 import ./wording { sound_text }
 

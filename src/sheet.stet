@@ -4,7 +4,7 @@ import crc
 import unicode
 import extra/tui { Run }
 import ./app { App }
-import ./findings { Hypothesis }
+import ./hypothesis { Hypothesis }
 import ./look { run }
 import ./report { Line }
 import ./row_screen
