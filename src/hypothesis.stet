@@ -28,10 +28,6 @@ pub fn Hypothesis.standing(self) -> Standing {
     else panic("some language has the sound")
 }
 
-pub fn Hypothesis.exception_count(self) -> Int {
-  @developments.sum(development => development.verdict.exceptions.size)
-}
-
 // Whether the column at this spot is one of the examples, just as the table has it.
 pub spec fn has_example(hypothesis: Hypothesis, spot: Spot, list: Study) -> Bool {
   spot.row < list.rows.size and any example in hypothesis.examples {
