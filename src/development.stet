@@ -4,9 +4,19 @@ import ./search
 import ./verdict { Account, Example, Unclassed, Verdict, is_covered, is_in_doubt, judge }
 import ./word { Cell }
 
-// From the best to the worst. A tentative explanation fits every example, but may do so by chance,
-// or only because of what wasn't tested.
+// From the best to the worst. A tentative explanation fits every example, but has a doubt.
 pub type Standing = regular | explained | tentative | unexplained
+
+// Why an explanation may fit by chance, or only because of what wasn't tested.
+pub type Doubt =
+  // The language has a sound where the ancestor had none.
+  | added_sound
+  // The examples of any outcome that only one row has.
+  | lone_examples(List<Spot>)
+  // A condition lists sounds that make no class.
+  | listed_sounds
+  // The symbols that are in no class, but stand where the account names one.
+  | unclassed(List<Unclassed>)
 
 // What became of an ancestral sound in one language.
 pub data Development {
@@ -15,25 +25,16 @@ pub data Development {
   verdict: Verdict,
   // Other accounts that fit every example too, and that no symbol puts in doubt.
   alternatives: List<Verdict>,
-  // The examples of any outcome that only one row has.
-  lone_examples: List<Spot>,
-  // The symbols that are in no class, but stand where the account names one.
-  unclassed: List<Unclassed>,
-  // Whether the language has a sound where the ancestor had none.
-  adds_sound: Bool,
+  // An account that isn't an explanation has none.
+  doubts: List<Doubt>,
 }
 
 pub fn Development.standing(self) -> Standing {
   claim (result is :unexplained) == not @verdict.exceptions.is_empty()
 
-  rules = @verdict.account.rules
   if not @verdict.is_explanation() { return :unexplained }
-  if @adds_sound { return :tentative }
-  if rules.is_empty() { return :regular }
-  is_weak = not @lone_examples.is_empty()
-    or not @unclassed.is_empty()
-    or rules.any(rule => rule.condition.is_list())
-  if is_weak { :tentative } else { :explained }
+  if not @doubts.is_empty() { return :tentative }
+  if @verdict.account.rules.is_empty() { :regular } else { :explained }
 }
 
 // Whether each exception is a word that the language has in one of the examples.
@@ -112,15 +113,49 @@ fn develop(ancestor: Cell, examples: [Example], language: Size) -> Development {
     }
   }
 
-  Development {
-    language,
-    unclassed: unclassed_symbols(best.account, examples, language),
-    verdict: best,
-    alternatives,
-    lone_examples: lone_examples(examples, language),
-    adds_sound: ancestor is :gap
-      and examples.any(example => example.reflexes[language] is some(:sound(_))),
+  doubts = if best.is_explanation() {
+    doubts_about(best.account, ancestor, examples, language)
+  } else {
+    []
   }
+
+  Development { language, verdict: best, alternatives, doubts }
+}
+
+// This alone decides whether an explanation is tentative. The report gives the doubts in this
+// order.
+fn doubts_about(
+  account: Account,
+  ancestor: Cell,
+  examples: [Example],
+  language: Size,
+) -> List<Doubt> {
+  claim if ancestor is :gap
+      and any example in examples { example.reflexes[language] is some(:sound(_)) } {
+    not result.is_empty()
+  }
+
+  claim if result.is_empty() { is_beyond_doubt(account, examples, language) }
+
+  var doubts = List<Doubt>()
+  if ancestor is :gap and examples.any(example => example.reflexes[language] is some(:sound(_))) {
+    doubts.push(:added_sound)
+  }
+
+  // The other doubts are about conditions.
+  if account.rules.is_empty() { return doubts }
+
+  // Each of these two says that it may be chance, so one is enough.
+  lone = lone_examples(examples, language)
+  if not lone.is_empty() {
+    doubts.push(:lone_examples(lone))
+  } else if account.rules.any(rule => rule.condition.is_list()) {
+    doubts.push(:listed_sounds)
+  }
+
+  unclassed = unclassed_symbols(account, examples, language)
+  if not unclassed.is_empty() { doubts.push(:unclassed(unclassed)) }
+  doubts
 }
 
 // A row that the language has no word for isn't one of its examples.

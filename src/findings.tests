@@ -55,7 +55,8 @@ test "the reconstruction can show a cause that no one language does" {
 test "a condition that rests on one word is tentative, and names the word" {
   found = tested(["ki si", "ka ka", "ko ko"], ["ks k", "kk k"])
   expect found.account("k", 1) == "tentative: s before [i]; k elsewhere"
-  expect found.hypotheses[0].developments[1].lone_examples == [Spot { row: 0, column: 0 }]
+  expect found.hypotheses[0].developments[1].doubts
+    == [:lone_examples([Spot { row: 0, column: 0 }])]
 }
 
 test "a word with a voiceless l isn't explained as coming before a voiced consonant" {

@@ -3,7 +3,7 @@ import unicode
 import extra/term_ui as ui
 import extra/tui { Run }
 import ./app { App }
-import ./development { Development }
+import ./development { Development, Doubt }
 import ./hypothesis { Hypothesis }
 import ./look { muted, run, strong }
 import ./columns { Spot }
@@ -243,7 +243,7 @@ fn support_lines(state: App, development: Development) -> List<Line> {
   match development.standing() {
     :regular => []
     :explained => alternatives
-    :tentative => doubt_lines(development) + alternatives
+    :tentative => development.doubts.flat_map(doubt => doubt_lines(doubt, language)) + alternatives
     :unexplained => {
       guess = account_text(account, language, languages)
       introduction = if account.rules.is_empty() {
@@ -258,27 +258,22 @@ fn support_lines(state: App, development: Development) -> List<Line> {
   }
 }
 
-// Says why an explanation is only tentative.
-fn doubt_lines(development: Development) -> List<Line> {
-  rules = development.verdict.account.rules
-  var lines = List<Line>()
-  if development.adds_sound {
-    lines.push(remark("It may not hold in the words that add nothing."))
-  }
+// Says why an explanation is only tentative, and lists any words that the doubt is about.
+fn doubt_lines(doubt: Doubt, language: Size) -> List<Line> {
+  claim result.first() is some(:prose(_))
 
-  if not rules.is_empty() and not development.lone_examples.is_empty() {
-    lines.push(remark("It may be chance, since an outcome rests on one word:"))
-    lines.append(development.lone_examples.map(spot => Line.lone_word(spot, development.language)))
-  } else if rules.any(rule => rule.condition.is_list()) {
-    lines.push(remark("It may be chance, since those sounds make no natural class."))
+  match doubt {
+    :added_sound => [remark("It may not hold in the words that add nothing.")]
+    :lone_examples(spots) => {
+      [remark("It may be chance, since an outcome rests on one word:")]
+        + spots.map(spot => Line.lone_word(spot, language))
+    }
+    :listed_sounds => [remark("It may be chance, since those sounds make no natural class.")]
+    :unclassed(symbols) => {
+      [remark("It may not hold, since a symbol's class isn't known:")]
+        + symbols.map(found => Line.unclassed(found, language))
+    }
   }
-
-  if not development.unclassed.is_empty() {
-    lines.push(remark("It may not hold, since a symbol's class isn't known:"))
-    lines.append(development.unclassed.map(found => Line.unclassed(found, development.language)))
-  }
-
-  lines
 }
 
 fn remark(text: Str) -> Line { :prose([run("  {text}", muted)]) }
