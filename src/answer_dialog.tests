@@ -2,9 +2,9 @@ import server/scenarios
 import ./invent
 import ./main { press, screen, start, with_no_list }
 import ./reader { NamedWords, predicted_by }
+import ./saved_work
 import ./screen_reader { Student, screen_after }
 import ./word { Cell }
-import ./word_list
 
 // Applies a line such as "*p *t > b d between vowels" to a word, with its condition in `seen`.
 fn follow(line: Str, seen: [Cell?], edit word: List<Cell?>) {
@@ -67,7 +67,7 @@ test "the solution begins by saying how to read it, and still fits on the screen
 
 test "the solution gives away only the ancestral words that are finished" {
   invented = invent.family(7)
-  var student = Student.open(word_list.write(invented.puzzle()), (80, 100))
+  var student = Student.open(saved_work.write(invented.puzzle()), (80, 100))
   expect not student.whole_screen("S").contains("’ was *")
 
   _ = student.whole_screen("S" + "*x\rl".repeat(student.state.row().width()))
@@ -95,7 +95,7 @@ test "the solution says whether the loan is set aside, and names any other word 
   expect student.state.row().words[0]?.listed_text() == "u(talu)"
   expect student.solution(key) == ["You set aside the loan.", other]
 
-  var reopened = Student.open(word_list.write(student.state.study.value), (78, 30))
+  var reopened = Student.open(saved_work.write(student.state.study.value), (78, 30))
   expect reopened.solution("") == ["You set aside the loan.", other]
 }
 

@@ -9,10 +9,10 @@ import extra/term_ui as ui
 import ./app { App }
 import ./invent { FamilyNumber }
 import ./look
+import ./saved_work
 import ./sheet
 import ./start_screen
 import ./view
-import ./word_list
 import ./work_file { NameTaken, Opened, WorkFile }
 
 // The program only ever writes a file under a name that's free, over its own saved work, or over an
@@ -131,7 +131,7 @@ fn finish(edit work: Work) {
 
   if not work.has_changes() and work.file.name() is none { return }
   work.save() catch e {
-    Console.print(word_list.write(work.app.study.value))
+    Console.print(saved_work.write(work.app.study.value))
     fail e
   }
 

@@ -3,13 +3,13 @@ import file_details
 import io
 import tasks
 import server/scenarios { HostProcess, main_host, read_file, write_file }
+import ./file_format
 import ./helpers { stops }
 import ./main {
   has_text, press, press_and_wait, quit_after, screen, start, with_no_list, with_stops, with_words,
   words,
 }
 import ./screen_reader { Student }
-import ./word_list
 
 fn named_file(program: HostProcess) -> Text? {
   output = program.terminal_output()
@@ -294,7 +294,7 @@ fn end_run(program: HostProcess, exit: Exit) {
 }
 
 fn has_work(name: Str, student: Student) -> Bool {
-  saved = word_list.read(read_file(name) else return false) catch _ { return false }
+  saved = file_format.read(read_file(name) else return false) catch _ { return false }
   saved.rows == student.state.study.rows and saved.proposals == student.state.study.proposals
 }
 
@@ -303,7 +303,7 @@ test "however a run ends and whatever befalls its file, the one that's named has
 ) with scenarios {
   set_time_limit(120s)
   with_stops(() => {
-    var opened = "stops.csv", work = word_list.read(stops)
+    var opened = "stops.csv", work = file_format.read(stops)
     for sitting in sittings.first_items(3) {
       own: Text = if opened == "stops.csv" { "stops.work.tsv" } else { opened }
       older = read_file(own)

@@ -3,12 +3,12 @@ import extra/term_ui as ui
 import extra/tui { Frame }
 import ./app { App }
 import ./columns { Spot }
+import ./file_format
 import ./helpers { counted_cell, losses, plain_reason }
 import ./reader { NamedWords, nearest }
 import ./study { Study }
 import ./view
 import ./word { Cell }
-import ./word_list
 
 pub const down = "\x1b[B"
 
@@ -21,7 +21,7 @@ pub fn Student.new(list: Study, size: (Int, Int) = (220, 70)) -> Student {
 
 // Opens a list's text on a screen of the usual size.
 pub fn Student.open(list: Str, size: (Int, Int) = (80, 24)) -> Student {
-  Student.new(word_list.read(list), size)
+  Student.new(file_format.read(list), size)
 }
 
 pub fn Student.frame(edit self, keys: Str) -> Frame {

@@ -1,4 +1,5 @@
 import ./helpers { changed_study, stops, study_of, with_asides }
+import ./saved_work
 import ./screen_reader { Student, down }
 import ./word_list
 
@@ -192,7 +193,7 @@ test "a list, saved work and notes aren't sheets" {
   other = each(
     "",
     stops,
-    word_list.write(word_list.read(stops)),
+    saved_work.write(word_list.read(stops)),
     sheet.cut_text("  Meaning").0,
     "*p is regular: 1 pattern, 3 examples\nAsk about four.\n",
   )

@@ -6,8 +6,8 @@ import ./helpers { changed_study, stops }
 import ./main {
   has_text, press, press_and_wait, quit_after, screen, start, with_no_list, with_stops,
 }
+import ./saved_work
 import ./sheet
-import ./word_list
 
 pub fn sheet_lines(name: Str) -> List<Text> {
   written = read_file(name) else panic("it wasn't written")
@@ -249,7 +249,7 @@ test "w replaces the sheet of any run or list just if it's exactly as it was wri
   with_stops(() => {
     // Without its first line, saved work is a word list.
     io.make_folders("other")
-    write_file("other/stops.tsv", word_list.write(changed_study(seed)).cut('\n').1 else "")
+    write_file("other/stops.tsv", saved_work.write(changed_study(seed)).cut('\n').1 else "")
     quit_after(start("other/stops.tsv", "m0"), "wq")
     written = read_file("stops.txt") else panic("it wasn't written")
     program = start("stops.csv", "four")

@@ -1,8 +1,9 @@
 // These tests press drawn keys, which may lead to any screen or dialog.
 import ./analysis { analyze }
+import ./file_format
 import ./helpers { losses, palatals }
+import ./saved_work
 import ./screen_reader { Student }
-import ./word_list
 
 test "no keys or clicks change a word, on a screen of any size" (
   columns: u8,
@@ -32,7 +33,7 @@ test "after any keys, undoing everything gives back the list as it was" (choices
   student.session.send_event(:key(:escape, :plain))
   _ = student.frame("")
   _ = student.frame("u".repeat(student.state.past.size))
-  expect word_list.write(student.state.study.value) == word_list.write(word_list.read(list))
+  expect saved_work.write(student.state.study.value) == saved_work.write(file_format.read(list))
 }
 
 test "after each key, the screens show the work as it now is, and it's marked for saving" (
@@ -41,13 +42,13 @@ test "after each key, the screens show the work as it now is, and it's marked fo
   keys = "j l ] [ < > - x a A b o ( ) u r *1 *2 *-\r *\r".split(' ').list()
   var student = Student.open(palatals + "none,,\nalone,aki,\nkilo,ki,ki\n")
   for choice in choices.first_items(30) {
-    (before, revision) = (word_list.write(student.state.study.value), student.state.revision)
+    (before, revision) = (saved_work.write(student.state.study.value), student.state.revision)
     _ = student.frame(keys[choice % keys.size])
-    saved = word_list.write(student.state.study.value)
+    saved = saved_work.write(student.state.study.value)
     expect saved == before or student.state.revision > revision
 
     // They're what a later run would show, from the saved work alone.
-    reopened = analyze(word_list.read(saved))
+    reopened = analyze(file_format.read(saved))
     expect student.state.patterns == reopened.patterns
       and student.state.findings == reopened.findings
   }

@@ -1,15 +1,16 @@
 // Opens word lists, and saves the student's work and sheet without overwriting anything else.
 import io
+import ./file_format { Format }
 import ./invent { FamilyNumber }
+import ./saved_work
 import ./sheet
 import ./study { Study }
-import ./word_list
 
 // A file of saved work, with the text and the work that it held when this run opened it or last
 // wrote it.
 type OwnFile { path: Path, contents: Frozen<Text>, work: Study }
   // A word list is never taken for one.
-  claim word_list.is_saved_work(@contents.value)
+  claim Format.of(@contents.value) is :saved_work
 
 // Where work is saved. `stem` is what any new file of work is named after, and `source` is the file
 // that was opened.
@@ -21,8 +22,8 @@ pub fn open(path: Path) -> Opened {
   text = io.read_text(path)
   name = path.display().split('/').last() else panic("splitting gives at least one part")
   stem = name.cut_last('.').0.trim_suffix(".work")
-  study = word_list.read(text, stem)
-  owned = if word_list.is_saved_work(text) {
+  study = file_format.read(text, stem)
+  owned = if Format.of(text) is :saved_work {
     OwnFile { path, contents: Frozen.of(text), work: study }
   } else {
     none
@@ -58,12 +59,12 @@ pub fn WorkFile.save(edit self, list: Study) {
   // The work is only taken to be saved if it has just been found in the file, or written.
   claim if succeeds {
     OwnFile.holds(_, list) returned true
-      or replace_own(_, word_list.write(list)) returned true
-      or create(_, word_list.write(list)) returned _
+      or replace_own(_, saved_work.write(list)) returned true
+      or create(_, saved_work.write(list)) returned _
   }
 
   if @owned is some(owned) and owned.holds(list) { return }
-  text = word_list.write(list)
+  text = saved_work.write(list)
   path = if @owned is some(owned) and replace_own(owned, text) {
     owned.path
   } else {
@@ -81,7 +82,11 @@ fn OwnFile.holds(self, list: Study) -> Bool {
     // Reading a pipe could wait forever.
     if io.stat(@path)?.kind != :file { return false }
     found = io.read_text(@path)
-    if found == @contents.value { @work == list } else { word_list.read(found, list.name) == list }
+    if found == @contents.value {
+      @work == list
+    } else {
+      file_format.read(found, list.name) == list
+    }
   } catch _ {
     false
   }

@@ -1,0 +1,112 @@
+import unicode
+import ./file_format { problem, summary }
+import ./helpers { Letter, Sketch, sketched_study, with_asides }
+import ./invent
+
+pub fn expect_round_trip(list: Study) {
+  text = write(list)
+  again = file_format.read(text)
+  expect Format.of(text) is :saved_work
+  expect again.family == list.family and again.proposals == list.proposals
+  expect again.languages == list.languages and again.rows == list.rows and again.name == list.name
+}
+
+test "saved work is a word list that a person can read" {
+  var list = file_format.read("m,A,B\nfire,hapi,-afi\nof,ng -,", "words")
+  list.propose([:sound("h"), :gap], :sound("h"))
+  list.propose([:sound("ng"), none], :gap)
+  expect write(list).lines()[1..] == [
+    "# Begun from: words",
+    "meaning\tA\tB",
+    "fire\th a p i\t- a f i",
+    "of\tng -\t?",
+    "# Ancestral sounds",
+    "*h\th\t-",
+    "*-\tng\t?",
+  ]
+
+  expect_round_trip(list)
+  expect_round_trip(invent.family(7).puzzle())
+}
+
+test "saved work keeps the name of its list, whatever either file is called" (name: Text) {
+  // A file's name has no slash.
+  first = name.replace("/", "")
+  expect file_format.read(write(file_format.read("m,A,B\nx,p,f", first)), "other").name == first
+}
+
+test "alignments, missing words and proposals come back as they were" (
+  first: Sketch,
+  rest: List<Sketch>,
+  proposed: List<Letter>,
+) {
+  var list = sketched_study(first, rest)
+  for column, letter in proposed {
+    list.propose(
+      list.rows[0].reflexes(column),
+      if letter is :gap { :gap } else { :sound(letter.name) },
+    )
+  }
+
+  expect_round_trip(list)
+}
+
+test "saved work marks what's set aside in its words" {
+  var list = file_format.read("m,A,B,C\none,-ta-tali-ko,kum,ng -")
+  list.set_aside(:prefix, study.Place { column: 2 })
+  list.set_aside(:suffix, study.Place { column: 9 })
+  list.set_aside(:suffix, study.Place { language: 1, column: 2 })
+  list.set_aside(:loan, study.Place { language: 1 })
+  list.set_aside(:unrelated, study.Place { language: 2 })
+  expect write(list).lines()[3]
+    == "one\t( - t a ) - t a l i - ( k o )\tk u ( m ) [loan]\tng - [unrelated]"
+  expect_round_trip(list)
+}
+
+test "what's set aside comes back as it was" (first: Sketch, rest: List<Sketch>, seed: u32) {
+  expect_round_trip(with_asides(sketched_study(first, rest), seed))
+}
+
+test "a placeholder in saved work is a missing word, and the work still opens" {
+  saved = "{work_heading}\nmeaning\tA\tB\tC\nsky\tl a n i\tl a n i\t"
+  expect summary("{saved}0 -\n# Ancestral sounds\n*l\tl\tl\t0\n") == "A B C; sky: lani lani ?"
+  expect file_format.read("{saved}N A\n").rows[0].words[2]?.sounds() == ["N", "A"]
+}
+
+test "saved work with damaged brackets is refused with its line" {
+  entries = """
+    pat(elo), ( pero ), ( p e r o ), ( ) p a, p a ( ), p ( a ) t, p a ( - t ), ( p ) ( a ), ( p a,
+    p a ), ) p ( a, ( p ( a ) t ), p a [suffix], p a [loan] [loan], [loan]
+    """
+  for entry in entries.split(',') {
+    expect problem("{work_heading}\nm,A,B\nx,fat,{entry.trim()}").starts_with("3: ")
+  }
+}
+
+test "any mix of brackets in saved work is refused, or comes back as it was" (choices: List<u8>) {
+  pieces = ["(", ")", "p", "ng", "-", "ˈ", "[loan]"]
+  entry = choices.first_items(8).map(choice => pieces[choice % pieces.size]).join(" ")
+  expect_round_trip(file_format.read("{work_heading}\nm,A,B\nx,fat,{entry}") catch _ { return })
+}
+
+test "whatever can be read comes back as it was" (meaning: Text, name: Text, written: Text) {
+  var text = ""
+  add_line(edit text, "m", ["A", name])
+  add_line(edit text, meaning, [written, "a{written}ʰ-"])
+  expect_round_trip(file_format.read(text) catch _ { return })
+}
+
+test "work opens again with any character that normalizing changes, in a word or an ancestor" {
+  // Past this there are only ideographs and musical notes.
+  for code in 0..0x10000 {
+    char = "{Char.of(u32(code)) else continue}"
+    if unicode.nfc(char) == char { continue }
+    for (written, ancestor) in [("t{char}a", "t"), (char, "t"), ("ta", char)] {
+      expect_round_trip(
+        file_format.read("m,A,B\nx,{written},ta\n# Ancestral sounds\n*{ancestor},t,t") catch _ {
+          continue
+        }
+      )
+    }
+  }
+}
