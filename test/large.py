@@ -39,14 +39,23 @@ with open("large.tsv", "w", encoding="utf-8") as file:
         print(f"*{ancestor}", *pattern, sep="\t", file=file)
 
 
+def read_saved():
+    """Splits the saved work into lines of cells: those down to the header, the rows, and the rest."""
+    with open("large.work.tsv", encoding="utf-8") as file:
+        lines = [line.rstrip("\n").split("\t") for line in file]
+    firsts = [cells[0] for cells in lines]
+    start, end = firsts.index("meaning") + 1, firsts.index("# Ancestral sounds")
+    return lines[:start], lines[start:end], lines[end:]
+
+
 def work_on(path, steps):
     """Times each step, and returns each row's words as they were saved."""
     program = Program(path)
     for name, keys, expected in steps:
         print(f"{name}: {program.press(keys, expected):.2f} s")
     program.quit()
-    with open("large.work.tsv", encoding="utf-8") as file:
-        return [line.rstrip("\n").split("\t")[1:] for line in file if line.startswith("word")]
+    _, saved_rows, _ = read_saved()
+    return [cells[1:] for cells in saved_rows]
 
 
 def unaligned(saved):
@@ -76,14 +85,13 @@ def set_aside(word):
 
 
 # The same work again, with much of it set aside in all but the first row.
-with open("large.work.tsv", encoding="utf-8") as file:
-    lines = [line.rstrip("\n").split("\t") for line in file]
-for cells in lines[4:3 + row_count]:
+top, saved_rows, proposals = read_saved()
+for cells in saved_rows[1:]:
     cells[1:] = map(set_aside, cells[1:])
 with open("large.work.tsv", "w", encoding="utf-8") as file:
-    file.writelines("\t".join(cells) + "\n" for cells in lines)
+    file.writelines("\t".join(cells) + "\n" for cells in top + saved_rows + proposals)
 
-expected = unaligned(cells[1:] for cells in lines[3:3 + row_count])
+expected = unaligned(cells[1:] for cells in saved_rows)
 expected[0][0] += "[unrelated]"
 count = sum(word.count("(") + word.count("[") for words in expected for word in words)
 steps = [
