@@ -32,14 +32,17 @@ pub data App {
   findings: Frozen<Findings>,
   screen: Screen = :align,
   cursor: Place = Place {},
-  // What's selected in each screen's main list, and in the details that go with it.
+  // What's selected in the main list of the Patterns and Ancestors screens, and in the list of
+  // details that goes with it.
   pattern: Size = 0,
   hypothesis: Size = 0,
-  detail: Size = 0,
+  selected_detail: Size = 0,
+  // On the Rows screen, how many lines the selection is below the words of the cursor's row.
+  line_in_row: Size = 0,
   // The languages before this one are scrolled out of the tables.
   first_language: Size = 0,
   proposal: Draft? = none,
-  answers: Frozen<Family>? = none,
+  solution: Frozen<Family>? = none,
   shows_help: Bool = false,
   // A message, which lasts until the next key.
   notice: Text = "",
@@ -107,14 +110,15 @@ pub fn App.go_to_next_exception(edit self) {
   ((row, column, language), position) = next else return @notice.add("There are no exceptions.")
   @go_to(row, language, column)
 
-  // On the Rows screen, this is the exception's line below its row.
-  @detail = position + 1
+  // A row's exceptions come right below its words.
+  @line_in_row = position + 1
 }
 
 pub fn App.switch_to(edit self, screen: Screen) {
   @screen = screen
   @first_language = 0
-  @detail = 0
+  @selected_detail = 0
+  @line_in_row = 0
 }
 
 pub fn App.open_word(edit self, spot: Spot, language: Size) {
@@ -127,7 +131,7 @@ pub fn App.pattern_at_cursor(self) -> Size? {
 }
 
 pub fn App.select_pattern(edit self, position: Size) {
-  if position != @pattern { @detail = 0 }
+  if position != @pattern { @selected_detail = 0 }
   @pattern = position
 }
 
@@ -137,7 +141,7 @@ pub fn App.open_pattern(edit self, position: Size) {
 }
 
 pub fn App.select_hypothesis(edit self, position: Size) {
-  if position != @hypothesis { @detail = 0 }
+  if position != @hypothesis { @selected_detail = 0 }
   @hypothesis = position
 }
 
@@ -165,9 +169,9 @@ pub fn App.answer_proposal(edit self, answer: Str) {
   }
 }
 
-pub fn App.reveal_answers(edit self) {
+pub fn App.reveal_solution(edit self) {
   number = @study.family else return @notice.add("Only an invented family comes with answers.")
-  @answers = Frozen.of(invent.family(number))
+  @solution = Frozen.of(invent.family(number))
 }
 
 pub fn App.scroll_languages(edit self, step: Int) {
@@ -281,10 +285,11 @@ fn App.change_rows(edit self, take changed: Study) -> Text? {
 fn App.commit(edit self, take changed: Study) {
   @past.push(Version { study: @study, cursor: @cursor })
   @future.clear()
-  @show(Frozen.of(changed))
+  @set_study(Frozen.of(changed))
 }
 
-fn App.show(edit self, take version: Frozen<Study>) {
+// Makes this version the current one, and works out its patterns and findings.
+fn App.set_study(edit self, take version: Frozen<Study>) {
   @study = version
   @revision += 1
   analyzed = analyze(@study.value)
@@ -306,6 +311,6 @@ pub fn App.redo(edit self) {
 }
 
 fn App.restore(edit self, version: Version) {
-  @show(version.study)
+  @set_study(version.study)
   @go_to(version.cursor.row, version.cursor.language, version.cursor.column)
 }

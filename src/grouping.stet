@@ -103,14 +103,14 @@ fn adds_word(known: [Cell?], column: [Cell?]) -> Bool {
   any language in 0..known.size { known[language] is none and column[language] is not none }
 }
 
-// Where a column stands. `home` and `fits` are positions of groups.
-data Standing { home: Size? = none, fits: List<Size> = [] }
+// Where a column is, and where it could be. `home` and `fits` are positions of groups.
+data Placement { home: Size? = none, fits: List<Size> = [] }
 
 // `fitters` has the columns that fit each group. A group that's broken up is left with no members.
 type Sorter {
   columns: [Reflexes],
   index: ColumnIndex,
-  standings: List<Standing>,
+  placements: List<Placement>,
   groups: List<Group> = [],
   fitters: List<List<Size>> = [],
 }
@@ -118,25 +118,25 @@ type Sorter {
 fn Sorter.new(columns: [Reflexes], language_count: Size) -> Sorter {
   var index = ColumnIndex.new(language_count)
   for position, column in columns { index.put(position, column) }
-  Sorter { columns, index, standings: List.filled(columns.size, Standing {}) }
+  Sorter { columns, index, placements: List.filled(columns.size, Placement {}) }
 }
 
 fn Sorter.add(edit self, take group: Group) {
   home = @groups.size
-  for column in group.members { @standings[column].home = home }
+  for column in group.members { @placements[column].home = home }
   @fitters.push([])
   @set_fitters(home, @index.fitting(group.reflexes))
   @groups.push(group)
 }
 
 fn Sorter.set_fitters(edit self, home: Size, take fitters: List<Size>) {
-  for column in @fitters[home] { @standings[column].fits.retain(other => other != home) }
-  for column in fitters { @standings[column].fits.push(home) }
+  for column in @fitters[home] { @placements[column].fits.retain(other => other != home) }
+  for column in fitters { @placements[column].fits.push(home) }
   @fitters[home] = fitters
 }
 
 fn Sorter.is_misplaced(self, column: Size) -> Bool {
-  @standings[column].home is not none and @standings[column].fits.size > 1
+  @placements[column].home is not none and @placements[column].fits.size > 1
 }
 
 // Breaks up the group of each of these columns that fits another too, and returns the columns that
@@ -144,8 +144,8 @@ fn Sorter.is_misplaced(self, column: Size) -> Bool {
 fn Sorter.break_up_misplaced(edit self, columns: [Size]) -> List<Size> {
   var affected = List<Size>()
   for column in columns.filter(column => @is_misplaced(column)) {
-    home = @standings[column].home else continue
-    for member in replace(edit @groups[home].members, []) { @standings[member].home = none }
+    home = @placements[column].home else continue
+    for member in replace(edit @groups[home].members, []) { @placements[member].home = none }
     affected.extend(@fitters[home])
     @set_fitters(home, [])
   }
@@ -162,7 +162,7 @@ fn Sorter.mend(edit self) {
   // The earliest always goes first, so that a full column isn't left fitting its own fragments.
   var waiting = Heap.of(all, (a, b) => a < b)
   while waiting.pop((a, b) => a < b) is some(column) {
-    if not @standings[column].fits.is_empty() { continue }
+    if not @placements[column].fits.is_empty() { continue }
     @add(Group { reflexes: @columns[column], members: [column] })
     for other in @break_up_misplaced(@fitters[@groups.size - 1]) {
       waiting.push(other, (a, b) => a < b)
@@ -183,8 +183,8 @@ fn Sorter.join_groups(edit self) {
 // Puts a column in the one group that it fits, and returns whether it did. It doesn't if that would
 // upset another column, since some have no good arrangement, and would upset each other for ever.
 fn Sorter.join(edit self, column: Size) -> Bool {
-  if @standings[column].home is not none { return false }
-  [home] = copy @standings[column].fits else return false
+  if @placements[column].home is not none { return false }
+  [home] = copy @placements[column].fits else return false
   if adds_word(@groups[home].reflexes, @columns[column]) {
     var reflexes = copy @groups[home].reflexes
     fill_in(edit reflexes, @columns[column])
@@ -195,32 +195,32 @@ fn Sorter.join(edit self, column: Size) -> Bool {
   }
 
   @groups[home].members.push(column)
-  @standings[column].home = home
+  @placements[column].home = home
   true
 }
 
 // Whether giving a group these fitters would leave another group's column fitting two, or any
 // column fitting none.
 fn Sorter.would_upset(self, home: Size, fitters: [Size]) -> Bool {
-  if fitters.any(column => @standings[column].home is some(own) and own != home) { return true }
-  fits_only_home = @fitters[home].count(column => @standings[column].fits.size == 1)
-  fitters.count(column => @standings[column].fits == [home]) < fits_only_home
+  if fitters.any(column => @placements[column].home is some(own) and own != home) { return true }
+  fits_only_home = @fitters[home].count(column => @placements[column].fits.size == 1)
+  fitters.count(column => @placements[column].fits == [home]) < fits_only_home
 }
 
 // The groups are in the order of their first columns.
 fn Sorter.grouping(self) -> Grouping {
   var groups = List<Group>(), positions: List<Size?> = List.filled(@groups.size, none)
-  for standing in @standings {
-    if standing.home is some(home) and positions[home] is none {
+  for placement in @placements {
+    if placement.home is some(home) and positions[home] is none {
       positions[home] = groups.size
       groups.push(@groups[home])
     }
   }
 
   var strays = List<Stray>()
-  for column, standing in @standings {
-    if standing.home is not none { continue }
-    fits = standing.fits.map(home => positions[home] else panic("nothing fits a broken group"))
+  for column, placement in @placements {
+    if placement.home is not none { continue }
+    fits = placement.fits.map(home => positions[home] else panic("nothing fits a broken group"))
     strays.push(Stray { column, fits })
   }
 

@@ -92,7 +92,7 @@ test "with no arguments, a menu offers an invented family and the lists in the f
   })
 }
 
-test "an invented family opens by its number, and comes with answers" with scenarios {
+test "an invented family opens by its number, and comes with its solution" with scenarios {
   with_no_list(() => {
     program = start("--invent 7", "Belmi")
     press(program, "S", "You have 0 of the 48 ancestral words right")

@@ -30,11 +30,11 @@ pub type Line =
 
 // Enter on a line that has a word goes to that word.
 pub fn show(edit state: App, lines: [Line]) {
-  state.detail = ui.list("details", lines.size, state.detail, index => {
+  state.selected_detail = ui.list("details", lines.size, state.selected_detail, index => {
     ui.styled_text(line_runs(state, lines[index]), wraps: lines[index] is not :example(_))
   })
 
-  if lines.get(state.detail) is some(line) and ui.is_pressed(:enter) {
+  if lines.get(state.selected_detail) is some(line) and ui.is_pressed(:enter) {
     match line {
       :prose(_) | :pattern(_) => {}
       :example(spot) => state.open_word(spot, state.cursor.language)

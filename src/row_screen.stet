@@ -34,7 +34,7 @@ fn row_list(edit state: App) {
   var items = List<Item>(), current = 0
   for row in 0..state.study.rows.size {
     for line in 0..=count_below(state, row) {
-      if row == state.cursor.row and line <= state.detail { current = items.size }
+      if row == state.cursor.row and line <= state.line_in_row { current = items.size }
       items.push(Item { row, line })
     }
   }
@@ -50,7 +50,7 @@ fn row_list(edit state: App) {
 
   if selected != current {
     state.go_to_row(items[selected].row)
-    state.detail = items[selected].line
+    state.line_in_row = items[selected].line
   }
 }
 

@@ -3,13 +3,13 @@ import extra/term_ui as ui
 import extra/tui
 import ./align_screen
 import ./ancestor_screen
-import ./answer_dialog
 import ./app { App, Screen }
 import ./help_dialog
 import ./look { is_typed }
 import ./pattern_screen
 import ./proposal_dialog
 import ./row_screen
+import ./solution_dialog
 
 pub fn show(edit state: App) {
   ui.intercept_keys(_ => {
@@ -44,12 +44,12 @@ pub fn show(edit state: App) {
 
   if state.screen is :align | :rows and is_typed("e") { state.go_to_next_exception() }
   if is_typed("?") { state.shows_help = true }
-  if is_typed("S") { state.reveal_answers() }
+  if is_typed("S") { state.reveal_solution() }
   if is_typed("u") { state.undo() }
   if is_typed("r") { state.redo() }
   if is_typed("q") { ui.quit() }
   proposal_dialog.show(edit state)
-  if copy state.answers is some(family) { answer_dialog.show(edit state, family.value) }
+  if copy state.solution is some(family) { solution_dialog.show(edit state, family.value) }
   if state.shows_help { help_dialog.show(edit state) }
 }
 

@@ -8,7 +8,7 @@ import ./verdict { Condition }
 import ./wording
 
 pub fn show(edit state: App, family: Family) {
-  ui.dialog("answers", "Answers (Esc closes them, PgDn scrolls)", width: :fixed(78), () => {
+  ui.dialog("solution", "Answers (Esc closes them, PgDn scrolls)", width: :fixed(78), () => {
     ui.text("The changes happen all at once, and each condition is in the ancestor.")
     for language in family.languages {
       ui.label(language.name, style: strong)
@@ -22,7 +22,7 @@ pub fn show(edit state: App, family: Family) {
     ui.separator()
     comparison(state, family)
     if ui.is_pressed(:escape) or ui.is_pressed(:enter) or look.is_typed("Sq") {
-      state.answers = none
+      state.solution = none
     }
   })
 }
