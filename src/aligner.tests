@@ -4,10 +4,10 @@ import ./word { Cell, Reason, cell_text }
 
 // Each of `asides` is a reason, a language and a column.
 fn aligned(words: Str, asides: [(Reason, Size, Size)] = []) -> Text {
-  var list = study_of([words])
-  for (reason, language, column) in asides { list.set_aside(reason, Place { language, column }) }
-  list.set_gaps(0, suggest(list.rows[0].value))
-  row = list.rows[0]
+  var study = study_of([words])
+  for (reason, language, column) in asides { study.set_aside(reason, Place { language, column }) }
+  study.set_gaps(0, suggest(study.rows[0].value))
+  row = study.rows[0]
   List
     .filled_by(row.words.size, language => row.line(language).map(cell => cell_text(cell)).join(""))
     .join(" ")
@@ -51,23 +51,23 @@ fn counted_columns(row: Row) -> List<List<Cell>> {
     .filter(cells => cells.any(cell => cell is not :gap))
 }
 
-fn suggested(take list: Study) -> Row {
-  list.set_gaps(0, suggest(list.rows[0].value))
-  list.rows[0].value
+fn suggested(take study: Study) -> Row {
+  study.set_gaps(0, suggest(study.rows[0].value))
+  study.rows[0].value
 }
 
 test "a suggestion lines up the stems as it would with nothing else there" (
   sketch: Sketch,
   seed: u32,
 ) {
-  list = with_asides(sketched_study(sketch, []), seed)
-  (before, after) = (list.rows[0].value, suggested(list))
+  study = with_asides(sketched_study(sketch, []), seed)
+  (before, after) = (study.rows[0].value, suggested(study))
   stems = before.words.map(entry => {
     Word.from_cells(List.filled_by(before.width(), column => counted_cell(entry, column) else :gap))
   })
 
   expect counted_columns(after)
-    == counted_columns(suggested(Study.new(list.languages, [Row { meaning: "1", words: stems }])))
+    == counted_columns(suggested(Study.new(study.languages, [Row { meaning: "1", words: stems }])))
   for language, entry in after.words {
     found = entry else continue
     expect found.asides == before.words[language]?.asides

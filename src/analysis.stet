@@ -15,9 +15,9 @@ spec fn lists_word(rows: [List<RowException>], spot: Spot, language: Size, found
   }
 }
 
-pub fn analyze(list: Study) -> Analysis {
+pub fn analyze(study: Study) -> Analysis {
   // Every ancestral sound that a row is shown with has been tested.
-  claim every index, row in list.rows {
+  claim every index, row in study.rows {
     every column: Size {
       if has_sound_in(row.value, column)
           and result.findings.forms[index][column] is some(ancestor) {
@@ -28,11 +28,11 @@ pub fn analyze(list: Study) -> Analysis {
 
   // No column that's shown with that sound is left out of its examples.
   claim every hypothesis in result.findings.hypotheses {
-    every index, row in list.rows {
+    every index, row in study.rows {
       every column: Size {
         if has_sound_in(row.value, column)
             and result.findings.forms[index][column] == hypothesis.ancestor {
-          has_example(hypothesis, Spot { row: index, column }, list)
+          has_example(hypothesis, Spot { row: index, column }, study)
         }
       }
     }
@@ -55,11 +55,11 @@ pub fn analyze(list: Study) -> Analysis {
   }
 
   // A word is never evidence or an exception where it's set aside.
-  claim every hypothesis in result.findings.hypotheses { ignores_asides(hypothesis, list) }
+  claim every hypothesis in result.findings.hypotheses { ignores_asides(hypothesis, study) }
 
-  gathered = patterns.gather(list)
-  tested = findings.test_proposals(list, gathered)
-  prove every index, row in list.rows {
+  gathered = patterns.gather(study)
+  tested = findings.test_proposals(study, gathered)
+  prove every index, row in study.rows {
     every column: Size {
       if has_sound_in(row.value, column) {
         label_at(gathered.by_spot, index, column) is some(position)

@@ -4,20 +4,21 @@ import ./study { Study }
 import ./word { Cell }
 
 // An unsure pattern needs no proposal of its own once all those that it could be have the same one.
-pub fn ancestor_of(pattern: Pattern, list: Study, gathered: Patterns) -> Cell? {
-  claim if list.proposals.get(pattern.reflexes) is some(own) { result == own }
+pub fn ancestor_of(pattern: Pattern, study: Study, gathered: Patterns) -> Cell? {
+  claim if study.proposals.get(pattern.reflexes) is some(own) { result == own }
   claim every ancestor: Cell {
-    if not list.proposals.has(pattern.reflexes) {
+    if not study.proposals.has(pattern.reflexes) {
       (result == ancestor)
         == (not pattern.fits.is_empty() and every other in pattern.fits {
-          other < gathered.all.size and list.proposals.get(gathered.all[other].reflexes) == ancestor
+          other < gathered.all.size
+            and study.proposals.get(gathered.all[other].reflexes) == ancestor
         })
     }
   }
 
-  if list.proposals.get(pattern.reflexes) is some(own) { return own }
-  shared = try list.proposals.get(gathered.all[try pattern.fits.first()].reflexes)
-  is_shared = pattern.fits.all(other => list.proposals.get(gathered.all[other].reflexes) == shared)
+  if study.proposals.get(pattern.reflexes) is some(own) { return own }
+  shared = try study.proposals.get(gathered.all[try pattern.fits.first()].reflexes)
+  is_shared = pattern.fits.all(other => study.proposals.get(gathered.all[other].reflexes) == shared)
   if is_shared { shared } else { none }
 }
 

@@ -38,13 +38,13 @@ fn drawn_study(edit rng: random.Rng) -> Study {
     List.filled_by(3, _ => words[rng.below(words.size)]).join(" ")
   })
 
-  var list = study_of(rows.map(row => row[..]))
+  var study = study_of(rows.map(row => row[..]))
   ancestors: List<Cell?> = [:sound("p"), :sound("a"), :gap, none]
-  for pattern in patterns.gather(list).all {
-    list.propose(pattern.reflexes, ancestors[rng.below(ancestors.size)])
+  for pattern in patterns.gather(study).all {
+    study.propose(pattern.reflexes, ancestors[rng.below(ancestors.size)])
   }
 
-  list
+  study
 }
 
 // Checks the message after a move, and returns the kinds of loss that it had to report.

@@ -24,16 +24,16 @@ spec fn is_labeled(row: Row, column: Int, label: Size?, distinct: [Reflexes]) ->
   }
 }
 
-pub fn Columns.of(list: Study) -> Columns {
-  claim result.by_spot.size == list.rows.size
-  claim every index, row in list.rows {
+pub fn Columns.of(study: Study) -> Columns {
+  claim result.by_spot.size == study.rows.size
+  claim every index, row in study.rows {
     every column: Size {
       is_labeled(row.value, column, label_at(result.by_spot, index, column), result.distinct)
     }
   }
 
   var catalog = Catalog {}, by_spot: Labels = []
-  for at, row in list.rows {
+  for at, row in study.rows {
     invariant by_spot.size == at
 
     by_spot.push(catalog.add_row(row.value))

@@ -3,12 +3,12 @@ import random
 import ./saved_work { expect_round_trip }
 
 pub fn summary(text: Str) -> Text {
-  list = read(text)
-  rows = list.rows.map(row => {
+  study = read(text)
+  rows = study.rows.map(row => {
     "{row.meaning}: {row.words.map(entry => entry.map(found => found.text()) else "?").join(" ")}"
   })
 
-  "{list.languages.join(" ")}; {rows.join("; ")}"
+  "{study.languages.join(" ")}; {rows.join("; ")}"
 }
 
 pub fn problem(text: Str) -> Text {

@@ -17,16 +17,16 @@ pub data Findings {
   asides_by_row: List<List<Aside>>,
 }
 
-pub fn test_proposals(list: Study, gathered: Patterns) -> Findings {
+pub fn test_proposals(study: Study, gathered: Patterns) -> Findings {
   // A pattern's ancestor is the one that the student gave it, and so is that of each of its
   // columns.
   claim result.ancestors.size == gathered.all.size
   claim every position, pattern in gathered.all {
-    if list.proposals.get(pattern.reflexes) is some(own) { result.ancestors[position] == own }
+    if study.proposals.get(pattern.reflexes) is some(own) { result.ancestors[position] == own }
   }
 
   claim every position, pattern in gathered.all {
-    result.ancestors[position] == ancestor_of(pattern, list, gathered)
+    result.ancestors[position] == ancestor_of(pattern, study, gathered)
   }
 
   claim every row, line in gathered.by_spot {
@@ -44,12 +44,12 @@ pub fn test_proposals(list: Study, gathered: Patterns) -> Findings {
   claim every hypothesis in result.hypotheses {
     has_patterns(hypothesis.patterns, hypothesis.ancestor, result.ancestors)
       and hypothesis
-        == test_ancestor(hypothesis.ancestor, hypothesis.patterns, list, gathered, result.forms)
+        == test_ancestor(hypothesis.ancestor, hypothesis.patterns, study, gathered, result.forms)
   }
 
   claim every hypothesis in result.hypotheses {
     every position in hypothesis.patterns {
-      every spot in gathered.all[position].spots { has_example(hypothesis, spot, list) }
+      every spot in gathered.all[position].spots { has_example(hypothesis, spot, study) }
     }
   }
 
@@ -80,21 +80,21 @@ pub fn test_proposals(list: Study, gathered: Patterns) -> Findings {
   }
 
   // What's set aside counts for nothing, but it's listed under its row.
-  claim every hypothesis in result.hypotheses { ignores_asides(hypothesis, list) }
-  claim every index, row in list.rows { result.asides_by_row.get(index) == row.asides() }
+  claim every hypothesis in result.hypotheses { ignores_asides(hypothesis, study) }
+  claim every index, row in study.rows { result.asides_by_row.get(index) == row.asides() }
 
-  ancestors = gathered.all.map(pattern => ancestor_of(pattern, list, gathered))
+  ancestors = gathered.all.map(pattern => ancestor_of(pattern, study, gathered))
   forms: List<List<Cell?>> = gathered.by_spot.map(columns => columns.map(entry => {
     if entry is some(position) { ancestors[position] } else { :gap }
   }))
 
   hypotheses = sharing_an_ancestor(ancestors)
-    .map(entry => test_ancestor(entry.key, entry.value, list, gathered, forms))
+    .map(entry => test_ancestor(entry.key, entry.value, study, gathered, forms))
   Findings {
     ancestors,
     forms,
-    exceptions_by_row: exceptions_by_row(hypotheses, list.rows.size),
-    asides_by_row: list.rows.map(row => row.asides()),
+    exceptions_by_row: exceptions_by_row(hypotheses, study.rows.size),
+    asides_by_row: study.rows.map(row => row.asides()),
     hypotheses,
   }
 }

@@ -12,7 +12,7 @@ import ./wording
 
 // Each proposal is a pattern and its ancestor, as in "ks k".
 fn tested(rows: [Str], proposals: [Str]) -> Findings {
-  var list = study_of(rows)
+  var study = study_of(rows)
   for proposal in proposals {
     cells: List<Cell?> = proposal.replace(" ", "").chars.map(char => match char {
       '?' => none
@@ -20,10 +20,10 @@ fn tested(rows: [Str], proposals: [Str]) -> Findings {
       else => :sound("{char}")
     })
 
-    list.propose(copy cells[..cells.size - 1], cells[cells.size - 1])
+    study.propose(copy cells[..cells.size - 1], cells[cells.size - 1])
   }
 
-  test_proposals(list, patterns.gather(list))
+  test_proposals(study, patterns.gather(study))
 }
 
 fn Findings.account(self, ancestor: Str, language: Size) -> Text {
@@ -99,11 +99,11 @@ fn fits_plainly(context: Context, line: [Cell?], column: Int, step: Int) -> Bool
   }
 }
 
-fn predict_plainly(development: Development, list: Study, form: [Cell?], spot: Spot) -> Cell? {
+fn predict_plainly(development: Development, study: Study, form: [Cell?], spot: Spot) -> Cell? {
   for rule in development.verdict.account.rules {
     condition: Condition = rule.condition
     line = if condition.witness is :language(witness) {
-      list.rows[spot.row].line(witness)
+      study.rows[spot.row].line(witness)
     } else {
       copy form
     }
@@ -121,16 +121,16 @@ test "a word is listed as an exception exactly if the account gets it wrong" (
   rest: List<Sketch>,
   choices: List<Letter?>,
 ) {
-  var list = sketched_study(first, rest.first_items(8))
-  gathered = patterns.gather(list)
+  var study = sketched_study(first, rest.first_items(8))
+  gathered = patterns.gather(study)
   for position, pattern in gathered.all {
     if choices.size > 0 and choices[position % choices.size] is some(letter) {
-      list.propose(pattern.reflexes, if letter is :gap { :gap } else { :sound(letter.name) })
+      study.propose(pattern.reflexes, if letter is :gap { :gap } else { :sound(letter.name) })
     }
   }
 
-  found = test_proposals(list, gathered)
-  for index, row in list.rows {
+  found = test_proposals(study, gathered)
+  for index, row in study.rows {
     var wrong = List<(Size, Size)>()
     for column, entry in found.forms[index] {
       spot = Spot { row: index, column }
@@ -141,7 +141,7 @@ test "a word is listed as an exception exactly if the account gets it wrong" (
         cell = word.map(each => each.cell(column)) else continue
         development = hypothesis.developments.first_where(each => each.language == language)
           else panic("it's untested")
-        if predict_plainly(development, list, found.forms[index], spot) != cell {
+        if predict_plainly(development, study, found.forms[index], spot) != cell {
           wrong.push((column, language))
           expect development.standing() is :unexplained and hypothesis.standing() is :unexplained
         }
@@ -177,8 +177,8 @@ fn noisy_study(seed: u32) -> Study {
 
 // Holds each near miss against the commonest outcome, or against each of them in a tie. A word
 // counts once for each place where it has the sound. Returns the kinds of near miss that it saw.
-fn check_near_misses(list: Study) -> List<Text> {
-  found = test_proposals(list, patterns.gather(list))
+fn check_near_misses(study: Study) -> List<Text> {
+  found = test_proposals(study, patterns.gather(study))
   var kinds = List<Text>()
   for hypothesis in found.hypotheses {
     for each in hypothesis.developments {
@@ -186,8 +186,8 @@ fn check_near_misses(list: Study) -> List<Text> {
       if each.verdict.is_explanation() or account.rules.is_empty() { continue }
       words = hypothesis.examples.filter_map(example => {
         spot = example.spot
-        cell = (try list.rows[spot.row].words[each.language]).cell(spot.column)
-        (cell, predict_plainly(each, list, found.forms[spot.row], spot) == cell)
+        cell = (try study.rows[spot.row].words[each.language]).cell(spot.column)
+        (cell, predict_plainly(each, study, found.forms[spot.row], spot) == cell)
       })
 
       counts = words.map(((cell, _)) => words.count(((other, _)) => other == cell))
@@ -278,17 +278,17 @@ fn misleading_study(seed: u32) -> Study {
   })
 
   // A few patterns are left with no ancestor.
-  var list = reconstructed_from_a(rows.map(row => row[..]))
-  for pattern in patterns.gather(list).all {
-    if not rng.chance(0.97) { list.propose(pattern.reflexes, none) }
+  var study = reconstructed_from_a(rows.map(row => row[..]))
+  for pattern in patterns.gather(study).all {
+    if not rng.chance(0.97) { study.propose(pattern.reflexes, none) }
   }
 
-  list
+  study
 }
 
 // Returns the kinds of explanation in the ancestor that it saw.
-fn check_ancestor_comes_first(list: Study) -> List<Text> {
-  found = test_proposals(list, patterns.gather(list))
+fn check_ancestor_comes_first(study: Study) -> List<Text> {
+  found = test_proposals(study, patterns.gather(study))
   var kinds = List<Text>()
   for hypothesis in found.hypotheses {
     for each in hypothesis.developments {
@@ -336,6 +336,6 @@ test "the ancestor doesn't come first if it needs a list, or has one example of 
     (["aka isa", "ak ak", "ka ka"], "tentative: s after [i]; k elsewhere"),
   )
 
-  list = reconstructed_from_a(rows)
-  expect test_proposals(list, patterns.gather(list)).account("k", 1) == expected
+  study = reconstructed_from_a(rows)
+  expect test_proposals(study, patterns.gather(study)).account("k", 1) == expected
 }

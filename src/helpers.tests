@@ -34,9 +34,9 @@ pub fn study_of(rows: [Str]) -> Study {
 
 // Gives every pattern A's sound as its ancestor.
 pub fn reconstructed_from_a(rows: [Str]) -> Study {
-  var list = study_of(rows)
-  for pattern in patterns.gather(list).all { list.propose(pattern.reflexes, pattern.reflexes[0]) }
-  list
+  var study = study_of(rows)
+  for pattern in patterns.gather(study).all { study.propose(pattern.reflexes, pattern.reflexes[0]) }
+  study
 }
 
 // There are few choices, so that generated columns often match. A word of only gaps is missing.
@@ -111,37 +111,37 @@ pub fn changed_study(seed: u32) -> Study {
     rows.push(Row { meaning: "m{index}", words })
   }
 
-  var list = Study.new(["A", "B", "C"], rows)
-  for pattern in patterns.gather(list).all {
+  var study = Study.new(["A", "B", "C"], rows)
+  for pattern in patterns.gather(study).all {
     spot = pattern.spots[0]
     if rng.chance(0.93) {
-      list.propose(pattern.reflexes, :sound(ancestors[spot.row][spot.column]))
+      study.propose(pattern.reflexes, :sound(ancestors[spot.row][spot.column]))
     }
   }
 
-  list
+  study
 }
 
 // Sets aside drawn words and affixes. A pattern that comes of it gets the ancestor, if any, that
 // its first column had.
-pub fn with_asides(list: Study, seed: u32) -> Study {
-  var rng = random.new(seed), changed = copy list
+pub fn with_asides(study: Study, seed: u32) -> Study {
+  var rng = random.new(seed), changed = copy study
   reasons: List<Reason> = [:loan, :unrelated, :prefix, :prefix, :suffix, :suffix]
-  for _ in 0..1 + rng.below(3 * list.rows.size) {
-    row = rng.below(list.rows.size)
+  for _ in 0..1 + rng.below(3 * study.rows.size) {
+    row = rng.below(study.rows.size)
     place = Place {
       row,
-      language: rng.below(list.languages.size),
-      column: rng.below(list.rows[row].width() + 1),
+      language: rng.below(study.languages.size),
+      column: rng.below(study.rows[row].width() + 1),
     }
 
     changed.set_aside(reasons[rng.below(reasons.size)], place) catch _ { continue }
   }
 
-  earlier = patterns.gather(list)
+  earlier = patterns.gather(study)
   for pattern in patterns.gather(changed).all {
     position = earlier.position(pattern.spots[0]) else panic("setting aside adds no column")
-    changed.propose(pattern.reflexes, list.proposals.get(earlier.all[position].reflexes))
+    changed.propose(pattern.reflexes, study.proposals.get(earlier.all[position].reflexes))
   }
 
   changed

@@ -29,32 +29,32 @@ pub fn Hypothesis.standing(self) -> Standing {
 }
 
 // Whether the column at this spot is one of the examples, just as the table has it.
-pub spec fn has_example(hypothesis: Hypothesis, spot: Spot, list: Study) -> Bool {
-  spot.row < list.rows.size and any example in hypothesis.examples {
-    example.spot == spot and is_column_of(example.reflexes, list.rows[spot.row].value, spot.column)
+pub spec fn has_example(hypothesis: Hypothesis, spot: Spot, study: Study) -> Bool {
+  spot.row < study.rows.size and any example in hypothesis.examples {
+    example.spot == spot and is_column_of(example.reflexes, study.rows[spot.row].value, spot.column)
   }
 }
 
-spec fn counts_at(list: Study, spot: Spot, language: Int) -> Bool {
-  spot.row < list.rows.size and not is_aside_in(list.rows[spot.row].value, language, spot.column)
+spec fn counts_at(study: Study, spot: Spot, language: Int) -> Bool {
+  spot.row < study.rows.size and not is_aside_in(study.rows[spot.row].value, language, spot.column)
 }
 
 // Whether no example has a sound or a gap that's set aside, and no exception does.
-pub spec fn ignores_asides(hypothesis: Hypothesis, list: Study) -> Bool {
+pub spec fn ignores_asides(hypothesis: Hypothesis, study: Study) -> Bool {
   (every example in hypothesis.examples {
     every language, reflex in example.reflexes {
-      reflex is none or counts_at(list, example.spot, language)
+      reflex is none or counts_at(study, example.spot, language)
     }
   })
     and every each in hypothesis.developments {
-      every exception in each.verdict.exceptions { counts_at(list, exception.spot, each.language) }
+      every exception in each.verdict.exceptions { counts_at(study, exception.spot, each.language) }
     }
 }
 
 pub fn test_ancestor(
   ancestor: Cell,
   positions: [Size],
-  list: Study,
+  study: Study,
   gathered: Patterns,
   forms: [List<Cell?>],
 ) -> Hypothesis {
@@ -62,15 +62,15 @@ pub fn test_ancestor(
 
   // The examples are all the columns of those patterns, as the table has them.
   claim every position in positions {
-    every spot in gathered.all[position].spots { has_example(result, spot, list) }
+    every spot in gathered.all[position].spots { has_example(result, spot, study) }
   }
 
   claim every example in result.examples {
     (any position in positions { gathered.all[position].spots.has(example.spot) })
-      and example == example_at(example.spot, list, forms[example.spot.row])
+      and example == example_at(example.spot, study, forms[example.spot.row])
   }
 
-  claim result.developments == developments(ancestor, result.examples, list.languages.size)
+  claim result.developments == developments(ancestor, result.examples, study.languages.size)
   claim every example in result.examples {
     every language, reflex in example.reflexes {
       reflex is none or any each in result.developments { each.language == language }
@@ -82,36 +82,36 @@ pub fn test_ancestor(
       and every example in result.examples { is_covered(example, each.verdict, each.language) }
   }
 
-  claim ignores_asides(result, list)
+  claim ignores_asides(result, study)
 
   spots = positions
     .flat_map(position => gathered.all[position].spots)
     .sorted_by(spot => (spot.row, spot.column))
-  examples = spots.map(spot => example_at(spot, list, forms[spot.row]))
+  examples = spots.map(spot => example_at(spot, study, forms[spot.row]))
   Hypothesis {
     ancestor,
     patterns: positions,
-    developments: developments(ancestor, examples, list.languages.size),
+    developments: developments(ancestor, examples, study.languages.size),
     examples,
   }
 }
 
 // This takes the row's own words, and not its pattern, which may have a sound for a missing word.
-fn example_at(spot: Spot, list: Study, form: [Cell?]) -> Example {
-  claim every language, entry in list.rows[spot.row].words {
+fn example_at(spot: Spot, study: Study, form: [Cell?]) -> Example {
+  claim every language, entry in study.rows[spot.row].words {
     (result.reflexes[language] is none)
-      == (entry is none or is_aside_in(list.rows[spot.row].value, language, spot.column))
+      == (entry is none or is_aside_in(study.rows[spot.row].value, language, spot.column))
   }
 
   claim result.spot == spot
-    and is_column_of(result.reflexes, list.rows[spot.row].value, spot.column)
+    and is_column_of(result.reflexes, study.rows[spot.row].value, spot.column)
   claim result.ancestral == around(form, spot.column)
-  claim result.attested.size == list.rows[spot.row].words.size
+  claim result.attested.size == study.rows[spot.row].words.size
   claim every language, neighbors in result.attested {
-    neighbors == list.rows[spot.row].neighbors(language, spot.column)
+    neighbors == study.rows[spot.row].neighbors(language, spot.column)
   }
 
-  row = list.rows[spot.row]
+  row = study.rows[spot.row]
   Example {
     spot,
     reflexes: row.reflexes(spot.column),

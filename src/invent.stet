@@ -82,10 +82,10 @@ pub data Family {
 
 // The list that the student starts from, with nothing aligned.
 pub fn Family.puzzle(self) -> Study {
-  var list =
+  var study =
     Study.new(@languages.map(language => language.name), @rows, @number, family_name(@number))
-  for index in 0..@rows.size { list.set_gaps(index, List.filled(@languages.size, [])) }
-  list
+  for index in 0..@rows.size { study.set_gaps(index, List.filled(@languages.size, [])) }
+  study
 }
 
 // Draws families until one has enough evidence for all of its changes.

@@ -3,14 +3,14 @@ import ./patterns
 
 // The family's list as a student would have it after aligning and reconstructing all of it rightly.
 fn solved(invented: Family) -> findings.Findings {
-  var list = Study.new(invented.languages.map(language => language.name), invented.rows)
-  gathered = patterns.gather(list)
+  var study = Study.new(invented.languages.map(language => language.name), invented.rows)
+  gathered = patterns.gather(study)
   for pattern in gathered.all {
     spot = pattern.spots[0]
-    list.propose(pattern.reflexes, :sound(invented.ancestors[spot.row][spot.column]))
+    study.propose(pattern.reflexes, :sound(invented.ancestors[spot.row][spot.column]))
   }
 
-  findings.test_proposals(list, gathered)
+  findings.test_proposals(study, gathered)
 }
 
 test "the right answer leaves no exception, once the loan is taken out" {
@@ -22,9 +22,9 @@ test "the right answer leaves no exception, once the loan is taken out" {
 }
 
 test "a puzzle starts with no gaps, and has missing words" {
-  list = family(FamilyNumber(each(0, 7, 4_294_967_295))).puzzle()
-  expect list.rows.size == 48 and not list.rows.any(row => row.has_gaps())
-  expect list.rows.any(row => row.word_count_in(0) == 3)
+  study = family(FamilyNumber(each(0, 7, 4_294_967_295))).puzzle()
+  expect study.rows.size == 48 and not study.rows.any(row => row.has_gaps())
+  expect study.rows.any(row => row.word_count_in(0) == 3)
 }
 
 test "a number always gives the same family" {

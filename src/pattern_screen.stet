@@ -88,12 +88,12 @@ fn detail_lines(state: App) -> List<Line> {
 }
 
 // Lists the neighbors that a pattern has in one language, the commonest first.
-fn surroundings_line(list: Study, pattern: Pattern, language: Size) -> List<Run> {
-  name = run(unicode.fit(list.languages[language], 11) + " ", muted)
+fn surroundings_line(study: Study, pattern: Pattern, language: Size) -> List<Run> {
+  name = run(unicode.fit(study.languages[language], 11) + " ", muted)
   if pattern.reflexes[language] is none { return [name, run("no words", muted)] }
   var previous = Map<Text, Int>(), next = Map<Text, Int>()
   for spot in pattern.spots {
-    row = list.rows[spot.row]
+    row = study.rows[spot.row]
     if row.reflex(language, spot.column) is none { continue }
     neighbors = row.neighbors(language, spot.column)
     previous.increment(neighbors.previous.symbol())

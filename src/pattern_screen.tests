@@ -43,22 +43,22 @@ test "a lost sound has surroundings, but a language with no words has none" {
 }
 
 // The neighbors on one side, in the words that the language has, with the commonest first.
-fn plain_neighbors(list: Study, pattern: Pattern, language: Size, step: Int) -> Text {
+fn plain_neighbors(study: Study, pattern: Pattern, language: Size, step: Int) -> Text {
   all = pattern.spots.filter_map(
-    spot => nearest(try cells_at(list, spot, language), spot.column, step)
+    spot => nearest(try cells_at(study, spot, language), spot.column, step)
   )
   Set.of(all).keys().sorted_by(sound => -all.count(other => other == sound)).join(" ")
 }
 
-fn plain_details(list: Study, pattern: Pattern) -> List<Text> {
+fn plain_details(study: Study, pattern: Pattern) -> List<Text> {
   var lines = List<Text>()
-  for language, name in list.languages {
-    cells = pattern.spots.filter_map(spot => (try cells_at(list, spot, language))[spot.column])
+  for language, name in study.languages {
+    cells = pattern.spots.filter_map(spot => (try cells_at(study, spot, language))[spot.column])
     lines.push(
       if cells.first() is some(cell) {
         (after, before) = (
-          plain_neighbors(list, pattern, language, -1),
-          plain_neighbors(list, pattern, language, 1),
+          plain_neighbors(study, pattern, language, -1),
+          plain_neighbors(study, pattern, language, 1),
         )
         "{name} {cell.as_sound() else "-"} after {after} before {before}"
       } else {
@@ -68,9 +68,9 @@ fn plain_details(list: Study, pattern: Pattern) -> List<Text> {
   }
 
   lines + pattern.spots.map(spot => {
-    words = List.filled_by(list.languages.size, language => listed_at(list, spot, language))
+    words = List.filled_by(study.languages.size, language => listed_at(study, spot, language))
 
-    "{list.rows[spot.row].meaning} {words.join(" ")}"
+    "{study.rows[spot.row].meaning} {words.join(" ")}"
   })
 }
 
@@ -89,13 +89,13 @@ test "an affix is in brackets and is a neighbor, but what's set aside has no sur
   check_patterns(with_asides(changed_study(seed), seed))
 }
 
-fn check_patterns(list: Study) {
-  var student = Student.new(list, (220, 90))
+fn check_patterns(study: Study) {
+  var student = Student.new(study, (220, 90))
   for position, pattern in copy student.state.patterns.all {
     lines = student.press(if position == 0 { "2" } else { down })
     top = lines.find_last_where(line => line.starts_with("╭")) else panic("there's a panel")
     details = lines[top + 1..lines.size - 3].filter(line => not line.is_empty())
-    expect details.filter(line => not line.contains(" > ")) == plain_details(list, pattern)
+    expect details.filter(line => not line.contains(" > ")) == plain_details(study, pattern)
 
     // It repeats each headline of its ancestor's report that isn't simply regular.
     ancestor = student.state.findings.ancestors[position]

@@ -34,10 +34,10 @@ spec fn agrees_with(pattern: Pattern, row: Row, column: Int) -> Bool {
   }
 }
 
-pub fn gather(list: Study) -> Patterns {
+pub fn gather(study: Study) -> Patterns {
   // A column has a pattern exactly when some word has a sound in it, and it agrees with that one.
-  claim result.by_spot.size == list.rows.size
-  claim every index, row in list.rows {
+  claim result.by_spot.size == study.rows.size
+  claim every index, row in study.rows {
     every column: Size {
       if label_at(result.by_spot, index, column) is some(position) {
         has_sound_in(row.value, column)
@@ -57,8 +57,8 @@ pub fn gather(list: Study) -> Patterns {
     }
   }
 
-  found = Columns.of(list)
-  planned = plan(list, found)
+  found = Columns.of(study)
+  planned = plan(study, found)
   if not planned.covers(found.distinct) { panic("a column contradicts its pattern") }
 
   by_spot: Labels =
@@ -97,17 +97,17 @@ fn Plan.covers(self, distinct: [Reflexes]) -> Bool {
 }
 
 // The regular patterns come first, then the one-offs, and then those that are unsure.
-fn plan(list: Study, found: Columns) -> Plan {
+fn plan(study: Study, found: Columns) -> Plan {
   spots = spots_by_label(found.by_spot, found.distinct.size)
 
   // The fullest columns are grouped first, and then the commonest.
   priorities =
     List.filled_by(spots.size, id => (missing_count(found.distinct[id]), -spots[id].size))
   ids = List.filled_by(spots.size, id => Size(id)).sorted_by(id => priorities[id])
-  arranged = grouping.arrange(ids.map(id => found.distinct[id]), list.languages.size)
+  arranged = grouping.arrange(ids.map(id => found.distinct[id]), study.languages.size)
   keyed = arranged.groups.map(group => {
     own = group.members.flat_map(member => spots[ids[member]])
-    (not is_recurring(list, own), commonest_sound(group.reflexes), -own.size)
+    (not is_recurring(study, own), commonest_sound(group.reflexes), -own.size)
   })
 
   var order = List.filled_by(keyed.size, position => position)
@@ -138,8 +138,8 @@ fn plan(list: Study, found: Columns) -> Plan {
 
 fn missing_count(reflexes: [Cell?]) -> Size { reflexes.count(reflex => reflex is none) }
 
-fn is_recurring(list: Study, spots: [Spot]) -> Bool {
-  compared = spots.filter(spot => list.rows[spot.row].word_count_in(spot.column) > 1)
+fn is_recurring(study: Study, spots: [Spot]) -> Bool {
+  compared = spots.filter(spot => study.rows[spot.row].word_count_in(spot.column) > 1)
   compared.any(spot => spot.row != compared[0].row)
 }
 

@@ -1,6 +1,7 @@
 import ./helpers {
   Sketch, changed_study, counted_cell, sketched_study, sparse_study, study_of, with_asides,
 }
+import ./study { Place }
 import ./word { cell_text }
 
 fn gathered(rows: [Str]) -> List<Text> {
@@ -46,9 +47,9 @@ test "each column with a sound is in one pattern, and agrees with it" (
   expect_each_column_counted(sketched_study(first, rest))
 }
 
-fn expect_each_column_counted(list: Study) {
-  found = gather(list)
-  for index, row in list.rows {
+fn expect_each_column_counted(study: Study) {
+  found = gather(study)
+  for index, row in study.rows {
     for column in 0..row.width() {
       spot = Spot { row: index, column }
       has_sound = row.words.any(entry => counted_cell(entry, column) is some(:sound(_)))
@@ -64,7 +65,7 @@ fn expect_each_column_counted(list: Study) {
     for language, reflex in pattern.reflexes {
       // A pattern shows just what the words that count have, so it has no gap for a missing one.
       attested = pattern.spots.filter_map(spot => {
-        counted_cell(list.rows[spot.row].words[language], spot.column)
+        counted_cell(study.rows[spot.row].words[language], spot.column)
       })
 
       expect attested.all(cell => cell == reflex) and attested.is_empty() == (reflex is none)
@@ -86,8 +87,8 @@ fn Patterns.fitted_by(self, column: [Cell?]) -> List<Size> {
   })
 }
 
-fn Pattern.columns(self, list: Study) -> List<Reflexes> {
-  @spots.map(spot => list.rows[spot.row].reflexes(spot.column))
+fn Pattern.columns(self, study: Study) -> List<Reflexes> {
+  @spots.map(spot => study.rows[spot.row].reflexes(spot.column))
 }
 
 // Whether shared sounds lead from any of the columns to all the others.
@@ -104,27 +105,27 @@ fn is_linked(columns: [Reflexes]) -> Bool {
 
 // Whether joining the pattern at `home` would leave another pattern's column fitting two, or any
 // column fitting none.
-fn Patterns.would_upset(self, list: Study, column: [Cell?], home: Size) -> Bool {
+fn Patterns.would_upset(self, study: Study, column: [Cell?], home: Size) -> Bool {
   var joined = copy self
   for language, reflex in column {
     if reflex is not none { joined.all[home].reflexes[language] = reflex }
   }
 
-  @all.any(pattern => pattern.columns(list).any(other => {
+  @all.any(pattern => pattern.columns(study).any(other => {
     count = joined.fitted_by(other).size
     count == 0 or (count > 1 and pattern.kind is not :unsure)
   }))
 }
 
 // Returns whether a column was left apart, though it fits just one pattern.
-fn expect_missing_word_rule(list: Study) -> Bool {
-  found = gather(list)
+fn expect_missing_word_rule(study: Study) -> Bool {
+  found = gather(study)
   for position, pattern in found.all {
-    columns = pattern.columns(list)
+    columns = pattern.columns(study)
     if pattern.kind is :unsure {
       expect pattern.reflexes.has(none) and columns.all(column => column == pattern.reflexes)
       expect pattern.fits == found.fitted_by(pattern.reflexes)
-      expect pattern.fits.size > 1 or found.would_upset(list, pattern.reflexes, pattern.fits[0])
+      expect pattern.fits.size > 1 or found.would_upset(study, pattern.reflexes, pattern.fits[0])
     } else {
       expect is_linked(columns) and pattern.fits.is_empty()
       expect columns.all(column => found.fitted_by(column) == [position])
@@ -132,7 +133,7 @@ fn expect_missing_word_rule(list: Study) -> Bool {
 
     compared = pattern.spots
       .filter(spot => {
-        list.rows[spot.row].words.count(entry => counted_cell(entry, spot.column) is not none) >= 2
+        study.rows[spot.row].words.count(entry => counted_cell(entry, spot.column) is not none) >= 2
       })
       .map(spot => spot.row)
     expect pattern.kind is :unsure or (pattern.kind is :regular) == (Set.of(compared).size >= 2)
@@ -144,21 +145,21 @@ fn expect_missing_word_rule(list: Study) -> Bool {
 test "with many words missing, a column joins the one pattern that it fits, or else is unsure" (
   seed: u32,
 ) {
-  list = sparse_study(seed)
-  expect_each_column_counted(list)
-  _ = expect_missing_word_rule(list)
+  study = sparse_study(seed)
+  expect_each_column_counted(study)
+  _ = expect_missing_word_rule(study)
 }
 
 test "a word counts as missing in the columns where it's set aside" (seed: u32, is_sparse: Bool) {
-  list = with_asides(if is_sparse { sparse_study(seed) } else { changed_study(seed) }, seed)
-  expect_each_column_counted(list)
-  _ = expect_missing_word_rule(list)
+  study = with_asides(if is_sparse { sparse_study(seed) } else { changed_study(seed) }, seed)
+  expect_each_column_counted(study)
+  _ = expect_missing_word_rule(study)
 }
 
 test "a word isn't one to compare with in the columns of its affix" {
-  var list = study_of(["pe fu", "pe fu"])
-  for row in 0..2 { list.set_aside(:suffix, study.Place { row, column: 1 }) }
-  expect gather(list).all.map(pattern => (pattern.reflexes[0], pattern.kind))
+  var study = study_of(["pe fu", "pe fu"])
+  for row in 0..2 { study.set_aside(:suffix, Place { row, column: 1 }) }
+  expect gather(study).all.map(pattern => (pattern.reflexes[0], pattern.kind))
     == [(:sound("p"), :regular), (none, :one_off)]
 }
 

@@ -162,10 +162,11 @@ spec fn lists_exceptions(lines: [Line], development: Development) -> Bool {
 }
 
 // Whether every word that's set aside in one of the sound's columns has a line, with its reason.
-spec fn lists_asides(lines: [Line], list: Study, hypothesis: Hypothesis) -> Bool {
+spec fn lists_asides(lines: [Line], study: Study, hypothesis: Hypothesis) -> Bool {
   every example in hypothesis.examples {
-    every language in 0..list.languages.size {
-      if list.rows.get(example.spot.row)?.reason_at(language, example.spot.column) is some(reason) {
+    every language in 0..study.languages.size {
+      if study.rows.get(example.spot.row)?.reason_at(language, example.spot.column)
+          is some(reason) {
         lines.has(Line.aside(example.spot.row, Aside { language, reason }))
       }
     }
@@ -186,20 +187,20 @@ pub fn hypothesis_lines(state: App, hypothesis: Hypothesis) -> List<Line> {
 }
 
 // A word is listed once for each reason, however many of the columns that covers.
-fn set_aside_lines(list: Study, hypothesis: Hypothesis) -> List<Line> {
-  claim lists_asides(result, list, hypothesis)
+fn set_aside_lines(study: Study, hypothesis: Hypothesis) -> List<Line> {
+  claim lists_asides(result, study, hypothesis)
 
   var found = Set<(Size, Aside)>()
   for at, example in hypothesis.examples {
     Spot { row, column } = example.spot
-    for language in 0..list.languages.size {
+    for language in 0..study.languages.size {
       invariant every done in hypothesis.examples[..at] {
-        every other in 0..list.languages.size { has_aside(found, list, done.spot, other) }
+        every other in 0..study.languages.size { has_aside(found, study, done.spot, other) }
       }
 
-      invariant every done in 0..language { has_aside(found, list, example.spot, done) }
+      invariant every done in 0..language { has_aside(found, study, example.spot, done) }
 
-      if list.rows[row].reason_at(language, column) is some(reason) {
+      if study.rows[row].reason_at(language, column) is some(reason) {
         found.add((row, Aside { language, reason }))
       }
     }
@@ -210,8 +211,8 @@ fn set_aside_lines(list: Study, hypothesis: Hypothesis) -> List<Line> {
     + found.keys().map(((row, aside)) => Line.aside(row, aside))
 }
 
-spec fn has_aside(found: Set<(Size, Aside)>, list: Study, spot: Spot, language: Size) -> Bool {
-  if list.rows.get(spot.row)?.reason_at(language, spot.column) is some(reason) {
+spec fn has_aside(found: Set<(Size, Aside)>, study: Study, spot: Spot, language: Size) -> Bool {
+  if study.rows.get(spot.row)?.reason_at(language, spot.column) is some(reason) {
     found.has((spot.row, Aside { language, reason }))
   }
 }

@@ -6,7 +6,7 @@ import ./reader { predicted_by, unknown_symbols }
 import ./screen_reader {
   Student, cells_at, cells_of, down, exception_text, listed_at, named_words, spelled_at, word_text,
 }
-import ./study { Study }
+import ./study { Place, Study }
 import ./word { Asides, Cell }
 
 data Failure { ancestor: Text, spot: Spot, language: Size, text: Text }
@@ -121,16 +121,16 @@ fn check_language(lines: [Text], state: App, ancestor: Str, language: Size) -> L
 
 // The report ends with each word that's set aside in one of the sound's columns, and has no others.
 fn check_asides(lines: [Text], state: App, ancestor: Str) {
-  list = state.study.value
+  study = state.study.value
   var expected = List<Text>()
   for row, form in state.findings.forms {
     for column, cell in form {
       if cell != :sound(ancestor) { continue }
-      for language, entry in list.rows[row].words {
+      for language, entry in study.rows[row].words {
         reason = plain_reason(entry else continue, column) else continue
-        word = listed_at(list, Spot { row, column }, language)
+        word = listed_at(study, Spot { row, column }, language)
         expected.push_unique(
-          "{list.languages[language]}: {word} ‘{list.rows[row].meaning}’ {reason}"
+          "{study.languages[language]}: {word} ‘{study.rows[row].meaning}’ {reason}"
         )
       }
     }
@@ -161,12 +161,12 @@ fn check_reports(edit student: Student) -> (List<Text>, List<Failure>) {
 
 // The lines for what's set aside in a row. An affix's line shows the affix, even while its word is
 // wholly set aside.
-fn aside_lines(list: Study, row: Size) -> List<Text> {
+fn aside_lines(study: Study, row: Size) -> List<Text> {
   var lines = List<Text>()
-  for language, entry in list.rows[row].words {
+  for language, entry in study.rows[row].words {
     Asides { whole, prefix, suffix } = entry?.asides else continue
     var sounds = entry?.sounds() else continue
-    (name, meaning) = (list.languages[language], list.rows[row].meaning)
+    (name, meaning) = (study.languages[language], study.rows[row].meaning)
     if whole is some(reason) {
       lines.push("{name}: ({sounds.join("")}) ‘{meaning}’ {reason.name}")
     }
@@ -292,9 +292,9 @@ test "every kind of sentence in a report is drawn and true, with many exceptions
 
 // Gives *k to each row's first column, and opens the report.
 fn reporting_on_k(rows: [Str]) -> Student {
-  var list = study_of(rows)
-  for row in copy list.rows { list.propose(row.reflexes(0), :sound("k")) }
-  var student = Student.new(list)
+  var study = study_of(rows)
+  for row in copy study.rows { study.propose(row.reflexes(0), :sound("k")) }
+  var student = Student.new(study)
   _ = check_reports(edit student)
   student
 }
@@ -305,7 +305,7 @@ test "an unknown symbol in a sister's word is named with that word, and Enter go
   expect lines.has("~ B: *k > s before a front vowel in A; k elsewhere")
   expect lines.has("[I] in A's kI ‘4’")
   _ = student.press("\t{down.repeat(3)}\r")
-  expect student.state.screen is :align and student.state.cursor == study.Place { row: 3 }
+  expect student.state.screen is :align and student.state.cursor == Place { row: 3 }
 }
 
 test "a symbol raises no doubt further off, or in a row that the language lacks" {
@@ -325,12 +325,12 @@ test "the conditions that are left out of \"Also fits\" make room for others" {
 
 // Calls every sound added that some language lacks.
 fn with_added_sounds(seed: u32) -> Study {
-  var list = changed_study(seed)
-  for pattern in patterns.gather(list).all {
-    if pattern.reflexes.has(Cell.gap) { list.propose(pattern.reflexes, Cell.gap) }
+  var study = changed_study(seed)
+  for pattern in patterns.gather(study).all {
+    if pattern.reflexes.has(Cell.gap) { study.propose(pattern.reflexes, Cell.gap) }
   }
 
-  list
+  study
 }
 
 // A sound could have been added anywhere in any word, but only the columns are its examples.
@@ -338,9 +338,9 @@ test "on every screen, a sentence on an added sound says where it was tested, an
   seed: u32,
 ) {
   set_time_limit(120s)
-  list = with_added_sounds(seed)
-  gathered = patterns.gather(list)
-  var student = Student.new(list)
+  study = with_added_sounds(seed)
+  gathered = patterns.gather(study)
+  var student = Student.new(study)
   for (screen, count) in [("2", gathered.all.size), ("3", student.state.findings.hypotheses.size)] {
     for index in 0..count {
       for line in student.press(if index == 0 { screen } else { down }) {

@@ -30,9 +30,9 @@ const odd_sounds = ["b", "d", "f", "g", "h"]
 // The last row has an exception in 25 of its cells, which is more than a screen has lines.
 fn with_odd_row() -> Study {
   (plain, odd) = ("aaaaaaaaaaa ".repeat(5), "abadafagaha ".repeat(5))
-  var list = study_of([plain.trim(), plain.trim(), plain.trim(), odd.trim()])
-  for column in 0..11 { list.propose(list.rows[3].reflexes(column), :sound("a")) }
-  list
+  var study = study_of([plain.trim(), plain.trim(), plain.trim(), odd.trim()])
+  for column in 0..11 { study.propose(study.rows[3].reflexes(column), :sound("a")) }
+  study
 }
 
 fn expect_all_exceptions(seen: [Text]) {

@@ -73,19 +73,19 @@ fn read_with_affixes(entry: Str) -> Word? {
   found
 }
 
-pub fn write(list: Study) -> Text {
+pub fn write(study: Study) -> Text {
   claim Format.of(result) is :saved_work
 
   // A file's name can have any character, even a line break.
-  var text = "{name_heading} {list.name.percent_encode()}\n"
-  if list.family is some(number) { text.add("{family_heading}{number}\n") }
-  add_line(edit text, "meaning", list.languages)
-  for row in list.rows {
+  var text = "{name_heading} {study.name.percent_encode()}\n"
+  if study.family is some(number) { text.add("{family_heading}{number}\n") }
+  add_line(edit text, "meaning", study.languages)
+  for row in study.rows {
     add_line(edit text, row.meaning, row.words.map(entry => word_text(entry)))
   }
 
-  if not list.proposals.is_empty() { add_line(edit text, proposals_heading, []) }
-  for reflexes, ancestor in list.proposals {
+  if not study.proposals.is_empty() { add_line(edit text, proposals_heading, []) }
+  for reflexes, ancestor in study.proposals {
     add_line(edit text, "*{cell_text(ancestor)}", reflexes.map(reflex => cell_text(reflex)))
   }
 

@@ -2,20 +2,23 @@ import unicode
 import ./file_format { problem, summary }
 import ./helpers { Letter, Sketch, sketched_study, with_asides }
 import ./invent
+import ./study { Place }
 
-pub fn expect_round_trip(list: Study) {
-  text = write(list)
+pub fn expect_round_trip(study: Study) {
+  text = write(study)
   again = file_format.read(text)
   expect Format.of(text) is :saved_work
-  expect again.family == list.family and again.proposals == list.proposals
-  expect again.languages == list.languages and again.rows == list.rows and again.name == list.name
+  expect again.family == study.family and again.proposals == study.proposals
+  expect again.languages == study.languages
+    and again.rows == study.rows
+    and again.name == study.name
 }
 
 test "saved work is a word list that a person can read" {
-  var list = file_format.read("m,A,B\nfire,hapi,-afi\nof,ng -,", "words")
-  list.propose([:sound("h"), :gap], :sound("h"))
-  list.propose([:sound("ng"), none], :gap)
-  expect write(list).lines()[1..] == [
+  var study = file_format.read("m,A,B\nfire,hapi,-afi\nof,ng -,", "words")
+  study.propose([:sound("h"), :gap], :sound("h"))
+  study.propose([:sound("ng"), none], :gap)
+  expect write(study).lines()[1..] == [
     "# Begun from: words",
     "meaning\tA\tB",
     "fire\th a p i\t- a f i",
@@ -25,7 +28,7 @@ test "saved work is a word list that a person can read" {
     "*-\tng\t?",
   ]
 
-  expect_round_trip(list)
+  expect_round_trip(study)
   expect_round_trip(invent.family(7).puzzle())
 }
 
@@ -40,27 +43,27 @@ test "alignments, missing words and proposals come back as they were" (
   rest: List<Sketch>,
   proposed: List<Letter>,
 ) {
-  var list = sketched_study(first, rest)
+  var study = sketched_study(first, rest)
   for column, letter in proposed {
-    list.propose(
-      list.rows[0].reflexes(column),
+    study.propose(
+      study.rows[0].reflexes(column),
       if letter is :gap { :gap } else { :sound(letter.name) },
     )
   }
 
-  expect_round_trip(list)
+  expect_round_trip(study)
 }
 
 test "saved work marks what's set aside in its words" {
-  var list = file_format.read("m,A,B,C\none,-ta-tali-ko,kum,ng -")
-  list.set_aside(:prefix, study.Place { column: 2 })
-  list.set_aside(:suffix, study.Place { column: 9 })
-  list.set_aside(:suffix, study.Place { language: 1, column: 2 })
-  list.set_aside(:loan, study.Place { language: 1 })
-  list.set_aside(:unrelated, study.Place { language: 2 })
-  expect write(list).lines()[3]
+  var study = file_format.read("m,A,B,C\none,-ta-tali-ko,kum,ng -")
+  study.set_aside(:prefix, Place { column: 2 })
+  study.set_aside(:suffix, Place { column: 9 })
+  study.set_aside(:suffix, Place { language: 1, column: 2 })
+  study.set_aside(:loan, Place { language: 1 })
+  study.set_aside(:unrelated, Place { language: 2 })
+  expect write(study).lines()[3]
     == "one\t( - t a ) - t a l i - ( k o )\tk u ( m ) [loan]\tng - [unrelated]"
-  expect_round_trip(list)
+  expect_round_trip(study)
 }
 
 test "what's set aside comes back as it was" (first: Sketch, rest: List<Sketch>, seed: u32) {

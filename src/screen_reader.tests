@@ -15,8 +15,8 @@ pub const down = "\x1b[B"
 // By default, the screen is large enough that nothing wraps or scrolls.
 pub type Student { pub readonly state: App, pub session: ui.Session }
 
-pub fn Student.new(list: Study, size: (Int, Int) = (220, 70)) -> Student {
-  Student { state: App.new(list), session: ui.Session.new(size) }
+pub fn Student.new(study: Study, size: (Int, Int) = (220, 70)) -> Student {
+  Student { state: App.new(study), session: ui.Session.new(size) }
 }
 
 // Opens a list's text on a screen of the usual size.
@@ -49,8 +49,8 @@ pub fn screen_after(keys: Str, list: Str = losses) -> Text {
 }
 
 // A language's word, cell by cell, or none if it's missing.
-pub fn cells_of(list: Study, row: Size, language: Size) -> List<Cell?>? {
-  words = list.rows[row].words
+pub fn cells_of(study: Study, row: Size, language: Size) -> List<Cell?>? {
+  words = study.rows[row].words
   cells = (try words[language]).cells
   width = words.map(entry => entry?.cells.size else 0).max() else 0
   List.filled_by(width, column => if column < cells.size {
@@ -61,9 +61,9 @@ pub fn cells_of(list: Study, row: Size, language: Size) -> List<Cell?>? {
 }
 
 // The same, but none too if the word is set aside in this column.
-pub fn cells_at(list: Study, spot: Spot, language: Size) -> List<Cell?>? {
-  _ = try counted_cell(list.rows[spot.row].words[language], spot.column)
-  cells_of(list, spot.row, language)
+pub fn cells_at(study: Study, spot: Spot, language: Size) -> List<Cell?>? {
+  _ = try counted_cell(study.rows[spot.row].words[language], spot.column)
+  cells_of(study, spot.row, language)
 }
 
 pub fn named_words(state: App, spot: Spot, own: Size) -> NamedWords {
@@ -89,8 +89,8 @@ pub fn spelled_at(cells: [Cell?], column: Size) -> Text {
 
 // A language's word as the lists spell it, with brackets around what's set aside. It has a dash
 // only for a gap that counts in this column.
-pub fn listed_at(list: Study, spot: Spot, language: Size) -> Text {
-  found = list.rows[spot.row].words[language] else return "?"
+pub fn listed_at(study: Study, spot: Spot, language: Size) -> Text {
+  found = study.rows[spot.row].words[language] else return "?"
   List
     .filled_by(max(found.cells.size, spot.column + 1), at => {
       is_aside = plain_reason(found, at) is not none
@@ -104,16 +104,16 @@ pub fn listed_at(list: Study, spot: Spot, language: Size) -> Text {
 }
 
 // How a word should be listed, as in "ki ‘kilo’ #_i".
-pub fn word_text(list: Study, spot: Spot, language: Size) -> Text {
-  cells = cells_at(list, spot, language) else panic("a missing word can't be listed")
+pub fn word_text(study: Study, spot: Spot, language: Size) -> Text {
+  cells = cells_at(study, spot, language) else panic("a missing word can't be listed")
   previous = nearest(cells, spot.column, -1) else "?"
   next = nearest(cells, spot.column, 1) else "?"
-  "{listed_at(list, spot, language)} ‘{list.rows[spot.row].meaning}’ {previous}_{next}"
+  "{listed_at(study, spot, language)} ‘{study.rows[spot.row].meaning}’ {previous}_{next}"
 }
 
 // How an exception should be listed, as in "ki ‘kilo’ #_i has k, not s".
-pub fn exception_text(list: Study, spot: Spot, language: Size, expected: Text?) -> Text {
-  cells = cells_at(list, spot, language) else panic("a missing word can't be an exception")
-  "{word_text(list, spot, language)} has {cells[spot.column]?.as_sound() else "∅"}"
+pub fn exception_text(study: Study, spot: Spot, language: Size, expected: Text?) -> Text {
+  cells = cells_at(study, spot, language) else panic("a missing word can't be an exception")
+  "{word_text(study, spot, language)} has {cells[spot.column]?.as_sound() else "∅"}"
     + if expected is some(sound) { ", not {sound}" } else { "" }
 }

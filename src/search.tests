@@ -6,9 +6,9 @@ import ./verdict { judge }
 import ./wording
 
 // Takes the columns where language A has this sound, with nothing reconstructed around them.
-fn examples_of(sound: Str, list: Study) -> List<Example> {
+fn examples_of(sound: Str, study: Study) -> List<Example> {
   var examples = List<Example>()
-  for index, row in list.rows {
+  for index, row in study.rows {
     for column in 0..row.width() {
       if row.reflex(0, column) != :sound(sound) { continue }
       examples.push(Example {
@@ -25,13 +25,13 @@ fn examples_of(sound: Str, list: Study) -> List<Example> {
 
 // The best account of language B, followed by the rows that are exceptions to it.
 fn best(sound: Str, rows: [Str]) -> Text {
-  list = study_of(rows)
-  examples = examples_of(sound, list)
+  study = study_of(rows)
+  examples = examples_of(sound, study)
   verdicts = accounts(examples, 1, :sound(sound)).map(account => judge(account, examples, 1))
   expect verdicts.size == 1 or verdicts.all(each => each.is_explanation())
   chosen = verdicts[0]
   exceptions = chosen.exceptions.map(exception => " !{exception.spot.row + 1}").join("")
-  wording.account_text(chosen.account, 1, list.languages) + exceptions
+  wording.account_text(chosen.account, 1, study.languages) + exceptions
 }
 
 test "a neighboring sound, a class or an edge explains a difference" {

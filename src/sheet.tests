@@ -137,8 +137,8 @@ fn copied_by_hand(edit student: Student) -> List<Text> {
 
 test "the sheet says just what the screens say" (seed: u32) {
   set_time_limit(120s)
-  list = if seed % 3 == 0 { changed_study(seed) } else { with_asides(changed_study(seed), seed) }
-  var student = Student.new(list, (220, 140))
+  study = if seed % 3 == 0 { changed_study(seed) } else { with_asides(changed_study(seed), seed) }
+  var student = Student.new(study, (220, 140))
   expect squeezed(text(student.state)) == copied_by_hand(edit student)
 }
 

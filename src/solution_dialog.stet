@@ -35,18 +35,18 @@ fn change_text(change: Change) -> Text {
 
 // Says whether the student has set the loan aside, and names any other word that's wholly set
 // aside. Saved work can be edited, so the loan is found by its meaning and its language's name.
-fn loan_lines(list: Study, family: Family) -> List<Text> {
-  loan_row = list.rows.find_where(row => row.meaning == family.rows[family.loan.row].meaning)
-  borrower = list.languages.find(family.languages[family.loan.borrower].name)
+fn loan_lines(study: Study, family: Family) -> List<Text> {
+  loan_row = study.rows.find_where(row => row.meaning == family.rows[family.loan.row].meaning)
+  borrower = study.languages.find(family.languages[family.loan.borrower].name)
   var has_loan = false, lines = List<Text>()
-  for index, row in list.rows {
+  for index, row in study.rows {
     for language, entry in row.words {
       found = entry else continue
       if found.asides.whole is none { continue }
       if index == loan_row and language == borrower {
         has_loan = true
       } else {
-        owner = list.languages[language]
+        owner = study.languages[language]
         lines.push("{owner}'s word for ‘{row.meaning}’, {found.listed_text()}, wasn't borrowed.")
       }
     }

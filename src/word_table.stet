@@ -83,9 +83,9 @@ pub fn WordTable.study(self, name: Str, read_word: fn(Str) -> Word? fails BadEnt
   rows = body[..row_count].map(line => read_row(line, languages, read_word))
   if rows.is_empty() { fail header.invalid("no words follow the header") }
 
-  var list = Study.new(languages, rows, @family(), name)
-  for line in body[min(row_count + 1, body.size)..] { read_proposal(line, edit list) }
-  list
+  var study = Study.new(languages, rows, @family(), name)
+  for line in body[min(row_count + 1, body.size)..] { read_proposal(line, edit study) }
+  study
 }
 
 fn Line.invalid(self, problem: Str) -> Invalid { Invalid { line: @number, problem } }
@@ -125,11 +125,11 @@ fn read_row(line: Line, languages: [Text], read_word: fn(Str) -> Word? fails Bad
   Row { meaning, words }
 }
 
-fn read_proposal(line: Line, edit list: Study) {
+fn read_proposal(line: Line, edit study: Study) {
   invalid = line.invalid("a proposal needs an ancestor such as *p, and one sound for each language")
   starred = line.cells[0].strip_prefix("*") else fail invalid
-  written = ["{starred}"] + line.entries(list.languages)
+  written = ["{starred}"] + line.entries(study.languages)
   cells = written.map(entry => spelling.read_cell(entry) catch _ { fail invalid })
   ancestor = cells[0] else fail invalid
-  list.propose(copy cells[1..], ancestor)
+  study.propose(copy cells[1..], ancestor)
 }

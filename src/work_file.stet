@@ -52,30 +52,30 @@ fn new_name(stem: Str, attempt: Int) -> Text {
 
 // Nothing is written if the file already holds the work. Otherwise, if someone else has changed the
 // file, or it can't be written, the work goes to a new one.
-pub fn WorkFile.save(edit self, list: Study) {
+pub fn WorkFile.save(edit self, study: Study) {
   // Whatever has become of its own file, the work isn't left unsaved while a new one could be made.
   claim if fails { create called }
 
   // The work is only taken to be saved if it has just been found in the file, or written.
   claim if succeeds {
-    OwnFile.holds(_, list) returned true
-      or replace_own(_, saved_work.write(list)) returned true
-      or create(_, saved_work.write(list)) returned _
+    OwnFile.holds(_, study) returned true
+      or replace_own(_, saved_work.write(study)) returned true
+      or create(_, saved_work.write(study)) returned _
   }
 
-  if @owned is some(owned) and owned.holds(list) { return }
-  text = saved_work.write(list)
+  if @owned is some(owned) and owned.holds(study) { return }
+  text = saved_work.write(study)
   path = if @owned is some(owned) and replace_own(owned, text) {
     owned.path
   } else {
     create(@stem, text)
   }
 
-  @owned = OwnFile { path, contents: Frozen.of(text), work: list }
+  @owned = OwnFile { path, contents: Frozen.of(text), work: study }
 }
 
 // Whether the file would open with just this work, whoever wrote it and however it's laid out.
-fn OwnFile.holds(self, list: Study) -> Bool {
+fn OwnFile.holds(self, study: Study) -> Bool {
   claim never uses files except [files.read]
 
   {
@@ -83,9 +83,9 @@ fn OwnFile.holds(self, list: Study) -> Bool {
     if io.stat(@path)?.kind != :file { return false }
     found = io.read_text(@path)
     if found == @contents.value {
-      @work == list
+      @work == study
     } else {
-      file_format.read(found, list.name) == list
+      file_format.read(found, study.name) == study
     }
   } catch _ {
     false
