@@ -1,6 +1,6 @@
 // Gathers the columns of all the rows into patterns, such as p in one language where another has f.
 import ./columns { Columns, Labels, Spot, label_at, spots_by_label }
-import ./grouping
+import ./grouping { Group }
 import ./study { Reflexes, Row, Study, cell_in, has_sound_in }
 import ./word { Cell }
 
@@ -96,45 +96,71 @@ fn Plan.covers(self, distinct: [Reflexes]) -> Bool {
   }
 }
 
+// One of the distinct columns, with the spots that have it. `id` is its position among them.
+data Column { id: Size, reflexes: [Cell?], spots: [Spot] }
+
+// Adds the pattern that these columns make, and returns its position.
+fn Plan.add(edit self, take pattern: Pattern, members: [Column]) -> Size {
+  position = @patterns.size
+  @patterns.push(pattern)
+  for column in members { @positions[column.id] = position }
+  position
+}
+
 // The regular patterns come first, then the one-offs, and then those that are unsure.
 fn plan(study: Study, found: Columns) -> Plan {
   spots = spots_by_label(found.by_spot, found.distinct.size)
+  var columns =
+    List.filled_by(spots.size, id => Column { id, reflexes: found.distinct[id], spots: spots[id] })
 
   // The fullest columns are grouped first, and then the commonest.
-  priorities =
-    List.filled_by(spots.size, id => (missing_count(found.distinct[id]), -spots[id].size))
-  ids = List.filled_by(spots.size, id => Size(id)).sorted_by(id => priorities[id])
-  arranged = grouping.arrange(ids.map(id => found.distinct[id]), study.languages.size)
-  keyed = arranged.groups.map(group => {
-    own = group.members.flat_map(member => spots[ids[member]])
-    (not is_recurring(study, own), commonest_sound(group.reflexes), -own.size)
-  })
+  columns.sort_by(column => (missing_count(column.reflexes), -column.spots.size))
+  arranged = grouping.arrange(columns.map(column => copy column.reflexes), study.languages.size)
 
-  var order = List.filled_by(keyed.size, position => position)
-  order.sort_with((a, b) => keyed[a] < keyed[b])
-  var planned = Plan { positions: List.filled(ids.size, 0) }
-  var ranks = List.filled(order.size, Size(0))
-  for rank, position in order {
-    group = arranged.groups[position]
-    ranks[position] = rank
-    for member in group.members { planned.positions[ids[member]] = rank }
-    planned.patterns.push(Pattern {
-      reflexes: group.reflexes,
-      kind: if keyed[position].0 { :one_off } else { :regular },
-    })
+  var drafts = List<Draft>()
+  for number, group in arranged.groups { drafts.push(Draft.new(study, number, group, columns)) }
+  drafts.sort_with((a, b) => a.order() < b.order())
+
+  var planned = Plan { positions: List.filled(columns.size, 0) }
+  var position_of_group = List.filled(drafts.size, Size(0))
+  for draft in drafts {
+    pattern = Pattern { reflexes: copy draft.reflexes, kind: draft.kind }
+    position_of_group[draft.group] = planned.add(pattern, draft.members)
   }
 
   for stray in arranged.strays {
-    planned.positions[ids[stray.column]] = planned.patterns.size
-    planned.patterns.push(Pattern {
-      reflexes: found.distinct[ids[stray.column]],
-      kind: :unsure,
-      fits: stray.fits.map(position => ranks[position]).sorted(),
-    })
+    column = columns[stray.column]
+    fits = stray.fits.map(group => position_of_group[group]).sorted()
+    _ = planned.add(Pattern { reflexes: copy column.reflexes, kind: :unsure, fits }, [column])
   }
 
   planned
 }
+
+// A group of columns that's to be a pattern. `group` is the number by which strays refer to it.
+data Draft {
+  group: Size,
+  reflexes: [Cell?],
+  members: List<Column>,
+  kind: Kind,
+  sound: Text,
+  spot_count: Size,
+}
+
+fn Draft.new(study: Study, number: Size, group: Group, columns: [Column]) -> Draft {
+  members = group.members.map(member => columns[member])
+  spots = members.flat_map(column => column.spots)
+  Draft {
+    group: number,
+    reflexes: group.reflexes,
+    members,
+    kind: if is_recurring(study, spots) { :regular } else { :one_off },
+    sound: commonest_sound(group.reflexes),
+    spot_count: spots.size,
+  }
+}
+
+fn Draft.order(self) -> (Bool, Str, Int) { (@kind is :one_off, @sound, -@spot_count) }
 
 fn missing_count(reflexes: [Cell?]) -> Size { reflexes.count(reflex => reflex is none) }
 
