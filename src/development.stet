@@ -131,7 +131,7 @@ fn doubts_about(
   language: Size,
 ) -> List<Doubt> {
   claim if ancestor is :gap
-      and any example in examples { example.reflexes[language] is some(:sound(_)) } {
+      and any example in examples { example.reflexes.get(language) is some(some(:sound(_))) } {
     not result.is_empty()
   }
 
