@@ -1,6 +1,6 @@
 // Gathers the columns of all the rows into patterns, such as p in one language where another has f.
 import ./columns { Columns, Labels, Spot, label_at, spots_by_label }
-import ./grouping { Group }
+import ./grouping { Group, Grouping }
 import ./study { Reflexes, Row, Study, cell_in, has_sound_in }
 import ./word { Cell }
 
@@ -115,20 +115,20 @@ fn plan(study: Study, found: Columns) -> Plan {
 
   // The fullest columns are grouped first, and then the commonest.
   columns.sort_by(column => (missing_count(column.reflexes), -column.spots.size))
-  arranged = grouping.arrange(columns.map(column => copy column.reflexes), study.languages.size)
+  Grouping { groups, strays } =
+    grouping.arrange(columns.map(column => copy column.reflexes), study.languages.size)
 
   var drafts = List<Draft>()
-  for number, group in arranged.groups { drafts.push(Draft.new(study, number, group, columns)) }
+  for number, group in take groups { drafts.push(Draft.new(study, number, group, columns)) }
   drafts.sort_with((a, b) => a.order() < b.order())
 
   var planned = Plan { positions: List.filled(columns.size, 0) }
   var position_of_group = List.filled(drafts.size, Size(0))
-  for draft in drafts {
-    pattern = Pattern { reflexes: copy draft.reflexes, kind: draft.kind }
-    position_of_group[draft.group] = planned.add(pattern, draft.members)
+  for draft in take drafts {
+    position_of_group[draft.group] = planned.add(take draft.pattern, draft.members)
   }
 
-  for stray in arranged.strays {
+  for stray in strays {
     column = columns[stray.column]
     fits = stray.fits.map(group => position_of_group[group]).sorted()
     _ = planned.add(Pattern { reflexes: copy column.reflexes, kind: :unsure, fits }, [column])
@@ -138,29 +138,22 @@ fn plan(study: Study, found: Columns) -> Plan {
 }
 
 // A group of columns that's to be a pattern. `group` is the number by which strays refer to it.
-data Draft {
-  group: Size,
-  reflexes: [Cell?],
-  members: List<Column>,
-  kind: Kind,
-  sound: Text,
-  spot_count: Size,
-}
+data Draft { group: Size, pattern: Pattern, members: List<Column>, sound: Text, spot_count: Size }
 
-fn Draft.new(study: Study, number: Size, group: Group, columns: [Column]) -> Draft {
+fn Draft.new(study: Study, number: Size, take group: Group, columns: [Column]) -> Draft {
   members = group.members.map(member => columns[member])
   spots = members.flat_map(column => column.spots)
-  Draft {
-    group: number,
-    reflexes: group.reflexes,
-    members,
+  sound = commonest_sound(group.reflexes)
+  pattern = Pattern {
+    reflexes: take group.reflexes,
     kind: if is_recurring(study, spots) { :regular } else { :one_off },
-    sound: commonest_sound(group.reflexes),
-    spot_count: spots.size,
   }
+
+  Draft { group: number, pattern, members, sound, spot_count: spots.size }
 }
 
-fn Draft.order(self) -> (Bool, Str, Int) { (@kind is :one_off, @sound, -@spot_count) }
+// By kind, then by the commonest sound, and then the largest first.
+fn Draft.order(self) -> (Bool, Str, Int) { (@pattern.kind is :one_off, @sound, -@spot_count) }
 
 fn missing_count(reflexes: [Cell?]) -> Size { reflexes.count(reflex => reflex is none) }
 
