@@ -1,10 +1,12 @@
 #!/usr/bin/env python3
-"""Follows the tour in README.md, carries on from the work that it saved, and writes its sheet."""
+"""Follows the example in README.md, carries on from the work that it saved, and writes its sheet."""
 import pathlib
+import textwrap
 
 from driver import Program
 
-romance = pathlib.Path(__file__).resolve().parent.parent / "examples" / "romance.csv"
+project = pathlib.Path(__file__).resolve().parent.parent
+romance = project / "examples" / "romance.csv"
 original = romance.read_bytes()
 explanation = "*k > ʃ before [a] in Italian; k elsewhere"
 
@@ -34,6 +36,8 @@ def sheet_after_tour(columns, lines):
 
 sheet = sheet_after_tour(80, 24)
 assert sheet == sheet_after_tour(40, 12)
+beginning = sheet.decode().partition("~ head")[0]
+assert textwrap.indent(beginning, "    ") in (project / "README.md").read_text(encoding="utf-8")
 lines = [" ".join(line.split()) for line in sheet.decode().splitlines()]
 assert f"✓ French: {explanation}" in lines
 rows = lines[lines.index("Meaning Ancestor Italian Spanish Portuguese French") + 1:-1]
